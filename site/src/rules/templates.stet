@@ -1,0 +1,79 @@
+// The little language that a passage is written in:
+//
+//     {First name}                   a blank
+//     {First name | friend}          a blank with a fallback
+//     {Boats: your boat / # boats}   a plural, in which # is the number
+import unicode
+import ./cells { has_ink }
+
+// Two blanks with the same key are the same blank, however they're capitalized.
+pub type Blank { pub readonly name: Text, pub readonly key: Text }
+
+pub fn Blank.new(name: Str) -> Blank {
+  Blank { name: unicode.trim(name), key: unicode.name_key(name) }
+}
+
+pub type Piece =
+  | words(Text)
+  | blank(Blank)
+  | fallback(blank: Blank, words: Text)
+  | plural(blank: Blank, one: Text, many: Text)
+  // Braces that can't be read. They were probably meant as a blank, so they're never printed.
+  | slip(Text)
+
+pub type Template { pub readonly source: Text, pub readonly pieces: List<Piece> }
+
+pub fn Template.new(source: Str) -> Template { Template { source, pieces: parse(source.trim()) } }
+
+pub fn Template.blanks(self) -> List<Blank> {
+  @pieces.filter_map(piece => match piece {
+    :blank(blank) | :fallback(blank, _) | :plural(blank, _, _) => some(blank)
+    :words(_) | :slip(_) => none
+  })
+}
+
+pub fn Template.slips(self) -> List<Text> {
+  @pieces.filter_map(piece => if piece is :slip(text) { some(text) } else { none })
+}
+
+const braces = ascii_set(`{}`)
+const blank_enders = ascii_set("\{}\n")
+
+fn parse(source: Str) -> List<Piece> {
+  var pieces = List<Piece>(), rest = source
+  while not rest.is_empty() {
+    size = first_piece_size(rest)
+    pieces.push(parse_piece(rest[..size]))
+    rest = rest[size..]
+  }
+
+  pieces
+}
+
+// A brace that's never closed spoils only the rest of its line, or as far as the next blank.
+fn first_piece_size(text: Str) -> Int {
+  if text.starts_with(`}`) { return 1 }
+  if not text.starts_with(`{`) { return text.find_in(braces) else text.size }
+  end = 1 + (text[1..].find_in(blank_enders) else return text.size)
+  if text[end] == '}' { end + 1 } else { end }
+}
+
+fn parse_piece(text: Str) -> Piece {
+  if text.find_in(braces) is none { return :words(text) }
+  parse_blank(text) else :slip(text)
+}
+
+fn parse_blank(text: Str) -> Piece? {
+  inside = try (try text.strip_prefix(`{`)).strip_suffix(`}`)
+  (name, rest) = inside.cut_in(ascii_set("|:"))
+  if not has_ink(name) { return none }
+  words = rest else return :blank(Blank(name))
+  if inside[name.size] == '|' { return :fallback(Blank(name), try inked(words)) }
+
+  [one, many] = words.split('/').list() else return none
+  :plural(Blank(name), try inked(one), try inked(many))
+}
+
+fn inked(words: Str) -> Text? {
+  if has_ink(words) { unicode.trim(words) } else { none }
+}
