@@ -1,0 +1,55 @@
+fn rule(test: Test, value: Str = "") -> Rule { Rule { blank: Blank("Owed"), test, value } }
+
+fn judged(rules: [Rule], cell: Str, joiner: Joiner = :all_of) -> Verdict {
+  Condition { rules, joiner }.judge(Mapping(["Owed"]), [cell])
+}
+
+test "words are compared without their capitals, and numbers by their value" {
+  expect judged([rule(:equals, "junior ")], "JUNIOR") == :yes
+  expect judged([rule(:equals, "0")], "£0.00") == :yes
+  expect judged([rule(:equals, "Junior")], each("", "Juniors")) == :no
+  expect judged([rule(:differs, "Junior")], "") == :yes
+  expect judged([rule(:differs, "Junior")], "junior") == :no
+  expect judged([rule(:contains, "BAR")], "the bar rota") == :yes
+  expect judged([rule(:contains, "the bar rota")], "bar") == :no
+  expect judged([rule(:empty)], " ") == :yes
+  expect judged([rule(:filled)], " ") == :no
+}
+
+fn passing(test: Test) -> List<Str> {
+  ["9.99", "10", "£10.01"].filter(cell => judged([rule(test, "10")], cell) == :yes)
+}
+
+test "each comparison takes the right side of its limit" {
+  expect passing(:above) == ["£10.01"]
+  expect passing(:at_least) == ["10", "£10.01"]
+  expect passing(:below) == ["9.99"]
+  expect passing(:at_most) == ["9.99", "10"]
+}
+
+test "a rule that can't be judged says why" {
+  owed = Blank("Owed")
+  expect judged([rule(:above, "0")], "") == :unsure(:empty(owed))
+  expect judged([rule(:above, "0")], "lots") == :unsure(:not_a_number(owed))
+  expect judged([rule(:filled)], "#N/A") == :unsure(:spreadsheet_error(owed))
+  expect judged([rule(:above, "ten")], "5") == :unsure(:unfinished_rule(owed))
+  expect judged([rule(:equals)], "5") == :unsure(:unfinished_rule(owed))
+  age = Blank("Age")
+  expect judged([Rule { blank: age, test: :empty }], "5") == :unsure(:unmapped(age))
+}
+
+test "a sure rule settles a condition, wherever it stands" {
+  expect judged([rule(:above, "0"), rule(:filled)], "") == :no
+  expect judged([rule(:above, "0"), rule(:empty)], "", joiner: :any_of) == :yes
+  expect judged([rule(:above, "0"), rule(:filled)], "lots") is :unsure(_)
+  expect judged([rule(:above, "0"), rule(:empty)], "0", joiner: :any_of) == :no
+}
+
+test "no rules means everyone" {
+  expect judged([], "", joiner: each(Joiner.all_of, Joiner.any_of)) == :yes
+}
+
+test "a condition reads as a sentence" {
+  rules: List<Rule> = [rule(:empty, "left over"), rule(:below, "5")]
+  expect Condition { rules, joiner: :any_of }.summary() == "If Owed is empty or Owed is less than 5"
+}

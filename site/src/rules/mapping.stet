@@ -1,0 +1,74 @@
+// Where each blank gets its words, and why it sometimes can't.
+import ./templates { Blank }
+
+// A fixed source gives every member the same words, such as this year's deadline.
+pub type Source = column(Size) | fixed(Text)
+
+// A reason that a letter can't be finished.
+pub type Gap =
+  | empty(Blank)
+  | spreadsheet_error(Blank)
+  | not_a_number(Blank)
+  | unmapped(Blank)
+  | unfinished_rule(Blank)
+  | slip(Text)
+
+// The blank whose words are at fault, if the fault isn't in how the passage is written.
+pub fn Gap.blank(self) -> Blank? {
+  match self {
+    :empty(blank) | :spreadsheet_error(blank) | :not_a_number(blank) | :unmapped(blank) => blank
+    :unfinished_rule(_) | :slip(_) => none
+  }
+}
+
+pub fn Gap.message(self) -> Text {
+  match self {
+    :empty(blank) => "{blank.name} is empty"
+    :spreadsheet_error(blank) => "{blank.name} is a spreadsheet error"
+    :not_a_number(blank) => "{blank.name} isn’t a number"
+    :unmapped(blank) => "{blank.name} has no column"
+    :unfinished_rule(blank) => "the condition on {blank.name} is unfinished"
+    :slip(text) => "“{text}” isn’t a proper blank"
+  }
+}
+
+// The sources are kept by their blanks' keys.
+pub type Mapping { sources: Map<Text, Source> }
+
+// Gives each column a blank of the same name.
+pub fn Mapping.new(columns: [Text]) -> Mapping {
+  var sources = Map<Text, Source>()
+  for position, name in columns { sources[Blank(name).key] = :column(position) }
+
+  Mapping { sources }
+}
+
+pub fn Mapping.source(self, blank: Blank) -> read Source? { @sources.get(blank.key) }
+
+pub fn Mapping.set(edit self, blank: Blank, source: Source) { @sources[blank.key] = source }
+
+// Returns what one member's cells put in a blank, or none if the blank has no source.
+pub fn Mapping.value(self, blank: Blank, cells: [Text]) -> Text? {
+  match try @source(blank) {
+    :column(position) => try cells.get(position)
+    :fixed(words) => words
+  }
+}
+
+// The mapping for a new table. Choices follow their columns by name, wherever those have moved, and
+// a new column takes over from fixed words of the same name.
+pub fn Mapping.carried_over(self, old_columns: [Text], new_columns: [Text]) -> Mapping {
+  by_name = Mapping(new_columns)
+  var mapping = by_name
+  for key, source in @sources {
+    match source {
+      :fixed(_) => if not by_name.sources.has(key) { mapping.sources[key] = source }
+      :column(position) => {
+        name = old_columns.get(position) else continue
+        mapping.sources[key] = by_name.source(Blank(name)) else continue
+      }
+    }
+  }
+
+  mapping
+}

@@ -1,0 +1,20 @@
+test "a blank finds the column of its own name" {
+  mapping = Mapping(["Name", "Town"])
+  expect mapping.value(Blank("town"), ["Ada", "Ely"]) == "Ely"
+  expect mapping.value(Blank("Fee"), ["Ada", "Ely"]) is none
+}
+
+test "choices follow their columns into a new table" {
+  var mapping = Mapping(["Name", "Town"])
+  mapping.set(Blank("Who"), :column(0))
+  mapping.set(Blank("Where"), :column(1))
+  mapping.set(Blank("Year"), :fixed("2027"))
+  mapping.set(Blank("Fee"), :fixed("£5"))
+
+  next = mapping.carried_over(["Name", "Town"], ["Fee", "NAME"])
+  cells: List<Text> = ["£9", "Ada"]
+  expect next.value(Blank("Who"), cells) == "Ada"
+  expect next.value(Blank("Where"), cells) is none
+  expect next.value(Blank("Year"), cells) == "2027"
+  expect next.value(Blank("Fee"), cells) == "£9"
+}
