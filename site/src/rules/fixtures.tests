@@ -1,0 +1,23 @@
+// Short ways for tests to build passages, and to read letters.
+import ./conditions { Condition, Rule, Test }
+import ./letters { Letter, Passage, Run }
+import ./templates { Blank, Template }
+
+pub fn when(blank: Str, test: Test, value: Str = "") -> Condition {
+  Condition { rules: [Rule { blank: Blank(blank), test, value }] }
+}
+
+pub fn passage(id: Int, source: Str, only: Condition = Condition {}) -> Passage {
+  Passage { id, condition: only, template: Template(source) }
+}
+
+pub fn lines_of(letter: Letter) -> List<Text> {
+  letter.paragraphs.map(paragraph => paragraph.runs.map(text_of).join(""))
+}
+
+fn text_of(run: Run) -> Text {
+  match run {
+    :words(text) | :filled(text, _) => text
+    :gap(_, _) => "___"
+  }
+}

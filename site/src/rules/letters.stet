@@ -1,0 +1,134 @@
+// Turns the passages and one member's cells into that member's letter.
+import ./cells { has_ink, is_error, read_number }
+import ./conditions { Condition }
+import ./mapping { Gap, Mapping }
+import ./templates { Blank, Piece, Template }
+
+// The title is only for the writer, and is never printed.
+pub data Passage {
+  key id: Int,
+  title: Text = "",
+  condition: Condition = Condition {},
+  template: Template = Template(""),
+}
+
+// The way that a piece of a passage came out. Zero takes the plural's words, but is kept apart
+// because "your 0 boats" needs a look of its own.
+pub type Turn = plain | fallback | zero | one | many
+
+// One way that a passage can read. Letters that share a wording differ there only by what was
+// copied from their cells, so proofreading one of them does for all.
+pub data Wording { passage: Int, turns: List<Turn> }
+
+pub type Run = words(Text) | filled(Text, Turn) | gap(Gap, Turn)
+
+// A paragraph has a doubt if its passage's condition couldn't be judged.
+pub data Paragraph { wording: Wording, runs: List<Run>, doubt: Gap? = none }
+
+pub data Letter { paragraphs: List<Paragraph> }
+
+// Whether the passage is in this member's letter. One that's in doubt counts, and holds it back.
+pub fn Passage.goes_to(self, mapping: Mapping, cells: [Text]) -> Bool {
+  not @template.pieces.is_empty() and @condition.judge(mapping, cells) is not :no
+}
+
+pub fn compose(passages: [Passage], mapping: Mapping, cells: [Text]) -> Letter {
+  var paragraphs = List<Paragraph>()
+  for passage in passages {
+    if passage.goes_to(mapping, cells) { paragraphs.push(passage.paragraph(mapping, cells)) }
+  }
+
+  Letter { paragraphs }
+}
+
+pub fn Passage.paragraph(self, mapping: Mapping, cells: [Text]) -> Paragraph {
+  claim result.wording.passage == @id
+  claim result.runs.size == @template.pieces.size
+  claim every at, piece in @template.pieces { is_honest(piece, result.runs[at]) }
+
+  runs = @template.pieces.map(piece => fill(piece, mapping, cells))
+  wording = Wording { passage: @id, turns: runs.map(run => run.turn()) }
+  doubt = if @condition.judge(mapping, cells) is :unsure(gap) { some(gap) } else { none }
+  Paragraph { wording, runs, doubt }
+}
+
+// Words come through unchanged. A blank either shows something or is marked as a gap, and a
+// mistyped one is always marked.
+pub spec fn is_honest(piece: Piece, run: Run) -> Bool {
+  match piece {
+    :words(text) => run == :words(text)
+    :slip(_) => run is :gap(_, _)
+    else => run is :gap(_, _) or (run is :filled(text, _) and has_ink(text))
+  }
+}
+
+fn fill(piece: Piece, mapping: Mapping, cells: [Text]) -> Run {
+  claim is_honest(piece, result)
+
+  match piece {
+    :words(text) => :words(text)
+    :slip(text) => :gap(:slip(text), :plain)
+    :blank(blank) => fill_blank(blank, mapping.value(blank, cells), :plain)
+    :fallback(blank, words) => {
+      run = fill_blank(blank, mapping.value(blank, cells), :plain)
+      if run is :gap(:empty(_), _) { fill_blank(blank, words, :fallback) } else { run }
+    }
+    :plural(blank, one, many) => {
+      run = fill_blank(blank, mapping.value(blank, cells), :many)
+      if run is :filled(count, _) { fill_plural(blank, count, one, many) } else { run }
+    }
+  }
+}
+
+fn fill_blank(blank: Blank, value: Text?, turn: Turn) -> Run {
+  text = value else return :gap(:unmapped(blank), turn)
+  if not has_ink(text) { return :gap(:empty(blank), turn) }
+  if is_error(text) { return :gap(:spreadsheet_error(blank), turn) }
+  :filled(text, turn)
+}
+
+fn fill_plural(blank: Blank, count: Str, one: Str, many: Str) -> Run {
+  number = read_number(count) else return :gap(:not_a_number(blank), :many)
+  match number.int() {
+    some(0) => fill_blank(blank, many.replace("#", count), :zero)
+    some(1) => fill_blank(blank, one.replace("#", count), :one)
+    else => fill_blank(blank, many.replace("#", count), :many)
+  }
+}
+
+fn Run.turn(self) -> Turn {
+  match self {
+    :words(_) => :plain
+    :filled(_, turn) | :gap(_, turn) => turn
+  }
+}
+
+pub fn Paragraph.is_complete(self) -> Bool {
+  @doubt is none and @runs.all(run => run is not :gap(_, _))
+}
+
+// A letter with no paragraphs would be a blank page, so it isn't complete.
+pub fn Letter.is_complete(self) -> Bool {
+  not @paragraphs.is_empty() and @paragraphs.all(paragraph => paragraph.is_complete())
+}
+
+pub fn Letter.contains(self, passage: Int) -> Bool {
+  @paragraphs.any(paragraph => paragraph.wording.passage == passage)
+}
+
+pub fn Letter.shows(self, wording: Wording) -> Bool {
+  @paragraphs.any(paragraph => paragraph.wording == wording)
+}
+
+// Each gap is listed once, however often it comes up.
+pub fn Letter.gaps(self) -> List<Gap> {
+  var gaps = List<Gap>()
+  for paragraph in @paragraphs {
+    if paragraph.doubt is some(gap) and not gaps.has(gap) { gaps.push(gap) }
+    for run in paragraph.runs {
+      if run is :gap(gap, _) and not gaps.has(gap) { gaps.push(gap) }
+    }
+  }
+
+  gaps
+}

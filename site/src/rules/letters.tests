@@ -1,0 +1,55 @@
+import ./fixtures { lines_of, passage, when }
+
+fn letter(passages: [Passage], name: Str, boats: Str) -> Letter {
+  compose(passages, Mapping(["Name", "Boats"]), [name, boats])
+}
+
+fn problems(letter: Letter) -> List<Text> { letter.gaps().map(gap => gap.message()) }
+
+test "a letter has the passages whose conditions its member meets" {
+  passages = [passage(1, `Dear {Name},`), passage(2, "Racks", only: when("Boats", :above, "0"))]
+  expect lines_of(letter(passages, "Ada", "2")) == ["Dear Ada,", "Racks"]
+  expect lines_of(letter(passages, "Bo", "0")) == ["Dear Bo,"]
+}
+
+test "a fallback stands in for an empty cell, but not for a broken or unmapped one" {
+  passages = [passage(1, `Dear {Name | member},`)]
+  expect lines_of(letter(passages, "Ada", "")) == ["Dear Ada,"]
+  expect lines_of(letter(passages, "\u{a0}", "")) == ["Dear member,"]
+  expect problems(letter(passages, "#REF!", "")) == ["Name is a spreadsheet error"]
+  expect problems(letter([passage(1, `{Nmae | member}`)], "Ada", "")) == ["Nmae has no column"]
+}
+
+test "a plural follows its number, and zero is a wording of its own" {
+  passages = [passage(1, `{Boats: a boat / # boats}`)]
+  letters = ["0", "1", "1.0", "1.5", "2"].map(boats => letter(passages, "Ada", boats))
+  expect letters.flat_map(lines_of) == ["0 boats", "a boat", "a boat", "1.5 boats", "2 boats"]
+  expect letters.map(it => it.paragraphs[0].wording.turns[0]) == [:zero, :one, :one, :many, :many]
+}
+
+test "every kind of gap holds a letter back, and is listed once" {
+  held = letter([passage(1, `{Name} {Name} {Boats: a / b} {Town} {oops`)], "", "two")
+  expect not held.is_complete()
+  expect problems(held) == [
+    "Name is empty",
+    "Boats isn’t a number",
+    "Town has no column",
+    "“\{oops” isn’t a proper blank",
+  ]
+}
+
+test "an empty cell doesn't matter to someone who isn't sent its passage" {
+  passages = [passage(1, "Hello"), passage(2, `{Name}`, only: when("Boats", :above, "0"))]
+  expect letter(passages, "", "0").is_complete()
+  expect not letter(passages, "", "1").is_complete()
+}
+
+test "a condition that can't be judged holds the letter back" {
+  held = letter([passage(1, "Racks", only: when("Boats", :above, "0"))], "Ada", "some")
+  expect held.contains(1) and not held.is_complete()
+  expect problems(held) == ["Boats isn’t a number"]
+}
+
+test "a letter with nothing in it isn't complete" {
+  expect not letter([passage(1, " \n")], "Ada", "1").is_complete()
+}
