@@ -1,0 +1,130 @@
+// Picks a few letters that between them show every wording in use.
+import ./letters { Letter, Wording }
+
+// Whether one of the samples, which are positions in `letters`, shows the wording.
+pub spec fn is_shown(wording: Wording, letters: [Letter], samples: [Size]) -> Bool {
+  any at in samples { at < letters.size and letters[at].shows(wording) }
+}
+
+// Whether every wording of this letter is in one of the samples.
+pub spec fn is_covered(letter: Letter, letters: [Letter], samples: [Size]) -> Bool {
+  every paragraph in letter.paragraphs { is_shown(paragraph.wording, letters, samples) }
+}
+
+// Whether each sample shows a wording that none before it does.
+pub spec fn none_is_idle(letters: [Letter], samples: [Size]) -> Bool {
+  every place, at in samples {
+    at < letters.size and not is_covered(letters[at], letters, samples[..place])
+  }
+}
+
+// Returns the samples' positions, in the order to read them.
+pub fn pick(letters: [Letter]) -> List<Size> {
+  claim every letter in letters { is_covered(letter, letters, result) }
+  claim none_is_idle(letters, result)
+
+  // Nobody's letter has to wait for someone else's to be repaired.
+  claim every letter in letters {
+    if letter.is_complete() {
+      every paragraph in letter.paragraphs {
+        any at in result {
+          letters[at].is_complete() and letters[at].shows(paragraph.wording)
+        }
+      }
+    }
+  }
+
+  counts = count_uses(letters)
+  var samples = List<Size>()
+  cover(letters, counts, edit samples, only_complete: true)
+  cover(letters, counts, edit samples, only_complete: false)
+  samples
+}
+
+// Keeps adding the letter with the most to show, until none has anything left.
+fn cover(
+  letters: [Letter],
+  counts: Map<Wording, Int>,
+  edit samples: List<Size>,
+  only_complete: Bool,
+) {
+  proved require none_is_idle(letters, samples)
+  claim none_is_idle(letters, samples)
+  claim every at in old samples { samples.has(at) }
+  claim if only_complete {
+    every at in samples { (old samples).has(at) or letters[at].is_complete() }
+  }
+
+  claim every letter in letters {
+    if letter.is_complete() or not only_complete { is_covered(letter, letters, samples) }
+  }
+
+  while most_telling(letters, counts, samples, only_complete) is some(next) {
+    invariant none_is_idle(letters, samples)
+    invariant every at in old samples { samples.has(at) }
+    invariant if only_complete {
+      every at in samples { (old samples).has(at) or letters[at].is_complete() }
+    }
+
+    samples.push(next)
+  }
+}
+
+fn most_telling(
+  letters: [Letter],
+  counts: Map<Wording, Int>,
+  samples: [Size],
+  only_complete: Bool,
+) -> Size? {
+  claim match result {
+    some(at) => at < letters.size
+      and not is_covered(letters[at], letters, samples)
+      and (letters[at].is_complete() or not only_complete)
+    none => every letter in letters {
+      if letter.is_complete() or not only_complete { is_covered(letter, letters, samples) }
+    }
+  }
+
+  shown = wordings_in(letters, samples)
+  var best: Size? = none, best_worth = 0.0
+  for at, letter in letters {
+    if only_complete and not letter.is_complete() { continue }
+    if letter.paragraphs.all(paragraph => shown.has(paragraph.wording)) { continue }
+    letter_worth = worth(letter, shown, counts)
+    if best is none or letter_worth > best_worth { (best, best_worth) = (at, letter_worth) }
+  }
+
+  best
+}
+
+fn wordings_in(letters: [Letter], samples: [Size]) -> Set<Wording> {
+  claim every wording: Wording { result.has(wording) == is_shown(wording, letters, samples) }
+
+  var wordings = Set<Wording>()
+  for at in samples {
+    for paragraph in letters[at].paragraphs { wordings.add(paragraph.wording) }
+  }
+
+  wordings
+}
+
+// A rare wording counts for more, since the common ones turn up in the other samples anyway.
+fn worth(letter: Letter, shown: Set<Wording>, counts: Map<Wording, Int>) -> F64 {
+  var total = 0.0
+  for paragraph in letter.paragraphs {
+    if shown.has(paragraph.wording) { continue }
+    total += 1.0 / F64(counts.get(paragraph.wording) else panic("every wording is counted")).sqrt()
+  }
+
+  total
+}
+
+// Returns how many letters have each wording.
+pub fn count_uses(letters: [Letter]) -> Map<Wording, Int> {
+  var counts = Map<Wording, Int>()
+  for letter in letters {
+    for paragraph in letter.paragraphs { counts.get_or_insert(paragraph.wording, 0) += 1 }
+  }
+
+  counts
+}
