@@ -1,6 +1,7 @@
 // Short ways for tests to build passages, and to read letters.
 import ./conditions { Condition, Rule, Test }
 import ./letters { Letter, Passage, Run }
+import ./mailings { Mailing }
 import ./templates { Blank, Template }
 
 pub fn when(blank: Str, test: Test, value: Str = "") -> Condition {
@@ -21,3 +22,13 @@ fn text_of(run: Run) -> Text {
     :gap(_, _) => "___"
   }
 }
+
+// The first line names the columns, and cells are separated by commas.
+pub fn mailing_of(passages: [Passage], lines: [Str]) -> Mailing {
+  rows = lines.map(cells_of)
+  var mailing = Mailing(passages)
+  mailing.replace_table(rows[0], rows[1..])
+  mailing
+}
+
+pub fn cells_of(line: Str) -> List<Text> { line.split(',').list().map(cell => "{cell}") }

@@ -33,12 +33,47 @@ pub fn Passage.goes_to(self, mapping: Mapping, cells: [Text]) -> Bool {
 }
 
 pub fn compose(passages: [Passage], mapping: Mapping, cells: [Text]) -> Letter {
+  // The letter has a paragraph for each passage that goes to its member, in order, and no others.
+  claim result.paragraphs == sent(passages, mapping, cells).map(it => it.paragraph(mapping, cells))
+  claim every passage in passages {
+    result.contains(passage.id) or not passage.goes_to(mapping, cells)
+  }
+
   var paragraphs = List<Paragraph>()
   for passage in passages {
     if passage.goes_to(mapping, cells) { paragraphs.push(passage.paragraph(mapping, cells)) }
   }
 
   Letter { paragraphs }
+}
+
+pub spec fn sent(passages: [Passage], mapping: Mapping, cells: [Text]) -> [Passage] {
+  passages.filter(passage => passage.goes_to(mapping, cells))
+}
+
+// Changing passages that a member gets neither before nor after makes no difference to them.
+pub proof fn unsent_passages_do_not_matter(
+  before: [Passage],
+  after: [Passage],
+  mapping: Mapping,
+  cells: [Text],
+) {
+  require before.size == after.size
+  claim if every at in 0..before.size {
+    before[at] == after[at]
+      or not (before[at].goes_to(mapping, cells) or after[at].goes_to(mapping, cells))
+  } {
+    sent(before, mapping, cells) == sent(after, mapping, cells)
+  }
+
+  if before.size > 0 {
+    unsent_passages_do_not_matter(
+      before[..before.size - 1],
+      after[..after.size - 1],
+      mapping,
+      cells,
+    )
+  }
 }
 
 pub fn Passage.paragraph(self, mapping: Mapping, cells: [Text]) -> Paragraph {

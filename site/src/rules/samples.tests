@@ -1,4 +1,4 @@
-import ./fixtures { passage, when }
+import ./fixtures { cells_of, passage, when }
 import ./letters { compose }
 import ./mapping { Mapping }
 
@@ -10,7 +10,7 @@ fn letters_for(rows: [Str]) -> List<Letter> {
     passage(3, "Thank you", only: when("Role", :filled)),
   ]
   mapping = Mapping(["Name", "Boats", "Role"])
-  rows.map(row => compose(passages, mapping, row.split(',').list().map(cell => "{cell}")))
+  rows.map(row => compose(passages, mapping, cells_of(row)))
 }
 
 test "no letters need no samples" { expect pick([]).is_empty() }

@@ -1,0 +1,152 @@
+// A mailing is the members, the letter and what has been approved. Only this file can change one,
+// so its claims hold whatever the page does.
+import ./conditions { Condition }
+import ./letters { Letter, Passage, Wording, compose }
+import ./mapping { Mapping, Source }
+import ./templates { Blank, Template }
+
+// A member's id is their row's number in the table that was pasted.
+pub data Member { key id: Int, cells: List<Text>, is_approved: Bool = false }
+
+pub type Mailing {
+  pub readonly columns: List<Text> = [],
+  pub readonly members: List<Member> = [],
+  pub readonly passages: List<Passage> = [],
+  pub readonly mapping: Mapping = Mapping([]),
+  pub readonly proofread: List<Wording> = [],
+}
+  // An approved letter has no gaps, and no wording that hasn't been proofread.
+  claim every member in @members {
+    not member.is_approved or is_fit(compose(@passages, @mapping, member.cells), @proofread)
+  }
+
+pub fn is_fit(letter: Letter, proofread: [Wording]) -> Bool {
+  letter.is_complete() and letter.paragraphs.all(paragraph => proofread.has(paragraph.wording))
+}
+
+pub fn Mailing.new(passages: [Passage] = []) -> Mailing { Mailing { passages } }
+
+pub fn Mailing.letter(self, member: Member) -> Letter { compose(@passages, @mapping, member.cells) }
+
+// What every change to the letter has to keep to: nobody gains approval by it, and whoever keeps
+// theirs still gets the very letter that was approved.
+pub spec fn is_careful(before: Mailing, after: Mailing) -> Bool {
+  after.members.size == before.members.size and every at, member in after.members {
+    if member.is_approved {
+      before.members[at].is_approved and after.letter(member) == before.letter(before.members[at])
+    }
+  }
+}
+
+// Takes one member's letter as read, and approves every complete letter that has nothing unread.
+pub fn Mailing.approve(edit self, at: Size) {
+  require at < @members.size
+  spec sample = (old self).letter(old @members[at])
+  claim every wording: Wording {
+    @proofread.has(wording)
+      == ((old @proofread).has(wording) or (sample.is_complete() and sample.shows(wording)))
+  }
+
+  claim if sample.is_complete() {
+    every member in @members { member.is_approved == is_fit(@letter(member), @proofread) }
+  } else {
+    identical(self, old self)
+  }
+
+  letter = @letter(@members[at])
+  if not letter.is_complete() { return }
+  for paragraph in letter.paragraphs {
+    if not @proofread.has(paragraph.wording) { @proofread.push(paragraph.wording) }
+  }
+
+  for edit member in @members {
+    member.is_approved = is_fit(compose(@passages, @mapping, member.cells), @proofread)
+  }
+}
+
+// Changes a passage's words or who gets it. If neither differs, it isn't an edit.
+pub fn Mailing.edit_passage(edit self, at: Size, template: Template, condition: Condition) {
+  require at < @passages.size
+  spec was = old @passages[at]
+  spec is_edit = template != was.template or condition != was.condition
+  claim @passages.size == old @passages.size
+    and @passages[at] == Passage { ..was, template, condition }
+  claim is_careful(old self, self)
+
+  // Approval goes from exactly the letters that had the passage, or have it now.
+  claim @members.size == old @members.size and every place, member in old @members {
+    @members[place].is_approved
+      == (member.is_approved
+        and not (is_edit
+          and ((old self).letter(member).contains(was.id) or @letter(member).contains(was.id))))
+  }
+
+  claim if is_edit {
+    every wording in @proofread { wording.passage != was.id }
+  }
+
+  edited = Passage { ..@passages[at], template, condition }
+  if edited == @passages[at] { return }
+  var passages = @passages
+  passages[at] = edited
+  @revise(passages, copy @mapping, [edited.id])
+  prove every member in old @members {
+    (old self).letter(member).contains(was.id)
+      or @letter(member).contains(was.id)
+      or (old self).letter(member) == @letter(member)
+  } by {
+    letters.unsent_passages_do_not_matter(old @passages, @passages, @mapping, member.cells)
+  }
+}
+
+// Puts in new passages or a new mapping. The passages whose ids are in `reworded` have to be read
+// again, and a letter loses its approval if it has one of those or has changed in any way.
+fn Mailing.revise(edit self, take passages: List<Passage>, take mapping: Mapping, reworded: [Int]) {
+  claim identical(@passages, passages) and identical(@mapping, mapping)
+  claim every wording in @proofread { not reworded.has(wording.passage) }
+  claim @members.size == old @members.size and every at, member in old @members {
+    @members[at] == Member {
+      ..member,
+      is_approved: member.is_approved
+        and is_untouched((old self).letter(member), @letter(member), reworded),
+    }
+  }
+
+  for edit member in @members {
+    if not member.is_approved { continue }
+    before = compose(@passages, @mapping, member.cells)
+    member.is_approved = is_untouched(before, compose(passages, mapping, member.cells), reworded)
+  }
+
+  @proofread.retain(wording => not reworded.has(wording.passage))
+  @passages = passages
+  @mapping = mapping
+}
+
+fn is_untouched(before: Letter, after: Letter, reworded: [Int]) -> Bool {
+  before == after and not reworded.any(id => before.contains(id))
+}
+
+// Replaces the members. A column may mean something else now, so proofreading starts over.
+pub fn Mailing.replace_table(edit self, columns: [Text], rows: [List<Text>]) {
+  claim @proofread.is_empty() and every member in @members { not member.is_approved }
+
+  @mapping = @mapping.carried_over(@columns, columns)
+  @columns = columns
+  @members = List.filled_by(rows.size, at => Member { id: at + 1, cells: rows[at] })
+  @proofread = []
+}
+
+// The only letters that the page ever prints.
+pub fn Mailing.approved_letters(self) -> List<Letter> {
+  claim result.size == @members.count(member => member.is_approved)
+  claim every letter in result {
+    every paragraph in letter.paragraphs {
+      @proofread.has(paragraph.wording)
+        and paragraph.doubt is none
+        and every run in paragraph.runs { run is not :gap(_, _) }
+    }
+  }
+
+  @members.filter(member => member.is_approved).map(member => @letter(member))
+}
