@@ -28,7 +28,7 @@ pub fn Mailing.new(passages: [Passage] = []) -> Mailing { Mailing { passages } }
 
 pub fn Mailing.letter(self, member: Member) -> Letter { compose(@passages, @mapping, member.cells) }
 
-// What every change to the letter has to keep to: nobody gains approval by it, and whoever keeps
+// What every edit has to keep to: nobody gains approval by it, and whoever keeps
 // theirs still gets the very letter that was approved.
 pub spec fn is_careful(before: Mailing, after: Mailing) -> Bool {
   after.members.size == before.members.size and every at, member in after.members {
@@ -99,6 +99,58 @@ pub fn Mailing.edit_passage(edit self, at: Size, template: Template, condition: 
   }
 }
 
+// A title isn't printed, so no approval depends on it.
+pub fn Mailing.rename_passage(edit self, at: Size, title: Str) {
+  require at < @passages.size
+  claim is_careful(old self, self)
+
+  var passages = @passages
+  passages[at].title = title
+  @revise(passages, copy @mapping, [])
+}
+
+// Adds an empty passage, which is in nobody's letter yet, and returns its id.
+pub fn Mailing.add_passage(edit self, at: Size) -> Int {
+  require at <= @passages.size
+  claim is_careful(old self, self)
+
+  id = (@passages.map(passage => passage.id).max() else 0) + 1
+  var passages = @passages
+  passages.insert(at, Passage { id })
+  @revise(passages, copy @mapping, [])
+  id
+}
+
+pub fn Mailing.remove_passage(edit self, at: Size) {
+  require at < @passages.size
+  claim is_careful(old self, self)
+
+  var passages = @passages
+  removed = passages.remove(at)
+  @revise(passages, copy @mapping, [removed.id])
+}
+
+pub fn Mailing.move_passage(edit self, from: Size, to: Size) {
+  require from < @passages.size and to < @passages.size
+  claim is_careful(old self, self)
+
+  var passages = @passages
+  moved = passages.remove(from)
+  passages.insert(to, moved)
+  @revise(passages, copy @mapping, [])
+}
+
+// Every passage that prints the blank has to be read again, since it now says something else.
+pub fn Mailing.map_blank(edit self, blank: Blank, source: Source) {
+  claim is_careful(old self, self)
+
+  if @mapping.source(blank) == source { return }
+  var mapping = @mapping
+  mapping.set(blank, source)
+  reworded = @passages.filter(passage => passage.template.blanks().any(it => it.key == blank.key))
+  @revise(copy @passages, mapping, reworded.map(passage => passage.id))
+}
+
 // Puts in new passages or a new mapping. The passages whose ids are in `reworded` have to be read
 // again, and a letter loses its approval if it has one of those or has changed in any way.
 fn Mailing.revise(edit self, take passages: List<Passage>, take mapping: Mapping, reworded: [Int]) {
@@ -125,6 +177,24 @@ fn Mailing.revise(edit self, take passages: List<Passage>, take mapping: Mapping
 
 fn is_untouched(before: Letter, after: Letter, reworded: [Int]) -> Bool {
   before == after and not reworded.any(id => before.contains(id))
+}
+
+// The member keeps their approval only if their letter reads just as it did.
+pub fn Mailing.edit_member(edit self, at: Size, cells: [Text]) {
+  require at < @members.size
+  claim is_careful(old self, self)
+  claim every other, member in old @members { other == at or @members[other] == member }
+
+  is_unchanged = compose(@passages, @mapping, cells) == @letter(@members[at])
+  edit member = @members[at]
+  member.cells = cells
+  if not is_unchanged { member.is_approved = false }
+}
+
+pub fn Mailing.remove_member(edit self, at: Size) {
+  require at < @members.size
+
+  _ = @members.remove(at)
 }
 
 // Replaces the members. A column may mean something else now, so proofreading starts over.

@@ -1,4 +1,4 @@
-import ./fixtures { lines_of, mailing_of, passage, when }
+import ./fixtures { cells_of, lines_of, mailing_of, passage, when }
 
 fn club() -> Mailing {
   passages = [
@@ -51,4 +51,52 @@ test "an edit that changes nothing withdraws nothing" {
   var mailing = approved_club()
   mailing.edit_passage(2, Template("Thanks"), when("Role", :filled))
   expect approved(mailing) == ["Ada", "Bo", "Cy", "Di"]
+}
+
+test "adding an empty passage or renaming one withdraws nothing" {
+  var mailing = approved_club()
+  expect mailing.add_passage(1) == 4
+  mailing.rename_passage(0, "Greeting")
+  expect approved(mailing) == ["Ada", "Bo", "Cy", "Di"]
+}
+
+test "removing a passage withdraws approval from those who had it" {
+  var mailing = approved_club()
+  mailing.remove_passage(2)
+  expect approved(mailing) == ["Ada", "Bo"]
+}
+
+test "moving a passage withdraws approval only where the order changes" {
+  var mailing = approved_club()
+  mailing.move_passage(1, 2)
+  expect approved(mailing) == ["Ada", "Bo", "Di"]
+}
+
+test "remapping a blank has its passages read again" {
+  var mailing = approved_club()
+  mailing.map_blank(Blank("Boats"), :column(1))
+  expect approved(mailing).size == 4
+  mailing.map_blank(Blank("Boats"), :fixed("2"))
+  expect approved(mailing).is_empty()
+  expect mailing.proofread.map(wording => wording.passage) == [1, 3]
+}
+
+test "remapping a blank that only a condition uses withdraws the letters that change" {
+  var mailing = approved_club()
+  mailing.map_blank(Blank("Role"), :fixed("helper"))
+  expect approved(mailing) == ["Cy", "Di"]
+}
+
+test "editing a row withdraws its approval only if its letter changes" {
+  var mailing = approved_club()
+  mailing.edit_member(0, cells_of("Adah,0,"))
+  mailing.edit_member(3, cells_of("Di,0,captain"))
+  expect approved(mailing) == ["Bo", "Cy", "Di"]
+}
+
+test "a new table starts the proofreading over" {
+  var mailing = approved_club()
+  mailing.replace_table(cells_of("Role,Boats,Name"), [cells_of(",0,Eve"), cells_of("cox,0,Flo")])
+  mailing.approve(0)
+  expect mailing.approved_letters().flat_map(lines_of) == ["Dear Eve,"]
 }
