@@ -1,0 +1,11 @@
+import ../rules/samples
+
+test "a few samples approve the whole example, but for the rows that were spoiled on purpose" {
+  var example = mailing()
+  picked = samples.pick(example.members.map(member => example.letter(member)))
+  expect picked.size == 4
+  for at in picked { example.approve(at) }
+
+  held = example.members.filter(member => not member.is_approved).map(member => member.id)
+  expect held == [41, 133, 251, 362, 529, 577]
+}

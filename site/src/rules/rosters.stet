@@ -1,0 +1,84 @@
+// Reads a member table that was pasted from a spreadsheet or saved as CSV, and writes one back.
+import csv
+import unicode
+import ./cells { has_ink }
+
+// Every row has a cell for each column.
+pub data Roster { columns: List<Text>, rows: List<List<Text>> }
+
+pub type RosterError = no_members | bad_quotes(line: Size) | too_many_cells(line: Size)
+
+pub fn RosterError.message(self) -> Text {
+  match self {
+    :no_members => "There should be a row of column names, and at least one member under it."
+    :bad_quotes(line) => "Line {line} can’t be read. Look there for a quotation mark out of place."
+    :too_many_cells(line) =>
+      "Line {line} has more cells than there are column names. A comma may have split one in two."
+  }
+}
+
+pub fn parse(text: Str) -> Roster fails RosterError {
+  claim if succeeds {
+    every row in result.rows { row.size == result.columns.size }
+  }
+
+  lines = filled_lines(text) catch error { fail RosterError.bad_quotes(error.line) }
+  if lines.size < 2 { fail RosterError.no_members }
+  columns = column_names(lines[0].cells)
+  var rows = List<List<Text>>()
+  for line in lines[1..] {
+    // To drop the extra cells would leave the others under the wrong names.
+    if line.cells.size > columns.size and line.cells[columns.size..].any(cell => has_ink(cell)) {
+      fail RosterError.too_many_cells(line.number)
+    }
+
+    rows.push(List.filled_by(columns.size, at => line.cells.get(at) else ""))
+  }
+
+  Roster { columns, rows }
+}
+
+data Line { number: Size, cells: List<Text> }
+
+fn filled_lines(text: Str) -> List<Line> {
+  separator = csv.guess_separator(text)
+  leniency = csv.Leniency { quotes: :allow_stray, trim_around_quotes: true }
+  repaired = csv.repair(text, separator, leniency)
+  var reader = csv.reader(repaired, separator), lines = List<Line>()
+  while reader.next() {
+    if not reader.row.any(cell => has_ink(cell)) { continue }
+    lines.push(Line {
+      number: reader.line,
+      cells: reader.row.map(cell => csv.unescape_formula(unicode.trim(cell))),
+    })
+  }
+
+  lines
+}
+
+// Gives each column a name of its own, which can be written between braces.
+fn column_names(headings: [Text]) -> List<Text> {
+  var names = List<Text>(), taken = Set<Text>()
+  for at, heading in headings {
+    plain = unicode.words(heading.split_in(ascii_set(`{}|:`)).join(" ")).join(" ")
+    stem = if has_ink(plain) { plain } else { "Column {at + 1}" }
+    var name = stem, count = 1
+    while not taken.add(unicode.name_key(name)) {
+      count += 1
+      name = "{stem} {count}"
+    }
+
+    names.push(name)
+  }
+
+  names
+}
+
+// The first character tells Excel that the file is UTF-8.
+pub fn Roster.to_csv(self) -> Text {
+  var writer = csv.Writer.for_people(',')
+  writer.write_row(@columns)
+  for row in @rows { writer.write_row(row) }
+
+  "\u{feff}{writer.take_text()}"
+}

@@ -1,0 +1,33 @@
+test "tabs, commas and semicolons all separate cells" {
+  text = each("Name\tTown\r\nAda \tEly\r\n", "Name,Town\n\n,\nAda, Ely", "Name;Town\rAda;Ely")
+  expect parse(text) == Roster { columns: ["Name", "Town"], rows: [["Ada", "Ely"]] }
+}
+
+test "a quoted cell keeps its commas and lines, and a short row is filled out" {
+  expect parse("Name,Address\nAda,\"1 High St,\nEly\"\nBo").rows
+    == [["Ada", "1 High St,\nEly"], ["Bo", ""]]
+}
+
+test "an empty cell before a quoted one keeps its place" {
+  expect parse("A\tB\tC\n\t\t\"x\ny\"").rows == [["", "", "x\ny"]]
+}
+
+test "every column gets a name that works as a blank" {
+  expect parse("Name,name,,Paid: \{y|n},Name 2\n1,2,3,4,5").columns
+    == ["Name", "name 2", "Column 3", "Paid y n", "Name 2 2"]
+}
+
+test "a table that can't be trusted is refused, with its line" {
+  expect parse(each("", "Name,Town\n")) fails RosterError.no_members
+  expect parse("Name,Town\n\nLee, Jr,Ely") fails RosterError.too_many_cells(3)
+  expect parse("Name,Town\n\"Ada,Ely") fails RosterError.bad_quotes(2)
+}
+
+test "a downloaded table reads back the same" {
+  roster = Roster { columns: ["Name", "Note"], rows: [["Zoë, \"Z\"", "=1+1"], ["Bo", "a\nb"]] }
+  expect parse(roster.to_csv()) == roster
+}
+
+test "no text makes the reader panic" (text: Text) {
+  _ = parse(text) catch _ { return }
+}
