@@ -1,0 +1,72 @@
+// Everything that the page shows about a mailing, worked out in one go.
+import unicode
+import ./cells { has_ink }
+import ./groups { Group }
+import ./letters { Letter, Wording }
+import ./mailings { Mailing, Member }
+import ./samples
+
+pub table Status | label: Str {
+  approved       | "Approved"
+  waiting        | "To approve"
+  held           | "To repair"
+}
+
+// One member's letter. `at` is the member's position in the mailing.
+pub data Entry { key id: Int, at: Size, name: Text, letter: Letter, status: Status }
+
+pub type Review {
+  pub readonly entries: List<Entry>,
+  pub readonly groups: List<Group>,
+  pub readonly samples: List<Size>,
+  pub readonly wording_counts: Map<Wording, Int>,
+}
+
+pub fn Review.new(mailing: Mailing) -> Review {
+  // Every passage that any member would get is in a sample.
+  claim every member in mailing.members {
+    every passage in mailing.passages {
+      not passage.goes_to(mailing.mapping, member.cells)
+        or any at in result.samples { result.entries[at].letter.contains(passage.id) }
+    }
+  }
+
+  written = mailing.members.map(member => mailing.letter(member))
+  naming = name_columns(mailing.columns)
+  entries = List.filled_by(written.size, at => entry(mailing.members[at], at, written[at], naming))
+  Review {
+    entries,
+    groups: groups.group(written),
+    samples: samples.pick(written),
+    wording_counts: samples.count_uses(written),
+  }
+}
+
+fn entry(member: Member, at: Size, letter: Letter, naming: [Size]) -> Entry {
+  status: Status = if member.is_approved {
+    :approved
+  } else if letter.is_complete() {
+    :waiting
+  } else {
+    :held
+  }
+
+  Entry { id: member.id, at, name: name_of(member, naming), letter, status }
+}
+
+// A member is called by the first two columns with "name" in their heading, or else by the first.
+fn name_columns(columns: [Text]) -> List<Size> {
+  var found = List<Size>()
+  for at, column in columns {
+    if found.size < 2 and unicode.lower(column).contains("name") { found.push(at) }
+  }
+
+  if found.is_empty() { [0] } else { found }
+}
+
+fn name_of(member: Member, naming: [Size]) -> Text {
+  parts = naming.map(at => "{member.cells.get(at) else ""}").filter(cell => has_ink(cell))
+  if parts.is_empty() { "Row {member.id}" } else { parts.join(" ") }
+}
+
+pub fn Review.count(self, status: Status) -> Int { @entries.count(it => it.status == status) }

@@ -1,0 +1,34 @@
+// The whole mailing at a glance, with an envelope for each letter.
+import ../desk
+import ../rules/reviews { Status }
+
+pub view Tray() {
+  live total = desk.review.entries.size
+
+  <section class="tray" aria-label="All the letters">
+    <div class="summary">
+      <p class="headline">
+        "{@total.with_noun("letter", "letters")}. "
+        <em>"Read {desk.review.samples.size}."</em>
+      </p>
+      <ul class="legend">
+        for status in Status.all {
+          <li>
+            <span class="envelope is-{status.name}"></span>
+            <b>"{desk.review.count(status).with_commas()}"</b>
+            " {status.label.lower_ascii()}"
+          </li>
+        }
+      </ul>
+    </div>
+    // The tables have all of this for a keyboard or a screen reader.
+    <div class="wall" class.few={@total <= 100} class.crowded={@total > 1000} aria-hidden="true">
+      for entry in desk.review.entries {
+        <span
+          class="envelope is-{entry.status.name}"
+          data-tip="{entry.name} · {entry.status.label}"
+        ></span>
+      }
+    </div>
+  </section>
+}
