@@ -1,5 +1,6 @@
 import icons { Icon }
 import widgets/tooltips
+import ./desk
 import ./views/tray { Tray }
 
 view Page() {
@@ -8,6 +9,11 @@ view Page() {
       <h1><Icon name={icons.mail_check}/>"Careful Mail Merge"</h1>
     </header>
     <main>
+      if desk.is_save_unreadable {
+        <p class="alert warning unreadable" role="alert">
+          "The mailing that was saved in this browser couldn’t be read, so this is the example."
+        </p>
+      }
       <Tray/>
     </main>
     <tooltips.Tooltips/>

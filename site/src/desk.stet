@@ -1,6 +1,10 @@
 // The page's state: the mailing on the desk, and what follows from it.
+import storage
 import ./example/renewal
 import ./rules/reviews { Review }
 
-pub var mailing = renewal.mailing()
+live saved = storage.slot("mailing", renewal.mailing())
+
+pub live mailing = @saved.value
 pub live review = Review(@mailing)
+pub live is_save_unreadable = @saved.is_unreadable

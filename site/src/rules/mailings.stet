@@ -1,5 +1,6 @@
 // A mailing is the members, the letter and what has been approved. Only this file can change one,
 // so its claims hold whatever the page does.
+import json { Json }
 import ./conditions { Condition }
 import ./letters { Letter, Passage, Wording, compose }
 import ./mapping { Mapping, Source }
@@ -19,6 +20,40 @@ pub type Mailing {
   claim every member in @members {
     not member.is_approved or is_fit(compose(@passages, @mapping, member.cells), @proofread)
   }
+
+pub data Saved {
+  columns: List<Text>,
+  members: List<Member>,
+  passages: List<Passage>,
+  mapping: Mapping,
+  proofread: List<Wording>,
+}
+
+pub Saved is Json
+
+pub Mailing is StandIn {
+  fn stand_in(self) -> Saved {
+    Saved {
+      columns: @columns,
+      members: @members,
+      passages: @passages,
+      mapping: @mapping,
+      proofread: @proofread,
+    }
+  }
+
+  // A save may have been edited by hand, or made by an older page, so its approvals are checked.
+  fn from_stand_in(take saved: Saved) -> Mailing? {
+    Saved { columns, members, passages, mapping, proofread } = take saved
+    var checked = members
+    for edit member in checked {
+      if not member.is_approved { continue }
+      member.is_approved = is_fit(compose(passages, mapping, member.cells), proofread)
+    }
+
+    Mailing { columns, members: checked, passages, mapping, proofread }
+  }
+}
 
 pub fn is_fit(letter: Letter, proofread: [Wording]) -> Bool {
   letter.is_complete() and letter.paragraphs.all(paragraph => proofread.has(paragraph.wording))

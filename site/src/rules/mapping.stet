@@ -1,4 +1,5 @@
 // Where each blank gets its words, and why it sometimes can't.
+import json { Json }
 import ./templates { Blank }
 
 // A fixed source gives every member the same words, such as this year's deadline.
@@ -34,6 +35,7 @@ pub fn Gap.message(self) -> Text {
 
 // The sources are kept by their blanks' keys.
 pub type Mapping { sources: Map<Text, Source> }
+pub Mapping is Json
 
 // Gives each column a blank of the same name.
 pub fn Mapping.new(columns: [Text]) -> Mapping {

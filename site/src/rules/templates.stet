@@ -13,6 +13,14 @@ pub fn Blank.new(name: Str) -> Blank {
   Blank { name: unicode.trim(name), key: unicode.name_key(name) }
 }
 
+pub Blank is Shown {
+  fn text(self) -> Text { @name }
+}
+
+pub Blank is FromText {
+  fn read(text: Str) -> Blank? { Blank(text) }
+}
+
 pub type Piece =
   | words(Text)
   | blank(Blank)
@@ -24,6 +32,15 @@ pub type Piece =
 pub type Template { pub readonly source: Text, pub readonly pieces: List<Piece> }
 
 pub fn Template.new(source: Str) -> Template { Template { source, pieces: parse(source.trim()) } }
+
+// A template is saved as what was typed.
+pub Template is Shown {
+  fn text(self) -> Text { @source }
+}
+
+pub Template is FromText {
+  fn read(text: Str) -> Template? { Template(text) }
+}
 
 pub fn Template.blanks(self) -> List<Blank> {
   @pieces.filter_map(piece => match piece {
