@@ -1,6 +1,7 @@
 import icons { Icon }
 import widgets/tooltips
 import ./desk
+import ./views/proofread { Proofread }
 import ./views/tray { Tray }
 
 view Page() {
@@ -15,6 +16,7 @@ view Page() {
         </p>
       }
       <Tray/>
+      <Proofread/>
     </main>
     <tooltips.Tooltips/>
   </div>

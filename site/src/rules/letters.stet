@@ -12,13 +12,28 @@ pub data Passage {
   template: Template = Template(""),
 }
 
+pub fn Passage.name(self) -> Text {
+  if has_ink(@title) { @title } else { "Passage {@id}" }
+}
+
 // The way that a piece of a passage came out. Zero takes the plural's words, but is kept apart
 // because "your 0 boats" needs a look of its own.
-pub type Turn = plain | fallback | zero | one | many
+pub table Turn | label: Str {
+  plain        | ""
+  fallback     | "fallback"
+  zero         | "zero"
+  one          | "singular"
+  many         | "plural"
+}
 
 // One way that a passage can read. Letters that share a wording differ there only by what was
 // copied from their cells, so proofreading one of them does for all.
 pub data Wording { passage: Int, turns: List<Turn> }
+
+// Names the turns that set this wording apart, as in "fallback, plural".
+pub fn Wording.label(self) -> Text {
+  Turn.all.filter(turn => turn != :plain and @turns.has(turn)).map(turn => turn.label).join(", ")
+}
 
 pub type Run = words(Text) | filled(Text, Turn) | gap(Gap, Turn)
 
@@ -150,6 +165,8 @@ pub fn Letter.is_complete(self) -> Bool {
 pub fn Letter.contains(self, passage: Int) -> Bool {
   @paragraphs.any(paragraph => paragraph.wording.passage == passage)
 }
+
+pub fn Letter.wordings(self) -> List<Wording> { @paragraphs.map(paragraph => paragraph.wording) }
 
 pub fn Letter.shows(self, wording: Wording) -> Bool {
   @paragraphs.any(paragraph => paragraph.wording == wording)

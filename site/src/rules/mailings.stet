@@ -63,6 +63,8 @@ pub fn Mailing.new(passages: [Passage] = []) -> Mailing { Mailing { passages } }
 
 pub fn Mailing.letter(self, member: Member) -> Letter { compose(@passages, @mapping, member.cells) }
 
+pub fn Mailing.passage(self, id: Int) -> read Passage? { @passages.first_where(it => it.id == id) }
+
 // What every edit has to keep to: nobody gains approval by it, and whoever keeps
 // theirs still gets the very letter that was approved.
 pub spec fn is_careful(before: Mailing, after: Mailing) -> Bool {

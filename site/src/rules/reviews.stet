@@ -3,7 +3,7 @@ import unicode
 import ./cells { has_ink }
 import ./groups { Group }
 import ./letters { Letter, Wording }
-import ./mailings { Mailing, Member }
+import ./mailings { Mailing, Member, is_fit }
 import ./samples
 
 pub table Status | label: Str {
@@ -19,10 +19,14 @@ pub type Review {
   pub readonly entries: List<Entry>,
   pub readonly groups: List<Group>,
   pub readonly samples: List<Size>,
+  pub readonly to_read: List<Size>,
   pub readonly wording_counts: Map<Wording, Int>,
 }
 
 pub fn Review.new(mailing: Mailing) -> Review {
+  claim result.entries.size == mailing.members.size
+  claim every at, member in mailing.members { result.entries[at].letter == mailing.letter(member) }
+
   // Every passage that any member would get is in a sample.
   claim every member in mailing.members {
     every passage in mailing.passages {
@@ -34,12 +38,40 @@ pub fn Review.new(mailing: Mailing) -> Review {
   written = mailing.members.map(member => mailing.letter(member))
   naming = name_columns(mailing.columns)
   entries = List.filled_by(written.size, at => entry(mailing.members[at], at, written[at], naming))
+
+  picked = samples.in_reading_order(written)
+  prove every letter in written {
+    every paragraph in letter.paragraphs {
+      any at in picked { entries[at].letter.contains(paragraph.wording.passage) }
+    }
+  }
+
+  to_read = still_to_read(entries, picked, mailing.proofread)
   Review {
     entries,
     groups: groups.group(written),
-    samples: samples.pick(written),
+    samples: picked,
+    to_read,
     wording_counts: samples.count_uses(written),
   }
+}
+
+// The letters that someone still has to approve, for every complete letter to be approved.
+fn still_to_read(entries: [Entry], picked: [Size], proofread: [Wording]) -> List<Size> {
+  var seen = Set.of(proofread), to_read = List<Size>()
+  for at in picked {
+    if entries[at].status != :waiting { continue }
+    seen_before = seen.size
+    for paragraph in entries[at].letter.paragraphs { seen.add(paragraph.wording) }
+    if seen.size > seen_before { to_read.push(at) }
+  }
+
+  // A letter can change and have no new wording, as when it loses a passage or is repaired.
+  if to_read.is_empty() and entries.find_where(it => it.status == :waiting) is some(at) {
+    to_read.push(at)
+  }
+
+  to_read
 }
 
 fn entry(member: Member, at: Size, letter: Letter, naming: [Size]) -> Entry {
@@ -70,3 +102,9 @@ fn name_of(member: Member, naming: [Size]) -> Text {
 }
 
 pub fn Review.count(self, status: Status) -> Int { @entries.count(it => it.status == status) }
+
+// How many waiting letters would be approved along with this one, counting itself.
+pub fn Review.cleared_by(self, sample: Letter, proofread: [Wording]) -> Int {
+  wordings = sample.wordings() + proofread
+  @entries.count(it => it.status == :waiting and is_fit(it.letter, wordings))
+}

@@ -18,7 +18,7 @@ pub spec fn none_is_idle(letters: [Letter], samples: [Size]) -> Bool {
   }
 }
 
-// Returns the samples' positions, in the order to read them.
+// Returns the samples' positions.
 pub fn pick(letters: [Letter]) -> List<Size> {
   claim every letter in letters { is_covered(letter, letters, result) }
   claim none_is_idle(letters, result)
@@ -39,6 +39,18 @@ pub fn pick(letters: [Letter]) -> List<Size> {
   cover(letters, counts, edit samples, only_complete: true)
   cover(letters, counts, edit samples, only_complete: false)
   samples
+}
+
+// The same samples, starting with the one that does for the most letters.
+pub fn in_reading_order(letters: [Letter]) -> List<Size> {
+  claim every at in result { at < letters.size }
+  claim every letter in letters { is_covered(letter, letters, result) }
+
+  pick(letters).sorted_by(at => (not letters[at].is_complete(), -reach(letters[at], letters)))
+}
+
+fn reach(sample: Letter, letters: [Letter]) -> Size {
+  letters.count(letter => letter.paragraphs.all(paragraph => sample.shows(paragraph.wording)))
 }
 
 // Keeps adding the letter with the most to show, until none has anything left.

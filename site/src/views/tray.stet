@@ -1,6 +1,16 @@
 // The whole mailing at a glance, with an envelope for each letter.
 import ../desk
-import ../rules/reviews { Status }
+import ../rules/reviews { Review, Status }
+
+fn advice(review: Review) -> Text {
+  (unread, held) = (review.to_read.size, review.count(:held))
+  if unread > 0 {
+    return if review.count(:approved) > 0 { "Read {unread} more." } else { "Read {unread}." }
+  }
+
+  if held > 0 { return "Repair {held.with_commas()}." }
+  if review.entries.is_empty() { "So far." } else { "All ready." }
+}
 
 pub view Tray() {
   live total = desk.review.entries.size
@@ -9,7 +19,7 @@ pub view Tray() {
     <div class="summary">
       <p class="headline">
         "{@total.with_noun("letter", "letters")}. "
-        <em>"Read {desk.review.samples.size}."</em>
+        <em>{advice(desk.review)}</em>
       </p>
       <ul class="legend">
         for status in Status.all {
