@@ -40,3 +40,15 @@ mark { padding: 0.05em 0.12em; border-radius: 3px; background: #e3ecfa; color: #
 mark.turn-fallback { background: #fbe7b2 }
 mark:is(.turn-zero, .turn-one, .turn-many) { background: #dcefd9 }
 mark.gap { padding-inline: 0.4em; outline: 1px dashed; background: #fdeae7; color: #a52a1f; font: 0.8em var(--font-sans) }
+
+[role=tablist] { overflow-x: auto }
+[role=tab] { gap: 0.45rem; font-size: 1rem }
+[role=tabpanel] { padding: 0; margin: 0 }
+
+.step { display: grid; grid-template-columns: minmax(0, 1fr); gap: 0.75rem; align-content: start }
+.step > header { display: flex; flex-wrap: wrap; align-items: center; gap: 0.5rem }
+.step > header > :first-child { margin-inline-end: auto }
+
+dialog.roomy { width: min(58rem, 100% - 1.5rem); max-width: none }
+.status-held { color: var(--held) }
+.status-waiting { color: var(--muted-foreground) }

@@ -1,6 +1,9 @@
 import icons { Icon }
+import widgets/tabs
 import widgets/tooltips
+import ./attention { Step }
 import ./desk
+import ./views/members { Members }
 import ./views/proofread { Proofread }
 import ./views/tray { Tray }
 
@@ -16,8 +19,32 @@ view Page() {
         </p>
       }
       <Tray/>
-      <Proofread/>
+      <Steps/>
     </main>
     <tooltips.Tooltips/>
   </div>
+}
+
+view Steps() {
+  <tabs.Tabs
+    id="steps"
+    aria-label="Steps"
+    items={Step.all}
+    selected={attention.step}
+    on.select={attention.go_to(value)}
+  >
+    view label(step) {
+      match step {
+        :members => <Icon name={icons.users}/>
+        :proofread => <Icon name={icons.glasses}/>
+      }
+      <span>{step.label}</span>
+    }
+  </tabs.Tabs>
+  <tabs.Panel id="steps">
+    match attention.step {
+      :members => <Members/>
+      :proofread => <Proofread/>
+    }
+  </tabs.Panel>
 }

@@ -33,3 +33,5 @@ pub fn open_with(mailing: Mailing) -> BrowserTab {
 
 // The numbers of letters that are approved, waiting and held.
 pub fn tally(tab: BrowserTab) -> Text { tab.texts(css(".legend b")).join(" ") }
+
+pub fn go_to(tab: BrowserTab, step: Str) { tab.click(css("[role=tab] span", text: step)) }

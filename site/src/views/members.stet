@@ -1,0 +1,97 @@
+// The member table.
+import browser
+import fields
+import icons { Icon }
+import extra/data_table { Column, DataTable }
+import widgets/dialog
+import ../attention
+import ../desk
+import ../rules/reviews { Entry, Status }
+import ../rules/rosters { Roster }
+import ./paste { PasteForm }
+
+// The pasted columns aren't fields, so the table searches `all_cells` in their place.
+pub data Row { id: Int, name: Text, status: Status, cells: List<Text>, all_cells: Text }
+pub Row is fields.Fields
+
+pub view Members() {
+  var is_pasting = false
+
+  if desk.mailing.members.is_empty() {
+    <div class="card"><PasteForm on.done={attention.start_over()}/></div>
+  } else {
+    <section class="step">
+      <header>
+        <h2>{desk.mailing.members.size.with_noun("member", "members")}</h2>
+        <button class="ghost" on.click={download()}>
+          <Icon name={icons.download}/>"Download as CSV"
+        </button>
+        <button class="primary" on.click={@is_pasting = true}>
+          <Icon name={icons.clipboard_paste}/>"Paste a new table"
+        </button>
+      </header>
+      <MemberTable key={desk.mailing.columns.join("|")}/>
+    </section>
+  }
+  if @is_pasting {
+    <dialog.AlertDialog class="roomy" aria-label="New table" on.close={@is_pasting = false}>
+      <PasteForm
+        on.done={
+          @is_pasting = false
+          attention.start_over()
+        }
+      >
+        <button type="button" class="ghost" on.click={@is_pasting = false}>"Cancel"</button>
+        <small class="muted">"Your letter is kept, and proofreading starts over."</small>
+      </PasteForm>
+    </dialog.AlertDialog>
+  }
+}
+
+fn download() {
+  roster = Roster { columns: desk.mailing.columns, rows: desk.mailing.members.map(it => it.cells) }
+  Files.download(File([roster.to_csv()], "members.csv"))
+}
+
+fn columns_for(names: [Text]) -> List<Column> {
+  statuses = Status.all.map(it => data_table.FilterOption { value: it.name, label: it.label })
+  var columns: List<Column> = [
+    data_table.column("id", "Row", also_shows: ["all_cells"]),
+    data_table.column("status", "Status", options: statuses),
+  ]
+  for at, name in names {
+    columns.push(data_table.column("{at}", name, has_data: false))
+  }
+
+  columns
+}
+
+fn row_of(entry: Entry, cells: [Text]) -> Row {
+  Row { id: entry.id, name: entry.name, status: entry.status, cells, all_cells: cells.join(" ") }
+}
+
+view MemberTable() {
+  live rows = desk.review.entries.map(it => row_of(it, desk.mailing.members[it.at].cells))
+  live columns = columns_for(desk.mailing.columns)
+  live table = data_table.table(@rows, row => "{row.id}", @columns)
+
+  <div class="card stack">
+    <DataTable table={@table} label="Members" cards={false}>
+      view cell(row, field) {
+        if field == "status" {
+          <button
+            class="link status-{row.status.name}"
+            aria-label="{row.status.label}: letter to {row.name}"
+            on.click={attention.read_letter(row.id)}
+          >
+            {row.status.label}
+          </button>
+        } else if field.to_int() is some(at) {
+          "{row.cells.get(at) else ""}"
+        } else {
+          "{@table.cell_text(row, field)}"
+        }
+      }
+    </DataTable>
+  </div>
+}
