@@ -3,6 +3,7 @@ import widgets/tabs
 import widgets/tooltips
 import ./attention { Step }
 import ./desk
+import ./views/letter { LetterStep }
 import ./views/members { Members }
 import ./views/proofread { Proofread }
 import ./views/tray { Tray }
@@ -36,6 +37,7 @@ view Steps() {
     view label(step) {
       match step {
         :members => <Icon name={icons.users}/>
+        :letter => <Icon name={icons.pen_line}/>
         :proofread => <Icon name={icons.glasses}/>
       }
       <span>{step.label}</span>
@@ -44,6 +46,7 @@ view Steps() {
   <tabs.Panel id="steps">
     match attention.step {
       :members => <Members/>
+      :letter => <LetterStep/>
       :proofread => <Proofread/>
     }
   </tabs.Panel>

@@ -4,10 +4,12 @@ import ./rules/reviews { Entry }
 
 pub table Step | label: Str {
   members      | "Members"
+  letter       | "Letter"
   proofread    | "Proofread"
 }
 
 pub var step = if desk.mailing.members.is_empty() { Step.members } else { Step.proofread }
+pub var open_passage: Int? = none
 var chosen_member: Int? = none
 
 // The letter to proofread is the one that was chosen, or else the next that needs reading.
@@ -18,11 +20,23 @@ pub live open_letter: Entry? = if desk.review.entries.first_where(it => it.id ==
   (desk.review.to_read + desk.review.samples).first().map(at => desk.review.entries[at])
 }
 
-pub fn go_to(next: Step) { @step = next }
+// Proofreading picks up at whatever needs reading by the time the person comes back to it.
+pub fn go_to(next: Step) {
+  @step = next
+  @chosen_member = none
+}
 
 pub fn read_letter(member: Int) {
   @chosen_member = member
   @step = :proofread
 }
 
-pub fn start_over() { @chosen_member = none }
+pub fn write_passage(id: Int) {
+  @open_passage = id
+  @step = :letter
+  Window.focus("words")
+}
+
+pub fn close_passage() {
+  if @open_passage.take() is some(id) { Window.focus("passage-{id}") }
+}

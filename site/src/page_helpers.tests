@@ -35,3 +35,11 @@ pub fn open_with(mailing: Mailing) -> BrowserTab {
 pub fn tally(tab: BrowserTab) -> Text { tab.texts(css(".legend b")).join(" ") }
 
 pub fn go_to(tab: BrowserTab, step: Str) { tab.click(css("[role=tab] span", text: step)) }
+
+// Opens one of the approved club's passages for editing.
+pub fn open_passage(title: Str) -> BrowserTab {
+  tab = open_with(approved_club())
+  go_to(tab, "Letter")
+  tab.click("Edit {title}")
+  tab
+}

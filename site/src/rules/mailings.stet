@@ -146,8 +146,8 @@ pub fn Mailing.rename_passage(edit self, at: Size, title: Str) {
   @revise(passages, copy @mapping, [])
 }
 
-// Adds an empty passage, which is in nobody's letter yet, and returns its id.
-pub fn Mailing.add_passage(edit self, at: Size) -> Int {
+// Adds an empty passage, which is in nobody's letter yet.
+pub fn Mailing.add_passage(edit self, at: Size) {
   require at <= @passages.size
   claim is_careful(old self, self)
 
@@ -155,7 +155,6 @@ pub fn Mailing.add_passage(edit self, at: Size) -> Int {
   var passages = @passages
   passages.insert(at, Passage { id })
   @revise(passages, copy @mapping, [])
-  id
 }
 
 pub fn Mailing.remove_passage(edit self, at: Size) {

@@ -55,7 +55,8 @@ test "an edit that changes nothing withdraws nothing" {
 
 test "adding an empty passage or renaming one withdraws nothing" {
   var mailing = approved_club()
-  expect mailing.add_passage(1) == 4
+  mailing.add_passage(1)
+  expect mailing.passages.map(it => it.id) == [1, 4, 2, 3]
   mailing.rename_passage(0, "Greeting")
   expect approved(mailing) == ["Ada", "Bo", "Cy", "Di"]
 }

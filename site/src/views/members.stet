@@ -18,7 +18,7 @@ pub view Members() {
   var is_pasting = false
 
   if desk.mailing.members.is_empty() {
-    <div class="card"><PasteForm on.done={attention.start_over()}/></div>
+    <div class="card"><PasteForm/></div>
   } else {
     <section class="step">
       <header>
@@ -35,12 +35,7 @@ pub view Members() {
   }
   if @is_pasting {
     <dialog.AlertDialog class="roomy" aria-label="New table" on.close={@is_pasting = false}>
-      <PasteForm
-        on.done={
-          @is_pasting = false
-          attention.start_over()
-        }
-      >
+      <PasteForm on.done={@is_pasting = false}>
         <button type="button" class="ghost" on.click={@is_pasting = false}>"Cancel"</button>
         <small class="muted">"Your letter is kept, and proofreading starts over."</small>
       </PasteForm>

@@ -21,6 +21,7 @@ ol { display: grid; gap: 0.25rem; margin: 0; padding: 0; list-style: none }
 
 .note { flex: 0 0 12.5rem; padding-inline-start: 0.7rem; border-inline-start: 3px solid #dfe5ef; font-size: 0.8rem; line-height: 1.3 }
 .note.unread { border-color: #d9a93c }
+.note button { gap: 0.3rem; font-size: inherit; font-weight: 600; text-decoration: none }
 .note small { display: block; font-size: 0.74rem; color: #6b645a }
 
 .stamp {

@@ -91,7 +91,13 @@ view Note(wording: Wording) {
   live count = desk.review.wording_counts.get(wording) else 0
 
   <aside class="note" class.unread={not is_read(wording)}>
-    <b>{@name}</b>
+    <button
+      class="link"
+      aria-label="Edit {@name}"
+      on.click={attention.write_passage(wording.passage)}
+    >
+      {@name}<Icon name={icons.pencil}/>
+    </button>
     if @count * rare_one_in <= desk.review.entries.size {
       " " <span class="badge danger">"rare"</span>
     }

@@ -19,3 +19,5 @@
   white-space: pre-wrap;
   overflow-wrap: anywhere;
 }
+
+.current { margin-inline-start: -0.8rem; padding-inline-start: calc(0.8rem - 3px); border-inline-start: 3px solid #24477f }

@@ -1,10 +1,17 @@
 // A letter on screen, with what was filled in marked.
 import ../rules/letters { Letter, Paragraph }
 
-pub view Sheet(letter: Letter, note: view(Paragraph), children: view(), ...article) {
+// `current` is the id of a passage to point out.
+pub view Sheet(
+  letter: Letter,
+  current: Int? = none,
+  note: view(Paragraph),
+  children: view(),
+  ...article,
+) {
   <article class="sheet light" ...>
     for paragraph in letter.paragraphs key paragraph.wording.passage {
-      <div class="paragraph">
+      <div class="paragraph" class.current={paragraph.wording.passage == current}>
         <Prose paragraph={paragraph}/>
         note(paragraph)
       </div>

@@ -1,0 +1,88 @@
+// One passage in the list, which opens for editing.
+import icons { Icon }
+import ../attention
+import ../desk
+import ../rules/letters { Passage }
+import ../rules/templates { Template }
+
+pub view PassageCard(passage: Passage) {
+  live recipients = desk.review.entries.count(it => it.letter.contains(passage.id))
+
+  if attention.open_passage == passage.id {
+    <Editor passage={passage} recipients={@recipients}/>
+  } else {
+    <button
+      class="plain closed"
+      id="passage-{passage.id}"
+      aria-label="Edit {passage.name()}"
+      on.click={attention.write_passage(passage.id)}
+    >
+      <span class="heading">
+        <b>{passage.name()}</b>
+        <small class="who">{passage.condition.summary()}</small>
+        <Reach count={@recipients}/>
+      </span>
+      <Draft template={passage.template}/>
+    </button>
+  }
+}
+
+view Reach(count: Int) {
+  <span class="badge reach" class.warning={count == 0}>{count.with_noun("letter", "letters")}</span>
+}
+
+view Draft(template: Template) {
+  <span class="draft" dir="auto">
+    for at, piece in template.pieces key at {
+      match piece {
+        :words(text) => "{text}"
+        :blank(blank) => <mark>{blank.name}</mark>
+        :fallback(blank, words) => <mark class="turn-fallback">"{blank.name} | {words}"</mark>
+        :plural(blank, one, many) => <mark class="turn-many">"{blank.name}: {one} / {many}"</mark>
+        :slip(text) => <mark class="gap">{text}</mark>
+      }
+    }
+  </span>
+}
+
+view Editor(passage: Passage, recipients: Int) {
+  live at_stake =
+    desk.review.entries.count(it => it.status == :approved and it.letter.contains(passage.id))
+
+  fn rename(title: Text) {
+    desk.change_passage(passage.id, (it, at) => it.rename_passage(at, title))
+  }
+
+  fn remove() {
+    desk.change_passage(passage.id, (it, at) => it.remove_passage(at))
+    attention.close_passage()
+  }
+
+  <div class="editor">
+    <div class="heading">
+      <input
+        class="title"
+        aria-label="Title"
+        placeholder="A title, just for you"
+        value={passage.title}
+        on.input={rename(value)}
+      />
+      <Reach count={recipients}/>
+    </div>
+    <textarea
+      id="words"
+      aria-label="Words"
+      value={passage.template.source}
+      on.input={desk.reword(passage.id, value)}
+    ></textarea>
+    <footer>
+      <small class="stake">
+        if @at_stake > 0 {
+          "Editing this withdraws approval from {@at_stake.with_noun("letter", "letters")}."
+        }
+      </small>
+      <button class="ghost small" on.click={remove()}><Icon name={icons.trash_2}/>"Delete"</button>
+      <button class="small" on.click={attention.close_passage()}>"Done"</button>
+    </footer>
+  </div>
+}
