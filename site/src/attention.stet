@@ -38,5 +38,6 @@ pub fn write_passage(id: Int) {
 }
 
 pub fn close_passage() {
-  if @open_passage.take() is some(id) { Window.focus("passage-{id}") }
+  id = @open_passage.take() else return
+  Window.focus(if desk.mailing.passage(id) is none { "add-passage" } else { "passage-{id}" })
 }

@@ -11,7 +11,7 @@ pub view LetterStep() {
     <section class="step">
       <header>
         <h2>"Passages"</h2>
-        <button class="primary" on.click={add_passage()}>
+        <button id="add-passage" class="primary" on.click={add_passage()}>
           <Icon name={icons.plus}/>"Add a passage"
         </button>
       </header>

@@ -8,3 +8,4 @@
 .title { flex: 1; width: 8rem; font-weight: 600 }
 .draft { font: 1rem/1.5 var(--font-heading); white-space: pre-wrap; overflow-wrap: anywhere }
 .stake { margin-inline-end: auto; color: var(--held) }
+.audience { justify-self: start; height: auto; white-space: normal; text-align: start }

@@ -4,6 +4,7 @@ import ../attention
 import ../desk
 import ../rules/letters { Passage }
 import ../rules/templates { Template }
+import ./condition_dialog { ConditionDialog }
 
 pub view PassageCard(passage: Passage) {
   live recipients = desk.review.entries.count(it => it.letter.contains(passage.id))
@@ -46,6 +47,7 @@ view Draft(template: Template) {
 }
 
 view Editor(passage: Passage, recipients: Int) {
+  var is_choosing = false
   live at_stake =
     desk.review.entries.count(it => it.status == :approved and it.letter.contains(passage.id))
 
@@ -69,6 +71,12 @@ view Editor(passage: Passage, recipients: Int) {
       />
       <Reach count={recipients}/>
     </div>
+    <button class="audience" data-tip="Choose who gets this passage" on.click={@is_choosing = true}>
+      <Icon name={icons.users}/>{passage.condition.summary()}<Icon name={icons.chevron_down}/>
+    </button>
+    if @is_choosing {
+      <ConditionDialog passage={passage} on.close={@is_choosing = false}/>
+    }
     <textarea
       id="words"
       aria-label="Words"
