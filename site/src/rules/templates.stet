@@ -94,3 +94,12 @@ fn parse_blank(text: Str) -> Piece? {
 fn inked(words: Str) -> Text? {
   if has_ink(words) { unicode.trim(words) } else { none }
 }
+
+// If the caret is in the name of a blank that isn't closed yet, returns the name so far.
+pub fn blank_being_typed(source: Str, caret: Int) -> Text? {
+  typed = try (try source.slice(0, caret)).cut_last('{').1
+  if typed.find_in(ascii_set("}|:\n")) is not none { return none }
+  rest = source[caret..]
+  if rest.find_in(blank_enders) is some(end) and rest[end] == '}' { return none }
+  typed
+}

@@ -34,3 +34,9 @@ test "no brace ever passes as ordinary words" (picks: List<u8>) {
     if piece is :words(text) { expect not text.has('{') and not text.has('}') }
   }
 }
+
+test "only an unclosed blank is being typed" {
+  expect blank_being_typed(`Hi {First n, {Last}`, 11) == "First n"
+  expect blank_being_typed(each(`Hi {First name}`, `Hi {A} there`, `Hi {A | friend`, "short"), 11)
+    is none
+}

@@ -5,6 +5,7 @@ import ../desk
 import ../rules/letters { Passage }
 import ../rules/templates { Template }
 import ./condition_dialog { ConditionDialog }
+import ./words_field { WordsField }
 
 pub view PassageCard(passage: Passage) {
   live recipients = desk.review.entries.count(it => it.letter.contains(passage.id))
@@ -77,12 +78,7 @@ view Editor(passage: Passage, recipients: Int) {
     if @is_choosing {
       <ConditionDialog passage={passage} on.close={@is_choosing = false}/>
     }
-    <textarea
-      id="words"
-      aria-label="Words"
-      value={passage.template.source}
-      on.input={desk.reword(passage.id, value)}
-    ></textarea>
+    <WordsField template={passage.template} on.reword={desk.reword(passage.id, value)}/>
     <footer>
       <small class="stake">
         if @at_stake > 0 {
