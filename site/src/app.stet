@@ -3,6 +3,8 @@ import widgets/tabs
 import widgets/tooltips
 import ./attention { Step }
 import ./desk
+import ./rules/blanks
+import ./views/blanks_step { BlanksStep }
 import ./views/letter { LetterStep }
 import ./views/members { Members }
 import ./views/proofread { Proofread }
@@ -26,6 +28,14 @@ view Page() {
   </div>
 }
 
+fn jobs_in(step: Step) -> Int {
+  match step {
+    :blanks => blanks.unmapped(desk.mailing).size
+    :proofread => desk.review.to_read.size
+    else => 0
+  }
+}
+
 view Steps() {
   <tabs.Tabs
     id="steps"
@@ -38,15 +48,18 @@ view Steps() {
       match step {
         :members => <Icon name={icons.users}/>
         :letter => <Icon name={icons.pen_line}/>
+        :blanks => <Icon name={icons.braces}/>
         :proofread => <Icon name={icons.glasses}/>
       }
       <span>{step.label}</span>
+      if jobs_in(step) > 0 { <b class="badge warning">{jobs_in(step).with_commas()}</b> }
     }
   </tabs.Tabs>
   <tabs.Panel id="steps">
     match attention.step {
       :members => <Members/>
       :letter => <LetterStep/>
+      :blanks => <BlanksStep/>
       :proofread => <Proofread/>
     }
   </tabs.Panel>

@@ -5,6 +5,7 @@ import ./rules/reviews { Entry }
 pub table Step | label: Str {
   members      | "Members"
   letter       | "Letter"
+  blanks       | "Blanks"
   proofread    | "Proofread"
 }
 

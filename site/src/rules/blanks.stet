@@ -23,3 +23,7 @@ fn without_repeats(blanks: [Blank]) -> List<Blank> {
 
   found
 }
+
+pub fn unmapped(mailing: Mailing) -> List<Blank> {
+  in_use(mailing).filter(blank => mailing.mapping.source(blank) is none)
+}
