@@ -5,6 +5,7 @@ import ./attention { Step }
 import ./desk
 import ./rules/blanks
 import ./views/blanks_step { BlanksStep }
+import ./views/groups_step { GroupsStep }
 import ./views/letter { LetterStep }
 import ./views/members { Members }
 import ./views/proofread { Proofread }
@@ -49,6 +50,7 @@ view Steps() {
         :members => <Icon name={icons.users}/>
         :letter => <Icon name={icons.pen_line}/>
         :blanks => <Icon name={icons.braces}/>
+        :groups => <Icon name={icons.layers}/>
         :proofread => <Icon name={icons.glasses}/>
       }
       <span>{step.label}</span>
@@ -60,6 +62,7 @@ view Steps() {
       :members => <Members/>
       :letter => <LetterStep/>
       :blanks => <BlanksStep/>
+      :groups => <GroupsStep/>
       :proofread => <Proofread/>
     }
   </tabs.Panel>

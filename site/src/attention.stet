@@ -6,6 +6,7 @@ pub table Step | label: Str {
   members      | "Members"
   letter       | "Letter"
   blanks       | "Blanks"
+  groups       | "Groups"
   proofread    | "Proofread"
 }
 

@@ -1,6 +1,10 @@
 // The whole mailing at a glance, with an envelope for each letter.
+import ../attention
 import ../desk
 import ../rules/reviews { Review, Status }
+
+// A change of color takes this long to cross the wall.
+const sweep_ms = 500
 
 fn advice(review: Review) -> Text {
   (unread, held) = (review.to_read.size, review.count(:held))
@@ -14,6 +18,7 @@ fn advice(review: Review) -> Text {
 
 pub view Tray() {
   live total = desk.review.entries.size
+  live spotlit = if attention.step == :letter { attention.open_passage } else { none }
 
   <section class="tray" aria-label="All the letters">
     <div class="summary">
@@ -36,6 +41,9 @@ pub view Tray() {
       for entry in desk.review.entries {
         <span
           class="envelope is-{entry.status.name}"
+          class.dimmed={@spotlit is some(passage) and not entry.letter.contains(passage)}
+          style.transition-delay="{sweep_ms * entry.at / @total}ms, 0s"
+          on.click={attention.read_letter(entry.id)}
           data-tip="{entry.name} · {entry.status.label}"
         ></span>
       }
