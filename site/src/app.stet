@@ -9,6 +9,8 @@ import ./views/groups_step { GroupsStep }
 import ./views/letter { LetterStep }
 import ./views/members { Members }
 import ./views/proofread { Proofread }
+import ./views/repair { Repair }
+import ./views/row_dialog { RowDialog }
 import ./views/tray { Tray }
 
 view Page() {
@@ -25,6 +27,10 @@ view Page() {
       <Tray/>
       <Steps/>
     </main>
+    if desk.mailing.members.first_where(it => it.id == attention.open_row) is some(member) {
+      // The key starts the form over if another tab changes the row meanwhile.
+      <RowDialog member={member} key={member.cells.join("\t")} on.close={attention.edit_row(none)}/>
+    }
     <tooltips.Tooltips/>
   </div>
 }
@@ -33,6 +39,7 @@ fn jobs_in(step: Step) -> Int {
   match step {
     :blanks => blanks.unmapped(desk.mailing).size
     :proofread => desk.review.to_read.size
+    :repair => desk.review.count(:held)
     else => 0
   }
 }
@@ -52,6 +59,7 @@ view Steps() {
         :blanks => <Icon name={icons.braces}/>
         :groups => <Icon name={icons.layers}/>
         :proofread => <Icon name={icons.glasses}/>
+        :repair => <Icon name={icons.wrench}/>
       }
       <span>{step.label}</span>
       if jobs_in(step) > 0 { <b class="badge warning">{jobs_in(step).with_commas()}</b> }
@@ -64,6 +72,7 @@ view Steps() {
       :blanks => <BlanksStep/>
       :groups => <GroupsStep/>
       :proofread => <Proofread/>
+      :repair => <Repair/>
     }
   </tabs.Panel>
 }

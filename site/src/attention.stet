@@ -8,10 +8,12 @@ pub table Step | label: Str {
   blanks       | "Blanks"
   groups       | "Groups"
   proofread    | "Proofread"
+  repair       | "Repair"
 }
 
 pub var step = if desk.mailing.members.is_empty() { Step.members } else { Step.proofread }
 pub var open_passage: Int? = none
+pub var open_row: Int? = none
 var chosen_member: Int? = none
 
 // The letter to proofread is the one that was chosen, or else the next that needs reading.
@@ -43,3 +45,5 @@ pub fn close_passage() {
   id = @open_passage.take() else return
   Window.focus(if desk.mailing.passage(id) is none { "add-passage" } else { "passage-{id}" })
 }
+
+pub fn edit_row(member: Int?) { @open_row = member }

@@ -25,3 +25,9 @@ pub fn reword(id: Int, source: Text) {
     (it, at) => it.edit_passage(at, Template(source), copy it.passages[at].condition),
   )
 }
+
+// The closure is given the member's position.
+pub fn change_member(id: Int, make_change: pure fn(edit Mailing, Size)) {
+  at = @mailing.members.find_where(member => member.id == id) else return
+  change(it => make_change(edit it, at))
+}

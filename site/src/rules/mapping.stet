@@ -15,7 +15,7 @@ pub type Gap =
   | slip(Text)
 
 // The blank whose words are at fault, if the fault isn't in how the passage is written.
-pub fn Gap.blank(self) -> Blank? {
+fn Gap.blank(self) -> Blank? {
   match self {
     :empty(blank) | :spreadsheet_error(blank) | :not_a_number(blank) | :unmapped(blank) => blank
     :unfinished_rule(_) | :slip(_) => none
@@ -55,6 +55,11 @@ pub fn Mapping.value(self, blank: Blank, cells: [Text]) -> Text? {
     :column(position) => try cells.get(position)
     :fixed(words) => words
   }
+}
+
+// The column whose cell could be changed to close a gap.
+pub fn Mapping.column_behind(self, gap: Gap) -> Size? {
+  if @source(try gap.blank()) is some(:column(position)) { position } else { none }
 }
 
 // The mapping for a new table. Choices follow their columns by name, wherever those have moved, and

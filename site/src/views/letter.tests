@@ -23,7 +23,7 @@ test "editing a passage withdraws as many approvals as it warned of" {
   expect tab.texts(css(".stake")) == ["Editing this withdraws approval from 2 letters."]
   tab.type("Words", "Mind your boat.")
   go_to(tab, "Members")
-  expect tab.texts(css("tbody button"))
+  expect tab.texts(css("tbody button.link"))
     == ["Approved", "To approve", "To approve", "Approved", "To repair"]
 }
 

@@ -58,6 +58,7 @@ fn columns_for(names: [Text]) -> List<Column> {
     columns.push(data_table.column("{at}", name, has_data: false))
   }
 
+  columns.push(data_table.actions_column("Edit"))
   columns
 }
 
@@ -80,6 +81,14 @@ view MemberTable() {
             on.click={attention.read_letter(row.id)}
           >
             {row.status.label}
+          </button>
+        } else if field == "actions" {
+          <button
+            class="ghost icon small"
+            aria-label="Edit row {row.id}"
+            on.click={attention.edit_row(row.id)}
+          >
+            <Icon name={icons.pencil}/>
           </button>
         } else if field.to_int() is some(at) {
           "{row.cells.get(at) else ""}"

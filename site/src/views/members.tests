@@ -16,7 +16,7 @@ test "a pasted table replaces the members, and their approvals" {
   expect tab.texts(css(".reading")) == ["2 members, with Role, Boats, Name, Age."]
   tab.click("Use this table")
   expect tally(tab) == "0 1 1"
-  expect tab.texts(css("tbody td")).join("|") == "1|To approve||1|Eve|9|2|To repair|cox|x|Flo|70"
+  expect tab.texts(css("tbody td")).join("|") == "1|To approve||1|Eve|9||2|To repair|cox|x|Flo|70|"
 
   tab.click("To approve: letter to Eve")
   expect tab.texts(css(".prose")) == ["Dear Eve,", "You have a rack."]
@@ -41,7 +41,7 @@ test "a file can be dropped, if it's text" {
   tab.drop_files("Member table", ["club.csv"])
   expect tab.texts(css(".reading")) == ["1 member, with Name."]
   tab.click("Use this table")
-  expect tab.texts(css("tbody td")) == ["1", "To repair", "Eve"]
+  expect tab.texts(css("tbody td")) == ["1", "To repair", "Eve", ""]
 }
 
 test "the table can be downloaded" {

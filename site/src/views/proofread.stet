@@ -129,6 +129,11 @@ view Decision(entry: Entry) {
         :approved => "Approved. There’s more to read."
       }
     </p>
+    if entry.status == :held {
+      <button on.click={attention.edit_row(entry.id)}>
+        <Icon name={icons.wrench}/>"Repair this row"
+      </button>
+    }
     <button class="primary" disabled={entry.status != :waiting} on.click={approve()}>
       <Icon name={icons.stamp}/>"Approve"
     </button>

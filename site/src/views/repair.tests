@@ -1,0 +1,61 @@
+import test_tabs { BrowserTab, css }
+import ../page_helpers { approved_club, go_to, open_passage, open_with, tally }
+
+with test_tabs
+
+fn open_fifth_row() -> BrowserTab {
+  tab = open_with(approved_club())
+  go_to(tab, "Repair")
+  expect tab.texts(css("tbody td")) == ["Row 5", "Name is empty", "5", "Repair"]
+  tab.click("Repair row 5")
+  tab
+}
+
+test "a repaired row leaves the list, and waits for approval" {
+  tab = open_fifth_row()
+  expect tab.is_focused(css(".faulty input"))
+  tab.type("Name", " Eve ")
+  expect tab.texts(css(".prose")) == ["Dear Eve,", "You have 3 racks."]
+  tab.press("enter")
+  expect tab.is_visible("There’s nothing to repair.") and tally(tab) == "4 1 0"
+
+  go_to(tab, "Proofread")
+  expect tab.texts(css(".reader h2")) == ["Eve Row 5"]
+  tab.click("Approve")
+  expect tab.texts(css(".headline")) == ["5 letters. All ready."]
+}
+
+test "spaces don't repair a row, and a canceled repair is forgotten" {
+  tab = open_fifth_row()
+  tab.type("Name", "Eve")
+  tab.click("Cancel")
+  tab.click("Repair row 5")
+  expect tab.value("Name") == ""
+  tab.type("Name", "  ")
+  tab.click("Save")
+  expect tally(tab) == "4 0 1"
+}
+
+test "rows keep their numbers when another is removed" {
+  tab = open_with(approved_club())
+  go_to(tab, "Members")
+  tab.click("Edit row 1")
+  tab.click("Remove from the list")
+  tab.click("Edit row 2")
+  tab.type(css(".cells label:nth-of-type(2) input"), "lots")
+  tab.click("Save")
+  go_to(tab, "Repair")
+  expect tab.texts(css("tbody td"))[..3] == ["Bo", "Boats isn’t a number", "2"]
+  expect tally(tab) == "2 0 2"
+}
+
+test "a fault in the letter itself leads to where it can be mended" {
+  tab = open_passage("Thanks")
+  tab.type("Words", `{Job} oops}`)
+  go_to(tab, "Repair")
+  tab.click("Choose one")
+  expect tab.is_visible("Source of Job")
+  go_to(tab, "Repair")
+  tab.click("Edit the passage")
+  expect tab.is_focused("Words")
+}

@@ -1,0 +1,65 @@
+// Edits one member's cells, beside the letter that they would make.
+import unicode
+import widgets/dialog
+import ../desk
+import ../rules/letters { compose }
+import ../rules/mailings { Member }
+import ./sheet { Sheet }
+
+pub view RowDialog(member: Member, on.close) {
+  var typed = List.filled_by(desk.mailing.columns.size, at => "{member.cells.get(at) else ""}")
+  live cells = @typed.map(cell => "{unicode.trim(cell)}")
+  live letter = compose(desk.mailing.passages, desk.mailing.mapping, @cells)
+  live faulty = @letter.gaps().filter_map(gap => desk.mailing.mapping.column_behind(gap))
+  var first_faulty = @faulty.min()
+
+  fn save() {
+    edited = copy @cells
+    desk.change_member(member.id, (it, at) => it.edit_member(at, edited))
+    on.close()
+  }
+
+  fn remove() {
+    desk.change_member(member.id, (it, at) => it.remove_member(at))
+    on.close()
+  }
+
+  <dialog.AlertDialog class="roomy" aria-label="Row {member.id}" on.close={on.close()}>
+    <form class="stack" on.submit={save()}>
+      <h2>
+        "Row {member.id} "
+        <small role="status">
+          if @letter.is_complete() {
+            "This letter is complete."
+          } else {
+            "This letter is incomplete."
+          }
+        </small>
+      </h2>
+      <div class="beside">
+        <div class="cells">
+          for at, column in desk.mailing.columns key at {
+            if at >= @typed.size { continue }
+            <label class.faulty={@faulty.has(at)}>
+              {column}
+              // A one-line field would drop the breaks from an address.
+              if member.cells.get(at) is some(cell) and cell.has('\n') {
+                <textarea value={edit @typed[at]}></textarea>
+              } else {
+                <input autofocus={at == (@first_faulty else 0)} value={edit @typed[at]}/>
+              }
+            </label>
+          }
+        </div>
+        <Sheet letter={@letter}/>
+      </div>
+      <footer>
+        <button type="button" class="ghost remove" on.click={remove()}>
+          "Remove from the list"
+        </button>
+        <button class="primary">"Save"</button>
+        <button type="button" class="ghost" on.click={on.close()}>"Cancel"</button>
+      </footer>
+    </form>
+  </dialog.AlertDialog>
+}
