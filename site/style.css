@@ -52,3 +52,16 @@ mark.gap { padding-inline: 0.4em; outline: 1px dashed; background: #fdeae7; colo
 dialog.roomy { width: min(58rem, 100% - 1.5rem); max-width: none }
 .status-held { color: var(--held) }
 .status-waiting { color: var(--muted-foreground) }
+
+/* A leaf has margins of its own. With none on the page, the browser has nowhere to print its address. */
+@page a4 { size: A4; margin: 0 }
+@page us-letter { size: letter; margin: 0 }
+
+/* The desk shows drafts and gaps, so it's never printed. */
+@media print {
+  .desk { display: none }
+}
+
+@media screen {
+  .print-hint { display: none }
+}

@@ -8,6 +8,7 @@ import ./views/blanks_step { BlanksStep }
 import ./views/groups_step { GroupsStep }
 import ./views/letter { LetterStep }
 import ./views/members { Members }
+import ./views/printing { PrintRun, PrintStep }
 import ./views/proofread { Proofread }
 import ./views/repair { Repair }
 import ./views/row_dialog { RowDialog }
@@ -33,6 +34,11 @@ view Page() {
     }
     <tooltips.Tooltips/>
   </div>
+  if attention.step == :print {
+    <PrintRun/>
+  } else {
+    <p class="print-hint">"To print your approved letters, open the Print tab first."</p>
+  }
 }
 
 fn jobs_in(step: Step) -> Int {
@@ -60,6 +66,7 @@ view Steps() {
         :groups => <Icon name={icons.layers}/>
         :proofread => <Icon name={icons.glasses}/>
         :repair => <Icon name={icons.wrench}/>
+        :print => <Icon name={icons.printer}/>
       }
       <span>{step.label}</span>
       if jobs_in(step) > 0 { <b class="badge warning">{jobs_in(step).with_commas()}</b> }
@@ -73,6 +80,7 @@ view Steps() {
       :groups => <GroupsStep/>
       :proofread => <Proofread/>
       :repair => <Repair/>
+      :print => <PrintStep/>
     }
   </tabs.Panel>
 }

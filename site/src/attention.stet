@@ -9,6 +9,7 @@ pub table Step | label: Str {
   groups       | "Groups"
   proofread    | "Proofread"
   repair       | "Repair"
+  print        | "Print"
 }
 
 pub var step = if desk.mailing.members.is_empty() { Step.members } else { Step.proofread }

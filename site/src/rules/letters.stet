@@ -157,6 +157,19 @@ pub fn Paragraph.is_complete(self) -> Bool {
   @doubt is none and @runs.all(run => run is not :gap(_, _))
 }
 
+// The paragraph as it's printed, or none if it has a gap.
+pub fn Paragraph.finished_text(self) -> Text? {
+  var finished = ""
+  for run in @runs {
+    match run {
+      :words(text) | :filled(text, _) => finished.add(text)
+      :gap(_, _) => return none
+    }
+  }
+
+  finished
+}
+
 // A letter with no paragraphs would be a blank page, so it isn't complete.
 pub fn Letter.is_complete(self) -> Bool {
   not @paragraphs.is_empty() and @paragraphs.all(paragraph => paragraph.is_complete())

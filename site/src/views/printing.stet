@@ -1,0 +1,128 @@
+// Prints the approved letters, one to a page.
+import browser
+import icons { Icon }
+import json { Json }
+import storage
+import ../attention
+import ../desk
+import ../rules/letters { Letter }
+
+// The heights are rounded up a little, as a browser may measure them.
+pub table Paper | label: Str  | height_px: F64 {
+  a4            | "A4"        | 1122.6
+  us_letter     | "US Letter" | 1056.1
+}
+
+pub type Points = Int where 8 <= it <= 14
+pub data Layout { paper: Paper = :a4, points: Points = 12 }
+pub Layout is Json
+
+live layout = storage.slot("layout", Layout {})
+live to_print = desk.mailing.approved_letters()
+var overlong_count = 0
+
+pub view PrintStep() {
+  <div class="printing">
+    <section class="step">
+      <h2>"Print"</h2>
+      <Settings/>
+      if @overlong_count > 0 {
+        <p class="alert warning overlong" role="alert">
+          "{@overlong_count.with_noun("letter runs", "letters run")} past one page. Try smaller type, or fewer words."
+        </p>
+      }
+      <button class="primary" disabled={@to_print.is_empty()} on.click={Window.print()}>
+        <Icon name={icons.printer}/>"Print {@to_print.size.with_noun("letter", "letters")}"
+      </button>
+      <StayingBehind/>
+    </section>
+    <Pile/>
+  </div>
+}
+
+view Settings() {
+  <label>
+    "Paper"
+    <select value={@layout.value.paper} on.change={@layout.change(it => it.paper = value)}>
+      for paper in Paper.all { <option value={paper.name}>{paper.label}</option> }
+    </select>
+  </label>
+  <label>
+    "Type size"
+    <select value={@layout.value.points} on.change={@layout.change(it => it.points = value)}>
+      for points in 8..=14 { <option value="{points}">"{points} point"</option> }
+    </select>
+  </label>
+}
+
+view StayingBehind() {
+  live waiting = desk.review.count(:waiting)
+  live held = desk.review.count(:held)
+
+  if @waiting + @held > 0 {
+    <div class="behind">
+      <p class="muted">"These stay behind:"</p>
+      if @waiting > 0 {
+        <button class="link" on.click={attention.go_to(:proofread)}>
+          "{@waiting.with_noun("letter", "letters")} to approve"
+        </button>
+      }
+      if @held > 0 {
+        <button class="link" on.click={attention.go_to(:repair)}>
+          "{@held.with_noun("letter", "letters")} to repair"
+        </button>
+      }
+    </div>
+  }
+}
+
+view Pile() {
+  var leaf = 0
+
+  if @to_print.is_empty() {
+    <p class="empty">"Letters pile up here as they’re approved."</p>
+  } else {
+    place = @leaf.floor_mod(@to_print.size)
+    <div class="pile">
+      <div class="row">
+        <button class="ghost icon" aria-label="Previous letter" on.click={@leaf -= 1}>
+          <Icon name={icons.chevron_left}/>
+        </button>
+        <span>"{place + 1} of {@to_print.size.with_commas()}"</span>
+        <button class="ghost icon" aria-label="Next letter" on.click={@leaf += 1}>
+          <Icon name={icons.chevron_right}/>
+        </button>
+      </div>
+      <Leaf letter={@to_print[place]}/>
+    </div>
+  }
+}
+
+// This is all that reaches the printer. On screen it's laid out unseen, so that it can be measured.
+pub view PrintRun() {
+  <div class="print-run" on.mount={watch_heights(element)}>
+    for at, letter in @to_print key at { <Leaf letter={letter}/> }
+  </div>
+}
+
+// The run gets taller or shorter whenever a letter starts or stops fitting its page.
+fn watch_heights(run: HTMLElement) {
+  ResizeObserver(_ => @overlong_count = count_overlong(run)).observe(run)
+}
+
+fn count_overlong(run: HTMLElement) -> Int {
+  var count = 0
+  for leaf in run.query_selector_all(".leaf") {
+    if leaf.get_bounding_client_rect().height > @layout.value.paper.height_px { count += 1 }
+  }
+
+  count
+}
+
+view Leaf(letter: Letter) {
+  <article class="leaf on-{@layout.value.paper.name}" style.font-size="{@layout.value.points}pt">
+    for place, paragraph in letter.paragraphs key place {
+      <p dir="auto">{paragraph.finished_text() else panic("an approved letter has no gaps")}</p>
+    }
+  </article>
+}
