@@ -24,9 +24,6 @@
 .desk { max-width: 80rem; margin: auto; padding: 1.4rem clamp(0.8rem, 3vw, 2rem) 4rem }
 .desk > main { display: grid; grid-template-columns: minmax(0, 1fr); gap: 1.1rem }
 
-.masthead { display: flex; align-items: center; gap: 0.25rem; margin-bottom: 0.75rem }
-.masthead h1 { display: flex; align-items: center; gap: 0.5rem; margin: 0 auto 0 0; font-size: 1.2rem; color: var(--primary-text) }
-
 @media (prefers-reduced-motion: reduce) {
   * { animation: none !important; transition: none !important }
 }

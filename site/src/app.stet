@@ -1,5 +1,8 @@
 import icons { Icon }
+import widgets/dialog
+import widgets/shortcuts
 import widgets/tabs
+import widgets/toasts
 import widgets/tooltips
 import ./attention { Step }
 import ./desk
@@ -7,6 +10,7 @@ import ./rules/blanks
 import ./views/blanks_step { BlanksStep }
 import ./views/groups_step { GroupsStep }
 import ./views/letter { LetterStep }
+import ./views/masthead { Masthead }
 import ./views/members { Members }
 import ./views/printing { PrintRun, PrintStep }
 import ./views/proofread { Proofread }
@@ -14,11 +18,37 @@ import ./views/repair { Repair }
 import ./views/row_dialog { RowDialog }
 import ./views/tray { Tray }
 
+type Command = undo | redo
+
+const commands = [
+  shortcuts.Command { id: Command.undo, label: "Undo", keys: "mod+z" },
+  shortcuts.Command { id: Command.redo, label: "Redo", keys: "mod+shift+z" },
+]
+
 view Page() {
+  var listener = shortcuts.Listener()
+
+  fn press(key: KeyEvent) {
+    command = @listener.press(key, commands) else return
+    match command {
+      :undo => desk.step_back()
+      :redo => desk.step_forward()
+    }
+  }
+
+  <div on.keydown={press(event)}>
+    <Desk/>
+    if attention.step == :print {
+      <PrintRun/>
+    } else {
+      <p class="print-hint">"To print your approved letters, open the Print tab first."</p>
+    }
+  </div>
+}
+
+view Desk() {
   <div class="desk">
-    <header class="masthead">
-      <h1><Icon name={icons.mail_check}/>"Careful Mail Merge"</h1>
-    </header>
+    <Masthead/>
     <main>
       if desk.is_save_unreadable {
         <p class="alert warning unreadable" role="alert">
@@ -33,12 +63,9 @@ view Page() {
       <RowDialog member={member} key={member.cells.join("\t")} on.close={attention.edit_row(none)}/>
     }
     <tooltips.Tooltips/>
+    <toasts.ToastList/>
+    <dialog.ConfirmDialog/>
   </div>
-  if attention.step == :print {
-    <PrintRun/>
-  } else {
-    <p class="print-hint">"To print your approved letters, open the Print tab first."</p>
-  }
 }
 
 fn jobs_in(step: Step) -> Int {

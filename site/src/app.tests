@@ -1,6 +1,6 @@
 import json
 import test_tabs { css, open_tab }
-import ./page_helpers { approved_club, club, open_with, tally }
+import ./page_helpers { approved_club, club, go_to, open_with, tally }
 
 with test_tabs
 
@@ -30,4 +30,46 @@ test "the page says so if its save can't be read" {
   tab.reload()
   expect tally(tab) == "0 594 6"
   expect tab.count(css(".unreadable")) == 1
+}
+
+test "a mailing goes from nothing to paper" {
+  tab = open_tab("/")
+  tab.click("Start your own mailing")
+  tab.click("Replace")
+  for step in Step.all {
+    go_to(tab, step.label)
+    expect tally(tab) == "0 0 0"
+  }
+
+  go_to(tab, "Members")
+  tab.type("Member table", "Name\tPlots\nAda\t1\n\t3\nCy\t")
+  tab.click("Use this table")
+  tab.click("Add a passage")
+  tab.type("Words", `Dear {name | gardener}, you have {plots: a plot / # plots}.`)
+  go_to(tab, "Proofread")
+  tab.click("Approve")
+  tab.click("Next")
+  tab.click("Approve")
+  go_to(tab, "Print")
+  tab.set_printing(true)
+  expect tab.texts(css(".print-run .leaf"))
+    == ["Dear Ada, you have a plot.", "Dear gardener, you have 3 plots."]
+}
+
+test "starting over asks first, and can be undone" {
+  tab = open_with(approved_club())
+  tab.click("New")
+  tab.click("An empty mailing")
+  tab.click("Cancel")
+  tab.click("New")
+  tab.click("The rowing club example")
+  tab.click("Replace")
+  expect tally(tab) == "0 594 6"
+  tab.click("Undo")
+  expect tally(tab) == "4 0 1"
+}
+
+test "nothing that's clicked or typed at random breaks the page" {
+  set_time_limit(3m)
+  open_with(approved_club()).run_random_steps(150)
 }

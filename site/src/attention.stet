@@ -12,7 +12,7 @@ pub table Step | label: Str {
   print        | "Print"
 }
 
-pub var step = if desk.mailing.members.is_empty() { Step.members } else { Step.proofread }
+pub var step = first_step()
 pub var open_passage: Int? = none
 pub var open_row: Int? = none
 var chosen_member: Int? = none
@@ -48,3 +48,12 @@ pub fn close_passage() {
 }
 
 pub fn edit_row(member: Int?) { @open_row = member }
+
+pub fn start_over() {
+  @open_passage = none
+  go_to(first_step())
+}
+
+fn first_step() -> Step {
+  if desk.mailing.members.is_empty() { :members } else { :proofread }
+}

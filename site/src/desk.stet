@@ -1,33 +1,81 @@
 // The page's state: the mailing on the desk, and what follows from it.
 import storage
+import extra/undo
+import widgets/toasts
 import ./example/renewal
 import ./rules/mailings { Mailing }
 import ./rules/reviews { Review }
 import ./rules/templates { Template }
 
-live saved = storage.slot("mailing", renewal.mailing())
+const max_undo_steps = 50
+
+live saved = storage.slot("mailing", renewal.mailing(), on.outside_change: forget_history())
+pub var history = undo.History<Mailing>.new(max_steps: max_undo_steps)
+var latest_burst: Text? = none
 
 pub live mailing = @saved.value
 pub live review = Review(@mailing)
 pub live is_save_unreadable = @saved.is_unreadable
 
-pub fn change(make_change: pure fn(edit Mailing)) { @saved.change(make_change) }
+// Changes in a row with the same `burst`, such as the keys typed in one field, are one step of
+// Undo.
+pub fn change(make_change: fn(edit Mailing), burst: Text? = none) {
+  before = copy @mailing
+  var after = copy before
+  make_change(edit after)
+  if after == before or not save(after) { return }
+  if burst is none or burst != @latest_burst { @history.record(before) }
+  @latest_burst = burst
+}
+
+pub fn step_back() {
+  var earlier = copy @mailing
+  if @history.undo(edit earlier) and save(earlier) { @latest_burst = none }
+}
+
+pub fn step_forward() {
+  var later = copy @mailing
+  if @history.redo(edit later) and save(later) { @latest_burst = none }
+}
+
+// Refuses if another tab has saved something that this one hasn't shown, which would be lost.
+fn save(next: Mailing) -> Bool {
+  shown = copy @mailing
+  @saved.read_again()
+  if @mailing != shown {
+    forget_history()
+    toasts.show(
+      "The mailing was changed in another tab. Have a look, and try again.",
+      kind: :warning,
+    )
+    return false
+  }
+
+  @saved.set(next)
+  true
+}
+
+fn forget_history() {
+  @history.clear()
+  @latest_burst = none
+}
 
 // The closure is given the passage's position.
-pub fn change_passage(id: Int, make_change: pure fn(edit Mailing, Size)) {
+pub fn change_passage(id: Int, make_change: fn(edit Mailing, Size), burst: Text? = none) {
   at = @mailing.passages.find_where(passage => passage.id == id) else return
-  change(it => make_change(edit it, at))
+  change(it => make_change(edit it, at), burst: burst)
 }
 
 pub fn reword(id: Int, source: Text) {
   change_passage(
     id,
     (it, at) => it.edit_passage(at, Template(source), copy it.passages[at].condition),
+    burst: "words {id}",
   )
 }
 
 // The closure is given the member's position.
-pub fn change_member(id: Int, make_change: pure fn(edit Mailing, Size)) {
+pub fn change_member(id: Int, make_change: fn(edit Mailing, Size)) {
   at = @mailing.members.find_where(member => member.id == id) else return
   change(it => make_change(edit it, at))
 }

@@ -7,7 +7,7 @@ import ./members
 
 const everyone = Condition {}
 
-// The slip in "Fifty years" is there on purpose, for a visitor to find.
+// The typo in "Fifty years" is there on purpose, for a visitor to find.
 const drafts: List<(Text, Condition, Text)> = [
   ("Address", everyone, "\{First name | Mr or Ms} \{Last name}\n\{Street}\n\{Town}"),
   ("Greeting", everyone, `Dear {First name | member},`),
@@ -69,4 +69,8 @@ pub fn mailing() -> Mailing {
   example.replace_table(roster.columns, roster.rows)
   example.map_blank(Blank("Deadline"), :fixed("31 March"))
   example
+}
+
+pub fn has_planted_typo(any_mailing: Mailing) -> Bool {
+  any_mailing.passages.any(passage => passage.template.source.contains("be the sane without you"))
 }

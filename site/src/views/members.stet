@@ -18,7 +18,7 @@ pub view Members() {
   var is_pasting = false
 
   if desk.mailing.members.is_empty() {
-    <div class="card"><PasteForm/></div>
+    <div class="card"><PasteForm on.done={attention.go_to(:letter)}/></div>
   } else {
     <section class="step">
       <header>

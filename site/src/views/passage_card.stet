@@ -1,5 +1,6 @@
 // One passage in the list, which opens for editing.
 import icons { Icon }
+import widgets/toasts
 import ../attention
 import ../desk
 import ../rules/letters { Passage }
@@ -53,12 +54,17 @@ view Editor(passage: Passage, recipients: Int) {
     desk.review.entries.count(it => it.status == :approved and it.letter.contains(passage.id))
 
   fn rename(title: Text) {
-    desk.change_passage(passage.id, (it, at) => it.rename_passage(at, title))
+    desk.change_passage(
+      passage.id,
+      (it, at) => it.rename_passage(at, title),
+      burst: "title {passage.id}",
+    )
   }
 
   fn remove() {
     desk.change_passage(passage.id, (it, at) => it.remove_passage(at))
     attention.close_passage()
+    toasts.show("The passage is deleted. Undo brings it back.")
   }
 
   <div class="editor">

@@ -4,6 +4,7 @@ import ../attention
 import ../desk
 import ../rules/letters { Wording }
 import ../rules/reviews { Entry }
+import ./masthead { Welcome }
 import ./sheet { Sheet }
 
 // A wording is rare if at most one letter in this many has it.
@@ -61,6 +62,7 @@ view Samples(open: Int) {
       <small class="coverage">"{@done} of {@wordings.with_noun("wording", "wordings")} read"</small>
       <progress value={@done} max={@wordings}></progress>
     </label>
+    <Welcome/>
   </section>
 }
 

@@ -1,0 +1,49 @@
+import json
+import test_tabs { css, open_tab }
+import ./page_helpers { club, open_passage, open_with, tally }
+import ./rules/fixtures { when }
+
+with test_tabs
+
+test "one Undo takes back a burst of typing, and the approvals that it cost" {
+  tab = open_passage("Thanks")
+  tab.type("Words", "Than")
+  tab.type("Words", "Thanks!")
+  tab.click("Undo")
+  expect tab.value("Words") == "Thank you." and tally(tab) == "4 0 1" and tab.is_disabled("Undo")
+  tab.click("Redo")
+  expect tab.value("Words") == "Thanks!" and tally(tab) == "2 2 1"
+}
+
+test "the keys undo an approval" {
+  tab = open_with(club())
+  tab.click("Approve")
+  tab.press("ctrl+z")
+  expect tally(tab) == "0 4 1"
+}
+
+test "two tabs share the mailing, and neither can undo the other's work" {
+  first = open_with(club())
+  second = open_tab("/")
+  first.click("Approve")
+  second.click("Approve")
+  expect tally(first) == "4 0 1" and first.is_disabled("Undo")
+}
+
+test "a tab that has missed an edit doesn't approve words that it never showed" {
+  tab = open_with(club())
+  var edited = club()
+  edited.edit_passage(2, Template("Unseen"), when("Role", :filled))
+  tab.store(:local, "mailing", json.encode(edited), is_heard: false)
+  tab.click("Approve")
+  expect tally(tab) == "0 4 1" and tab.is_visible("Unseen")
+}
+
+test "work goes on when the browser's storage is full" {
+  tab = open_with(club())
+  tab.set_storage_full(true)
+  tab.click("Approve")
+  tab.click("Next")
+  tab.click("Approve")
+  expect tally(tab) == "4 0 1" and tab.screen().contains("save")
+}
