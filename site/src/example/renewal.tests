@@ -6,6 +6,6 @@ test "a few samples approve the whole example, but for the rows that were spoile
   expect picked.size == 4
   for at in picked { example.approve(at) }
 
-  held = example.members.filter(member => not member.is_approved).map(member => member.id)
+  held = example.members.filter(member => not member.is_approved()).map(member => member.id)
   expect held == [41, 133, 251, 362, 529, 577]
 }

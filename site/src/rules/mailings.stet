@@ -6,8 +6,13 @@ import ./letters { Letter, Passage, Wording, compose }
 import ./mapping { Mapping, Source }
 import ./templates { Blank, Template }
 
+// A printed letter is still approved. If it changes, it starts again, and so is printed again.
+pub type Stage = unapproved | approved | printed
+
 // A member's id is their row's number in the table that was pasted.
-pub data Member { key id: Int, cells: List<Text>, is_approved: Bool = false }
+pub data Member { key id: Int, cells: List<Text>, stage: Stage = :unapproved }
+
+pub fn Member.is_approved(self) -> Bool { @stage != :unapproved }
 
 pub type Mailing {
   pub readonly columns: List<Text> = [],
@@ -18,7 +23,7 @@ pub type Mailing {
 }
   // An approved letter has no gaps, and no wording that hasn't been proofread.
   claim every member in @members {
-    not member.is_approved or is_fit(compose(@passages, @mapping, member.cells), @proofread)
+    not member.is_approved() or is_fit(compose(@passages, @mapping, member.cells), @proofread)
   }
 
 pub data Saved {
@@ -47,8 +52,10 @@ pub Mailing is StandIn {
     Saved { columns, members, passages, mapping, proofread } = take saved
     var checked = members
     for edit member in checked {
-      if not member.is_approved { continue }
-      member.is_approved = is_fit(compose(passages, mapping, member.cells), proofread)
+      if not member.is_approved() { continue }
+      if not is_fit(compose(passages, mapping, member.cells), proofread) {
+        member.stage = :unapproved
+      }
     }
 
     Mailing { columns, members: checked, passages, mapping, proofread }
@@ -69,8 +76,8 @@ pub fn Mailing.passage(self, id: Int) -> read Passage? { @passages.first_where(i
 // theirs still gets the very letter that was approved.
 pub spec fn is_careful(before: Mailing, after: Mailing) -> Bool {
   after.members.size == before.members.size and every at, member in after.members {
-    if member.is_approved {
-      before.members[at].is_approved and after.letter(member) == before.letter(before.members[at])
+    if member.is_approved() {
+      before.members[at].is_approved() and after.letter(member) == before.letter(before.members[at])
     }
   }
 }
@@ -85,7 +92,7 @@ pub fn Mailing.approve(edit self, at: Size) {
   }
 
   claim if sample.is_complete() {
-    every member in @members { member.is_approved == is_fit(@letter(member), @proofread) }
+    every member in @members { member.is_approved() == is_fit(@letter(member), @proofread) }
   } else {
     identical(self, old self)
   }
@@ -97,7 +104,8 @@ pub fn Mailing.approve(edit self, at: Size) {
   }
 
   for edit member in @members {
-    member.is_approved = is_fit(compose(@passages, @mapping, member.cells), @proofread)
+    if member.is_approved() { continue }
+    if is_fit(compose(@passages, @mapping, member.cells), @proofread) { member.stage = :approved }
   }
 }
 
@@ -112,8 +120,8 @@ pub fn Mailing.edit_passage(edit self, at: Size, template: Template, condition: 
 
   // Approval goes from exactly the letters that had the passage, or have it now.
   claim @members.size == old @members.size and every place, member in old @members {
-    @members[place].is_approved
-      == (member.is_approved
+    @members[place].is_approved()
+      == (member.is_approved()
         and not (is_edit
           and ((old self).letter(member).contains(was.id) or @letter(member).contains(was.id))))
   }
@@ -193,17 +201,18 @@ fn Mailing.revise(edit self, take passages: List<Passage>, take mapping: Mapping
   claim identical(@passages, passages) and identical(@mapping, mapping)
   claim every wording in @proofread { not reworded.has(wording.passage) }
   claim @members.size == old @members.size and every at, member in old @members {
-    @members[at] == Member {
-      ..member,
-      is_approved: member.is_approved
-        and is_untouched((old self).letter(member), @letter(member), reworded),
+    if is_untouched((old self).letter(member), @letter(member), reworded) {
+      @members[at] == member
+    } else {
+      @members[at] == Member { ..member, stage: :unapproved }
     }
   }
 
   for edit member in @members {
-    if not member.is_approved { continue }
+    if not member.is_approved() { continue }
     before = compose(@passages, @mapping, member.cells)
-    member.is_approved = is_untouched(before, compose(passages, mapping, member.cells), reworded)
+    after = compose(passages, mapping, member.cells)
+    if not is_untouched(before, after, reworded) { member.stage = :unapproved }
   }
 
   @proofread.retain(wording => not reworded.has(wording.passage))
@@ -224,7 +233,7 @@ pub fn Mailing.edit_member(edit self, at: Size, cells: [Text]) {
   is_unchanged = compose(@passages, @mapping, cells) == @letter(@members[at])
   edit member = @members[at]
   member.cells = cells
-  if not is_unchanged { member.is_approved = false }
+  if not is_unchanged { member.stage = :unapproved }
 }
 
 pub fn Mailing.remove_member(edit self, at: Size) {
@@ -235,7 +244,7 @@ pub fn Mailing.remove_member(edit self, at: Size) {
 
 // Replaces the members. A column may mean something else now, so proofreading starts over.
 pub fn Mailing.replace_table(edit self, columns: [Text], rows: [List<Text>]) {
-  claim @proofread.is_empty() and every member in @members { not member.is_approved }
+  claim @proofread.is_empty() and every member in @members { not member.is_approved() }
 
   @mapping = @mapping.carried_over(@columns, columns)
   @columns = columns
@@ -243,9 +252,20 @@ pub fn Mailing.replace_table(edit self, columns: [Text], rows: [List<Text>]) {
   @proofread = []
 }
 
+// Marks all the approved letters as printed, or as still to print.
+pub fn Mailing.set_printed(edit self, is_printed: Bool) {
+  claim is_careful(old self, self)
+
+  for edit member in @members {
+    if member.is_approved() {
+      member.stage = if is_printed { :printed } else { :approved }
+    }
+  }
+}
+
 // The only letters that the page ever prints.
-pub fn Mailing.approved_letters(self) -> List<Letter> {
-  claim result.size == @members.count(member => member.is_approved)
+pub fn Mailing.letters_to_print(self) -> List<Letter> {
+  claim result.size == @members.count(member => member.stage == :approved)
   claim every letter in result {
     every paragraph in letter.paragraphs {
       @proofread.has(paragraph.wording)
@@ -254,5 +274,5 @@ pub fn Mailing.approved_letters(self) -> List<Letter> {
     }
   }
 
-  @members.filter(member => member.is_approved).map(member => @letter(member))
+  @members.filter(member => member.stage == :approved).map(member => @letter(member))
 }

@@ -17,13 +17,13 @@ fn approved_club() -> Mailing {
 }
 
 fn approved(mailing: Mailing) -> List<Text> {
-  mailing.members.filter(member => member.is_approved).map(member => member.cells[0])
+  mailing.members.filter(member => member.is_approved()).map(member => member.cells[0])
 }
 
 test "a sample approves the complete letters that have no other wording" {
   var mailing = club()
   mailing.approve(2)
-  expect mailing.approved_letters().map(letter => lines_of(letter).join(" "))
+  expect mailing.letters_to_print().map(letter => lines_of(letter).join(" "))
     == ["Dear Ada,", "Dear Cy, 2 racks Thanks", "Dear Di, Thanks"]
 }
 
@@ -99,5 +99,5 @@ test "a new table starts the proofreading over" {
   var mailing = approved_club()
   mailing.replace_table(cells_of("Role,Boats,Name"), [cells_of(",0,Eve"), cells_of("cox,0,Flo")])
   mailing.approve(0)
-  expect mailing.approved_letters().flat_map(lines_of) == ["Dear Eve,"]
+  expect mailing.letters_to_print().flat_map(lines_of) == ["Dear Eve,"]
 }

@@ -75,7 +75,7 @@ fn still_to_read(entries: [Entry], picked: [Size], proofread: [Wording]) -> List
 }
 
 fn entry(member: Member, at: Size, letter: Letter, naming: [Size]) -> Entry {
-  status: Status = if member.is_approved {
+  status: Status = if member.is_approved() {
     :approved
   } else if letter.is_complete() {
     :waiting

@@ -1,5 +1,5 @@
 .printing { display: grid; grid-template-columns: minmax(0, 1fr); gap: 1.25rem 2.5rem; align-items: start }
-.behind { display: grid; justify-items: start; gap: 0.2rem }
+.aside { display: grid; justify-items: start; gap: 0.2rem }
 
 .leaf { box-sizing: border-box; padding: 25mm; background: #fff; color: #000; font-family: var(--font-heading); line-height: 1.45; box-decoration-break: clone }
 .leaf p { white-space: pre-wrap; overflow-wrap: anywhere }

@@ -18,7 +18,7 @@ pub data Layout { paper: Paper = :a4, points: Points = 12 }
 pub Layout is Json
 
 live layout = storage.slot("layout", Layout {})
-live to_print = desk.mailing.approved_letters()
+live to_print = desk.mailing.letters_to_print()
 var overlong_count = 0
 
 pub view PrintStep() {
@@ -31,13 +31,50 @@ pub view PrintStep() {
           "{@overlong_count.with_noun("letter runs", "letters run")} past one page. Try smaller type, or fewer words."
         </p>
       }
-      <button class="primary" disabled={@to_print.is_empty()} on.click={Window.print()}>
-        <Icon name={icons.printer}/>"Print {@to_print.size.with_noun("letter", "letters")}"
-      </button>
+      <PrintButton/>
+      <AlreadyPrinted/>
       <StayingBehind/>
     </section>
     <Pile/>
   </div>
+}
+
+fn set_printed(is_printed: Bool) { desk.change(it => it.set_printed(is_printed)) }
+
+// A page can't tell whether printing was canceled, or the paper jammed, so it asks.
+view PrintButton() {
+  var sent: List<Letter>? = none
+
+  fn print() {
+    Window.print()
+    @sent = @to_print
+  }
+
+  fn confirm() {
+    @sent = none
+    set_printed(true)
+  }
+
+  <button class="primary" disabled={@to_print.is_empty()} on.click={print()}>
+    <Icon name={icons.printer}/>"Print {@to_print.size.with_noun("letter", "letters")}"
+  </button>
+  if @sent == @to_print {
+    <div class="card stack">
+      <p>"Did they all come out? Mark them, and they’ll be left out next time."</p>
+      <button on.click={confirm()}>"Mark as printed"</button>
+    </div>
+  }
+}
+
+view AlreadyPrinted() {
+  live count = desk.mailing.members.count(member => member.stage == :printed)
+
+  if @count > 0 {
+    <div class="aside">
+      <p class="muted">"{@count.with_noun("letter is", "letters are")} already printed."</p>
+      <button class="link" on.click={set_printed(false)}>"Put them back on the pile"</button>
+    </div>
+  }
 }
 
 view Settings() {
@@ -60,7 +97,7 @@ view StayingBehind() {
   live held = desk.review.count(:held)
 
   if @waiting + @held > 0 {
-    <div class="behind">
+    <div class="aside behind">
       <p class="muted">"These stay behind:"</p>
       if @waiting > 0 {
         <button class="link" on.click={attention.go_to(:proofread)}>

@@ -45,3 +45,28 @@ test "letters that don't fit a page are counted, until the type is small enough"
   wait(100ms)
   expect tab.count(css(".overlong")) == 0
 }
+
+test "after a run is marked as printed, only repaired and changed letters print" {
+  tab = open_with(approved_club())
+  go_to(tab, "Print")
+  expect not tab.is_visible("Mark as printed")
+  tab.click("Print 4 letters")
+  tab.click("Mark as printed")
+
+  go_to(tab, "Members")
+  for (row, name) in [(5, "Eve"), (1, "Adah")] {
+    tab.click("Edit row {row}")
+    tab.type(css(".cells label:first-of-type input"), name)
+    tab.click("Save")
+  }
+
+  go_to(tab, "Proofread")
+  tab.click("Approve")
+  go_to(tab, "Print")
+  expect tab.is_visible("Print 2 letters") and tab.is_visible("3 letters are already printed.")
+  expect tab.texts(css(".pile p")) == ["Dear Adah,"]
+  tab.click("Next letter")
+  expect tab.texts(css(".pile p")) == ["Dear Eve,", "You have 3 racks."]
+  tab.click("Put them back on the pile")
+  expect tab.is_visible("Print 5 letters")
+}
