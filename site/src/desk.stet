@@ -3,14 +3,20 @@ import storage
 import extra/undo
 import widgets/toasts
 import ./example/renewal
+import ./rules/letters { Passage }
 import ./rules/mailings { Mailing }
 import ./rules/reviews { Review }
 import ./rules/templates { Template }
 
 const max_undo_steps = 50
+const typing_pause = 300ms
+
+// Words that have been typed, and aren't in the mailing yet.
+data Typing { passage: Int, source: Text }
 
 live saved = storage.slot("mailing", renewal.mailing(), on.outside_change: forget_history())
 pub var history = undo.History<Mailing>.new(max_steps: max_undo_steps)
+var typing: Typing? = none
 var latest_burst: Text? = none
 
 pub live mailing = @saved.value
@@ -66,7 +72,26 @@ pub fn change_passage(id: Int, make_change: fn(edit Mailing, Size), burst: Text?
   change(it => make_change(edit it, at), burst: burst)
 }
 
-pub fn reword(id: Int, source: Text) {
+// Every letter is made again after an edit, which is too slow to do at each key for a long list.
+pub action type_words(passage: Int, source: Text) {
+  restart if running
+
+  if @typing?.passage != passage { finish_typing() }
+  @typing = Typing { passage, source }
+  await sleep(typing_pause)
+  finish_typing()
+}
+
+pub fn words_of(passage: Passage) -> Text {
+  if @typing is some(typing) and typing.passage == passage.id {
+    typing.source
+  } else {
+    passage.template.source
+  }
+}
+
+pub fn finish_typing() {
+  Typing { passage: id, source } = @typing.take() else return
   change_passage(
     id,
     (it, at) => it.edit_passage(at, Template(source), copy it.passages[at].condition),

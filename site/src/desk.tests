@@ -1,5 +1,5 @@
 import json
-import test_tabs { css, open_tab }
+import test_tabs { css, open_tab, wait }
 import ./page_helpers { club, open_passage, open_with, tally }
 import ./rules/fixtures { when }
 
@@ -8,6 +8,7 @@ with test_tabs
 test "one Undo takes back a burst of typing, and the approvals that it cost" {
   tab = open_passage("Thanks")
   tab.type("Words", "Than")
+  wait(1s)
   tab.type("Words", "Thanks!")
   tab.click("Undo")
   expect tab.value("Words") == "Thank you." and tally(tab) == "4 0 1" and tab.is_disabled("Undo")

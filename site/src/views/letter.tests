@@ -43,8 +43,8 @@ test "a new passage goes after the open one, and costs no approvals until it has
   tab.click("Add a passage")
   expect tally(tab) == "4 0 1"
   tab.type("Words", "Happy new year!")
-  expect tally(tab) == "0 4 1"
   tab.click("Done")
+  expect tally(tab) == "0 4 1"
   expect tab.texts(css(".closed b")) == ["Greeting", "Passage 4", "Racks", "Thanks"]
 }
 

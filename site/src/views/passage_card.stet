@@ -84,7 +84,7 @@ view Editor(passage: Passage, recipients: Int) {
     if @is_choosing {
       <ConditionDialog passage={passage} on.close={@is_choosing = false}/>
     }
-    <WordsField template={passage.template} on.reword={desk.reword(passage.id, value)}/>
+    <WordsField passage={passage}/>
     <footer>
       <small class="stake">
         if @at_stake > 0 {

@@ -6,6 +6,7 @@ import widgets/combobox
 import widgets/menus
 import ../desk
 import ../rules/blanks
+import ../rules/letters { Passage }
 import ../rules/templates { Template }
 
 // A new blank ends in `ending` and a brace, with the caret between them. It's a slip until its
@@ -16,10 +17,11 @@ table Insert | label: Str | ending: Str | example: Str {
   many       | "Plural"   | ": "        | `{Boats: a boat / # boats}`
 }
 
-pub view WordsField(template: Template, on.reword: Text) {
+pub view WordsField(passage: Passage) {
   var caret = 0
+  live source = desk.words_of(passage)
   live names = blanks.on_offer(desk.mailing).map(blank => blank.name)
-  live begun = templates.blank_being_typed(template.source, @caret)
+  live begun = templates.blank_being_typed(@source, @caret)
   live offered = if @begun is some(typed) {
     @names.filter(name => text_search.contains(name, typed))
   } else {
@@ -34,14 +36,14 @@ pub view WordsField(template: Template, on.reword: Text) {
   }
 
   fn insert(kind: Insert, name: Str) {
-    at = caret_in(template.source)
+    at = caret_in(@source)
     start = "\{{name}{kind.ending}"
     if kind == :plain { splice(at, at, "{start}}", "") } else { splice(at, at, start, "}") }
   }
 
   fn splice(from: Int, to: Int, before_caret: Str, after_caret: Str) {
-    start = "{template.source[..from]}{before_caret}"
-    on.reword("{start}{after_caret}{template.source[to..]}")
+    start = "{@source[..from]}{before_caret}"
+    desk.type_words(passage.id, "{start}{after_caret}{@source[to..]}")
     Window.focus("words")
     Window.place_caret("words", start)
   }
@@ -53,19 +55,22 @@ pub view WordsField(template: Template, on.reword: Text) {
     aria-autocomplete="list"
     aria-controls={@list.id}
     aria-activedescendant={@list.active_id}
-    value={template.source}
+    value={@source}
     on.input={
-      on.reword(value)
+      desk.type_words(passage.id, value)
       @caret = event.selection?.1 else 0
       @list.start_over()
     }
     on.keydown={_ = @list.press(event)}
-    on.blur={@list.close()}
+    on.blur={
+      @list.close()
+      desk.finish_typing()
+    }
   ></textarea>
   <combobox.Listbox list={@list}>
     view row(name) { {name} }
   </combobox.Listbox>
-  if not @list.is_showing and template.slips().first() is some(slip) {
+  if not @list.is_showing and Template(@source).slips().first() is some(slip) {
     <small class="slip danger">
       "“{slip}” isn’t a proper blank yet. Write it like one of these:"
     </small>

@@ -1,4 +1,4 @@
-import test_tabs { css }
+import test_tabs { css, wait }
 import ../page_helpers { open_passage, tally }
 
 with test_tabs
@@ -9,6 +9,7 @@ test "a brace offers the columns, and Enter finishes the blank" {
   expect tab.texts(css("[role=option]")) == ["Role"]
   tab.press("enter")
   expect tab.value("Words") == `Merci à {Role}`
+  wait(1s)
   expect tab.texts(css(".current .prose")) == ["Merci à cox"]
 }
 
@@ -26,8 +27,10 @@ test "an inserted fallback holds its letters back until its words are typed" {
   tab.type("Words", "Our ")
   tab.click("Fallback")
   tab.click(css("[role=menuitem]", text: "Role"))
+  wait(1s)
   expect tally(tab) == "2 0 3" and tab.count(css(".slip")) == 1
   tab.press("x")
   expect tab.value("Words") == `Our {Role | x}`
+  wait(1s)
   expect tally(tab) == "2 2 1" and tab.count(css(".slip")) == 0
 }
