@@ -38,7 +38,7 @@ mark.turn-fallback { background: #fbe7b2 }
 mark:is(.turn-zero, .turn-one, .turn-many) { background: #dcefd9 }
 mark.gap { padding-inline: 0.4em; outline: 1px dashed; background: #fdeae7; color: #a52a1f; font: 0.8em var(--font-sans) }
 
-[role=tablist] { overflow-x: auto }
+[role=tablist] { flex-wrap: wrap; gap: 0 clamp(1rem, 2.4vw, 2rem); padding-inline: 2px }
 [role=tab] { gap: 0.45rem; font-size: 1rem }
 [role=tabpanel] { padding: 0; margin: 0 }
 

@@ -50,7 +50,7 @@ test "a mailing goes from nothing to paper" {
   tab.click("Approve")
   tab.click("Next")
   tab.click("Approve")
-  go_to(tab, "Print")
+  tab.click("Go on to print")
   tab.set_printing(true)
   expect tab.texts(css(".print-run .leaf"))
     == ["Dear Ada, you have a plot.", "Dear gardener, you have 3 plots."]
@@ -72,4 +72,15 @@ test "starting over asks first, and can be undone" {
 test "nothing that's clicked or typed at random breaks the page" {
   set_time_limit(3m)
   open_with(approved_club()).run_random_steps(150)
+}
+
+test "every step fits a phone" {
+  set_time_limit(2m)
+  tab = open_tab("/")
+  tab.resize(360, 740)
+  tab.click("Edit Greeting")
+  for step in Step.all {
+    go_to(tab, step.label)
+    expect not tab.overflows_horizontally(css("html"))
+  }
 }

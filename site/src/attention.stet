@@ -34,6 +34,7 @@ pub fn go_to(next: Step) {
 pub fn read_letter(member: Int) {
   @chosen_member = member
   @step = :proofread
+  Window.scroll_into_view("reader-heading")
 }
 
 pub fn write_passage(id: Int) {

@@ -34,7 +34,7 @@ const oddities: List<(Int, Text, Text)> = [
   (474, "Years", "53"),
   (529, "Street", ""),
   (529, "Town", ""),
-  (577, "Years", "?"),
+  (577, "Last name", ""),
 ]
 
 pub fn roster() -> Roster {

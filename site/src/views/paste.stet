@@ -41,7 +41,6 @@ pub view PasteForm(on.done, children: view()) {
         placeholder="Name, Town, Boats\nAda Lee, Ely, 2"
         wrap="off"
         spellcheck="false"
-        autofocus
         value={edit @text}
         on.input={@is_file_unreadable = false}
         // Excel copies a picture of the cells too, which the drop zone would take for a file.

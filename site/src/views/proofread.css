@@ -2,6 +2,8 @@
 .samples, .reader { display: grid; grid-template-columns: minmax(0, 1fr); gap: 0.6rem }
 
 ol { display: grid; gap: 0.25rem; margin: 0; padding: 0; list-style: none }
+progress { background: var(--card) }
+
 .sample {
   display: grid;
   grid-template-columns: auto 1fr;
@@ -21,7 +23,8 @@ ol { display: grid; gap: 0.25rem; margin: 0; padding: 0; list-style: none }
 
 .note { flex: 0 0 12.5rem; padding-inline-start: 0.7rem; border-inline-start: 3px solid #dfe5ef; font-size: 0.8rem; line-height: 1.3 }
 .note.unread { border-color: #d9a93c }
-.note button { gap: 0.3rem; font-size: inherit; font-weight: 600; text-decoration: none }
+.note button { display: inline-flex; align-items: center; gap: 0.4rem; font-size: inherit; font-weight: 600; text-decoration: none }
+.note :global(svg) { width: 0.85em; height: 0.85em }
 .note small { display: block; font-size: 0.74rem; color: #6b645a }
 
 .stamp {
@@ -47,5 +50,7 @@ ol { display: grid; gap: 0.25rem; margin: 0; padding: 0; list-style: none }
 @media (width < 56rem) {
   .proofread { grid-template-columns: minmax(0, 1fr) }
   ol { grid-template-columns: repeat(auto-fill, minmax(10.5rem, 1fr)) }
+  .decision { position: static }
+  .decision p { flex-basis: 100% }
   .stamp { top: 0.2rem; right: 0.3rem; font-size: 0.85rem }
 }

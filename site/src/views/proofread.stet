@@ -70,7 +70,7 @@ view Reader(entry: Entry) {
   live place = desk.review.samples.find(entry.at)
 
   <section class="reader">
-    <h2>
+    <h2 id="reader-heading">
       {entry.name}" "
       <small>
         if @place is some(place) {
@@ -127,7 +127,10 @@ view Decision(entry: Entry) {
       match entry.status {
         :waiting => "If this reads well, approving it clears {@cleared.with_noun("letter", "letters")} to print."
         :held => "This letter can’t be approved until it’s repaired."
-        :approved if @next is none => "Every complete letter is approved."
+        :approved if @next is none => {
+          "Every complete letter is approved. "
+          <button class="link" on.click={attention.go_to(:print)}>"Go on to print"</button>
+        }
         :approved => "Approved. There’s more to read."
       }
     </p>

@@ -40,7 +40,7 @@ pub view RowDialog(member: Member, on.close) {
         <div class="cells">
           for at, column in desk.mailing.columns key at {
             if at >= @typed.size { continue }
-            <label class.faulty={@faulty.has(at)}>
+            <label class.faulty={@faulty.has(Size(at))}>
               {column}
               // A one-line field would drop the breaks from an address.
               if member.cells.get(at) is some(cell) and cell.has('\n') {

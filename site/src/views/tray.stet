@@ -41,6 +41,7 @@ pub view Tray() {
       for entry in desk.review.entries {
         <span
           class="envelope is-{entry.status.name}"
+          role="presentation"
           class.dimmed={@spotlit is some(passage) and not entry.letter.contains(passage)}
           style.transition-delay="{sweep_ms * entry.at / @total}ms, 0s"
           on.click={attention.read_letter(entry.id)}
