@@ -84,3 +84,20 @@ test "every step fits a phone" {
     expect not tab.overflows_horizontally(css("html"))
   }
 }
+
+test "the example's typo is marked as rare, and mending it costs two approvals" {
+  tab = open_tab("/")
+  for _ in 0..3 {
+    tab.click("Approve")
+    tab.click("Next")
+  }
+
+  tab.click("Approve")
+  expect tally(tab) == "594 0 6"
+  tab.click(css(".sample b", text: "Zoë Chaudhry"))
+  expect tab.texts(css(".note:has(.badge) button")) == ["Fifty years"]
+  tab.click("Edit Fifty years")
+  tab.type("Words", tab.value("Words").replace("sane", "same"))
+  go_to(tab, "Proofread")
+  expect tally(tab) == "592 2 6" and not tab.is_visible("Start your own mailing")
+}

@@ -12,8 +12,12 @@ pub fn passage(id: Int, source: Str, only: Condition = Condition {}) -> Passage 
   Passage { id, condition: only, template: Template(source) }
 }
 
+// A gap reads as "___", and a paragraph that's in doubt ends in that too.
 pub fn lines_of(letter: Letter) -> List<Text> {
-  letter.paragraphs.map(paragraph => paragraph.runs.map(text_of).join(""))
+  letter.paragraphs.map(paragraph => {
+    doubt = if paragraph.doubt is none { "" } else { "___" }
+    paragraph.runs.map(text_of).join("") + doubt
+  })
 }
 
 fn text_of(run: Run) -> Text {

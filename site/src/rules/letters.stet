@@ -115,6 +115,18 @@ pub spec fn is_honest(piece: Piece, run: Run) -> Bool {
 fn fill(piece: Piece, mapping: Mapping, cells: [Text]) -> Run {
   claim is_honest(piece, result)
 
+  // A usable cell is copied as it is, and a fallback stands in for an empty one.
+  claim if piece is :blank(blank) | :fallback(blank, _)
+      and mapping.value(blank, cells) is some(cell) {
+    if has_ink(cell) and not is_error(cell) { result == :filled(cell, :plain) }
+  }
+
+  claim if piece is :fallback(blank, words) and mapping.value(blank, cells) is some(cell) {
+    if not has_ink(cell) and has_ink(words) and not is_error(words) {
+      result == :filled(words, :fallback)
+    }
+  }
+
   match piece {
     :words(text) => :words(text)
     :slip(text) => :gap(:slip(text), :plain)

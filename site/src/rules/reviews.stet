@@ -27,6 +27,13 @@ pub fn Review.new(mailing: Mailing) -> Review {
   claim result.entries.size == mailing.members.size
   claim every at, member in mailing.members { result.entries[at].letter == mailing.letter(member) }
 
+  // Every wording in every letter is in a sample.
+  claim every one in result.entries {
+    every paragraph in one.letter.paragraphs {
+      any at in result.samples { result.entries[at].letter.shows(paragraph.wording) }
+    }
+  }
+
   // Every passage that any member would get is in a sample.
   claim every member in mailing.members {
     every passage in mailing.passages {

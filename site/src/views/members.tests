@@ -1,4 +1,4 @@
-import test_tabs { BrowserTab, css }
+import test_tabs { BrowserTab, css, wait }
 import ../page_helpers { approved_club, go_to, open_with, tally }
 
 with test_tabs
@@ -50,4 +50,12 @@ test "the table can be downloaded" {
   tab.click("Download as CSV")
   expect tab.downloads()[0].text()
     == "\u{feff}Name,Boats,Role\r\nAda,0,\r\nBo,1,\r\nCy,2,cox\r\nDi,0,coach\r\n,3,\r\n"
+}
+
+test "the search looks in the pasted columns" {
+  tab = open_with(approved_club())
+  go_to(tab, "Members")
+  tab.type("Search", "coach")
+  wait(1s)
+  expect tab.texts(css("tbody td")) == ["4", "Approved", "Di", "0", "coach", ""]
 }
