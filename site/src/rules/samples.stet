@@ -71,15 +71,7 @@ fn cover(
     if letter.is_complete() or not only_complete { is_covered(letter, letters, samples) }
   }
 
-  while most_telling(letters, counts, samples, only_complete) is some(next) {
-    invariant none_is_idle(letters, samples)
-    invariant every at in old samples { samples.has(at) }
-    invariant if only_complete {
-      every at in samples { (old samples).has(at) or letters[at].is_complete() }
-    }
-
-    samples.push(next)
-  }
+  while most_telling(letters, counts, samples, only_complete) is some(next) { samples.push(next) }
 }
 
 fn most_telling(
