@@ -16,6 +16,7 @@ test "approving the samples in turn approves every complete letter" {
   expect tally(tab) == "3 1 1" and tab.count(css(".stamp")) == 1
   expect tab.texts(css(".headline")) == ["5 letters. Read 1 more."]
   expect tab.texts(css(".sample small")) == ["Approved", "1 unread wording"]
+  expect tab.texts(css("[role=tab] .badge")) == ["1", "1"]
   expect tab.texts(css(".coverage")) == ["3 of 4 wordings read"]
 
   tab.click("Next")
@@ -52,4 +53,15 @@ test "a letter that changed is offered for reading, even if it isn't a sample" {
   expect tab.texts(css(".reader h2")) == ["Adah Row 1"]
   tab.click("Approve")
   expect tally(tab) == "4 0 1"
+}
+
+test "the number that an approval will clear counts on what's been read already" {
+  var mailing = club()
+  mailing.edit_member(4, cells_of("Eve,1,cox"))
+  mailing.approve(3)
+  tab = open_with(mailing)
+  tab.click(css(".wall :nth-child(2)"))
+  expect tab.has_text(css(".decision p"), "clears 2 letters") and tally(tab) == "2 3 0"
+  tab.click("Approve")
+  expect tally(tab) == "4 1 0"
 }
