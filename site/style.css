@@ -30,13 +30,29 @@
 
 h2, h3, p { margin-block: 0 }
 h2 { font: 600 1.35rem/1.3 var(--font-heading) }
-h2 small { margin-inline-start: 0.3rem; font: 0.85rem var(--font-sans); color: var(--muted-foreground) }
+h2 small {
+  margin-inline-start: 0.3rem;
+  font: 0.85rem var(--font-sans);
+  color: var(--muted-foreground);
+}
 
 /* The same colors mark a blank in a passage and what fills it in a letter. */
-mark { padding: 0.05em 0.12em; border-radius: 3px; background: #e3ecfa; color: #23201b; box-decoration-break: clone }
+mark {
+  padding: 0.05em 0.12em;
+  border-radius: 3px;
+  background: #e3ecfa;
+  color: #23201b;
+  box-decoration-break: clone;
+}
 mark.turn-fallback { background: #fbe7b2 }
 mark:is(.turn-zero, .turn-one, .turn-many) { background: #dcefd9 }
-mark.gap { padding-inline: 0.4em; outline: 1px dashed; background: #fdeae7; color: #a52a1f; font: 0.8em var(--font-sans) }
+mark.gap {
+  padding-inline: 0.4em;
+  outline: 1px dashed;
+  background: #fdeae7;
+  color: #a52a1f;
+  font: 0.8em var(--font-sans);
+}
 
 [role=tablist] { flex-wrap: wrap; gap: 0 clamp(1rem, 2.4vw, 2rem); padding-inline: 2px }
 [role=tab] { gap: 0.45rem; font-size: 1rem }

@@ -1,4 +1,11 @@
-.closed, .editor { display: grid; grid-template-columns: minmax(0, 1fr); flex: 1; min-width: 0; width: 100%; text-align: start }
+.closed, .editor {
+  display: grid;
+  grid-template-columns: minmax(0, 1fr);
+  flex: 1;
+  min-width: 0;
+  width: 100%;
+  text-align: start;
+}
 .closed { gap: 0.25rem }
 .editor { gap: 0.7rem }
 

@@ -1,7 +1,20 @@
-.printing { display: grid; grid-template-columns: minmax(0, 1fr); gap: 1.25rem 2.5rem; align-items: start }
+.printing {
+  display: grid;
+  grid-template-columns: minmax(0, 1fr);
+  gap: 1.25rem 2.5rem;
+  align-items: start;
+}
 .aside { display: grid; justify-items: start; gap: 0.2rem }
 
-.leaf { box-sizing: border-box; padding: 25mm; background: #fff; color: #000; font-family: var(--font-heading); line-height: 1.45; box-decoration-break: clone }
+.leaf {
+  box-sizing: border-box;
+  padding: 25mm;
+  background: #fff;
+  color: #000;
+  font-family: var(--font-heading);
+  line-height: 1.45;
+  box-decoration-break: clone;
+}
 .leaf p { white-space: pre-wrap; overflow-wrap: anywhere }
 .leaf p + p { margin-top: 1em }
 .on-a4 { width: 210mm; page: a4 }

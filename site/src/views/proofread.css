@@ -1,4 +1,9 @@
-.proofread { display: grid; grid-template-columns: 17rem minmax(0, 1fr); gap: 1.25rem 2.5rem; align-items: start }
+.proofread {
+  display: grid;
+  grid-template-columns: 17rem minmax(0, 1fr);
+  gap: 1.25rem 2.5rem;
+  align-items: start;
+}
 .samples, .reader { display: grid; grid-template-columns: minmax(0, 1fr); gap: 0.6rem }
 
 ol { display: grid; gap: 0.25rem; margin: 0; padding: 0; list-style: none }
@@ -21,9 +26,22 @@ progress { background: var(--card) }
 .is-approved { color: var(--approved) }
 .is-held { color: var(--held) }
 
-.note { flex: 0 0 12.5rem; padding-inline-start: 0.7rem; border-inline-start: 3px solid #dfe5ef; font-size: 0.8rem; line-height: 1.3 }
+.note {
+  flex: 0 0 12.5rem;
+  padding-inline-start: 0.7rem;
+  border-inline-start: 3px solid #dfe5ef;
+  font-size: 0.8rem;
+  line-height: 1.3;
+}
 .note.unread { border-color: #d9a93c }
-.note button { display: inline-flex; align-items: center; gap: 0.4rem; font-size: inherit; font-weight: 600; text-decoration: none }
+.note button {
+  display: inline-flex;
+  align-items: center;
+  gap: 0.4rem;
+  font-size: inherit;
+  font-weight: 600;
+  text-decoration: none;
+}
 .note :global(svg) { width: 0.85em; height: 0.85em }
 .note small { display: block; font-size: 0.74rem; color: #6b645a }
 
@@ -44,7 +62,18 @@ progress { background: var(--card) }
 }
 @keyframes stamp { from { scale: 2.2; opacity: 0 } }
 
-.decision { position: sticky; bottom: 0; display: flex; flex-wrap: wrap; justify-content: end; align-items: center; gap: 0.5rem; margin-inline: -0.7rem; padding: 0.7rem; background: var(--desk) }
+.decision {
+  position: sticky;
+  bottom: 0;
+  display: flex;
+  flex-wrap: wrap;
+  justify-content: end;
+  align-items: center;
+  gap: 0.5rem;
+  margin-inline: -0.7rem;
+  padding: 0.7rem;
+  background: var(--desk);
+}
 .decision p { flex: 1 1 16rem; color: var(--muted-foreground) }
 
 @media (width < 56rem) {

@@ -20,4 +20,8 @@
   overflow-wrap: anywhere;
 }
 
-.current { margin-inline-start: -0.8rem; padding-inline-start: calc(0.8rem - 3px); border-inline-start: 3px solid #24477f }
+.current {
+  margin-inline-start: -0.8rem;
+  padding-inline-start: calc(0.8rem - 3px);
+  border-inline-start: 3px solid #24477f;
+}

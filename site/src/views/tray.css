@@ -2,7 +2,14 @@
 .headline { margin: 0; font: 2.3rem/1.15 var(--font-heading); letter-spacing: -0.02em }
 .headline em { color: var(--held) }
 
-.legend { display: flex; flex-wrap: wrap; gap: 0.2rem 0.9rem; margin: 0.5rem 0 0; padding: 0; list-style: none }
+.legend {
+  display: flex;
+  flex-wrap: wrap;
+  gap: 0.2rem 0.9rem;
+  margin: 0.5rem 0 0;
+  padding: 0;
+  list-style: none;
+}
 .legend li { font-size: 0.8rem; color: var(--muted-foreground); white-space: nowrap }
 .legend b { margin-inline-start: 0.35rem; color: var(--foreground) }
 
