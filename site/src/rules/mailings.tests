@@ -101,3 +101,11 @@ test "a new table starts the proofreading over" {
   mailing.approve(0)
   expect mailing.letters_to_print().flat_map(lines_of) == ["Dear Eve,"]
 }
+
+test "a row that moves to an unread wording loses its approval, though its text is the same" {
+  var mailing = mailing_of([passage(1, `{Boats: boat / boats}`)], ["Boats", "0"])
+  mailing.approve(0)
+  expect approved(mailing) == ["0"]
+  mailing.edit_member(0, cells_of("2"))
+  expect approved(mailing).is_empty()
+}

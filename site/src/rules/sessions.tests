@@ -2,6 +2,7 @@
 import json
 import ./conditions { Condition }
 import ./fixtures { cells_of, lines_of, mailing_of, passage, when }
+import ./letters { Wording }
 import ./mailings { Mailing }
 import ./reviews { Review }
 import ./templates { Blank, Template }
@@ -40,6 +41,11 @@ fn numbered(id: Int, source: Int) -> Text { "{id}: {sources[source % sources.siz
 
 fn texts(mailing: Mailing) -> List<List<Text>> {
   mailing.members.map(it => lines_of(mailing.letter(it)))
+}
+
+// Two wordings can have the same text, as a plural's zero and many do if it has no #.
+fn readings(mailing: Mailing) -> List<(List<Text>, List<Wording>)> {
+  mailing.members.map(it => (lines_of(mailing.letter(it)), mailing.letter(it).wordings()))
 }
 
 fn play(edit mailing: Mailing, move: Move) {
@@ -81,11 +87,11 @@ test "a change to the order or to a row withdraws approval from just the letters
 ) {
   var mailing = approved_start()
   for move in moves {
-    (members, before) = (copy mailing.members, texts(mailing))
+    (members, before) = (copy mailing.members, readings(mailing))
     play(edit mailing, move)
     if move is :approve(_) | :edit_passage(_, _, _) | :map_name(_) { continue }
-    for at, text in texts(mailing) {
-      expect mailing.members[at].is_approved() == (members[at].is_approved() and text == before[at])
+    for at, now in readings(mailing) {
+      expect mailing.members[at].is_approved() == (members[at].is_approved() and now == before[at])
     }
   }
 }
@@ -103,11 +109,11 @@ test "reading what the page asks for leaves nobody waiting" (moves: List<Move>) 
 
 test "every member is in one group, which has their passages" (moves: List<Move>) {
   mailing = after(moves)
-  (groups, letters) = (Review(mailing).groups, texts(mailing))
+  (groups, lines) = (Review(mailing).groups, texts(mailing))
   expect groups.flat_map(group => group.members).sorted() == [0, 1, 2, 3, 4, 5]
   for group in groups {
     for at in group.members {
-      expect letters[at].filter_map(line => line.cut(':').0.to_int()) == group.passages
+      expect lines[at].filter_map(line => line.cut(':').0.to_int()) == group.passages
     }
   }
 }
