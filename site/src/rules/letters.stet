@@ -169,8 +169,21 @@ pub fn Paragraph.is_complete(self) -> Bool {
   @doubt is none and @runs.all(run => run is not :gap(_, _))
 }
 
+// What a run puts on the paper.
+pub spec fn ink_of(run: Run) -> [u8] {
+  match run {
+    :words(text) | :filled(text, _) => text.bytes
+    :gap(_, _) => []
+  }
+}
+
 // The paragraph as it's printed, or none if it has a gap.
 pub fn Paragraph.finished_text(self) -> Text? {
+  claim (result is none) == any run in @runs { run is :gap(_, _) }
+
+  // All the words and filled blanks are there, in order, with nothing added.
+  claim if result is some(text) { text.bytes == @runs.flat_map(run => ink_of(run)) }
+
   var finished = ""
   for run in @runs {
     match run {

@@ -53,3 +53,10 @@ test "a condition that can't be judged holds the letter back" {
 test "a letter with nothing in it isn't complete" {
   expect not letter([passage(1, " \n")], "Ada", "1").is_complete()
 }
+
+test "a paragraph prints with all its blanks filled, or not at all" {
+  passages = [passage(1, `{Name | friend}, you have {Boats: a boat / # boats} ({Boats}).`)]
+  expect letter(passages, "Zoë", "2").paragraphs[0].finished_text() == "Zoë, you have 2 boats (2)."
+  expect letter(passages, "", "1").paragraphs[0].finished_text() == "friend, you have a boat (1)."
+  expect letter(passages, "Zoë", "two").paragraphs[0].finished_text() is none
+}

@@ -265,6 +265,9 @@ pub fn Mailing.set_printed(edit self, is_printed: Bool) {
 
 // The only letters that the page ever prints.
 pub fn Mailing.letters_to_print(self) -> List<Letter> {
+  // Each approved member who is still to be printed gets their own letter, once, in the list's
+  // order.
+  claim result == @members.filter(it => it.stage == :approved).map(it => @letter(it))
   claim result.size == @members.count(member => member.stage == :approved)
   claim every letter in result {
     every paragraph in letter.paragraphs {
