@@ -5,20 +5,42 @@ import unicode
 // A spreadsheet puts these in a cell whose formula went wrong.
 const spreadsheet_errors: List<Text> = [
   "#N/A", "#REF!", "#VALUE!", "#DIV/0!", "#NAME?", "#NUM!", "#NULL!", "#ERROR!", "#SPILL!",
+  "#CALC!", "#FIELD!", "#BLOCKED!", "#CONNECT!", "#BUSY!", "#UNKNOWN!", "#GETTING_DATA",
 ]
 
 const currency_signs: List<Text> = ["£", "$", "€", "¥"]
 
+// Unicode calls these symbols, but they show nothing.
+const braille_blank = '\u{2800}'
+const lost_picture = '\u{fffc}'
+
 // Whether the text would leave a mark on paper.
 pub fn has_ink(text: Str) -> Bool {
   for character in text.chars {
-    if not character.is_space() and not unicode.is_default_ignorable(character) { return true }
+    if not is_invisible(character) { return true }
   }
 
   false
 }
 
-pub fn is_error(cell: Str) -> Bool { cell.starts_with("#") and spreadsheet_errors.has(cell) }
+fn is_invisible(character: Char) -> Bool {
+  character.is_space()
+    or character.is_unsafe_to_print()
+    or unicode.is_default_ignorable(character)
+    or character == braille_blank
+    or character == lost_picture
+}
+
+pub fn is_error(cell: Str) -> Bool {
+  // LibreOffice numbers its errors, as in "Err:502".
+  if cell.strip_prefix("Err:") is some(code) { return code.size == 3 and is_digits(code) }
+  if not cell.starts_with("#") { return false }
+
+  // A date or a number that's too wide for its column is copied as a row of hashes.
+  spreadsheet_errors.has(cell) or (cell.size > 1 and cell.bytes.all(byte => byte == '#'))
+}
+
+fn is_digits(text: Str) -> Bool { text.bytes.all(byte => byte.is_digit()) }
 
 // Reads a number such as 3, -12.5 or £1,200.00. A comma has to be between thousands, since to
 // guess at "12,50" could put a member in the wrong group.
@@ -34,6 +56,9 @@ pub fn read_number(cell: Str) -> Unbounded? {
 }
 
 fn is_in_thousands(whole: Str) -> Bool {
-  groups = whole.split(',').list()
+  groups = whole.trim_prefix("-").trim_prefix("+").split(',').list()
+
+  // "0,500" can only be a half, written with a decimal comma.
+  if groups[0].starts_with("0") or not groups.all(group => is_digits(group)) { return false }
   1 <= groups[0].size <= 3 and groups[1..].all(group => group.size == 3)
 }

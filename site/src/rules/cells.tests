@@ -3,6 +3,17 @@ test "spaces and invisible characters leave no mark" {
   expect has_ink(each("0", " é ", "-"))
 }
 
+test "control characters and empty symbols leave no mark" {
+  expect not has_ink(each("\u{0}", "\u{1a}", " \u{7f}\u{9f}", "\u{2800}", "\u{fffc}"))
+  expect has_ink(each("\u{1a}A", "\u{2801}", "李"))
+}
+
+test "a spreadsheet's errors are told from cells that only look like them" {
+  expect is_error(each("#N/A", "#REF!", "#VALUE!", "#DIV/0!", "#NAME?", "#NUM!", "#NULL!"))
+  expect is_error(each("#ERROR!", "#SPILL!", "#CALC!", "Err:502", "##", "########"))
+  expect not is_error(each("", "#", "#12", "##1", "N/A", "Err:", "Err:ors"))
+}
+
 fn number(cell: Str) -> Text? { read_number(cell)?.text() }
 
 test "numbers are read as a treasurer writes them" {
@@ -10,10 +21,13 @@ test "numbers are read as a treasurer writes them" {
   expect number(" £1,200.50 ") == "1200.5"
   expect number("-$12") == "-12"
   expect number("£-12") == "-12"
+  expect number(each("£-100,000", "-£100,000")) == "-100000"
+  expect number("+1,000") == "1000"
   expect number("45 €") == "45"
   expect number("1.00") == "1"
 }
 
 test "anything doubtful isn't a number" {
   expect number(each("", "two", "12,50", ",500", "1234,567", "1.2.3", "NaN", "£", "--1")) is none
+  expect number(each("0,500", "£-,500", "+,500", "1,e10", "-+1,000")) is none
 }

@@ -60,3 +60,10 @@ test "a paragraph prints with all its blanks filled, or not at all" {
   expect letter(passages, "", "1").paragraphs[0].finished_text() == "friend, you have a boat (1)."
   expect letter(passages, "Zoë", "two").paragraphs[0].finished_text() is none
 }
+
+test "a name that shows nothing, or a date that didn't fit its column, holds the letter back" {
+  passages = [passage(1, `Dear {Name},`)]
+  expect problems(letter(passages, "\u{1a}", "")) == ["Name is empty"]
+  expect problems(letter([passage(1, "\{Name | \u{1a}}")], "", "")) == ["Name is empty"]
+  expect problems(letter(passages, "########", "")) == ["Name is a spreadsheet error"]
+}

@@ -4,7 +4,6 @@
 //     {First name | friend}          a blank with a fallback
 //     {Boats: your boat / # boats}   a plural, in which # is the number
 import unicode
-import ./cells { has_ink }
 
 // Two blanks with the same key are the same blank, however they're capitalized.
 pub type Blank { pub readonly name: Text, pub readonly key: Text }
@@ -83,7 +82,7 @@ fn parse_piece(text: Str) -> Piece {
 fn parse_blank(text: Str) -> Piece? {
   inside = try (try text.strip_prefix(`{`)).strip_suffix(`}`)
   (name, rest) = inside.cut_in(ascii_set("|:"))
-  if not has_ink(name) { return none }
+  if not is_written(name) { return none }
   words = rest else return :blank(Blank(name))
   if inside[name.size] == '|' { return :fallback(Blank(name), try inked(words)) }
 
@@ -92,7 +91,17 @@ fn parse_blank(text: Str) -> Piece? {
 }
 
 fn inked(words: Str) -> Text? {
-  if has_ink(words) { unicode.trim(words) } else { none }
+  if is_written(words) { unicode.trim(words) } else { none }
+}
+
+// This is laxer than `has_ink`, since a saved passage has to be read as it always was. Whether the
+// words would show on paper is tested when their blank is filled.
+fn is_written(text: Str) -> Bool {
+  for character in text.chars {
+    if not character.is_space() and not unicode.is_default_ignorable(character) { return true }
+  }
+
+  false
 }
 
 // If the caret is in the name of a blank that isn't closed yet, returns the name so far.
