@@ -95,6 +95,14 @@ pub fn Passage.paragraph(self, mapping: Mapping, cells: [Text]) -> Paragraph {
   claim result.wording.passage == @id
   claim result.runs.size == @template.pieces.size
   claim every at, piece in @template.pieces { is_honest(piece, result.runs[at]) }
+  claim every at, piece in @template.pieces { is_faithful(piece, mapping, cells, result.runs[at]) }
+
+  // The wording records how every run came out.
+  claim result.wording.turns.size == result.runs.size and every at, run in result.runs {
+    if run is :filled(_, turn) { result.wording.turns[at] == turn }
+  }
+
+  claim (result.doubt is none) == (@condition.judge(mapping, cells) is :yes | :no)
 
   runs = @template.pieces.map(piece => fill(piece, mapping, cells))
   wording = Wording { passage: @id, turns: runs.map(run => run.turn()) }
@@ -112,8 +120,69 @@ pub spec fn is_honest(piece: Piece, run: Run) -> Bool {
   }
 }
 
+// A blank is filled whenever it can be, with the turn that its cell calls for and that turn's
+// words.
+pub spec fn is_faithful(piece: Piece, mapping: Mapping, cells: [Text], run: Run) -> Bool {
+  match piece {
+    :words(_) | :slip(_) => true
+    :blank(blank) | :fallback(blank, _) | :plural(blank, _, _) => {
+      cell = mapping.value(blank, cells) else return run is :gap(_, _)
+      turn = turn_for(piece, cell) else return run is :gap(_, _)
+      words = words_for(piece, turn, cell)
+      if has_ink(words) and not is_error(words) {
+        run == :filled(words, turn)
+      } else {
+        run is :gap(_, _)
+      }
+    }
+  }
+}
+
+// This is none if the cell is of no use to the piece.
+pub spec fn turn_for(piece: Piece, cell: Str) -> Turn? {
+  if not has_ink(cell) {
+    return if piece is :fallback(_, _) { some(:fallback) } else { none }
+  }
+
+  if is_error(cell) { return none }
+  if piece is not :plural(_, _, _) { return :plain }
+  count = (try read_number(cell)).int()
+  if count == 0 { :zero } else if count == 1 { :one } else { :many }
+}
+
+// Once the turn is known, all that the cell can do is be copied in.
+pub spec fn words_for(piece: Piece, turn: Turn, cell: Text) -> Text {
+  match piece {
+    :fallback(_, words) if turn == :fallback => words
+    :plural(_, one, _) if turn == :one => one.replace("#", cell)
+    :plural(_, _, many) => many.replace("#", cell)
+    else => cell
+  }
+}
+
+// A sample never vouches for a fallback, a zero, a singular or a plural that it doesn't show.
+pub proof fn one_wording_reads_one_way(
+  passage: Passage,
+  mapping: Mapping,
+  sample: [Text],
+  other: [Text],
+) {
+  spec seen = passage.paragraph(mapping, sample)
+  spec unseen = passage.paragraph(mapping, other)
+  claim if seen.wording == unseen.wording and seen.is_complete() and unseen.is_complete() {
+    every piece in passage.template.pieces {
+      if piece is :fallback(blank, _) | :plural(blank, _, _)
+          and mapping.value(blank, sample) is some(seen_cell)
+          and mapping.value(blank, other) is some(unseen_cell) {
+        turn_for(piece, seen_cell) == turn_for(piece, unseen_cell)
+      }
+    }
+  }
+}
+
 fn fill(piece: Piece, mapping: Mapping, cells: [Text]) -> Run {
   claim is_honest(piece, result)
+  claim is_faithful(piece, mapping, cells, result)
 
   // A usable cell is copied as it is, and a fallback stands in for an empty one.
   claim if piece is :blank(blank) | :fallback(blank, _)
@@ -197,16 +266,25 @@ pub fn Paragraph.finished_text(self) -> Text? {
 
 // A letter with no paragraphs would be a blank page, so it isn't complete.
 pub fn Letter.is_complete(self) -> Bool {
+  claim result
+    == (@paragraphs.size > 0 and every paragraph in @paragraphs {
+      paragraph.doubt is none and every run in paragraph.runs { run is :words(_) | :filled(_, _) }
+    })
+
   not @paragraphs.is_empty() and @paragraphs.all(paragraph => paragraph.is_complete())
 }
 
 pub fn Letter.contains(self, passage: Int) -> Bool {
+  claim result == any paragraph in @paragraphs { paragraph.wording.passage == passage }
+
   @paragraphs.any(paragraph => paragraph.wording.passage == passage)
 }
 
 pub fn Letter.wordings(self) -> List<Wording> { @paragraphs.map(paragraph => paragraph.wording) }
 
 pub fn Letter.shows(self, wording: Wording) -> Bool {
+  claim result == any paragraph in @paragraphs { paragraph.wording == wording }
+
   @paragraphs.any(paragraph => paragraph.wording == wording)
 }
 
