@@ -42,6 +42,10 @@ pub fn Review.new(mailing: Mailing) -> Review {
     }
   }
 
+  // No sample is there for nothing, and a complete letter's wordings are in complete samples.
+  claim samples.none_was_idle(result.entries.map(it => it.letter), result.samples)
+  claim samples.needs_no_repairs(result.entries.map(it => it.letter), result.samples)
+
   written = mailing.members.map(member => mailing.letter(member))
   naming = name_columns(mailing.columns)
   entries = List.filled_by(written.size, at => entry(mailing.members[at], at, written[at], naming))

@@ -18,21 +18,31 @@ pub spec fn none_is_idle(letters: [Letter], samples: [Size]) -> Bool {
   }
 }
 
-// Returns the samples' positions.
-pub fn pick(letters: [Letter]) -> List<Size> {
-  claim every letter in letters { is_covered(letter, letters, result) }
-  claim none_is_idle(letters, result)
+// The same, for samples that have since been put in another order.
+pub spec fn none_was_idle(letters: [Letter], samples: [Size]) -> Bool {
+  any picked: List<Size> {
+    is_permutation(samples, picked) and none_is_idle(letters, picked)
+  }
+}
 
-  // Nobody's letter has to wait for someone else's to be repaired.
-  claim every letter in letters {
+// Whether nobody's letter has to wait for someone else's to be repaired.
+pub spec fn needs_no_repairs(letters: [Letter], samples: [Size]) -> Bool {
+  every letter in letters {
     if letter.is_complete() {
       every paragraph in letter.paragraphs {
-        any at in result {
-          letters[at].is_complete() and letters[at].shows(paragraph.wording)
+        any at in samples {
+          at < letters.size and letters[at].is_complete() and letters[at].shows(paragraph.wording)
         }
       }
     }
   }
+}
+
+// Returns the samples' positions.
+pub fn pick(letters: [Letter]) -> List<Size> {
+  claim every letter in letters { is_covered(letter, letters, result) }
+  claim none_is_idle(letters, result)
+  claim needs_no_repairs(letters, result)
 
   counts = count_uses(letters)
   var samples = List<Size>()
@@ -45,6 +55,8 @@ pub fn pick(letters: [Letter]) -> List<Size> {
 pub fn in_reading_order(letters: [Letter]) -> List<Size> {
   claim every at in result { at < letters.size }
   claim every letter in letters { is_covered(letter, letters, result) }
+  claim none_was_idle(letters, result)
+  claim needs_no_repairs(letters, result)
 
   pick(letters).sorted_by(at => (not letters[at].is_complete(), -reach(letters[at], letters)))
 }

@@ -30,3 +30,9 @@ test "two complete letters are preferred to an incomplete one that has everythin
 test "a passage that only an incomplete letter has is still shown" {
   expect pick(letters_for([",0,cox", ",2,", "Cy,2,"])) == [2, 0]
 }
+
+test "reading starts with the sample that does for most, and ends with those to repair" {
+  letters = letters_for([",2,cox", "Bo,1,", "Cy,2,", "Di,3,"])
+  expect pick(letters) == [1, 2, 0]
+  expect in_reading_order(letters) == [2, 1, 0]
+}
