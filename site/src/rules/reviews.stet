@@ -46,6 +46,18 @@ pub fn Review.new(mailing: Mailing) -> Review {
   claim samples.none_was_idle(result.entries.map(it => it.letter), result.samples)
   claim samples.needs_no_repairs(result.entries.map(it => it.letter), result.samples)
 
+  // The letters to repair are exactly the incomplete ones.
+  claim every at, member in mailing.members {
+    shown = result.entries[at]
+    shown.id == member.id
+      and shown.at == at
+      and (shown.status == :approved) == member.is_approved()
+      and (shown.status == :held) == not shown.letter.is_complete()
+  }
+
+  claim is_enough_to_read(result.to_read, result.entries, mailing.proofread)
+  claim groups.is_grouping(result.groups, result.entries.map(it => it.letter))
+
   written = mailing.members.map(member => mailing.letter(member))
   naming = name_columns(mailing.columns)
   entries = List.filled_by(written.size, at => entry(mailing.members[at], at, written[at], naming))
@@ -58,6 +70,24 @@ pub fn Review.new(mailing: Mailing) -> Review {
   }
 
   to_read = still_to_read(entries, picked, mailing.proofread)
+  prove every at, one in entries {
+    one.letter == written[at] and (one.status == :held) == not one.letter.is_complete()
+  }
+
+  prove every one in entries {
+    if one.status == :approved {
+      every paragraph in one.letter.paragraphs { mailing.proofread.has(paragraph.wording) }
+    }
+  }
+
+  prove every at in picked {
+    if written[at].is_complete() {
+      every paragraph in written[at].paragraphs {
+        will_be_read(paragraph.wording, to_read, entries, mailing.proofread)
+      }
+    }
+  }
+
   Review {
     entries,
     groups: groups.group(written),
@@ -67,14 +97,59 @@ pub fn Review.new(mailing: Mailing) -> Review {
   }
 }
 
+// Only waiting letters are asked for. There's one for as long as anyone is waiting, and between
+// them they have every unread wording that keeps someone waiting.
+pub spec fn is_enough_to_read(to_read: [Size], entries: [Entry], proofread: [Wording]) -> Bool {
+  (every at in to_read { at < entries.size and entries[at].status == :waiting })
+    and every one in entries {
+      if one.status == :waiting {
+        to_read.size > 0 and every paragraph in one.letter.paragraphs {
+          will_be_read(paragraph.wording, to_read, entries, proofread)
+        }
+      }
+    }
+}
+
+pub spec fn will_be_read(
+  wording: Wording,
+  to_read: [Size],
+  entries: [Entry],
+  proofread: [Wording],
+) -> Bool {
+  proofread.has(wording)
+    or any at in to_read { at < entries.size and entries[at].letter.shows(wording) }
+}
+
 // The letters that someone still has to approve, for every complete letter to be approved.
 fn still_to_read(entries: [Entry], picked: [Size], proofread: [Wording]) -> List<Size> {
+  claim every at in result { at < entries.size and entries[at].status == :waiting }
+  claim result.size > 0 or every one in entries { one.status != :waiting }
+  claim every at in picked {
+    if entries[at].status == :waiting {
+      every paragraph in entries[at].letter.paragraphs {
+        will_be_read(paragraph.wording, result, entries, proofread)
+      }
+    }
+  }
+
   var seen = Set.of(proofread), to_read = List<Size>()
-  for at in picked {
+  for place, at in picked {
+    invariant every wording: Wording {
+      if seen.has(wording) { will_be_read(wording, to_read, entries, proofread) }
+    }
+
+    invariant every done in picked[..place] {
+      done < entries.size
+        and if entries[done].status == :waiting {
+          every paragraph in entries[done].letter.paragraphs { seen.has(paragraph.wording) }
+        }
+    }
+
     if entries[at].status != :waiting { continue }
-    seen_before = seen.size
-    for paragraph in entries[at].letter.paragraphs { seen.add(paragraph.wording) }
-    if seen.size > seen_before { to_read.push(at) }
+    paragraphs = entries[at].letter.paragraphs
+    if paragraphs.all(paragraph => seen.has(paragraph.wording)) { continue }
+    to_read.push(at)
+    for paragraph in paragraphs { seen.add(paragraph.wording) }
   }
 
   // A letter can change and have no new wording, as when it loses a passage or is repaired.
