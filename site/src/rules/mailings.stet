@@ -25,6 +25,30 @@ pub type Mailing {
   claim every member in @members {
     not member.is_approved() or is_fit(compose(@passages, @mapping, member.cells), @proofread)
   }
+  // These hold for any method that's added later, too. Only approving gives approval, and only
+  // marking changes whether an approved letter counts as printed.
+  claim every method except [approve] { grants_nothing(old self, self) }
+  claim every method except [set_printed] { keeps_print_marks(old self, self) }
+
+// Whoever is approved now was approved before, for the very same letter.
+pub spec fn grants_nothing(before: Mailing, after: Mailing) -> Bool {
+  every member in after.members {
+    not member.is_approved() or any was in before.members {
+      was.id == member.id and was.is_approved() and before.letter(was) == after.letter(member)
+    }
+  }
+}
+
+// An approved letter is marked as printed if, and only if, that very letter was marked before.
+pub spec fn keeps_print_marks(before: Mailing, after: Mailing) -> Bool {
+  every member in after.members {
+    not member.is_approved() or any was in before.members {
+      was.id == member.id
+        and (was.stage == :printed) == (member.stage == :printed)
+        and before.letter(was) == after.letter(member)
+    }
+  }
+}
 
 pub data Saved {
   columns: List<Text>,
@@ -73,11 +97,12 @@ pub fn Mailing.letter(self, member: Member) -> Letter { compose(@passages, @mapp
 pub fn Mailing.passage(self, id: Int) -> read Passage? { @passages.first_where(it => it.id == id) }
 
 // What every edit has to keep to: nobody gains approval by it, and whoever keeps
-// theirs still gets the very letter that was approved.
+// theirs still gets the very letter that was approved, printed or not as it was.
 pub spec fn is_careful(before: Mailing, after: Mailing) -> Bool {
   after.members.size == before.members.size and every at, member in after.members {
     if member.is_approved() {
-      before.members[at].is_approved() and after.letter(member) == before.letter(before.members[at])
+      before.members[at].stage == member.stage
+        and after.letter(member) == before.letter(before.members[at])
     }
   }
 }
@@ -95,6 +120,13 @@ pub fn Mailing.approve(edit self, at: Size) {
     every member in @members { member.is_approved() == is_fit(@letter(member), @proofread) }
   } else {
     identical(self, old self)
+  }
+
+  // It changes nothing else, and never puts a printed letter back on the pile.
+  claim identical(self, Mailing { ..old self, members: @members, proofread: @proofread })
+  claim @members.size == old @members.size and every place, member in old @members {
+    @members[place] == member
+      or (member.stage == :unapproved and @members[place] == Member { ..member, stage: :approved })
   }
 
   letter = @letter(@members[at])
@@ -238,6 +270,8 @@ pub fn Mailing.edit_member(edit self, at: Size, cells: [Text]) {
 
 pub fn Mailing.remove_member(edit self, at: Size) {
   require at < @members.size
+  claim @members == (old @members).without(at)
+  claim identical(self, Mailing { ..old self, members: @members })
 
   _ = @members.remove(at)
 }
@@ -254,7 +288,12 @@ pub fn Mailing.replace_table(edit self, columns: [Text], rows: [List<Text>]) {
 
 // Marks all the approved letters as printed, or as still to print.
 pub fn Mailing.set_printed(edit self, is_printed: Bool) {
-  claim is_careful(old self, self)
+  claim identical(self, Mailing { ..old self, members: @members })
+  claim @members.size == old @members.size and every at, member in old @members {
+    @members[at] == Member { ..member, stage: @members[at].stage }
+      and @members[at].is_approved() == member.is_approved()
+      and (@members[at].stage == :printed) == (is_printed and member.is_approved())
+  }
 
   for edit member in @members {
     if member.is_approved() {

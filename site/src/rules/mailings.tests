@@ -119,3 +119,24 @@ test "a save with a cell that's no longer trusted loses that approval, and nothi
   saved.members[2].stage = :unapproved
   expect loaded?.stand_in() == saved
 }
+
+fn stages(mailing: Mailing) -> List<Stage> { mailing.members.map(member => member.stage) }
+
+test "approving more letters leaves the printed ones printed, and the new ones to print" {
+  var mailing = club()
+  mailing.approve(2)
+  mailing.set_printed(true)
+  mailing.approve(1)
+  expect stages(mailing) == [:printed, :approved, :printed, :printed, :unapproved]
+  expect mailing.letters_to_print().flat_map(lines_of) == ["Dear Bo,", "a rack"]
+}
+
+test "removing a member takes their letter off the pile, and leaves the others' marks" {
+  var mailing = approved_club()
+  mailing.remove_member(1)
+  expect mailing.letters_to_print().map(it => lines_of(it)[0])
+    == ["Dear Ada,", "Dear Cy,", "Dear Di,"]
+  mailing.set_printed(true)
+  mailing.remove_member(0)
+  expect stages(mailing) == [:printed, :printed, :unapproved]
+}
