@@ -107,6 +107,32 @@ pub spec fn is_careful(before: Mailing, after: Mailing) -> Bool {
   }
 }
 
+// The table is as it was, whatever has become of its approvals.
+pub spec fn keeps_table(before: Mailing, after: Mailing) -> Bool {
+  after.columns == before.columns
+    and after.members.size == before.members.size
+    and every at, member in before.members {
+      after.members[at].id == member.id and after.members[at].cells == member.cells
+    }
+}
+
+// The wordings of just these passages have to be read again.
+pub spec fn unreads_just(passages: [Int], before: Mailing, after: Mailing) -> Bool {
+  every wording: Wording {
+    after.proofread.has(wording)
+      == (before.proofread.has(wording) and not passages.has(wording.passage))
+  }
+}
+
+// Nobody loses their approval unless their letter has changed.
+pub spec fn spares_unchanged(before: Mailing, after: Mailing) -> Bool {
+  after.members.size == before.members.size and every at, member in before.members {
+    if before.letter(member) == after.letter(after.members[at]) {
+      after.members[at].stage == member.stage
+    }
+  }
+}
+
 // Takes one member's letter as read, and approves every complete letter that has nothing unread.
 pub fn Mailing.approve(edit self, at: Size) {
   require at < @members.size
@@ -146,8 +172,8 @@ pub fn Mailing.edit_passage(edit self, at: Size, template: Template, condition: 
   require at < @passages.size
   spec was = old @passages[at]
   spec is_edit = template != was.template or condition != was.condition
-  claim @passages.size == old @passages.size
-    and @passages[at] == Passage { ..was, template, condition }
+  claim @passages == (old @passages).with_item_at(at, Passage { ..was, template, condition })
+  claim keeps_table(old self, self) and identical(@mapping, old @mapping)
   claim is_careful(old self, self)
 
   // Approval goes from exactly the letters that had the passage, or have it now.
@@ -158,9 +184,7 @@ pub fn Mailing.edit_passage(edit self, at: Size, template: Template, condition: 
           and ((old self).letter(member).contains(was.id) or @letter(member).contains(was.id))))
   }
 
-  claim if is_edit {
-    every wording in @proofread { wording.passage != was.id }
-  }
+  claim if is_edit { unreads_just([was.id], old self, self) } else { identical(self, old self) }
 
   edited = Passage { ..@passages[at], template, condition }
   if edited == @passages[at] { return }
@@ -180,6 +204,8 @@ pub fn Mailing.edit_passage(edit self, at: Size, template: Template, condition: 
 pub fn Mailing.rename_passage(edit self, at: Size, title: Str) {
   require at < @passages.size
   claim is_careful(old self, self)
+  claim @passages == (old @passages).with_item_at(at, Passage { ..old @passages[at], title })
+  claim identical(self, Mailing { ..old self, passages: @passages })
 
   var passages = @passages
   passages[at].title = title
@@ -190,16 +216,35 @@ pub fn Mailing.rename_passage(edit self, at: Size, title: Str) {
 pub fn Mailing.add_passage(edit self, at: Size) {
   require at <= @passages.size
   claim is_careful(old self, self)
+  claim at < @passages.size and @passages.without(at) == old @passages
+  claim identical(self, Mailing { ..old self, passages: @passages })
 
   id = (@passages.map(passage => passage.id).max() else 0) + 1
   var passages = @passages
   passages.insert(at, Passage { id })
+  prove passages == @passages[..at] + [Passage { id }] + @passages[at..]
+  prove @passages == @passages[..at] + @passages[at..]
+  prove passages[at].template.pieces.is_empty()
+  prove every member in @members {
+    letters.sent(passages, @mapping, member.cells)
+      == letters.sent(@passages, @mapping, member.cells)
+  }
+
   @revise(passages, copy @mapping, [])
 }
 
 pub fn Mailing.remove_passage(edit self, at: Size) {
   require at < @passages.size
   claim is_careful(old self, self)
+  claim @passages == (old @passages).without(at)
+  claim keeps_table(old self, self) and identical(@mapping, old @mapping)
+  claim unreads_just([old @passages[at].id], old self, self)
+
+  // Approval goes from exactly the letters that had the passage.
+  claim every place, member in old @members {
+    @members[place].is_approved()
+      == (member.is_approved() and not (old self).letter(member).contains(old @passages[at].id))
+  }
 
   var passages = @passages
   removed = passages.remove(at)
@@ -209,6 +254,10 @@ pub fn Mailing.remove_passage(edit self, at: Size) {
 pub fn Mailing.move_passage(edit self, from: Size, to: Size) {
   require from < @passages.size and to < @passages.size
   claim is_careful(old self, self)
+  claim spares_unchanged(old self, self) and keeps_table(old self, self)
+  claim @passages.get(to) == old @passages[from]
+    and @passages.without(to) == (old @passages).without(from)
+  claim @proofread == old @proofread and identical(@mapping, old @mapping)
 
   var passages = @passages
   moved = passages.remove(from)
@@ -219,6 +268,27 @@ pub fn Mailing.move_passage(edit self, from: Size, to: Size) {
 // Every passage that prints the blank has to be read again, since it now says something else.
 pub fn Mailing.map_blank(edit self, blank: Blank, source: Source) {
   claim is_careful(old self, self)
+  claim keeps_table(old self, self) and @passages == old @passages
+  claim every other: Blank {
+    @mapping.source(other)
+      == if other.key == blank.key { some(source) } else { (old @mapping).source(other) }
+  }
+
+  claim if (old @mapping).source(blank) != source {
+    every wording: Wording {
+      @proofread.has(wording)
+        == ((old @proofread).has(wording) and not any passage in @passages {
+          passage.id == wording.passage and passage.template.blanks().any(it => it.key == blank.key)
+        })
+    }
+  }
+
+  // A letter keeps its approval if it hasn't changed, and has nothing to be read again.
+  claim every at, member in old @members {
+    if (old self).letter(member) == @letter(member) and is_fit(@letter(member), @proofread) {
+      @members[at] == member
+    }
+  }
 
   if @mapping.source(blank) == source { return }
   var mapping = @mapping
@@ -231,7 +301,8 @@ pub fn Mailing.map_blank(edit self, blank: Blank, source: Source) {
 // again, and a letter loses its approval if it has one of those or has changed in any way.
 fn Mailing.revise(edit self, take passages: List<Passage>, take mapping: Mapping, reworded: [Int]) {
   claim identical(@passages, passages) and identical(@mapping, mapping)
-  claim every wording in @proofread { not reworded.has(wording.passage) }
+  claim @columns == old @columns
+  claim @proofread == (old @proofread).filter(wording => not reworded.has(wording.passage))
   claim @members.size == old @members.size and every at, member in old @members {
     if is_untouched((old self).letter(member), @letter(member), reworded) {
       @members[at] == member
@@ -260,7 +331,10 @@ fn is_untouched(before: Letter, after: Letter, reworded: [Int]) -> Bool {
 pub fn Mailing.edit_member(edit self, at: Size, cells: [Text]) {
   require at < @members.size
   claim is_careful(old self, self)
+  claim spares_unchanged(old self, self)
+  claim @members[at].id == old @members[at].id and @members[at].cells == cells
   claim every other, member in old @members { other == at or @members[other] == member }
+  claim identical(self, Mailing { ..old self, members: @members })
 
   is_unchanged = compose(@passages, @mapping, cells) == @letter(@members[at])
   edit member = @members[at]
@@ -279,6 +353,8 @@ pub fn Mailing.remove_member(edit self, at: Size) {
 // Replaces the members. A column may mean something else now, so proofreading starts over.
 pub fn Mailing.replace_table(edit self, columns: [Text], rows: [List<Text>]) {
   claim @proofread.is_empty() and every member in @members { not member.is_approved() }
+  claim @columns == columns and @members.map(member => member.cells) == rows
+  claim @passages == old @passages
 
   @mapping = @mapping.carried_over(@columns, columns)
   @columns = columns
