@@ -25,10 +25,34 @@ pub type Mailing {
   claim every member in @members {
     not member.is_approved() or is_fit(compose(@passages, @mapping, member.cells), @proofread)
   }
+  // A wording names its passage by id, so if two passages shared one, reading either would vouch
+  // for both. The page finds a member by id too.
+  claim are_distinct(@passages.map(passage => passage.id))
+  claim are_distinct(@members.map(member => member.id))
   // These hold for any method that's added later, too. Only approving gives approval, and only
   // marking changes whether an approved letter counts as printed.
   claim every method except [approve] { grants_nothing(old self, self) }
   claim every method except [set_printed] { keeps_print_marks(old self, self) }
+
+pub spec fn are_distinct(ids: [Int]) -> Bool {
+  every later in 0..ids.size {
+    every earlier in 0..later { ids[earlier] != ids[later] }
+  }
+}
+
+pub fn has_repeat(ids: [Int]) -> Bool {
+  claim result == not are_distinct(ids)
+
+  var seen = Set<Int>()
+  for at, id in ids {
+    invariant are_distinct(ids[..at])
+      and every other: Int { seen.has(other) == ids[..at].has(other) }
+
+    if not seen.add(id) { return true }
+  }
+
+  false
+}
 
 // Whoever is approved now was approved before, for the very same letter.
 pub spec fn grants_nothing(before: Mailing, after: Mailing) -> Bool {
@@ -73,7 +97,13 @@ pub Mailing is StandIn {
 
   // A save may have been edited by hand, or made by an older page, so its approvals are checked.
   fn from_stand_in(take saved: Saved) -> Mailing? {
+    claim (result is not none)
+      == (are_distinct(saved.passages.map(it => it.id))
+        and are_distinct(saved.members.map(it => it.id)))
+    claim if result is some(loaded) { is_loaded_from(saved, loaded) }
+
     Saved { columns, members, passages, mapping, proofread } = take saved
+    if has_repeat(passages.map(it => it.id)) or has_repeat(members.map(it => it.id)) { return none }
     var checked = members
     for edit member in checked {
       if not member.is_approved() { continue }
@@ -86,11 +116,35 @@ pub Mailing is StandIn {
   }
 }
 
+// Everything comes back as it was saved, but for the approval of a letter that isn't fit to print.
+pub spec fn is_loaded_from(saved: Saved, loaded: Mailing) -> Bool {
+  loaded.columns == saved.columns
+    and loaded.passages == saved.passages
+    and identical(loaded.mapping, saved.mapping)
+    and loaded.proofread == saved.proofread
+    and loaded.members.size == saved.members.size
+    and every at, member in saved.members {
+      if is_fit(loaded.letter(member), saved.proofread) {
+        loaded.members[at] == member
+      } else {
+        loaded.members[at] == Member { ..member, stage: :unapproved }
+      }
+    }
+}
+
 pub fn is_fit(letter: Letter, proofread: [Wording]) -> Bool {
+  claim result
+    == (letter.is_complete()
+      and every paragraph in letter.paragraphs { proofread.has(paragraph.wording) })
+
   letter.is_complete() and letter.paragraphs.all(paragraph => proofread.has(paragraph.wording))
 }
 
-pub fn Mailing.new(passages: [Passage] = []) -> Mailing { Mailing { passages } }
+pub fn Mailing.new(passages: [Passage] = []) -> Mailing {
+  require not has_repeat(passages.map(passage => passage.id))
+
+  Mailing { passages }
+}
 
 pub fn Mailing.letter(self, member: Member) -> Letter { compose(@passages, @mapping, member.cells) }
 
@@ -300,6 +354,7 @@ pub fn Mailing.map_blank(edit self, blank: Blank, source: Source) {
 // Puts in new passages or a new mapping. The passages whose ids are in `reworded` have to be read
 // again, and a letter loses its approval if it has one of those or has changed in any way.
 fn Mailing.revise(edit self, take passages: List<Passage>, take mapping: Mapping, reworded: [Int]) {
+  proved require are_distinct(passages.map(passage => passage.id))
   claim identical(@passages, passages) and identical(@mapping, mapping)
   claim @columns == old @columns
   claim @proofread == (old @proofread).filter(wording => not reworded.has(wording.passage))

@@ -140,3 +140,22 @@ test "removing a member takes their letter off the pile, and leaves the others' 
   mailing.remove_member(0)
   expect stages(mailing) == [:printed, :printed, :unapproved]
 }
+
+// With the greeting's id, the thanks would pass as read along with the greeting.
+test "a save in which two passages share an id is refused" {
+  var saved = mailing_of(
+    [passage(1, "Hello"), passage(2, "Thanks", only: when("Role", :filled))],
+    ["Role", "", "cox"],
+  ).stand_in()
+  expect json.try_decode<Mailing>(json.encode(saved)) is not none
+  saved.passages[1].id = 1
+  expect json.try_decode<Mailing>(json.encode(saved)) is none
+}
+
+test "a save in which two members share an id is refused" {
+  var saved = club().stand_in()
+  saved.members.reverse()
+  expect json.try_decode<Mailing>(json.encode(saved)) is not none
+  saved.members[0].id = 1
+  expect json.try_decode<Mailing>(json.encode(saved)) is none
+}
