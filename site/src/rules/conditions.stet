@@ -36,6 +36,13 @@ pub fn Rule.is_finished(self) -> Bool {
 }
 
 fn Rule.judge(self, mapping: Mapping, cells: [Text]) -> Verdict {
+  // It answers whenever it has what it needs, and never guesses.
+  claim (result is :yes | :no)
+    == (@is_finished()
+      and mapping.value(@blank, cells) is some(said)
+      and not is_error(said)
+      and if @test.is_numeric { has_ink(said) and read_number(said) is not none })
+
   if not @is_finished() { return :unsure(:unfinished_rule(@blank)) }
   cell = mapping.value(@blank, cells) else return :unsure(:unmapped(@blank))
   if is_error(cell) { return :unsure(:spreadsheet_error(@blank)) }
@@ -72,6 +79,16 @@ fn are_alike(cell: Str, value: Str) -> Bool {
 // One sure rule can settle the matter, however unsure the others are. So "Owed is filled in, and
 // is more than 0" passes over an empty cell, where the second rule alone would hold the letter.
 pub fn Condition.judge(self, mapping: Mapping, cells: [Text]) -> Verdict {
+  claim (result == :yes) == match @joiner {
+    :all_of => every rule in @rules { rule.judge(mapping, cells) == :yes }
+    :any_of => @rules.is_empty() or any rule in @rules { rule.judge(mapping, cells) == :yes }
+  }
+
+  claim (result == :no) == match @joiner {
+    :all_of => any rule in @rules { rule.judge(mapping, cells) == :no }
+    :any_of => not @rules.is_empty() and every rule in @rules { rule.judge(mapping, cells) == :no }
+  }
+
   decisive = verdict(@joiner == :any_of)
   var outcome = verdict(@joiner == :all_of or @rules.is_empty())
   for rule in @rules {

@@ -54,6 +54,13 @@ pub fn compose(passages: [Passage], mapping: Mapping, cells: [Text]) -> Letter {
     result.contains(passage.id) or not passage.goes_to(mapping, cells)
   }
 
+  // A passage with any words is left out only if its condition is sure to fail, and then always.
+  claim every passage in passages {
+    passage.goes_to(mapping, cells)
+      == (passage.template.pieces.size > 0
+        and passage.condition.judge(mapping, cells) is :yes | :unsure(_))
+  }
+
   var paragraphs = List<Paragraph>()
   for passage in passages {
     if passage.goes_to(mapping, cells) { paragraphs.push(passage.paragraph(mapping, cells)) }
@@ -74,6 +81,8 @@ pub proof fn unsent_passages_do_not_matter(
   cells: [Text],
 ) {
   require before.size == after.size
+  require every passage in before { passage.goes_to(mapping, cells) returns _ }
+  require every passage in after { passage.goes_to(mapping, cells) returns _ }
   claim if every at in 0..before.size {
     before[at] == after[at]
       or not (before[at].goes_to(mapping, cells) or after[at].goes_to(mapping, cells))

@@ -51,6 +51,12 @@ pub fn Mapping.set(edit self, blank: Blank, source: Source) { @sources[blank.key
 
 // Returns what one member's cells put in a blank, or none if the blank has no source.
 pub fn Mapping.value(self, blank: Blank, cells: [Text]) -> Text? {
+  claim match @source(blank) {
+    some(:column(position)) if position < cells.size => result == cells[position]
+    some(:fixed(words)) => result == words
+    else => result is none
+  }
+
   match try @source(blank) {
     :column(position) => try cells.get(position)
     :fixed(words) => words

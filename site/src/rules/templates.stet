@@ -30,7 +30,29 @@ pub type Piece =
 
 pub type Template { pub readonly source: Text, pub readonly pieces: List<Piece> }
 
-pub fn Template.new(source: Str) -> Template { Template { source, pieces: parse(source.trim()) } }
+pub fn Template.new(source: Str) -> Template {
+  claim every piece in result.pieces { hides_no_blank(piece) }
+
+  Template { source, pieces: parse(source.trim()) }
+}
+
+// No brace passes as words to be printed, even inside a fallback or a plural.
+pub spec fn hides_no_blank(piece: Piece) -> Bool {
+  match piece {
+    :words(words) | :fallback(_, words) => has_no_brace(words.bytes)
+    :plural(_, one, many) => has_no_brace(one.bytes) and has_no_brace(many.bytes)
+    :blank(_) | :slip(_) => true
+  }
+}
+
+pub spec fn has_no_brace(text: [u8]) -> Bool {
+  every byte in text { byte != '{' and byte != '}' }
+}
+
+// Whether any braces are at the very ends.
+spec fn is_one_piece(text: [u8]) -> Bool {
+  every at in 1..text.size - 1 { text[at] != '{' and text[at] != '}' }
+}
 
 // A template is saved as what was typed.
 pub Template is Shown {
@@ -56,6 +78,8 @@ const braces = ascii_set(`{}`)
 const blank_enders = ascii_set("\{}\n")
 
 fn parse(source: Str) -> List<Piece> {
+  claim every piece in result { hides_no_blank(piece) }
+
   var pieces = List<Piece>(), rest = source
   while not rest.is_empty() {
     size = first_piece_size(rest)
@@ -68,6 +92,8 @@ fn parse(source: Str) -> List<Piece> {
 
 // A brace that's never closed spoils only the rest of its line, or as far as the next blank.
 fn first_piece_size(text: Str) -> Int {
+  claim 0 <= result <= text.size and is_one_piece(text.bytes[..result])
+
   if text.starts_with(`}`) { return 1 }
   if not text.starts_with(`{`) { return text.find_in(braces) else text.size }
   end = 1 + (text[1..].find_in(blank_enders) else return text.size)
@@ -75,11 +101,15 @@ fn first_piece_size(text: Str) -> Int {
 }
 
 fn parse_piece(text: Str) -> Piece {
+  claim if is_one_piece(text.bytes) { hides_no_blank(result) }
+
   if text.find_in(braces) is none { return :words(text) }
   parse_blank(text) else :slip(text)
 }
 
 fn parse_blank(text: Str) -> Piece? {
+  claim if is_one_piece(text.bytes) and result is some(piece) { hides_no_blank(piece) }
+
   inside = try (try text.strip_prefix(`{`)).strip_suffix(`}`)
   (name, rest) = inside.cut_in(ascii_set("|:"))
   if not is_written(name) { return none }
@@ -91,6 +121,8 @@ fn parse_blank(text: Str) -> Piece? {
 }
 
 fn inked(words: Str) -> Text? {
+  claim if has_no_brace(words.bytes) and result is some(kept) { has_no_brace(kept.bytes) }
+
   if is_written(words) { unicode.trim(words) } else { none }
 }
 
