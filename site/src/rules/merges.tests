@@ -1,0 +1,146 @@
+// Whole merges, from pasted text and typed passages to the printed words, against a plain model.
+// The model knows what each cell means from the table below, and calls none of the real code.
+import ./conditions { Condition, Joiner, Rule, Test }
+import ./fixtures { passage }
+import ./mailings { Mailing }
+import ./reviews { Review }
+import ./rosters
+import ./templates { Blank }
+
+// Cells with the same meaning are alike, and `tenths` is a number's value.
+table Cell  | typed: Str | meaning: Str | tenths: Int? {
+  empty     | ""         | ""           | none
+  invisible | "\u{200b}" | ""           | none
+  broken    | "#REF!"    | ""           | none
+  word      | "Cox"      | "cox"        | none
+  shouted   | "COX"      | "cox"        | none
+  longer    | "coxswain" | "coxswain"   | none
+  zero      | "0"        | "0"          | 0
+  no_money  | "£0.00"    | "0"          | 0
+  one       | "1"        | "1"          | 10
+  fraction  | "1.5"      | "1.5"        | 15
+  negative  | "-1"       | "-1"         | -10
+  thousands | "1,200"    | "1200"       | 12000
+}
+
+type Column = left | right
+type Part = words | blank(Column) | fallback(Column) | plural(Column)
+type Limit = Cell where it is not :empty | :invisible | :broken
+data Row { left: Cell, right: Cell }
+data Check { column: Column, test: Test, limit: Limit }
+
+data Draft { parts: List<Part>, checks: List<Check>, joiner: Joiner }
+  where parts.size <= 3 and checks.size <= 2
+
+type Drafts = List<Draft> where it.size <= 3
+
+// The words, and a name for the way that they came out.
+data Reading { words: Text, way: Text }
+
+fn Row.cell(self, column: Column) -> Cell {
+  if column == :left { @left } else { @right }
+}
+
+fn Part.typed(self) -> Text {
+  match self {
+    :words => "and"
+    :blank(column) => "\{{column.name}}"
+    :fallback(column) => "\{{column.name} | friend}"
+    :plural(column) => "\{ {column.name}: a boat / # boats }"
+  }
+}
+
+fn Part.reading(self, row: Row) -> Reading? {
+  :blank(column) | :fallback(column) | :plural(column) = self
+    else return Reading { words: "and", way: "" }
+  cell = row.cell(column)
+  match (self, cell) {
+    (:fallback(_), :empty | :invisible) => Reading { words: "friend", way: "fallback" }
+    (_, :empty | :invisible | :broken) | (:plural(_), :word | :shouted | :longer) => none
+    (:plural(_), :one) => Reading { words: "a boat", way: "one" }
+    (:plural(_), :zero | :no_money) => Reading { words: "{cell.typed} boats", way: "zero" }
+    (:plural(_), _) => Reading { words: "{cell.typed} boats", way: "many" }
+    else => Reading { words: cell.typed, way: "" }
+  }
+}
+
+fn Check.holds(self, row: Row) -> Bool? {
+  cell = row.cell(@column)
+  if cell == :broken { return none }
+  match @test {
+    :equals => cell.meaning == @limit.meaning
+    :differs => cell.meaning != @limit.meaning
+    :contains => cell.typed.lower_ascii().contains(@limit.typed.lower_ascii())
+    :filled => cell.meaning != ""
+    :empty => cell.meaning == ""
+    :above => (try cell.tenths) > (try @limit.tenths)
+    :at_least => (try cell.tenths) >= (try @limit.tenths)
+    :below => (try cell.tenths) < (try @limit.tenths)
+    :at_most => (try cell.tenths) <= (try @limit.tenths)
+  }
+}
+
+fn Draft.applies(self, row: Row) -> Bool? {
+  answers = @checks.map(it => it.holds(row))
+  if answers.is_empty() or (@joiner == :any_of and answers.has(true)) { return true }
+  if @joiner == :all_of and answers.has(false) { return false }
+  if answers.has(none) { none } else { @joiner == :all_of }
+}
+
+// A reading for each paragraph, or none if the row needs repair.
+fn model_letter(drafts: [Draft], row: Row) -> List<Reading>? {
+  var paragraphs = List<Reading>()
+  for at, draft in drafts {
+    if draft.parts.is_empty() or not (try draft.applies(row)) { continue }
+    parts = draft.parts.filter_map(part => part.reading(row))
+    if parts.size < draft.parts.size { return none }
+    paragraphs.push(Reading {
+      words: parts.map(it => it.words).join(" "),
+      way: "{at}: {parts.map(it => it.way).join(",")}",
+    })
+  }
+
+  if paragraphs.is_empty() { none } else { paragraphs }
+}
+
+fn real_mailing(drafts: [Draft], rows: [Row]) -> Mailing {
+  var mailing = Mailing(List.filled_by(drafts.size, at => {
+    draft = drafts[at]
+    rules = draft.checks.map(it => Rule {
+      blank: Blank(it.column.name),
+      test: it.test,
+      value: it.limit.typed,
+    })
+
+    source = draft.parts.map(part => part.typed()).join(" ")
+    passage(at + 1, source, only: Condition { rules, joiner: draft.joiner })
+  }))
+
+  lines = rows.map(row => "{row.right.typed}\tmember\t {row.left.typed} ")
+  roster = rosters.parse("Right\tKind\tLEFT\n{lines.join("\n")}")
+  mailing.replace_table(roster.columns, roster.rows)
+  mailing
+}
+
+test "a merge prints what the model does, and only wordings that were read" (drafts: Drafts) {
+  rows = Cell.all.flat_map(left => Cell.all.map(right => Row { left, right }))
+  expected = rows.map(row => model_letter(drafts, row))
+  var mailing = real_mailing(drafts, rows)
+  review = Review(mailing)
+  expect review.entries.map(it => it.status == :held) == expected.map(letter => letter is none)
+
+  complete = expected.filter_map(letter => letter)
+  var ways_read = Set<Text>()
+  for at in review.to_read {
+    for paragraph in expected[at] else panic("a letter to repair was asked for") {
+      ways_read.add(paragraph.way)
+    }
+
+    mailing.approve(at)
+    cleared = complete.filter(letter => letter.all(it => ways_read.has(it.way)))
+    expect mailing.letters_to_print().map(letter => letter.paragraphs.map(it => it.finished_text()))
+      == cleared.map(letter => letter.map(it => some(it.words)))
+  }
+
+  expect mailing.letters_to_print().size == complete.size
+}
