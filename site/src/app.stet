@@ -18,6 +18,9 @@ import ./views/repair { Repair }
 import ./views/row_dialog { RowDialog }
 import ./views/tray { Tray }
 
+// No button prints without first looking whether another tab has withdrawn or printed the letters.
+claim before Window.print() { desk.confirm_up_to_date returned true }
+
 type Command = undo | redo
 
 const commands = [

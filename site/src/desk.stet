@@ -46,19 +46,19 @@ pub fn step_forward() {
 
 // Refuses if another tab has saved something that this one hasn't shown, which would be lost.
 fn save(next: Mailing) -> Bool {
-  shown = copy @mailing
-  @saved.read_again()
-  if @mailing != shown {
-    forget_history()
-    toasts.show(
-      "The mailing was changed in another tab. Have a look, and try again.",
-      kind: :warning,
-    )
-    return false
-  }
-
+  if not confirm_up_to_date() { return false }
   @saved.set(next)
   true
+}
+
+// If this tab has missed another's change, it catches up, says so and returns false.
+pub fn confirm_up_to_date() -> Bool {
+  shown = copy @mailing
+  @saved.read_again()
+  if @mailing == shown { return true }
+  forget_history()
+  toasts.show("The mailing was changed in another tab. Have a look, and try again.", kind: :warning)
+  false
 }
 
 fn forget_history() {

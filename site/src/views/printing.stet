@@ -46,6 +46,7 @@ view PrintButton() {
   var sent: List<Letter>? = none
 
   fn print() {
+    if not desk.confirm_up_to_date() { return }
     Window.print()
     @sent = @to_print
   }

@@ -1,4 +1,5 @@
-import test_tabs { css, wait }
+import json
+import test_tabs { BrowserTab, css, open_tab, wait }
 import ../page_helpers { approved_club, club, go_to, open_with }
 import ../rules/fixtures { when }
 import ../rules/templates { Template }
@@ -69,4 +70,65 @@ test "after a run is marked as printed, only repaired and changed letters print"
   expect tab.texts(css(".pile p")) == ["Dear Eve,", "You have 3 racks."]
   tab.click("Put them back on the pile")
   expect tab.is_visible("Print 5 letters")
+}
+
+fn on_paper(tab: BrowserTab) -> List<Text> {
+  tab.set_printing(true)
+  greetings = tab.texts(css(".print-run p:first-child"))
+  tab.set_printing(false)
+  greetings
+}
+
+test "a letter that another tab approves after the run isn't marked along with it" {
+  first = open_with(club())
+  first.click("Approve")
+  go_to(first, "Print")
+  first.click("Print 3 letters")
+  expect first.is_visible("Mark as printed")
+  open_tab("/").click("Approve")
+  expect first.is_visible("Print 4 letters") and not first.is_visible("Mark as printed")
+}
+
+test "an edit in another tab takes its letters off the paper" {
+  first = open_with(approved_club())
+  go_to(first, "Print")
+  second = open_tab("/")
+  second.click("Edit Thanks")
+  second.type("Words", "Many thanks.")
+  wait(1s)
+  expect on_paper(first) == ["Dear Ada,", "Dear Bo,"]
+}
+
+test "a tab that has missed an edit doesn't print the letters that it withdrew" {
+  tab = open_with(approved_club())
+  go_to(tab, "Print")
+  var edited = approved_club()
+  edited.edit_passage(2, Template("Many thanks."), when("Role", :filled))
+  tab.store(:local, "mailing", json.encode(edited), is_heard: false)
+  tab.click("Print 4 letters")
+  expect not tab.is_visible("Mark as printed") and tab.screen().contains("changed in another tab")
+  tab.click("Print 2 letters")
+  expect tab.is_visible("Mark as printed") and on_paper(tab) == ["Dear Ada,", "Dear Bo,"]
+}
+
+test "marking can be undone, and otherwise outlasts a reload" {
+  tab = open_with(approved_club())
+  go_to(tab, "Print")
+  tab.click("Print 4 letters")
+  tab.click("Mark as printed")
+  tab.click("Undo")
+  expect on_paper(tab) == ["Dear Ada,", "Dear Bo,", "Dear Cy,", "Dear Di,"]
+  tab.click("Redo")
+  tab.reload()
+  go_to(tab, "Print")
+  expect on_paper(tab).is_empty() and tab.is_visible("4 letters are already printed.")
+}
+
+test "letters that were approved while storage was full still print" {
+  tab = open_with(club())
+  tab.set_storage_full(true)
+  tab.click("Approve")
+  go_to(tab, "Print")
+  tab.click("Print 3 letters")
+  expect tab.is_visible("Mark as printed")
 }
