@@ -245,6 +245,8 @@ pub fn Mailing.edit_passage(edit self, at: Size, template: Template, condition: 
   var passages = @passages
   passages[at] = edited
   @revise(passages, copy @mapping, [edited.id])
+
+  // A letter that has the passage neither before nor after is unchanged.
   prove every member in old @members {
     (old self).letter(member).contains(was.id)
       or @letter(member).contains(was.id)
@@ -276,6 +278,8 @@ pub fn Mailing.add_passage(edit self, at: Size) {
   id = (@passages.map(passage => passage.id).max() else 0) + 1
   var passages = @passages
   passages.insert(at, Passage { id })
+
+  // An empty passage goes to nobody, so every letter is as it was.
   prove passages == @passages[..at] + [Passage { id }] + @passages[at..]
   prove @passages == @passages[..at] + @passages[at..]
   prove passages[at].template.pieces.is_empty()

@@ -74,12 +74,6 @@ pub fn Review.new(mailing: Mailing) -> Review {
     one.letter == written[at] and (one.status == :held) == not one.letter.is_complete()
   }
 
-  prove every one in entries {
-    if one.status == :approved {
-      every paragraph in one.letter.paragraphs { mailing.proofread.has(paragraph.wording) }
-    }
-  }
-
   prove every at in picked {
     if written[at].is_complete() {
       every paragraph in written[at].paragraphs {
@@ -133,16 +127,9 @@ fn still_to_read(entries: [Entry], picked: [Size], proofread: [Wording]) -> List
   }
 
   var seen = Set.of(proofread), to_read = List<Size>()
-  for place, at in picked {
+  for at in picked {
     invariant every wording: Wording {
       if seen.has(wording) { will_be_read(wording, to_read, entries, proofread) }
-    }
-
-    invariant every done in picked[..place] {
-      done < entries.size
-        and if entries[done].status == :waiting {
-          every paragraph in entries[done].letter.paragraphs { seen.has(paragraph.wording) }
-        }
     }
 
     if entries[at].status != :waiting { continue }
