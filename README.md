@@ -5,7 +5,7 @@ Nobody proofreads six hundred letters, so mistakes hide in the rare ones. This p
 It's written in Stet, whose pages are experimental. It has only been tried in Chromium.
 
     stet run --watch    # serves it at http://127.0.0.1:8080, and needs Node 22.15 or later
-    stet test           # runs the tests
+    stet test           # runs the tests, and with --scripts counts printed pages, using Python 3.10 or later
     stet prove          # proves the claims
 
 ## Using it
@@ -18,7 +18,7 @@ The page opens on an example, with a typo in two of its 600 letters. **New** sta
 4. **Groups:** see who gets which passages.
 5. **Proofread:** read and approve the samples.
 6. **Repair:** mend the rows whose letters can't be finished.
-7. **Print:** approved letters print one to a page. Mark them as printed, and the next run has only new and changed ones.
+7. **Print:** approved letters print one to a page. Mark them as printed, and the next run has only those approved since.
 
 | Write | For |
 |-|-|
@@ -30,27 +30,53 @@ A *wording* is one way that a passage comes out: with each fallback or without, 
 
 ## The rules, and what's proved
 
-The rules are in site/src/rules, which has no vars or views. The proofs cover calls that return, and not those that panic or run out of memory.
+The rules are in site/src/rules, which has no vars or views. The proofs cover calls that return, and not those that panic or run out of memory. They hold for a save that's been tampered with too, though its word is taken for what has been read and printed.
 
-**No letter leaves with an unfilled blank.** It's proved that every blank is either filled with something visible or marked as a gap, that a usable cell is copied as it is, and that no letter handed over for printing has a gap, an undecided condition or an unread wording. That holds for a save that's been tampered with too. Finding the blanks in a passage, looking up their cells, choosing a plural, and deciding what's visible or a spreadsheet error are only tested.
+**No letter leaves with an unfilled blank.** It's proved that:
+- No brace in a passage passes as words to print, even inside a fallback or a plural.
+- A blank is filled with its cell, its fallback or the right side of its plural whenever those words are usable. Otherwise it's marked as a gap.
+- The letters handed over for printing are those of the approved members who aren't marked as printed, once each and in the list's order. None has a gap, an undecided condition or an unread wording.
+- A paragraph's printed text is all of its words and filled blanks, in order, and nothing else.
 
-**Every passage that any recipient would get appears in at least one sample.** This is proved, and so is the same of every wording. It's also proved that a complete letter's wordings are all in complete samples, and that each sample adds something to those picked before it. The set is small, but may not be the smallest. Judging who meets a condition is only tested.
+The rest of reading a passage, such as which column a blank names, is only tested. So is deciding what's visible, what's a spreadsheet error, and what number a cell holds.
 
-**Editing a passage withdraws approval from exactly the letters that contain it.** This is proved for a change to its words or its condition. Adding, moving, renaming or deleting a passage, remapping a blank and editing a row are proved never to leave a changed letter approved. Which of the other letters keep their approval then is only tested.
+**Every passage that any recipient would get appears in at least one sample.** This is proved of the list of samples that the page is given, and so is the same of every wording. It's also proved that:
+- Complete letters that share a wording use the same fallbacks there, and agree on zero, one or many.
+- A complete letter's wordings are all in complete samples.
+- There's an order in which each sample adds a wording, though they may be shown in another. The set may not be the smallest.
+- The letters that you're asked to read have every unread wording of every letter that's waiting.
+- A condition combines its rules as "all" or "any" says, and a rule is undecided just when it lacks what it needs.
 
-It's also proved that approving a complete letter marks just its wordings as read, and approves exactly the complete letters that have nothing unread.
+Whether a single rule then says yes or no is only tested.
 
-Everything else is only tested: what a pasted table is read as, the groups and counts, saving, Undo, and all that's drawn or printed. The pages were counted by hand, in Chromium's PDFs: 594 letters made 594 pages, on both sizes of paper.
+**Editing a passage withdraws approval from exactly the letters that contain it.** This is proved for a change to its words or its condition, and for deleting it. The other passages, the table and the mapping stay as they were, and only that passage's wordings become unread. It's also proved that:
+- Adding or renaming a passage withdraws nothing.
+- Moving a passage or editing a row withdraws just the letters that change, and removing a row leaves the others alone.
+- Remapping a blank makes every passage that prints it unread, and withdraws just the letters that change or have something unread.
+
+**Only Approve gives approval, and only marking says what's printed.** It's proved that:
+- Approving a complete letter marks just its wordings as read, and approves exactly the complete letters that have nothing unread.
+- No other change to a mailing approves a letter, or leaves a changed one approved.
+- Only marking them, or putting them back on the pile, changes whether approved letters count as printed.
+
+Undo, New and another tab's save replace the whole mailing, and so are outside those three. That "Mark as printed" is only offered for the run just sent is tested.
+
+It's also proved that the letters to repair are exactly the incomplete ones, that each member is in the one group that has their passages, and that the Print button first asks whether the tab is up to date. That last proof rests on Stet's experimental model of a page, and the answer is only tested. The browser's own Print command doesn't ask.
+
+Everything else is only tested: what a pasted table is read as, the counts, saving, Undo, which change each control makes, and all that's drawn or printed. site/src/rules/merges.tests compares whole merges with a plain model, from the pasted table to the printed words. site/test/one_to_a_page.py has Chromium print the example's 594 complete letters, and expects 594 pages on both sizes of paper.
 
 ## Where the brief was silent
 
 - A letter "contains" an edited passage if it has it before the edit or after. A title isn't printed, so renaming isn't an edit.
 - Approval is of wordings, so it doesn't catch a wrong name or amount in a cell.
 - A letter that changes without any new wording, as after a repair, waits for the next press of Approve. That clears all such letters.
+- A printed letter that loses its approval is printed again once it's approved, even if the edit left its own words the same.
+- A save is checked as it's loaded. A letter that isn't fit to print loses its approval, and a save that repeats a passage's or a member's id isn't opened.
 - Remapping a blank has every passage that prints it read again. A new table starts proofreading and printing over.
-- The page doesn't guess. A letter waits for repair if it needs a number and finds an empty cell, "two" or "12,50", or if it needs a cell that says `#REF!` or the like. To pass over empty cells, add the rule "is filled in".
+- The page doesn't guess. A letter waits for repair if it needs a number and finds an empty cell, "two" or "12,50", or if it needs a cell that says `#REF!`, `####` or the like. To pass over empty cells, add the rule "is filled in".
 - "Is" ignores capitals and compares numbers by value. An empty cell "is not" anything.
-- Braces always mean a blank, and a fallback or either side of a plural can't be empty. For something optional, use a passage with a condition.
+- In a passage, braces always mean a blank. In a cell, or in words that everyone gets, they're printed as they are.
+- A fallback or either side of a plural can't be empty. For something optional, use a passage with a condition.
 - A letter that's too long for a page is warned of, and runs on to a second page without being cut.
 - Rows are numbered from the first member, not counting the headings or empty lines.
 - Undo goes back 50 steps, until the page is reloaded or another tab changes the mailing.

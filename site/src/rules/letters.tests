@@ -67,3 +67,7 @@ test "a name that shows nothing, or a date that didn't fit its column, holds the
   expect problems(letter([passage(1, "\{Name | \u{1a}}")], "", "")) == ["Name is empty"]
   expect problems(letter(passages, "########", "")) == ["Name is a spreadsheet error"]
 }
+
+test "braces in a cell aren't a blank" {
+  expect lines_of(letter([passage(1, `Dear {Name},`)], `{Boats}`, "2")) == [`Dear {Boats},`]
+}

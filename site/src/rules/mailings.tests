@@ -159,3 +159,11 @@ test "a save in which two members share an id is refused" {
   saved.members[0].id = 1
   expect json.try_decode<Mailing>(json.encode(saved)) is none
 }
+
+test "a printed letter that loses its approval is printed again, even if it reads the same" {
+  var mailing = approved_club()
+  mailing.set_printed(true)
+  mailing.edit_passage(1, Template(`{Boats: one rack / # racks}`), when("Boats", :above, "0"))
+  mailing.approve(2)
+  expect mailing.letters_to_print().flat_map(lines_of) == ["Dear Cy,", "2 racks", "Thanks"]
+}

@@ -64,6 +64,10 @@ pub Template is FromText {
 }
 
 pub fn Template.blanks(self) -> List<Blank> {
+  claim every piece in @pieces {
+    if piece is :blank(blank) | :fallback(blank, _) | :plural(blank, _, _) { result.has(blank) }
+  }
+
   @pieces.filter_map(piece => match piece {
     :blank(blank) | :fallback(blank, _) | :plural(blank, _, _) => some(blank)
     :words(_) | :slip(_) => none
