@@ -266,6 +266,11 @@ pub fn Mailing.rename_passage(edit self, at: Size, title: Str) {
   var passages = @passages
   passages[at].title = title
   @revise(passages, copy @mapping, [])
+
+  // No letter has changed, so every approval stands.
+  prove every member in old @members { (old self).letter(member) == @letter(member) }
+  prove every place, member in old @members { @members[place] == member }
+  prove @members == old @members
 }
 
 // Adds an empty passage, which is in nobody's letter yet.
