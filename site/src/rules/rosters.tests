@@ -31,3 +31,10 @@ test "a downloaded table reads back the same" {
 test "no text makes the reader panic" (text: Text) {
   _ = parse(text) catch _ { return }
 }
+
+test "a pasted table is split at its tabs, however many commas it has" {
+  expect parse("Name\tStreet, town, postcode\nAda\t1 High St, Ely, CB7") == Roster {
+    columns: ["Name", "Street, town, postcode"],
+    rows: [["Ada", "1 High St, Ely, CB7"]],
+  }
+}
