@@ -38,3 +38,27 @@ test "a pasted table is split at its tabs, however many commas it has" {
     rows: [["Ada", "1 High St, Ely, CB7"]],
   }
 }
+
+// What a cell holds, and how a spreadsheet puts it on the clipboard.
+table Copied | held: Text   | pasted: Text {
+  empty      | ""           | ""
+  word       | "Ely"        | "Ely"
+  commas     | "a, b, c, d" | "a, b, c, d"
+  semicolons | "a; b; c; d" | "a; b; c; d"
+  amount     | "£1,200"     | "£1,200"
+  inches     | `12'6"`      | `12'6"`
+  nickname   | `"Skip" Lee` | `"Skip" Lee`
+  two_lines  | "a,\n\"b\""  | "\"a,\n\"\"b\"\"\""
+}
+
+type CopiedRows = List<(Copied, Copied)> where 2 <= it.size <= 5
+
+// The middle column keeps a row from being empty.
+fn clipboard(rows: CopiedRows) -> Text {
+  rows.map(((left, right)) => "{left.pasted}\tx\t{right.pasted}\r\n").join("")
+}
+
+test "every pasted cell reaches its own member and column" (rows: CopiedRows) {
+  expect parse(clipboard(rows)).rows.map(row => row.join("|"))
+    == rows[1..].map(((left, right)) => "{left.held}|x|{right.held}")
+}
