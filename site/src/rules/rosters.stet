@@ -22,7 +22,8 @@ pub fn parse(text: Str) -> Roster fails RosterError {
     every row in result.rows { row.size == result.columns.size }
   }
 
-  lines = filled_lines(text) catch error { fail RosterError.bad_quotes(error.line) }
+  separator = if has_tabs_between_headings(text) { '\t' } else { csv.guess_separator(text) }
+  lines = filled_lines(text, separator) catch error { fail RosterError.bad_quotes(error.line) }
   if lines.size < 2 { fail RosterError.no_members }
   columns = column_names(lines[0].cells)
   var rows = List<List<Text>>()
@@ -40,9 +41,18 @@ pub fn parse(text: Str) -> Roster fails RosterError {
 
 data Line { number: Size, cells: List<Text> }
 
-fn filled_lines(text: Str) -> List<Line> {
-  separator = csv.guess_separator(text)
-  leniency = csv.Leniency { quotes: :allow_stray, trim_around_quotes: true }
+const leniency = csv.Leniency { quotes: :allow_stray, trim_around_quotes: true }
+
+// A spreadsheet copies its cells with tabs between them, and doesn't quote their commas, which may
+// outnumber the tabs.
+fn has_tabs_between_headings(text: Str) -> Bool {
+  repaired = csv.repair(text, '\t', leniency)
+  var reader = csv.reader(repaired, '\t')
+  _ = reader.next() catch _ { return false }
+  reader.row.size > 1 and reader.row[1..].any(cell => has_ink(cell))
+}
+
+fn filled_lines(text: Str, separator: csv.Separator) -> List<Line> {
   repaired = csv.repair(text, separator, leniency)
   var reader = csv.reader(repaired, separator), lines = List<Line>()
   while reader.next() {

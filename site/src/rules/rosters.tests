@@ -39,6 +39,11 @@ test "a pasted table is split at its tabs, however many commas it has" {
   }
 }
 
+test "a stray tab in a CSV file doesn't split it" {
+  text = each("Name,Town\t\nAda,Ely", "Name,Town\nAda,\tEly")
+  expect parse(text) == Roster { columns: ["Name", "Town"], rows: [["Ada", "Ely"]] }
+}
+
 // What a cell holds, and how a spreadsheet puts it on the clipboard.
 table Copied | held: Text   | pasted: Text {
   empty      | ""           | ""
