@@ -67,3 +67,7 @@ test "every pasted cell reaches its own member and column" (rows: CopiedRows) {
   expect parse(clipboard(rows)).rows.map(row => row.join("|"))
     == rows[1..].map(((left, right)) => "{left.held}|x|{right.held}")
 }
+
+test "two ditto marks don't swallow the member between them" {
+  expect parse("Name\tTown\tFee\nAda\tEly\t5\nBo\t\"\t6\nCy\t\"\t7\nDi\tEly\t8") fails _
+}
