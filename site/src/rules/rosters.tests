@@ -53,6 +53,8 @@ table Copied | held: Text   | pasted: Text {
   amount     | "£1,200"     | "£1,200"
   inches     | `12'6"`      | `12'6"`
   nickname   | `"Skip" Lee` | `"Skip" Lee`
+  ditto      | `"`          | `"`
+  unclosed   | `"Swift`     | `"Swift`
   two_lines  | "a,\n\"b\""  | "\"a,\n\"\"b\"\"\""
 }
 
@@ -64,7 +66,13 @@ fn clipboard(rows: CopiedRows) -> Text {
 }
 
 test "every pasted cell reaches its own member and column" (rows: CopiedRows) {
-  expect parse(clipboard(rows)).rows.map(row => row.join("|"))
+  roster = parse(clipboard(rows)) catch _ {
+    // A quote that opens a cell and doesn't close it is the only reason to refuse these.
+    expect rows.any(((left, right)) => [left, right].any(cell => cell is :ditto | :unclosed))
+    return
+  }
+
+  expect roster.rows.map(row => row.join("|"))
     == rows[1..].map(((left, right)) => "{left.held}|x|{right.held}")
 }
 
