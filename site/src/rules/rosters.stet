@@ -6,12 +6,18 @@ import ./cells { has_ink }
 // Every row has a cell for each column.
 pub data Roster { columns: List<Text>, rows: List<List<Text>> }
 
-pub type RosterError = no_members | bad_quotes(line: Size) | too_many_cells(line: Size)
+pub type RosterError =
+  | no_members
+  | bad_quotes(line: Size)
+  | run_together(line: Size)
+  | too_many_cells(line: Size)
 
 pub fn RosterError.message(self) -> Text {
   match self {
     :no_members => "There should be a row of column names, and at least one member under it."
     :bad_quotes(line) => "Line {line} can’t be read. Look there for a quotation mark out of place."
+    :run_together(line) =>
+      "Line {line} has cells that run together. Look there for a ditto mark, or a tab in a cell."
     :too_many_cells(line) =>
       "Line {line} has more cells than there are column names. A comma may have split one in two."
   }
@@ -24,8 +30,12 @@ pub fn parse(text: Str) -> Roster fails RosterError {
 
   separator = if has_tabs_between_headings(text) { '\t' } else { csv.guess_separator(text) }
   lines = filled_lines(text, separator) catch error { fail RosterError.bad_quotes(error.line) }
+  if separator == '\t' and first_run_together(lines) is some(number) {
+    fail RosterError.run_together(number)
+  }
+
   if lines.size < 2 { fail RosterError.no_members }
-  columns = column_names(lines[0].cells)
+  columns = column_names(lines[0].cells.map(cell => tidied(cell)))
   var rows = List<List<Text>>()
   for line in lines[1..] {
     // To drop the extra cells would leave the others under the wrong names.
@@ -33,37 +43,53 @@ pub fn parse(text: Str) -> Roster fails RosterError {
       fail RosterError.too_many_cells(line.number)
     }
 
-    rows.push(List.filled_by(columns.size, at => line.cells.get(at) else ""))
+    rows.push(List.filled_by(columns.size, at => tidied(line.cells.get(at) else "")))
   }
 
   Roster { columns, rows }
 }
 
-data Line { number: Size, cells: List<Text> }
+fn tidied(cell: Str) -> Text { csv.unescape_formula(unicode.trim(cell)) }
 
-const leniency = csv.Leniency { quotes: :allow_stray, trim_around_quotes: true }
+data Line { number: Size, cells: List<Text> }
 
 // A spreadsheet copies its cells with tabs between them, and doesn't quote their commas, which may
 // outnumber the tabs.
 fn has_tabs_between_headings(text: Str) -> Bool {
-  repaired = csv.repair(text, '\t', leniency)
-  var reader = csv.reader(repaired, '\t')
-  _ = reader.next() catch _ { return false }
-  reader.row.size > 1 and reader.row[1..].any(cell => has_ink(cell))
+  var headings = "", quotes = 0
+  for line in text.split_in(ascii_set("\r\n")) {
+    headings.add(line)
+    quotes += line.bytes.count(byte => byte == '"')
+
+    // A quoted heading can run over several lines.
+    if has_ink(line) and quotes % 2 == 0 { break }
+  }
+
+  headings.trim_end().has('\t')
 }
 
 fn filled_lines(text: Str, separator: csv.Separator) -> List<Line> {
+  leniency = csv.Leniency { quotes: :allow_stray, trim_around_quotes: true }
   repaired = csv.repair(text, separator, leniency)
   var reader = csv.reader(repaired, separator), lines = List<Line>()
   while reader.next() {
     if not reader.row.any(cell => has_ink(cell)) { continue }
-    lines.push(Line {
-      number: reader.line,
-      cells: reader.row.map(cell => csv.unescape_formula(unicode.trim(cell))),
-    })
+    lines.push(Line { number: reader.line, cells: reader.row })
   }
 
   lines
+}
+
+// In a pasted table, two stray quotes look like one quoted cell, which takes in all between them.
+// That's a tab, or else just a line's end, which joins two rows into one that's too wide.
+fn first_run_together(lines: [Line]) -> Size? {
+  headings = try lines.first()
+  if headings.cells.any(cell => cell.has('\n'))
+      and lines[1..].any(line => line.cells.size < headings.cells.size) {
+    return headings.number
+  }
+
+  lines.first_where(line => line.cells.any(cell => cell.has('\t')))?.number
 }
 
 // Gives each column a name of its own, which can be written between braces.

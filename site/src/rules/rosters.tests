@@ -61,14 +61,19 @@ table Copied | held: Text   | pasted: Text {
 type CopiedRows = List<(Copied, Copied)> where 2 <= it.size <= 5
 
 // The middle column keeps a row from being empty.
-fn clipboard(rows: CopiedRows) -> Text {
+fn clipboard(rows: [(Copied, Copied)]) -> Text {
   rows.map(((left, right)) => "{left.pasted}\tx\t{right.pasted}\r\n").join("")
 }
 
-test "every pasted cell reaches its own member and column" (rows: CopiedRows) {
+test "every pasted cell reaches its own member and column" (drawn: CopiedRows) {
+  has_stray_quote = drawn.any(((left, right)) => [left, right].any(it => it is :ditto | :unclosed))
+
+  // If stray quotes joined all the rows in pairs, the text would be that of a good, wider table.
+  var rows: List<(Copied, Copied)> = drawn
+  if has_stray_quote { rows.push((:word, :word)) }
+
   roster = parse(clipboard(rows)) catch _ {
-    // A quote that opens a cell and doesn't close it is the only reason to refuse these.
-    expect rows.any(((left, right)) => [left, right].any(cell => cell is :ditto | :unclosed))
+    expect has_stray_quote
     return
   }
 
@@ -77,5 +82,15 @@ test "every pasted cell reaches its own member and column" (rows: CopiedRows) {
 }
 
 test "two ditto marks don't swallow the member between them" {
-  expect parse("Name\tTown\tFee\nAda\tEly\t5\nBo\t\"\t6\nCy\t\"\t7\nDi\tEly\t8") fails _
+  expect parse(
+    "Name\tTown\tFee\nAda\tEly\t5\nBo\t\"\t6\nCy\t\"\t7\nDi\tEly\t8"
+  ) fails RosterError.run_together(3)
+}
+
+test "an unclosed quote in a pasted heading doesn't get the table split some other way" {
+  expect parse("a; b; c\t\"Boat\n\"Skip\" Lee\tSwift") fails RosterError.bad_quotes(_)
+}
+
+test "a stray quote in the last heading doesn't turn the first member into more headings" {
+  expect parse("Boat\t\"Name\n12'6\"\tAda\nSwift\tBo") fails RosterError.run_together(1)
 }
