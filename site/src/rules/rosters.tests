@@ -94,3 +94,7 @@ test "an unclosed quote in a pasted heading doesn't get the table split some oth
 test "a stray quote in the last heading doesn't turn the first member into more headings" {
   expect parse("Boat\t\"Name\n12'6\"\tAda\nSwift\tBo") fails RosterError.run_together(1)
 }
+
+test "a comma that splits a cell is noticed when the row's last cell is empty" {
+  expect parse("Name,Fee,Note\nAda,£1,200,\nBo,£5,") fails RosterError.too_many_cells(2)
+}
