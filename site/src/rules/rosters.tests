@@ -98,3 +98,16 @@ test "a stray quote in the last heading doesn't turn the first member into more 
 test "a comma that splits a cell is noticed when the row's last cell is empty" {
   expect parse("Name,Fee,Note\nAda,£1,200,\nBo,£5,") fails RosterError.too_many_cells(2)
 }
+
+type CellsAfter = List<Bool> where it.size <= 4
+
+// Some programs end every row in a comma, with or without one after the headings.
+test "a table is refused just when a comma has split a cell in one of its rows" (
+  filled: CellsAfter,
+) {
+  (heading_end, row_end) = each(("", ""), ("", ","), (",", ","))
+  rest = filled.map(is_filled => if is_filled { ",x" } else { "," }).join("")
+  start = "Name,Fee{",More".repeat(filled.size)}{heading_end}\nAda,£5{rest}{row_end}\n"
+  expect parse("{start}Bo,\"£1,200\"{rest}{row_end}").rows.map(row => row[1]) == ["£5", "£1,200"]
+  expect parse("{start}Bo,£1,200{rest}{row_end}") fails RosterError.too_many_cells(3)
+}
