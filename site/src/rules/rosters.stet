@@ -37,9 +37,12 @@ pub fn parse(text: Str) -> Roster fails RosterError {
   if lines.size < 2 { fail RosterError.no_members }
   columns = column_names(lines[0].cells.map(cell => tidied(cell)))
   var rows = List<List<Text>>()
+  narrowest = lines[1..].map(line => line.cells.size).min() else panic("there's a member")
   for line in lines[1..] {
-    // To drop the extra cells would leave the others under the wrong names.
-    if line.cells.size > columns.size and line.cells[columns.size..].any(cell => has_ink(cell)) {
+    // A split cell pushes the others under the wrong names, even if the last of them is empty. So
+    // spare cells are only dropped if every row ends in the same empty ones.
+    if line.cells.size > columns.size
+        and (line.cells.size > narrowest or line.cells[columns.size..].any(cell => has_ink(cell))) {
       fail RosterError.too_many_cells(line.number)
     }
 
