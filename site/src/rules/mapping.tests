@@ -18,3 +18,10 @@ test "choices follow their columns into a new table" {
   expect next.value(Blank("Year"), cells) == "2027"
   expect next.value(Blank("Fee"), cells) == "£9"
 }
+
+test "words that stood in for a column still do when the table is pasted again" {
+  var mapping = Mapping(["Name", "Fee"])
+  mapping.set(Blank("Fee"), :fixed("£60"))
+  next = mapping.carried_over(["Name", "Fee"], ["Name", "Fee"])
+  expect next.value(Blank("Fee"), ["Ada", "£50"]) == "£60"
+}
