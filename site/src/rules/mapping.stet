@@ -71,6 +71,23 @@ pub fn Mapping.column_behind(self, gap: Gap) -> Size? {
 // The mapping for a new table. Choices follow their columns by name, wherever those have moved, and
 // a new column takes over from fixed words of the same name.
 pub fn Mapping.carried_over(self, old_columns: [Text], new_columns: [Text]) -> Mapping {
+  // Words that were typed for everyone are kept, unless a column of their name has just appeared.
+  claim every key, source in @sources {
+    if source is :fixed(_)
+        and (Mapping(old_columns).sources.has(key) or not Mapping(new_columns).sources.has(key)) {
+      result.sources.get(key) == source
+    }
+  }
+
+  // A blank goes on taking the column that it did, if there's still one of that name.
+  claim every key, source in @sources {
+    if source is :column(position)
+        and position < old_columns.size
+        and Mapping(new_columns).source(Blank(old_columns[position])) is some(moved) {
+      result.sources.get(key) == moved
+    }
+  }
+
   by_name = Mapping(new_columns)
   var mapping = by_name
   for key, source in @sources {
