@@ -88,11 +88,22 @@ pub fn Mapping.carried_over(self, old_columns: [Text], new_columns: [Text]) -> M
     }
   }
 
-  by_name = Mapping(new_columns)
+  (by_old_name, by_name) = (Mapping(old_columns), Mapping(new_columns))
   var mapping = by_name
   for key, source in @sources {
+    invariant every done, choice in @sources {
+      if not _rest.has(done)
+          and choice is :column(position)
+          and position < old_columns.size
+          and by_name.source(Blank(old_columns[position])) is some(moved) {
+        mapping.sources.get(done) == moved
+      }
+    }
+
     match source {
-      :fixed(_) => if not by_name.sources.has(key) { mapping.sources[key] = source }
+      :fixed(_) => if by_old_name.sources.has(key) or not by_name.sources.has(key) {
+        mapping.sources[key] = source
+      }
       :column(position) => {
         name = old_columns.get(position) else continue
         mapping.sources[key] = by_name.source(Blank(name)) else continue
