@@ -53,3 +53,8 @@ test "a condition reads as a sentence" {
   rules: List<Rule> = [rule(:empty, "left over"), rule(:below, "5")]
   expect Condition { rules, joiner: :any_of }.summary() == "If Owed is empty or Owed is less than 5"
 }
+
+test "a life member is one, whatever unseen characters came along with the paste" {
+  cell = each("Life member\u{200b}", "Life\u{a0}member", "Life  member")
+  expect judged([rule(:equals, "Life member")], cell) == :yes
+}
