@@ -58,3 +58,30 @@ test "a life member is one, whatever unseen characters came along with the paste
   cell = each("Life member\u{200b}", "Life\u{a0}member", "Life  member")
   expect judged([rule(:equals, "Life member")], cell) == :yes
 }
+
+const unseen: List<Text> = ["", "\u{200b}", "\u{ad}", "\u{202a}", "\u{feff}", "\u{1a}", "\u{fffc}"]
+const gaps: List<Text> = [" ", "  ", "\u{a0}", "\u{202f}", "\n", " \u{200b} "]
+
+// Spells the words another way, which looks the same in the member table.
+fn disguised(words: Str, picks: [u8]) -> Text {
+  var text = ""
+  for at, character in words.chars.list() {
+    pick = Int(picks.get(at) else 0)
+    text.add(if character == ' ' { gaps[pick % gaps.size] } else { "{character}" })
+    text.add(unseen[pick % unseen.size])
+  }
+
+  text
+}
+
+test "a rule goes by how the words look" (in_cell: List<u8>, in_rule: List<u8>) {
+  (cell, value) = (each("a b", "ab", "a b c"), each("a b", "ab"))
+  for (test, holds) in [
+    (Test.equals, cell == value),
+    (Test.differs, cell != value),
+    (Test.contains, cell.contains(value)),
+  ] {
+    expect judged([rule(test, disguised(value, in_rule))], disguised(cell, in_cell))
+      == if holds { :yes } else { :no }
+  }
+}
