@@ -31,7 +31,16 @@ fn is_invisible(character: Char) -> Bool {
     or character == lost_picture
 }
 
-pub fn is_error(cell: Str) -> Bool {
+// The text as it looks in the member table, with nothing invisible and one space between its words.
+pub fn as_seen(text: Str) -> Text {
+  shown =
+    unicode.split_where(text, character => is_invisible(character) and not character.is_space())
+  unicode.words(shown.join("")).join(" ")
+}
+
+pub fn is_error(text: Str) -> Bool {
+  cell = unicode.trim_where(text, is_invisible)
+
   // LibreOffice numbers its errors, as in "Err:502".
   if cell.strip_prefix("Err:") is some(code) { return code.size == 3 and is_digits(code) }
   if not cell.starts_with("#") { return false }

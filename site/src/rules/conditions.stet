@@ -1,6 +1,6 @@
 // Who gets a passage.
 import unicode
-import ./cells { has_ink, is_error, read_number }
+import ./cells { as_seen, has_ink, is_error, read_number }
 import ./mapping { Gap, Mapping }
 import ./templates { Blank }
 
@@ -50,7 +50,7 @@ fn Rule.judge(self, mapping: Mapping, cells: [Text]) -> Verdict {
   match @test {
     :equals => verdict(are_alike(cell, @value))
     :differs => verdict(not are_alike(cell, @value))
-    :contains => verdict(unicode.name_key(cell).contains(unicode.name_key(@value)))
+    :contains => verdict(key_of(cell).contains(key_of(@value)))
     :filled => verdict(has_ink(cell))
     :empty => verdict(not has_ink(cell))
     :above => @judge_number(cell, order => order > 0)
@@ -73,8 +73,11 @@ fn compare_numbers(cell: Str, value: Str) -> Int? {
 
 // "JUNIOR" is like "Junior", and "£0.00" is like "0".
 fn are_alike(cell: Str, value: Str) -> Bool {
-  unicode.name_key(cell) == unicode.name_key(value) or compare_numbers(cell, value) == 0
+  (said, wanted) = (key_of(cell), key_of(value))
+  said == wanted or compare_numbers(said, wanted) == 0
 }
+
+fn key_of(text: Str) -> Text { unicode.name_key(as_seen(text)) }
 
 // One sure rule can settle the matter, however unsure the others are. So "Owed is filled in, and
 // is more than 0" passes over an empty cell, where the second rule alone would hold the letter.

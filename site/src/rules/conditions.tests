@@ -59,6 +59,11 @@ test "a life member is one, whatever unseen characters came along with the paste
   expect judged([rule(:equals, "Life member")], cell) == :yes
 }
 
+test "an unseen character hides neither a number nor an error" {
+  expect judged([rule(:differs, "0")], "\u{200e}£0.00") == :no
+  expect judged([rule(:filled)], "#N/A\u{200b}") is :unsure(:spreadsheet_error(_))
+}
+
 const unseen: List<Text> = ["", "\u{200b}", "\u{ad}", "\u{202a}", "\u{feff}", "\u{1a}", "\u{fffc}"]
 const gaps: List<Text> = [" ", "  ", "\u{a0}", "\u{202f}", "\n", " \u{200b} "]
 
