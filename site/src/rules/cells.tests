@@ -31,3 +31,7 @@ test "anything doubtful isn't a number" {
   expect number(each("", "two", "12,50", ",500", "1234,567", "1.2.3", "NaN", "£", "--1")) is none
   expect number(each("0,500", "£-,500", "+,500", "1,e10", "-+1,000")) is none
 }
+
+test "an error from a spreadsheet in another language is one too" {
+  expect is_error(each("#BEZUG!", "#NV", "#NOM?", "#¡VALOR!", "#N/D", "#N/B", "#Н/Д"))
+}
