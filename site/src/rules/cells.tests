@@ -35,3 +35,18 @@ test "anything doubtful isn't a number" {
 test "an error from a spreadsheet in another language is one too" {
   expect is_error(each("#BEZUG!", "#NV", "#NOM?", "#¡VALOR!", "#N/D", "#N/B", "#Н/Д"))
 }
+
+const capitals: List<Text> = ["A", "N", "Z", "Ü", "Ç", "Ж"]
+
+type Spelling = List<u8> where 2 <= it.size <= 12
+
+test "an error is known by its shape, whatever its name" (picks: Spelling) {
+  name = picks.map(pick => capitals[Int(pick) % capitals.size]).join("")
+  for error in ["#{name}!", "#{name}?", "#¡{name}!", "#¿{name}?", "#{name}/0!"] {
+    expect is_error(error)
+  }
+
+  for words in ["#{name}", "{name}!", "#{name}s!", "#{picks.size}!", "#1 {name}!"] {
+    expect not is_error(words)
+  }
+}
