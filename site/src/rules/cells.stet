@@ -2,11 +2,8 @@
 import decimal { Unbounded }
 import unicode
 
-// A spreadsheet puts these in a cell whose formula went wrong.
-const spreadsheet_errors: List<Text> = [
-  "#N/A", "#REF!", "#VALUE!", "#DIV/0!", "#NAME?", "#NUM!", "#NULL!", "#ERROR!", "#SPILL!",
-  "#CALC!", "#FIELD!", "#BLOCKED!", "#CONNECT!", "#BUSY!", "#UNKNOWN!", "#GETTING_DATA",
-]
+// A spreadsheet puts these in a cell whose formula went wrong. Its other errors end in ! or ?.
+const unmarked_errors: List<Text> = ["#N/A", "#NV", "#N/D", "#N/B", "#I/T", "#Н/Д", "#GETTING_DATA"]
 
 const currency_signs: List<Text> = ["£", "$", "€", "¥"]
 
@@ -44,9 +41,17 @@ pub fn is_error(text: Str) -> Bool {
   // LibreOffice numbers its errors, as in "Err:502".
   if cell.strip_prefix("Err:") is some(code) { return code.size == 3 and is_digits(code) }
   if not cell.starts_with("#") { return false }
+  if cell.ends_with("!") or cell.ends_with("?") { return is_one_word_in_capitals(cell) }
 
   // A date or a number that's too wide for its column is copied as a row of hashes.
-  spreadsheet_errors.has(cell) or (cell.size > 1 and cell.bytes.all(byte => byte == '#'))
+  unmarked_errors.has(cell) or (cell.size > 1 and cell.bytes.all(byte => byte == '#'))
+}
+
+// As in "#DIV/0!", "#BEZUG!" and "#¿NOMBRE?".
+fn is_one_word_in_capitals(text: Str) -> Bool {
+  characters = text.chars.list()
+  characters.any(unicode.is_letter)
+    and not characters.any(it => unicode.is_lower(it) or it.is_space())
 }
 
 fn is_digits(text: Str) -> Bool { text.bytes.all(byte => byte.is_digit()) }

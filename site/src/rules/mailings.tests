@@ -112,7 +112,13 @@ test "a row that moves to an unread wording loses its approval, though its text 
 
 // Earlier pages took these cells for good ones, and saved their letters as approved.
 test "a save with a cell that's no longer trusted loses that approval, and nothing else" {
-  (name, boats) = each(("\u{1a}", "2"), ("########", "2"), ("Cy", "0,500"), ("#N/A\u{200b}", "2"))
+  (name, boats) = each(
+    ("\u{1a}", "2"),
+    ("########", "2"),
+    ("Cy", "0,500"),
+    ("#N/A\u{200b}", "2"),
+    ("#BEZUG!", "2"),
+  )
   var saved = approved_club().stand_in()
   saved.members[2].cells = [name, boats, "cox"]
   loaded = json.try_decode<Mailing>(json.encode(saved))
