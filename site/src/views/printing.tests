@@ -111,6 +111,15 @@ test "a tab that has missed an edit doesn't print the letters that it withdrew" 
   expect tab.is_visible("Mark as printed") and on_paper(tab) == ["Dear Ada,", "Dear Bo,"]
 }
 
+test "the browser's own Print leaves out the letters that a missed edit withdrew" {
+  tab = open_with(approved_club())
+  go_to(tab, "Print")
+  var edited = approved_club()
+  edited.edit_passage(2, Template("Many thanks."), when("Role", :filled))
+  tab.store(:local, "mailing", json.encode(edited), is_heard: false)
+  expect on_paper(tab) == ["Dear Ada,", "Dear Bo,"]
+}
+
 test "marking can be undone, and otherwise outlasts a reload" {
   tab = open_with(approved_club())
   go_to(tab, "Print")
