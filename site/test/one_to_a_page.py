@@ -49,6 +49,11 @@ class Tab:
         }}""")
 
 
+def printed_pages(tab):
+    pdf = base64.b64decode(tab.call("Page.printToPDF", preferCSSPageSize=True)["data"])
+    return re.findall(rb"/MediaBox \[0 0 ([\d.]+) ([\d.]+)\]", pdf)
+
+
 def check_pages(tab, url):
     tab.call("Page.navigate", url=url)
     for label in ["Approve", "Next"] * 3 + ["Approve", "Go on to print"]:
@@ -61,11 +66,24 @@ def check_pages(tab, url):
             field.dispatchEvent(new Event('change', {{ bubbles: true }}))
         }}""")
         tab.until(f"document.querySelector('.print-run .on-{paper}') != null")
-        pdf = base64.b64decode(tab.call("Page.printToPDF", preferCSSPageSize=True)["data"])
-        boxes = re.findall(rb"/MediaBox \[0 0 ([\d.]+) ([\d.]+)\]", pdf)
+        boxes = printed_pages(tab)
         sizes = {(round(float(width)), round(float(height))) for width, height in boxes}
         assert len(boxes) == COMPLETE_LETTERS, f"{len(boxes)} pages on {paper}"
         assert sizes == {size}, f"pages of {sizes} points on {paper}"
+
+
+def check_missed_change(tab):
+    """The page has to catch up and be redrawn before Chromium lays out the paper."""
+    # A tab isn't told of its own writes, so it misses these ten letters being marked.
+    tab.until("""{
+        const mailing = JSON.parse(localStorage.mailing)
+        const approved = mailing.members.filter(it => it.stage == 'approved')
+        for (const member of approved.slice(0, 10)) member.stage = 'printed'
+        localStorage.mailing = JSON.stringify(mailing)
+        true
+    }""")
+    count = len(printed_pages(tab))
+    assert count == COMPLETE_LETTERS - 10, f"{count} pages after a missed change"
 
 
 def main():
@@ -92,7 +110,9 @@ def main():
             stdin=subprocess.PIPE, stdout=subprocess.PIPE, bufsize=0,
         )
         try:
-            check_pages(Tab(browser), f"http://127.0.0.1:{server.server_port}/")
+            tab = Tab(browser)
+            check_pages(tab, f"http://127.0.0.1:{server.server_port}/")
+            check_missed_change(tab)
         finally:
             browser.terminate()
             browser.wait()

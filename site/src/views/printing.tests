@@ -1,7 +1,7 @@
 import json
 import test_tabs { BrowserTab, css, open_tab, wait }
 import ../page_helpers { approved_club, club, go_to, open_with }
-import ../rules/fixtures { when }
+import ../rules/fixtures { cells_of, when }
 import ../rules/templates { Template }
 
 with test_tabs
@@ -118,6 +118,28 @@ test "the browser's own Print leaves out the letters that a missed edit withdrew
   edited.edit_passage(2, Template("Many thanks."), when("Role", :filled))
   tab.store(:local, "mailing", json.encode(edited), is_heard: false)
   expect on_paper(tab) == ["Dear Ada,", "Dear Bo,"]
+}
+
+type Missed = reworded | row_edited | row_removed | marked | replaced
+
+test "whatever a tab has missed, it prints just what a fresh one would" {
+  var other = approved_club()
+  match Missed.all[each(0..Missed.all.size)] {
+    :reworded => other.edit_passage(1, Template("Mind your boat."), when("Boats", :above, "0"))
+    :row_edited => other.edit_member(0, cells_of(",0,"))
+    :row_removed => other.remove_member(1)
+    :marked => other.set_printed(true)
+    :replaced => other.replace_table(cells_of("Name"), [cells_of("Eve")])
+  }
+
+  tab = open_with(approved_club())
+  go_to(tab, "Print")
+  tab.store(:local, "mailing", json.encode(other), is_heard: false)
+  if each(true, false) { tab.click("Print 4 letters") }
+  printed = on_paper(tab)
+  tab.reload()
+  go_to(tab, "Print")
+  expect printed == on_paper(tab)
 }
 
 test "marking can be undone, and otherwise outlasts a reload" {
