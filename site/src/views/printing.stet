@@ -138,6 +138,12 @@ view Pile() {
 
 // This is all that reaches the printer. On screen it's laid out unseen, so that it can be measured.
 pub view PrintRun() {
+  // The browser's own Print command can't be refused, so the run is brought up to date for it.
+  task catch_up_to_print {
+    window.on_beforeprint(_ => _ = desk.confirm_up_to_date())
+    await until false
+  }
+
   <div class="print-run" on.mount={watch_heights(element)}>
     for at, letter in @to_print key at { <Leaf letter={letter}/> }
   </div>

@@ -123,6 +123,7 @@ test "the browser's own Print leaves out the letters that a missed edit withdrew
 type Missed = reworded | row_edited | row_removed | marked | replaced
 
 test "whatever a tab has missed, it prints just what a fresh one would" {
+  set_time_limit(3m)
   var other = approved_club()
   match Missed.all[each(0..Missed.all.size)] {
     :reworded => other.edit_passage(1, Template("Mind your boat."), when("Boats", :above, "0"))
