@@ -48,3 +48,13 @@ test "work goes on when the browser's storage is full" {
   tab.click("Approve")
   expect tally(tab) == "4 0 1" and tab.screen().contains("save")
 }
+
+test "Undo brings back the words that a passage had when it was reopened" {
+  tab = open_passage("Thanks")
+  tab.type("Words", "An hour’s work.")
+  tab.click("Done")
+  tab.click("Edit Thanks")
+  tab.type("Words", "x")
+  tab.click("Undo")
+  expect tab.value("Words") == "An hour’s work."
+}
