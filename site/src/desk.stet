@@ -90,7 +90,13 @@ pub fn words_of(passage: Passage) -> Text {
   }
 }
 
-pub fn finish_typing() {
+// What's typed after coming back to a field is another step of Undo.
+pub fn leave_field() {
+  finish_typing()
+  @latest_burst = none
+}
+
+fn finish_typing() {
   Typing { passage: id, source } = @typing.take() else return
   change_passage(
     id,

@@ -75,6 +75,7 @@ view Editor(passage: Passage, recipients: Int) {
         placeholder="A title, just for you"
         value={passage.title}
         on.input={rename(value)}
+        on.blur={desk.leave_field()}
       />
       <Reach count={recipients}/>
     </div>

@@ -64,7 +64,7 @@ pub view WordsField(passage: Passage) {
     on.keydown={_ = @list.press(event)}
     on.blur={
       @list.close()
-      desk.finish_typing()
+      desk.leave_field()
     }
   ></textarea>
   <combobox.Listbox list={@list}>
