@@ -1,6 +1,6 @@
 import json
 import test_tabs { css, open_tab, wait }
-import ./page_helpers { club, open_passage, open_with, tally }
+import ./page_helpers { approved_club, club, go_to, open_passage, open_with, tally }
 import ./rules/fixtures { when }
 
 with test_tabs
@@ -80,4 +80,15 @@ test "Undo goes back through what each visit to a field left there" (visits: Vis
     tab.click("Undo")
     expect (tab.value("Title"), tab.value("Words")) == before
   }
+}
+
+test "words for everyone outlast a reload, though their field was never left" {
+  tab = open_with(approved_club())
+  go_to(tab, "Blanks")
+  tab.type("Source of Name", "The same for everyone")
+  tab.type("Words for Name", "friend")
+  wait(1m)
+  tab.reload()
+  go_to(tab, "Blanks")
+  expect tab.value("Words for Name") == "friend"
 }
