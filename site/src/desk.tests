@@ -1,7 +1,8 @@
 import json
-import test_tabs { css, open_tab, wait }
+import test_tabs { BrowserTab, css, open_tab, wait }
 import ./page_helpers { approved_club, club, go_to, open_passage, open_with, tally }
 import ./rules/fixtures { when }
+import ./rules/templates { Blank }
 
 with test_tabs
 
@@ -91,4 +92,41 @@ test "words for everyone outlast a reload, though their field was never left" {
   tab.reload()
   go_to(tab, "Blanks")
   expect tab.value("Words for Name") == "friend"
+}
+
+// The fields that have no button to save them.
+table Field    | label: Str {
+  words        | "Words"
+  title        | "Title"
+  for_everyone | "Words for Role"
+}
+
+fn club_of_helpers() -> Mailing {
+  var helpers = approved_club()
+  helpers.map_blank(Blank("Role"), :fixed("helper"))
+  helpers
+}
+
+fn show_field(tab: BrowserTab, field: Field) {
+  go_to(tab, if field == :for_everyone { "Blanks" } else { "Letter" })
+  if field != :for_everyone { tab.click("Edit Thanks") }
+}
+
+test "what's typed is kept, however soon the page is left" {
+  set_time_limit(3m)
+  field = Field.all[each(0..Field.all.size)]
+  tab = open_with(club_of_helpers())
+  show_field(tab, field)
+  tab.type(field.label, "Just typed")
+
+  // A phone may end a hidden tab without telling it.
+  match each("reload", "close", "hide") {
+    "reload" => tab.reload()
+    "close" => tab.close()
+    else => tab.hide()
+  }
+
+  later = open_tab("/")
+  show_field(later, field)
+  expect later.value(field.label) == "Just typed"
 }
