@@ -1,18 +1,20 @@
 // The page's state: the mailing on the desk, and what follows from it.
+import browser
 import storage
 import extra/undo
 import widgets/toasts
 import ./example/renewal
-import ./rules/letters { Passage }
 import ./rules/mailings { Mailing }
 import ./rules/reviews { Review }
-import ./rules/templates { Template }
+import ./rules/templates { Blank, Template }
 
 const max_undo_steps = 50
 const typing_pause = 300ms
 
+pub type Field = words_of(passage: Int) | words_for(Blank)
+
 // Words that have been typed, and aren't in the mailing yet.
-data Typing { passage: Int, source: Text }
+data Typing { field: Field, text: Text }
 
 live saved = storage.slot("mailing", renewal.mailing(), on.outside_change: forget_history())
 pub var history = undo.History<Mailing>.new(max_steps: max_undo_steps)
@@ -76,18 +78,37 @@ pub fn change_passage(id: Int, make_change: fn(edit Mailing, Size), burst: Text?
 pub action type_words(passage: Int, source: Text) {
   restart if running
 
-  if @typing?.passage != passage { finish_typing() }
-  @typing = Typing { passage, source }
+  hold_typing(:words_of(passage), source)
   await sleep(typing_pause)
   finish_typing()
 }
 
-pub fn words_of(passage: Passage) -> Text {
-  if @typing is some(typing) and typing.passage == passage.id {
-    typing.source
-  } else {
-    passage.template.source
+// Keeps the text out of the mailing until its field or the page is left.
+pub fn hold_typing(field: Field, text: Text) {
+  if @typing?.field != field { finish_typing() }
+  @typing = Typing { field, text }
+}
+
+pub fn text_in(field: Field) -> Text? {
+  if @typing is some(typing) and typing.field == field { typing.text } else { saved_text(field) }
+}
+
+fn saved_text(field: Field) -> Text? {
+  match field {
+    :words_of(passage) => @mailing.passage(passage)?.template.source
+    :words_for(blank) => if @mailing.mapping.source(blank) is some(:fixed(words)) {
+      words
+    } else {
+      none
+    }
   }
+}
+
+// A field doesn't lose the focus at a reload, and a phone may end a hidden tab without warning.
+task save_before_leaving {
+  window.on_pagehide(_ => finish_typing())
+  document.on_visibilitychange(_ => finish_typing())
+  await until false
 }
 
 // What's typed after coming back to a field is another step of Undo.
@@ -97,12 +118,15 @@ pub fn leave_field() {
 }
 
 fn finish_typing() {
-  Typing { passage: id, source } = @typing.take() else return
-  change_passage(
-    id,
-    (it, at) => it.edit_passage(at, Template(source), copy it.passages[at].condition),
-    burst: "words {id}",
-  )
+  Typing { field, text } = @typing.take() else return
+  match field {
+    :words_of(id) => change_passage(
+      id,
+      (it, at) => it.edit_passage(at, Template(text), copy it.passages[at].condition),
+      burst: "words {id}",
+    )
+    :words_for(blank) => change(it => it.map_blank(blank, :fixed(text.trim())))
+  }
 }
 
 // The closure is given the member's position.

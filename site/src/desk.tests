@@ -95,7 +95,7 @@ test "words for everyone outlast a reload, though their field was never left" {
 }
 
 // The fields that have no button to save them.
-table Field    | label: Str {
+table Input    | label: Str {
   words        | "Words"
   title        | "Title"
   for_everyone | "Words for Role"
@@ -107,14 +107,14 @@ fn club_of_helpers() -> Mailing {
   helpers
 }
 
-fn show_field(tab: BrowserTab, field: Field) {
+fn show_field(tab: BrowserTab, field: Input) {
   go_to(tab, if field == :for_everyone { "Blanks" } else { "Letter" })
-  if field != :for_everyone { tab.click("Edit Thanks") }
+  if field != :for_everyone { tab.click(css("#passage-3")) }
 }
 
 test "what's typed is kept, however soon the page is left" {
   set_time_limit(3m)
-  field = Field.all[each(0..Field.all.size)]
+  field = Input.all[each(0..Input.all.size)]
   tab = open_with(club_of_helpers())
   show_field(tab, field)
   tab.type(field.label, "Just typed")

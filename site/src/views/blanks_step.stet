@@ -74,11 +74,13 @@ view SourceFields(blank: Blank) {
       for at, column in desk.mailing.columns key at { <option value="{at}">{column}</option> }
       <option value="fixed">"The same for everyone"</option>
     </select>
-    if @source is some(:fixed(words)) {
+    if desk.text_in(:words_for(blank)) is some(words) {
       <input
         aria-label="Words for {blank.name}"
         value={words}
-        on.change={map_blank(blank, :fixed(value.trim()))}
+        on.input={desk.hold_typing(:words_for(blank), value)}
+        on.change={desk.leave_field()}
+        on.blur={desk.leave_field()}
       />
     }
   </div>

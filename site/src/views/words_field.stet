@@ -19,7 +19,7 @@ table Insert | label: Str | ending: Str | example: Str {
 
 pub view WordsField(passage: Passage) {
   var caret = 0
-  live source = desk.words_of(passage)
+  live source = desk.text_in(:words_of(passage.id)) else ""
   live names = blanks.on_offer(desk.mailing).map(blank => blank.name)
   live begun = templates.blank_being_typed(@source, @caret)
   live offered = if @begun is some(typed) {
