@@ -130,3 +130,24 @@ test "what's typed is kept, however soon the page is left" {
   show_field(later, field)
   expect later.value(field.label) == "Just typed"
 }
+
+test "a repair isn't thrown away because the tab had missed a change" {
+  tab = open_with(club())
+  go_to(tab, "Repair")
+  tab.click("Repair row 5")
+  tab.type("Name", "Eve")
+  tab.store(:local, "mailing", json.encode(approved_club()), is_heard: false)
+  tab.click("Save")
+  expect tab.screen().contains("try again") and tally(tab) == "4 0 1"
+  tab.click("Save")
+  expect tally(tab) == "4 1 0"
+}
+
+test "a passage isn't said to be deleted when it wasn't" {
+  tab = open_passage("Thanks")
+  tab.store(:local, "mailing", json.encode(club()), is_heard: false)
+  tab.click("Delete")
+  expect not tab.screen().contains("is deleted")
+  tab.click("Delete")
+  expect tab.screen().contains("is deleted")
+}
