@@ -151,3 +151,64 @@ test "a passage isn't said to be deleted when it wasn't" {
   tab.click("Delete")
   expect tab.screen().contains("is deleted")
 }
+
+// Another tab renames a passage, and this one doesn't hear of it.
+fn miss_a_change(tab: BrowserTab) {
+  var other = club_of_helpers()
+  other.rename_passage(0, "Theirs")
+  tab.store(:local, "mailing", json.encode(other), is_heard: false)
+}
+
+fn has_saved(tab: BrowserTab, text: Str) -> Bool {
+  tab.stored(:local, "mailing") is some(stored) and stored.contains(text)
+}
+
+test "typing in a tab that has missed a change keeps both tabs' work" {
+  set_time_limit(3m)
+  field = Input.all[each(0..Input.all.size)]
+  tab = open_with(club_of_helpers())
+  show_field(tab, field)
+  miss_a_change(tab)
+  tab.type(field.label, "Mine")
+  go_to(tab, "Proofread")
+  expect has_saved(tab, "Mine") and has_saved(tab, "Theirs")
+}
+
+// A step, the button there that opens a form, one of its fields, and the button that saves it.
+const forms: List<(Text, Text, Text, Text)> = [
+  ("Members", "Edit row 1", "Name", "Save"),
+  ("Members", "Paste a new table", "Member table", "Use this table"),
+  ("Letter", "If Boats is more than 0", "Value 1", "Apply"),
+]
+
+test "a form that's refused can be sent again, which keeps both tabs' work" {
+  set_time_limit(3m)
+  (step, opener, label, button) = forms[each(0..forms.size)]
+  tab = open_with(club_of_helpers())
+  go_to(tab, "Letter")
+  tab.click("Edit Racks")
+  go_to(tab, step)
+  tab.click(opener)
+  tab.type(label, if label == "Member table" { "Boats\n4242" } else { "4242" })
+  miss_a_change(tab)
+  tab.click(button)
+  expect not has_saved(tab, "4242")
+  tab.click(button)
+  expect has_saved(tab, "4242") and has_saved(tab, "Theirs")
+}
+
+test "typing doesn't replace another tab's unseen words in the same field" {
+  set_time_limit(3m)
+  field = Input.all[each(0..Input.all.size)]
+  var other = club_of_helpers()
+  other.edit_passage(2, Template("Theirs"), when("Role", :filled))
+  other.rename_passage(2, "Theirs")
+  other.map_blank(Blank("Role"), :fixed("Theirs"))
+
+  tab = open_with(club_of_helpers())
+  show_field(tab, field)
+  tab.store(:local, "mailing", json.encode(other), is_heard: false)
+  tab.type(field.label, "x")
+  tab.focus("New")
+  expect tab.value(field.label) == "Theirs" and tab.screen().contains("changed in another tab")
+}
