@@ -11,7 +11,7 @@ import ./rules/templates { Blank, Template }
 const max_undo_steps = 50
 const typing_pause = 300ms
 
-pub type Field = words_of(passage: Int) | words_for(Blank)
+pub type Field = words_of(passage: Int) | title_of(passage: Int) | words_for(Blank)
 
 // Words that have been typed, and aren't in the mailing yet.
 data Typing { field: Field, text: Text }
@@ -26,14 +26,17 @@ pub live review = Review(@mailing)
 pub live is_save_unreadable = @saved.is_unreadable
 
 // Changes in a row with the same `burst`, such as the keys typed in one field, are one step of
-// Undo.
-pub fn change(make_change: fn(edit Mailing), burst: Text? = none) {
+// Undo. Returns false if the change was refused, and then the caller keeps whatever was typed for
+// it.
+pub fn change(make_change: fn(edit Mailing), burst: Text? = none) -> Bool {
   before = copy @mailing
   var after = copy before
   make_change(edit after)
-  if after == before or not save(after) { return }
+  if after == before { return true }
+  if not save(after) { return false }
   if burst is none or burst != @latest_burst { @history.record(before) }
   @latest_burst = burst
+  true
 }
 
 pub fn step_back() {
@@ -54,11 +57,15 @@ fn save(next: Mailing) -> Bool {
 }
 
 // If this tab has missed another's change, it catches up, says so and returns false.
-pub fn confirm_up_to_date() -> Bool {
+pub fn confirm_up_to_date() -> Bool { confirm_unchanged(it => copy it) }
+
+// The same, but it only objects if the missed change was to this part of the mailing.
+fn confirm_unchanged<T: Equal + Owned>(part: fn(Mailing) -> T) -> Bool {
   shown = copy @mailing
   @saved.read_again()
   if @mailing == shown { return true }
   forget_history()
+  if part(@mailing) == part(shown) { return true }
   toasts.show("The mailing was changed in another tab. Have a look, and try again.", kind: :warning)
   false
 }
@@ -69,8 +76,8 @@ fn forget_history() {
 }
 
 // The closure is given the passage's position.
-pub fn change_passage(id: Int, make_change: fn(edit Mailing, Size), burst: Text? = none) {
-  at = @mailing.passages.find_where(passage => passage.id == id) else return
+pub fn change_passage(id: Int, make_change: fn(edit Mailing, Size), burst: Text? = none) -> Bool {
+  at = @mailing.passages.find_where(passage => passage.id == id) else return false
   change(it => make_change(edit it, at), burst: burst)
 }
 
@@ -83,6 +90,11 @@ pub action type_words(passage: Int, source: Text) {
   finish_typing()
 }
 
+pub fn type_title(passage: Int, title: Text) {
+  hold_typing(:title_of(passage), title)
+  finish_typing()
+}
+
 // Keeps the text out of the mailing until its field or the page is left.
 pub fn hold_typing(field: Field, text: Text) {
   if @typing?.field != field { finish_typing() }
@@ -90,13 +102,18 @@ pub fn hold_typing(field: Field, text: Text) {
 }
 
 pub fn text_in(field: Field) -> Text? {
-  if @typing is some(typing) and typing.field == field { typing.text } else { saved_text(field) }
+  if @typing is some(typing) and typing.field == field {
+    typing.text
+  } else {
+    saved_text(field, @mailing)
+  }
 }
 
-fn saved_text(field: Field) -> Text? {
+fn saved_text(field: Field, kept: Mailing) -> Text? {
   match field {
-    :words_of(passage) => @mailing.passage(passage)?.template.source
-    :words_for(blank) => if @mailing.mapping.source(blank) is some(:fixed(words)) {
+    :words_of(passage) => kept.passage(passage)?.template.source
+    :title_of(passage) => kept.passage(passage)?.title
+    :words_for(blank) => if kept.mapping.source(blank) is some(:fixed(words)) {
       words
     } else {
       none
@@ -119,18 +136,24 @@ pub fn leave_field() {
 
 fn finish_typing() {
   Typing { field, text } = @typing.take() else return
-  match field {
+
+  // There's no button to press again, so the text goes in on top of a missed change to anything
+  // else.
+  if not confirm_unchanged(it => saved_text(field, it)) { return }
+  _ = match field {
     :words_of(id) => change_passage(
       id,
       (it, at) => it.edit_passage(at, Template(text), copy it.passages[at].condition),
       burst: "words {id}",
     )
+    :title_of(id) =>
+      change_passage(id, (it, at) => it.rename_passage(at, text), burst: "title {id}")
     :words_for(blank) => change(it => it.map_blank(blank, :fixed(text.trim())))
   }
 }
 
 // The closure is given the member's position.
-pub fn change_member(id: Int, make_change: fn(edit Mailing, Size)) {
-  at = @mailing.members.find_where(member => member.id == id) else return
+pub fn change_member(id: Int, make_change: fn(edit Mailing, Size)) -> Bool {
+  at = @mailing.members.find_where(member => member.id == id) else return false
   change(it => make_change(edit it, at))
 }

@@ -54,7 +54,7 @@ pub view BlanksStep() {
   </section>
 }
 
-fn map_blank(blank: Blank, source: Source) { desk.change(it => it.map_blank(blank, source)) }
+fn map_blank(blank: Blank, source: Source) { _ = desk.change(it => it.map_blank(blank, source)) }
 
 view SourceFields(blank: Blank) {
   live source = desk.mailing.mapping.source(blank)

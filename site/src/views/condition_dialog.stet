@@ -26,11 +26,11 @@ pub view ConditionDialog(passage: Passage, on.close) {
 
   fn apply() {
     condition = copy @draft
-    desk.change_passage(
+    is_saved = desk.change_passage(
       passage.id,
       (it, at) => it.edit_passage(at, copy it.passages[at].template, condition),
     )
-    on.close()
+    if is_saved { on.close() }
   }
 
   <dialog.AlertDialog class="condition" aria-label="Who gets this passage" on.close={on.close()}>

@@ -40,11 +40,11 @@ pub view LetterStep() {
 fn add_passage() {
   open = desk.mailing.passages.find_where(passage => passage.id == attention.open_passage)
   at = open.map(it => it + 1) else desk.mailing.passages.size
-  desk.change(it => it.add_passage(at))
-  if desk.mailing.passages.get(at) is some(added) { attention.write_passage(added.id) }
+  if not desk.change(it => it.add_passage(at)) { return }
+  attention.write_passage(desk.mailing.passages[at].id)
 }
 
-fn move_passage(from: Size, to: Size) { desk.change(it => it.move_passage(from, to)) }
+fn move_passage(from: Size, to: Size) { _ = desk.change(it => it.move_passage(from, to)) }
 
 // Leafs through the letters that have the open passage, or through all of them if none has.
 view Preview() {

@@ -21,8 +21,7 @@ pub action start_over(mailing: Mailing) {
     return
   }
 
-  desk.change(it => it = copy mailing)
-  attention.start_over()
+  if desk.change(it => it = copy mailing) { attention.start_over() }
 }
 
 pub view Masthead() {

@@ -53,16 +53,8 @@ view Editor(passage: Passage, recipients: Int) {
   live at_stake =
     desk.review.entries.count(it => it.status == :approved and it.letter.contains(passage.id))
 
-  fn rename(title: Text) {
-    desk.change_passage(
-      passage.id,
-      (it, at) => it.rename_passage(at, title),
-      burst: "title {passage.id}",
-    )
-  }
-
   fn remove() {
-    desk.change_passage(passage.id, (it, at) => it.remove_passage(at))
+    if not desk.change_passage(passage.id, (it, at) => it.remove_passage(at)) { return }
     attention.close_passage()
     toasts.show("The passage is deleted. Undo brings it back.")
   }
@@ -74,7 +66,7 @@ view Editor(passage: Passage, recipients: Int) {
         aria-label="Title"
         placeholder="A title, just for you"
         value={passage.title}
-        on.input={rename(value)}
+        on.input={desk.type_title(passage.id, value)}
         on.blur={desk.leave_field()}
       />
       <Reach count={recipients}/>

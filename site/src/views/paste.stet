@@ -26,8 +26,7 @@ pub view PasteForm(on.done, children: view()) {
 
   fn use_table() {
     :found(roster) = copy @reading else return
-    desk.change(it => it.replace_table(roster.columns, roster.rows))
-    on.done()
+    if desk.change(it => it.replace_table(roster.columns, roster.rows)) { on.done() }
   }
 
   <uploads.DropZone on.files={if value.first() is some(file) { load(file) }}>

@@ -39,7 +39,7 @@ pub view PrintStep() {
   </div>
 }
 
-fn set_printed(is_printed: Bool) { desk.change(it => it.set_printed(is_printed)) }
+fn set_printed(is_printed: Bool) -> Bool { desk.change(it => it.set_printed(is_printed)) }
 
 // A page can't tell whether printing was canceled, or the paper jammed, so it asks.
 view PrintButton() {
@@ -52,8 +52,7 @@ view PrintButton() {
   }
 
   fn confirm() {
-    @sent = none
-    set_printed(true)
+    if set_printed(true) { @sent = none }
   }
 
   <button class="primary" disabled={@to_print.is_empty()} on.click={print()}>
@@ -73,7 +72,7 @@ view AlreadyPrinted() {
   if @count > 0 {
     <div class="aside">
       <p class="muted">"{@count.with_noun("letter is", "letters are")} already printed."</p>
-      <button class="link" on.click={set_printed(false)}>"Put them back on the pile"</button>
+      <button class="link" on.click={_ = set_printed(false)}>"Put them back on the pile"</button>
     </div>
   }
 }

@@ -119,7 +119,7 @@ view Decision(entry: Entry) {
   fn approve() {
     at = entry.at
     attention.read_letter(entry.id)
-    desk.change(it => it.approve(at))
+    _ = desk.change(it => it.approve(at))
   }
 
   <footer class="decision">

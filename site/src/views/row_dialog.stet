@@ -15,13 +15,11 @@ pub view RowDialog(member: Member, on.close) {
 
   fn save() {
     edited = copy @cells
-    desk.change_member(member.id, (it, at) => it.edit_member(at, edited))
-    on.close()
+    if desk.change_member(member.id, (it, at) => it.edit_member(at, edited)) { on.close() }
   }
 
   fn remove() {
-    desk.change_member(member.id, (it, at) => it.remove_member(at))
-    on.close()
+    if desk.change_member(member.id, (it, at) => it.remove_member(at)) { on.close() }
   }
 
   <dialog.AlertDialog class="roomy" aria-label="Row {member.id}" on.close={on.close()}>
