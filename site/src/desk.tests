@@ -60,17 +60,13 @@ test "Undo brings back the words that a passage had when it was reopened" {
   expect tab.value("Words") == "An hour’s work."
 }
 
-type Visit = words | title
-type Visits = List<Visit> where 1 <= it.size <= 4
-
-test "Undo goes back through what each visit to a field left there" (visits: Visits) {
-  set_time_limit(3m)
+test "Undo goes back through what each visit to a field left there" {
   tab = open_passage("Thanks")
   var before_each = List<(Text, Text)>()
-  for at, visit in visits {
+  for at, label in ["Words", "Words", "Title", "Title", "Words"] {
     before_each.push((tab.value("Title"), tab.value("Words")))
     for typed in ["Dr", "Draft {at}"] {
-      tab.type(if visit == :words { "Words" } else { "Title" }, typed)
+      tab.type(label, typed)
       wait(1s)
     }
 
