@@ -1,5 +1,6 @@
 import test_tabs { BrowserTab, css, wait }
 import ../page_helpers { approved_club, go_to, open_with, tally }
+import ../rules/mailings { Mailing }
 
 with test_tabs
 
@@ -58,4 +59,12 @@ test "the search looks in the pasted columns" {
   tab.type("Search", "coach")
   wait(1s)
   expect tab.texts(css("tbody td")) == ["4", "Approved", "Di", "0", "coach", ""]
+}
+
+test "a table that's half typed is still there after a look at the letter" {
+  tab = open_with(Mailing())
+  tab.type("Member table", "Name\nAda")
+  go_to(tab, "Letter")
+  go_to(tab, "Members")
+  expect tab.value("Member table") == "Name\nAda"
 }
