@@ -1,3 +1,4 @@
+import json
 import test_tabs { BrowserTab, css, wait }
 import ../page_helpers { approved_club, go_to, open_with, tally }
 import ../rules/mailings { Mailing }
@@ -67,4 +68,32 @@ test "a table that's half typed is still there after a look at the letter" {
   go_to(tab, "Letter")
   go_to(tab, "Members")
   expect tab.value("Member table") == "Name\nAda"
+}
+
+type Interruption = wrong_file | other_step | other_tab
+
+test "a typed table is kept until it's used or canceled" {
+  set_time_limit(3m)
+  tab = open_with(Mailing())
+  tab.type("Member table", "Name\nAda")
+  match Interruption.all[each(0..Interruption.all.size)] {
+    :wrong_file => {
+      tab.add_file("club.xlsx", "application/zip", [0x50, 0xff, 0xfe])
+      tab.drop_files("Member table", ["club.xlsx"])
+    }
+    :other_step => for step in ["Print", "Members"] { go_to(tab, step) }
+    :other_tab => {
+      tab.store(:local, "mailing", json.encode(approved_club()))
+      tab.click("Paste a new table")
+    }
+  }
+
+  expect tab.value("Member table") == "Name\nAda"
+  for button in ["Use this table", "Cancel"] {
+    tab.click(button)
+    go_to(tab, "Members")
+    tab.click("Paste a new table")
+    expect tab.value("Member table") == ""
+    tab.type("Member table", "Name")
+  }
 }
