@@ -14,11 +14,27 @@ import ./paste { PasteForm }
 pub data Row { id: Int, name: Text, status: Status, cells: List<Text>, all_cells: Text }
 pub Row is fields.Fields
 
+// This outlives the form, so that a look at another step doesn't lose it.
+var pasted = ""
+
 pub view Members() {
   var is_pasting = false
 
+  fn close_form() {
+    @is_pasting = false
+    @pasted = ""
+  }
+
   if desk.mailing.members.is_empty() {
-    <div class="card"><PasteForm on.done={attention.go_to(:letter)}/></div>
+    <div class="card">
+      <PasteForm
+        text={edit @pasted}
+        on.done={
+          close_form()
+          attention.go_to(:letter)
+        }
+      />
+    </div>
   } else {
     <section class="step">
       <header>
@@ -34,9 +50,9 @@ pub view Members() {
     </section>
   }
   if @is_pasting {
-    <dialog.AlertDialog class="roomy" aria-label="New table" on.close={@is_pasting = false}>
-      <PasteForm on.done={@is_pasting = false}>
-        <button type="button" class="ghost" on.click={@is_pasting = false}>"Cancel"</button>
+    <dialog.AlertDialog class="roomy" aria-label="New table" on.close={close_form()}>
+      <PasteForm text={edit @pasted} on.done={close_form()}>
+        <button type="button" class="ghost" on.click={close_form()}>"Cancel"</button>
         <small class="muted">"Your letter is kept, and proofreading starts over."</small>
       </PasteForm>
     </dialog.AlertDialog>

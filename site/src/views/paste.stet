@@ -11,8 +11,7 @@ fn reading_of(text: Str) -> Reading {
   :found(rosters.parse(text) catch error { return :refused(error.message()) })
 }
 
-pub view PasteForm(on.done, children: view()) {
-  var text = ""
+pub view PasteForm(edit text: Text, on.done, children: view()) {
   var is_file_unreadable = false
   live reading = reading_of(@text)
 
@@ -21,7 +20,7 @@ pub view PasteForm(on.done, children: view()) {
 
     contents = await Files.read_text(file)
     @is_file_unreadable = contents is none
-    @text = contents else ""
+    if contents is some(table) { @text = table }
   }
 
   fn use_table() {
@@ -50,6 +49,7 @@ pub view PasteForm(on.done, children: view()) {
           <span class="danger">
             "That file isn’t plain text. Save it as “CSV UTF-8”, or paste its cells."
           </span>
+          <br/>
         }
         match @reading {
           :nothing => {}
