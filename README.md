@@ -8,6 +8,17 @@ It's written in Stet, whose pages are experimental. It has only been tried in Ch
     stet test           # runs the tests, and with --scripts counts printed pages, using Python 3.10 or later
     stet prove          # proves the claims
 
+## Open questions for the owner
+
+The brief doesn't settle these. The first can do real harm, so decide it before a release.
+
+1. **Should a letter print again if it reads as it did when it was printed?** Today it does, once it has lost its approval. Print the example, add a passage, and type its words before limiting it to two members: all 594 letters print again. A new table forgets what was printed too. The alternative is to save each printed letter, or a digest of it, and compare.
+2. **Should every group have a sample?** Approval is of wordings, so a member whose "Ful" matches no passage is approved unseen, with only the greeting and the sign-off. Only Groups shows it. A sample for each group would mean more reading.
+3. **Should a letter that's too long be held back?** The page says how many are, but not which, and they print on a second page.
+4. **Is each combination of fallbacks a wording?** Today it is, so one passage with six fallbacks that are often used needs over 60 samples, and one with ten needs hundreds. Showing each fallback once would need a few.
+5. **Which cells are numbers?** "€1.200" is read as 1.2, and a code such as "2E1" as 20. "0,00" isn't one, so it "is not" 0. The page could ask how the club writes numbers.
+6. **Should more be saved?** A reload loses a table, a row or a condition whose button hasn't been pressed, and a browser that's killed can lose its last minute. Stet's `:unsent` storage would mend the second, but saved mailings would have to be moved there.
+
 ## Using it
 
 The page opens on an example, with a typo in two of its 600 letters. **New** starts your own.
@@ -61,7 +72,9 @@ Whether a single rule then says yes or no is only tested.
 
 Undo, New and another tab's save replace the whole mailing, and so are outside those three. That "Mark as printed" is only offered for the run just sent is tested.
 
-It's also proved that the letters to repair are exactly the incomplete ones, that each member is in the one group that has their passages, and that the Print button first asks whether the tab is up to date. That last proof rests on Stet's experimental model of a page, and the answer is only tested. The browser's own Print command doesn't ask.
+It's also proved that the letters to repair are exactly the incomplete ones, that each member is in the one group that has their passages, and that the Print button first asks whether the tab is up to date. That last proof rests on Stet's experimental model of a page, and the answer is only tested. That the browser's own Print command brings the tab up to date first is only tested.
+
+It's proved that the mapping which is made for a new table keeps each blank on its column, if there's still one of that name, and keeps the words for everyone, unless a column of the blank's name has just appeared. Matching the names, and putting that mapping to use, are only tested.
 
 Everything else is only tested: what a pasted table is read as, the counts, saving, Undo, which change each control makes, and all that's drawn or printed. site/src/rules/merges.tests compares whole merges with a plain model, from the pasted table to the printed words. site/test/one_to_a_page.py has Chromium print the example's 594 complete letters, and expects 594 pages on both sizes of paper.
 
@@ -70,16 +83,17 @@ Everything else is only tested: what a pasted table is read as, the counts, savi
 - A letter "contains" an edited passage if it has it before the edit or after. A title isn't printed, so renaming isn't an edit.
 - Approval is of wordings, so it doesn't catch a wrong name or amount in a cell.
 - A letter that changes without any new wording, as after a repair, waits for the next press of Approve. That clears all such letters.
-- A printed letter that loses its approval is printed again once it's approved, even if the edit left its own words the same.
 - A save is checked as it's loaded. A letter that isn't fit to print loses its approval, and a save that repeats a passage's or a member's id isn't opened.
 - Remapping a blank has every passage that prints it read again. A new table starts proofreading and printing over.
-- The page doesn't guess. A letter waits for repair if it needs a number and finds an empty cell, "two" or "12,50", or if it needs a cell that says `#REF!`, `####` or the like. To pass over empty cells, add the rule "is filled in".
-- "Is" ignores capitals and compares numbers by value. An empty cell "is not" anything.
+- The page doesn't guess. A letter waits for repair if it needs a number and finds an empty cell, "two" or "12,50", or if it needs a cell that says `#REF!`, `####` or the like. That takes in other languages' errors, such as `#BEZUG!`, but only the commonest translations of `#N/A`. To pass over empty cells, add the rule "is filled in".
+- "Is" and "contains" ignore capitals, invisible characters and the kind or number of spaces between words. "Is" compares numbers by value. An empty cell "is not" anything.
 - In a passage, braces always mean a blank. In a cell, or in words that everyone gets, they're printed as they are.
 - A fallback or either side of a plural can't be empty. For something optional, use a passage with a condition.
-- A letter that's too long for a page is warned of, and runs on to a second page without being cut.
+- A table with tabs between its headings is split at its tabs. It's refused if quotes, such as ditto marks, seem to have run its cells together, and so is one with a tab in a cell.
+- A short row is filled out with empty cells. A row with more cells than headings is refused, unless every row ends in the same empty ones.
 - Rows are numbered from the first member, not counting the headings or empty lines.
-- Undo goes back 50 steps, until the page is reloaded or another tab changes the mailing.
+- Undo goes back 50 steps, until the page is reloaded or another tab changes the mailing. Each visit to a field is one step.
+- A tab that has missed another's change catches up, and asks you to press the button again. Typing goes in regardless, unless the other tab changed that same field.
 - It's made for a club's list. With 5,000 members, each edit takes about half a second.
 
 ## Stet's parts
