@@ -8,17 +8,6 @@ It's written in Stet, whose pages are experimental. It has only been tried in Ch
     stet test           # runs the tests, and with --scripts counts printed pages, using Python 3.10 or later
     stet prove          # proves the claims
 
-## Open questions for the owner
-
-The brief doesn't settle these. The first can do real harm, so decide it before a release.
-
-1. **Should a letter print again if it reads as it did when it was printed?** Today it does, once it has lost its approval. Print the example, add a passage, and type its words before limiting it to two members: all 594 letters print again. A new table forgets what was printed too. The alternative is to save each printed letter, or a digest of it, and compare.
-2. **Should every group have a sample?** Approval is of wordings, so a member whose "Ful" matches no passage is approved unseen, with only the greeting and the sign-off. Only Groups shows it. A sample for each group would mean more reading.
-3. **Should a letter that's too long be held back?** The page says how many are, but not which, and they print on a second page.
-4. **Is each combination of fallbacks a wording?** Today it is, so one passage with six fallbacks that are often used needs over 60 samples, and one with ten needs hundreds. Showing each fallback once would need a few.
-5. **Which cells are numbers?** "€1.200" is read as 1.2, and a code such as "2E1" as 20. "0,00" isn't one, so it "is not" 0. The page could ask how the club writes numbers.
-6. **Should more be saved?** A reload loses a table, a row or a condition whose button hasn't been pressed, and a browser that's killed can lose its last minute. Stet's `:unsent` storage would mend the second, but saved mailings would have to be moved there.
-
 ## Using it
 
 The page opens on an example, with a typo in two of its 600 letters. **New** starts your own.
@@ -29,7 +18,7 @@ The page opens on an example, with a typo in two of its 600 letters. **New** sta
 4. **Groups:** see who gets which passages.
 5. **Proofread:** read and approve the samples.
 6. **Repair:** mend the rows whose letters can't be finished.
-7. **Print:** approved letters print one to a page. Mark them as printed, and the next run has only those approved since.
+7. **Print:** approved letters print one to a page. Mark them as printed, and they're left out for as long as they read the same.
 
 | Write | For |
 |-|-|
@@ -37,7 +26,34 @@ The page opens on an example, with a typo in two of its 600 letters. **New** sta
 | `{First name \| friend}` | a blank with a fallback |
 | `{Boats: a boat / # boats}` | a plural, where `#` is the number |
 
-A *wording* is one way that a passage comes out: with each fallback or without, and with each plural as zero, one or many.
+A *wording* is one way that a passage comes out: with each fallback or without, and with each plural as zero, one or many. Each combination of fallbacks is a wording, so split a passage that has many, and there will be fewer samples.
+
+### Numbers
+
+These hold in a cell, in a rule and in a plural's count.
+
+- Nothing with a letter in it is a number, so "2E1" isn't.
+- Nothing with a money sign and exactly three digits after its point is a number, so "€1.200" isn't. A plain "1.200" is 1.2.
+- Where "is" or "is not" compares with a number, a cell that would only be a number without its commas and points, such as "0,00", leaves the rule undecided. Other words, and empty cells, simply differ from the number.
+
+### Odd values
+
+Proofread points out cells that may be mistyped. It's only a notice, and changes neither the samples nor approval.
+
+- It looks at each column that an "is" or "is not" rule compares with words rather than a number. A value there is odd if none of those rules names it, and three members at most have it. Values are alike just when "is" finds them so, and empty is a value.
+- A column's odd values are listed with their counts, fewest first and then in the list's order: ten at most, and how many more. Each opens the letter of the first member who has it.
+
+### Printing
+
+- An approved letter counts as printed if it reads the same as the one last marked as printed for that member. Spaces at the end of a line, the paper and the type size make no difference. Every other approved letter prints, once.
+- Having been printed never gives a letter approval, or saves it from losing approval.
+- The marks last through a reload. Undo takes back a marking, "Put them back on the pile" makes the letters that it counts print again, and a new table starts printing over.
+- A letter that's too long for its page still prints. A warning names the first ten of those, in the order of printing, and says how many more there are. Choosing a name turns the pile to that letter.
+
+### Limits
+
+- A member who matches none of the conditions is approved along with the rest, unseen. The notice misses a slip that four members share, or one in a column that's only compared in other ways.
+- A reload loses a table, a row or a condition whose button hasn't been pressed, and a browser that's killed can lose its last minute.
 
 ## The rules, and what's proved
 
