@@ -71,3 +71,28 @@ test "a name that shows nothing, or a date that didn't fit its column, holds the
 test "braces in a cell aren't a blank" {
   expect lines_of(letter([passage(1, `Dear {Name},`)], `{Boats}`, "2")) == [`Dear {Boats},`]
 }
+
+// What each member gets after a greeting, or why their letter waits for repair.
+fn outcomes(second: Passage, column: Text, cells: [Text]) -> List<Text> {
+  cells.map(cell => {
+    letter = compose([passage(1, "Hello."), second], Mapping([column]), [cell])
+    letter.gaps().first()?.message() else lines_of(letter).join(" ")
+  })
+}
+
+test "a member who owes 0,00 isn't told that she owes money" {
+  arrears = passage(2, `You owe {Owed}.`, only: when("Owed", :differs, "0"))
+  expect outcomes(arrears, "Owed", ["0,00", "£0.00", "£12.50", "waived"])
+    == ["Owed isn’t a number", "Hello.", "Hello. You owe £12.50.", "Hello. You owe waived."]
+}
+
+test "a gift of €1.200 or 2E3 waits for repair" {
+  patron = passage(2, "Patron.", only: when("Gift", :at_least, "1000"))
+  expect outcomes(patron, "Gift", ["€1.200", "2E3", "€1,200", "1.200"])
+    == ["Gift isn’t a number", "Gift isn’t a number", "Hello. Patron.", "Hello."]
+}
+
+test "berth 2E1 isn't berth 20, and needs no repair" {
+  berth = passage(2, "Move up.", only: when("Berth", :equals, "20"))
+  expect outcomes(berth, "Berth", ["20", "2E1"]) == ["Hello. Move up.", "Hello."]
+}
