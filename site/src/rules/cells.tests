@@ -50,3 +50,28 @@ test "an error is known by its shape, whatever its name" (picks: Spelling) {
     expect not is_error(words)
   }
 }
+
+test "a letter anywhere among the digits makes them a code" (before: u16, after: u8) {
+  for letter in "abcdefghijklmnopqrstuvwxyzéж".chars {
+    for code in [
+      "{before}{letter}{after}",
+      "£{before}.5{letter}-{after}",
+      "{letter}{after}",
+      "{before}{letter}",
+    ] {
+      expect number(code) is none and number(unicode.upper(code)) is none
+    }
+  }
+}
+
+test "three digits after a point are in doubt only beside a money sign" (whole: u16) {
+  for places in 1..=5 {
+    plain = "{whole}.{"5".repeat(places)}"
+    expect number(plain) == plain
+    for sign in ["£", "$", "€", "¥"] {
+      for sum in ["{sign}{plain}", "-{sign} {plain}", " {plain} {sign} "] {
+        expect (number(sum) is none) == (places == 3)
+      }
+    }
+  }
+}

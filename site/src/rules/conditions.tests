@@ -90,3 +90,43 @@ test "a rule goes by how the words look" (in_cell: List<u8>, in_rule: List<u8>) 
       == if holds { :yes } else { :no }
   }
 }
+
+// Swaps the commas and the points, as much of Europe does.
+fn continental(sum: Str) -> Text { sum.replace(",", "_").replace(".", ",").replace("_", ".") }
+
+test "however a sum is written, no rule is wrong about it" (thousands: u8, units: u16, pick: u8) {
+  (whole, cents) = (Int(thousands) * 1000 + Int(units), Int(pick) % 100)
+  grouped = whole.with_commas()
+  for (sum, is_whole) in [
+    ("€{grouped}", true),
+    ("{grouped} €", true),
+    ("{whole}.{cents.zero_pad(2)}", cents == 0),
+    ("€{grouped}.{cents.zero_pad(2)}", cents == 0),
+  ] {
+    for (test, holds) in [
+      (Test.equals, is_whole),
+      (Test.differs, not is_whole),
+      (Test.above, not is_whole),
+      (Test.at_least, true),
+      (Test.below, false),
+      (Test.at_most, is_whole),
+    ] {
+      right: Verdict = if holds { :yes } else { :no }
+      expect judged([rule(test, "{whole}")], sum) == right
+      expect judged([rule(test, "{whole}")], continental(sum))
+        == if continental(sum) == sum { right } else { :unsure(:not_a_number(Blank("Owed"))) }
+    }
+  }
+}
+
+test "only a comparison with a number is put in doubt by commas and points" {
+  expect judged([rule(:equals, "0,00")], "0,00") == :yes
+  expect judged([rule(:equals, each("waived", "€1.200"))], each("0,00", "1.2")) == :no
+  expect judged([rule(:differs, "0")], each("", ".", "...", "n.a.", "1,e3")) == :yes
+  expect judged([rule(:differs, "\u{200e}0")], each("1.2.3", "0,00\u{a0}€"))
+    is :unsure(:not_a_number(_))
+}
+
+test "a rule's own number is read as a cell's is" {
+  expect judged([rule(:at_least, each("€1.200", "2E3"))], "5") is :unsure(:unfinished_rule(_))
+}

@@ -21,6 +21,9 @@ table Cell  | typed: Str | meaning: Str | tenths: Int? {
   fraction  | "1.5"      | "1.5"        | 15
   negative  | "-1"       | "-1"         | -10
   thousands | "1,200"    | "1200"       | 12000
+  code      | "1E0"      | "1e0"        | none
+  comma     | "0,00"     | "0,00"       | none
+  euros     | "€1.000"   | "€1.000"     | none
 }
 
 type Column = left | right
@@ -56,7 +59,8 @@ fn Part.reading(self, row: Row) -> Reading? {
   cell = row.cell(column)
   match (self, cell) {
     (:fallback(_), :empty | :invisible) => Reading { words: "friend", way: "fallback" }
-    (_, :empty | :invisible | :broken) | (:plural(_), :word | :shouted | :longer) => none
+    (_, :empty | :invisible | :broken) => none
+    (:plural(_), _) if cell.tenths is none => none
     (:plural(_), :one) => Reading { words: "a boat", way: "one" }
     (:plural(_), :zero | :no_money) => Reading { words: "{cell.typed} boats", way: "zero" }
     (:plural(_), _) => Reading { words: "{cell.typed} boats", way: "many" }
@@ -68,6 +72,7 @@ fn Check.holds(self, row: Row) -> Bool? {
   cell = row.cell(@column)
   if cell == :broken { return none }
   match @test {
+    :equals | :differs if cell is :comma | :euros and @limit.tenths is not none => none
     :equals => cell.meaning == @limit.meaning
     :differs => cell.meaning != @limit.meaning
     :contains => cell.typed.lower_ascii().contains(@limit.typed.lower_ascii())
