@@ -56,9 +56,29 @@ fn is_one_word_in_capitals(text: Str) -> Bool {
 
 fn is_digits(text: Str) -> Bool { text.bytes.all(byte => byte.is_digit()) }
 
-// Reads a number such as 3, -12.5 or £1,200.00. A comma has to be between thousands, since to
-// guess at "12,50" could put a member in the wrong group.
+// Reads a number such as 3, -12.5 or £1,200.00. A guess could put a member in the wrong group, so
+// "2E1", which may be a code, isn't one, and nor is "€1.200", which may be over a thousand.
 pub fn read_number(cell: Str) -> Unbounded? {
+  number = try read_loosely(cell)
+  if has_letter(cell) or may_have_thousands_point(cell) { none } else { number }
+}
+
+fn has_letter(cell: Str) -> Bool { cell.chars.list().any(unicode.is_letter) }
+
+fn may_have_thousands_point(cell: Str) -> Bool {
+  fraction = cell.cut('.').1 else return false
+  fraction.bytes.count(byte => byte.is_digit()) == 3
+    and currency_signs.any(currency => cell.contains(currency))
+}
+
+// As "0,00" is, which looks like a number but can't be read as one.
+pub fn is_unclear_number(cell: Str) -> Bool {
+  read_number(cell) is none and read_number(cell.replace(",", "").replace(".", "")) is not none
+}
+
+// Takes any point for a decimal point, and an E for an exponent. A comma has to be between
+// thousands.
+fn read_loosely(cell: Str) -> Unbounded? {
   sign = if cell.trim().starts_with("-") { "-" } else { "" }
   var amount = cell.trim().trim_prefix("-")
   for currency in currency_signs { amount = amount.trim_prefix(currency).trim_suffix(currency) }

@@ -1,6 +1,6 @@
 // Who gets a passage.
 import unicode
-import ./cells { as_seen, has_ink, is_error, read_number }
+import ./cells { as_seen, has_ink, is_error, is_unclear_number, read_number }
 import ./mapping { Gap, Mapping }
 import ./templates { Blank }
 
@@ -41,15 +41,20 @@ fn Rule.judge(self, mapping: Mapping, cells: [Text]) -> Verdict {
     == (@is_finished()
       and mapping.value(@blank, cells) is some(said)
       and not is_error(said)
-      and if @test.is_numeric { has_ink(said) and read_number(said) is not none })
+      and if @test.is_numeric { has_ink(said) and read_number(said) is not none }
+      and if @test is :equals | :differs and read_number(key_of(@value)) is not none {
+        not is_unclear_number(key_of(said))
+      })
 
   if not @is_finished() { return :unsure(:unfinished_rule(@blank)) }
   cell = mapping.value(@blank, cells) else return :unsure(:unmapped(@blank))
   if is_error(cell) { return :unsure(:spreadsheet_error(@blank)) }
 
   match @test {
-    :equals => verdict(are_alike(cell, @value))
-    :differs => verdict(not are_alike(cell, @value))
+    :equals | :differs => {
+      is_alike = are_alike(cell, @value) else return :unsure(:not_a_number(@blank))
+      verdict(is_alike == (@test == :equals))
+    }
     :contains => verdict(key_of(cell).contains(key_of(@value)))
     :filled => verdict(has_ink(cell))
     :empty => verdict(not has_ink(cell))
@@ -71,9 +76,10 @@ fn compare_numbers(cell: Str, value: Str) -> Int? {
   (try read_number(cell)).compare(limit)
 }
 
-// "JUNIOR" is like "Junior", and "£0.00" is like "0".
-fn are_alike(cell: Str, value: Str) -> Bool {
+// "JUNIOR" is like "Junior", and "£0.00" is like "0". There's no telling whether "0,00" is.
+fn are_alike(cell: Str, value: Str) -> Bool? {
   (said, wanted) = (key_of(cell), key_of(value))
+  if read_number(wanted) is not none and is_unclear_number(said) { return none }
   said == wanted or compare_numbers(said, wanted) == 0
 }
 

@@ -118,6 +118,8 @@ test "a save with a cell that's no longer trusted loses that approval, and nothi
     ("Cy", "0,500"),
     ("#N/A\u{200b}", "2"),
     ("#BEZUG!", "2"),
+    ("Cy", "2E0"),
+    ("Cy", "€2.000"),
   )
   var saved = approved_club().stand_in()
   saved.members[2].cells = [name, boats, "cox"]
