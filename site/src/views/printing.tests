@@ -1,7 +1,7 @@
 import json
-import test_tabs { BrowserTab, css, open_tab, wait }
-import ../page_helpers { approved_club, club, go_to, open_with }
-import ../rules/fixtures { cells_of, when }
+import test_tabs { BrowserTab, css, open_tab, role, wait }
+import ../page_helpers { approved_club, club, go_to, open_with, tally }
+import ../rules/fixtures { cells_of, mailing_of, passage, when }
 import ../rules/templates { Template }
 
 with test_tabs
@@ -163,4 +163,89 @@ test "letters that were approved while storage was full still print" {
   go_to(tab, "Print")
   tab.click("Print 3 letters")
   expect tab.is_visible("Mark as printed")
+}
+
+fn approve_and_see_pile(tab: BrowserTab) {
+  go_to(tab, "Proofread")
+  tab.click("Approve")
+  go_to(tab, "Print")
+}
+
+fn print_and_mark_three(tab: BrowserTab) {
+  approve_and_see_pile(tab)
+  tab.click("Print 3 letters")
+  tab.click("Mark as printed")
+}
+
+const three_members: List<Str> = ["Name,Kind", "Ada,Full", "Bo,Junior", "Cy,Full"]
+
+fn open_three_printed() -> BrowserTab {
+  tab = open_with(mailing_of([passage(1, `Dear {Name},`)], three_members))
+  print_and_mark_three(tab)
+  tab
+}
+
+fn reword_greeting(tab: BrowserTab, words: Str) {
+  go_to(tab, "Proofread")
+  tab.click("Edit Passage 1")
+  tab.type("Words", words)
+  go_to(tab, "Print")
+  expect tally(tab) == "0 3 0" and tab.is_disabled("Print 0 letters")
+}
+
+test "a passage that's typed before it's limited to one member reprints only his letter" {
+  tab = open_three_printed()
+  go_to(tab, "Letter")
+  tab.click("Add a passage")
+  tab.type("Words", "Bring a form.")
+  tab.click(role(:button, "Everyone"))
+  tab.click("Add a rule")
+  tab.type("Column 1", "Kind")
+  tab.type("Value 1", "Junior")
+  tab.click("Apply")
+  go_to(tab, "Print")
+  expect tally(tab) == "0 3 0" and tab.is_disabled("Print 0 letters")
+
+  approve_and_see_pile(tab)
+  expect tally(tab) == "3 0 0" and tab.is_visible("2 letters are already printed.")
+  expect tab.is_visible("Print 1 letter")
+  expect tab.texts(css(".pile p")) == ["Dear Bo,", "Bring a form."]
+}
+
+test "letters that are changed back count as printed, until they're put back on the pile" {
+  tab = open_three_printed()
+  reword_greeting(tab, `Hello {Name},`)
+  approve_and_see_pile(tab)
+  expect tab.is_visible("Print 3 letters")
+
+  tab.reload()
+  reword_greeting(tab, `Dear {Name}, `)
+  approve_and_see_pile(tab)
+  expect on_paper(tab).is_empty() and tab.is_visible("3 letters are already printed.")
+
+  tab.click("Put them back on the pile")
+  expect tab.is_visible("Print 3 letters")
+  tab.reload()
+  go_to(tab, "Print")
+  expect on_paper(tab) == ["Dear Ada,", "Dear Bo,", "Dear Cy,"]
+}
+
+test "only the letter that was last marked counts as printed" {
+  tab = open_three_printed()
+  reword_greeting(tab, `Hello {Name},`)
+  print_and_mark_three(tab)
+  reword_greeting(tab, `Dear {Name},`)
+  approve_and_see_pile(tab)
+  expect on_paper(tab) == ["Dear Ada,", "Dear Bo,", "Dear Cy,"]
+}
+
+test "undoing a marking brings back the marks before it" {
+  tab = open_three_printed()
+  reword_greeting(tab, `Hello {Name},`)
+  print_and_mark_three(tab)
+  tab.click("Undo")
+  expect tab.is_visible("Print 3 letters")
+  reword_greeting(tab, `Dear {Name},`)
+  approve_and_see_pile(tab)
+  expect tab.is_visible("3 letters are already printed.")
 }
