@@ -78,7 +78,7 @@ pub fn is_unclear_number(cell: Str) -> Bool {
 
 // Takes any point for a decimal point, and an E for an exponent. A comma has to be between
 // thousands.
-fn read_loosely(cell: Str) -> Unbounded? {
+pub fn read_loosely(cell: Str) -> Unbounded? {
   sign = if cell.trim().starts_with("-") { "-" } else { "" }
   var amount = cell.trim().trim_prefix("-")
   for currency in currency_signs { amount = amount.trim_prefix(currency).trim_suffix(currency) }
