@@ -35,6 +35,8 @@ pub fn as_seen(text: Str) -> Text {
   unicode.words(shown.join("")).join(" ")
 }
 
+pub fn without_blank_end(text: Str) -> Str { unicode.split_suffix_where(text, is_invisible).0 }
+
 pub fn is_error(text: Str) -> Bool {
   cell = unicode.trim_where(text, is_invisible)
 
