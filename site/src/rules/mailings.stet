@@ -2,17 +2,37 @@
 // so its claims hold whatever the page does.
 import json { Json }
 import ./conditions { Condition }
+import ./digests
 import ./letters { Letter, Passage, Wording, compose }
 import ./mapping { Mapping, Source }
+import ./old_saves
 import ./templates { Blank, Template }
 
-// A printed letter is still approved. If it changes, it starts again, and so is printed again.
+// A printed letter is an approved one that reads the same as the one last marked for its member.
 pub type Stage = unapproved | approved | printed
 
 // A member's id is their row's number in the table that was pasted.
-pub data Member { key id: Int, cells: List<Text>, stage: Stage = :unapproved }
+pub data Member {
+  key id: Int,
+  cells: List<Text>,
+  stage: Stage = :unapproved,
+  // The digest of the letter last marked as printed, from when that lost its approval.
+  earlier_print: Text? = none,
+}
 
 pub fn Member.is_approved(self) -> Bool { @stage != :unapproved }
+
+fn Member.approve(edit self, letter: Letter) {
+  is_repeat = @earlier_print is some(digest) and digest == digests.of_letter(letter)
+  @stage = if is_repeat { :printed } else { :approved }
+  if is_repeat { @earlier_print = none }
+}
+
+// The letter is the one that was approved, as it read before the change.
+fn Member.withdraw(edit self, letter: Letter) {
+  if @stage == :printed { @earlier_print = digests.of_letter(letter) }
+  @stage = :unapproved
+}
 
 pub type Mailing {
   pub readonly columns: List<Text> = [],
@@ -25,14 +45,19 @@ pub type Mailing {
   claim every member in @members {
     not member.is_approved() or is_fit(compose(@passages, @mapping, member.cells), @proofread)
   }
+  // No letter on the pile reads as the one last marked for its member did.
+  claim every member in @members {
+    member.stage != :approved
+      or member.earlier_print != digests.of_letter(compose(@passages, @mapping, member.cells))
+  }
   // A wording names its passage by id, so if two passages shared one, reading either would vouch
   // for both. The page finds a member by id too.
   claim are_distinct(@passages.map(passage => passage.id))
   claim are_distinct(@members.map(member => member.id))
   // These hold for any method that's added later, too. Only approving gives approval, and only
-  // marking changes whether an approved letter counts as printed.
+  // marking or a new table changes what was last printed.
   claim every method except [approve] { grants_nothing(old self, self) }
-  claim every method except [set_printed] { keeps_print_marks(old self, self) }
+  claim every method except [set_printed, replace_table] { keeps_print_marks(old self, self) }
 
 pub spec fn are_distinct(ids: [Int]) -> Bool {
   every later in 0..ids.size {
@@ -63,13 +88,20 @@ pub spec fn grants_nothing(before: Mailing, after: Mailing) -> Bool {
   }
 }
 
-// An approved letter is marked as printed if, and only if, that very letter was marked before.
+// The digest of the letter that was last marked as printed for this member.
+pub spec fn last_printed(mailing: Mailing, member: Member) -> Text? {
+  if member.stage == :printed {
+    some(digests.of_letter(mailing.letter(member)))
+  } else {
+    member.earlier_print
+  }
+}
+
+// Whatever has become of a member's letter or its approval, the last one printed is remembered.
 pub spec fn keeps_print_marks(before: Mailing, after: Mailing) -> Bool {
   every member in after.members {
-    not member.is_approved() or any was in before.members {
-      was.id == member.id
-        and (was.stage == :printed) == (member.stage == :printed)
-        and before.letter(was) == after.letter(member)
+    any was in before.members {
+      was.id == member.id and last_printed(before, was) == last_printed(after, member)
     }
   }
 }
@@ -80,9 +112,37 @@ pub data Saved {
   passages: List<Passage>,
   mapping: Mapping,
   proofread: List<Wording>,
+  // This is missing from the saves of the old page, which read numbers loosely.
+  has_strict_numbers: Bool = false,
 }
 
 pub Saved is Json
+
+// If the rules for numbers have changed a printed letter, its mark stays with the words that were
+// sent.
+fn Saved.upgraded(self) -> Saved {
+  claim identical(result, Saved { ..self, members: result.members })
+  claim result.members.size == @members.size and every at, member in @members {
+    if @has_strict_numbers or member.stage != :printed {
+      result.members[at] == member
+    } else {
+      is_same_row(member, result.members[at]) and result.members[at].is_approved()
+    }
+  }
+
+  var members = @members
+  for edit member in members {
+    if @has_strict_numbers or member.stage != :printed { continue }
+    sent = old_saves.printed_paragraphs(@passages, @mapping, member.cells) else continue
+    today = compose(@passages, @mapping, member.cells)
+    if not today.is_complete() or today.paragraphs.filter_map(it => it.finished_text()) != sent {
+      member.earlier_print = digests.of_paragraphs(sent)
+      member.stage = :approved
+    }
+  }
+
+  Saved { ..self, members }
+}
 
 pub Mailing is StandIn {
   fn stand_in(self) -> Saved {
@@ -92,6 +152,7 @@ pub Mailing is StandIn {
       passages: @passages,
       mapping: @mapping,
       proofread: @proofread,
+      has_strict_numbers: true,
     }
   }
 
@@ -100,15 +161,18 @@ pub Mailing is StandIn {
     claim (result is not none)
       == (are_distinct(saved.passages.map(it => it.id))
         and are_distinct(saved.members.map(it => it.id)))
-    claim if result is some(loaded) { is_loaded_from(saved, loaded) }
+    claim if result is some(loaded) { is_loaded_from(saved.upgraded(), loaded) }
 
-    Saved { columns, members, passages, mapping, proofread } = take saved
+    Saved { columns, members, passages, mapping, proofread, .. } = saved.upgraded()
     if has_repeat(passages.map(it => it.id)) or has_repeat(members.map(it => it.id)) { return none }
     var checked = members
     for edit member in checked {
       if not member.is_approved() { continue }
-      if not is_fit(compose(passages, mapping, member.cells), proofread) {
+      letter = compose(passages, mapping, member.cells)
+      if not is_fit(letter, proofread) {
         member.stage = :unapproved
+      } else if member.stage == :approved {
+        member.approve(letter)
       }
     }
 
@@ -124,12 +188,19 @@ pub spec fn is_loaded_from(saved: Saved, loaded: Mailing) -> Bool {
     and loaded.proofread == saved.proofread
     and loaded.members.size == saved.members.size
     and every at, member in saved.members {
+      now = loaded.members[at]
       if is_fit(loaded.letter(member), saved.proofread) {
-        loaded.members[at] == member
+        is_same_row(member, now)
+          and now.is_approved() == member.is_approved()
+          and last_printed(loaded, now) == last_printed(loaded, member)
       } else {
-        loaded.members[at] == Member { ..member, stage: :unapproved }
+        now == Member { ..member, stage: :unapproved }
       }
     }
+}
+
+pub spec fn is_same_row(before: Member, after: Member) -> Bool {
+  after.id == before.id and after.cells == before.cells
 }
 
 pub fn is_fit(letter: Letter, proofread: [Wording]) -> Bool {
@@ -206,7 +277,9 @@ pub fn Mailing.approve(edit self, at: Size) {
   claim identical(self, Mailing { ..old self, members: @members, proofread: @proofread })
   claim @members.size == old @members.size and every place, member in old @members {
     @members[place] == member
-      or (member.stage == :unapproved and @members[place] == Member { ..member, stage: :approved })
+      or (member.stage == :unapproved
+        and @members[place].is_approved()
+        and is_same_row(member, @members[place]))
   }
 
   letter = @letter(@members[at])
@@ -217,7 +290,8 @@ pub fn Mailing.approve(edit self, at: Size) {
 
   for edit member in @members {
     if member.is_approved() { continue }
-    if is_fit(compose(@passages, @mapping, member.cells), @proofread) { member.stage = :approved }
+    theirs = compose(@passages, @mapping, member.cells)
+    if is_fit(theirs, @proofread) { member.approve(theirs) }
   }
 }
 
@@ -371,7 +445,9 @@ fn Mailing.revise(edit self, take passages: List<Passage>, take mapping: Mapping
     if is_untouched((old self).letter(member), @letter(member), reworded) {
       @members[at] == member
     } else {
-      @members[at] == Member { ..member, stage: :unapproved }
+      @members[at]
+          == Member { ..member, stage: :unapproved, earlier_print: @members[at].earlier_print }
+        and @members[at].earlier_print == last_printed(old self, member)
     }
   }
 
@@ -379,7 +455,7 @@ fn Mailing.revise(edit self, take passages: List<Passage>, take mapping: Mapping
     if not member.is_approved() { continue }
     before = compose(@passages, @mapping, member.cells)
     after = compose(passages, mapping, member.cells)
-    if not is_untouched(before, after, reworded) { member.stage = :unapproved }
+    if not is_untouched(before, after, reworded) { member.withdraw(before) }
   }
 
   @proofread.retain(wording => not reworded.has(wording.passage))
@@ -400,10 +476,11 @@ pub fn Mailing.edit_member(edit self, at: Size, cells: [Text]) {
   claim every other, member in old @members { other == at or @members[other] == member }
   claim identical(self, Mailing { ..old self, members: @members })
 
-  is_unchanged = compose(@passages, @mapping, cells) == @letter(@members[at])
+  before = @letter(@members[at])
+  is_unchanged = compose(@passages, @mapping, cells) == before
   edit member = @members[at]
   member.cells = cells
-  if not is_unchanged { member.stage = :unapproved }
+  if not is_unchanged { member.withdraw(before) }
 }
 
 pub fn Mailing.remove_member(edit self, at: Size) {
@@ -414,9 +491,11 @@ pub fn Mailing.remove_member(edit self, at: Size) {
   _ = @members.remove(at)
 }
 
-// Replaces the members. A column may mean something else now, so proofreading starts over.
+// Replaces the members. A column may mean something else now, so proofreading and printing start
+// over.
 pub fn Mailing.replace_table(edit self, columns: [Text], rows: [List<Text>]) {
   claim @proofread.is_empty() and every member in @members { not member.is_approved() }
+  claim every member in @members { last_printed(self, member) is none }
   claim @columns == columns and @members.map(member => member.cells) == rows
   claim @passages == old @passages
 
@@ -426,18 +505,29 @@ pub fn Mailing.replace_table(edit self, columns: [Text], rows: [List<Text>]) {
   @proofread = []
 }
 
-// Marks all the approved letters as printed, or as still to print.
+// Marks all the approved letters as printed, or puts those that count as printed back on the pile.
 pub fn Mailing.set_printed(edit self, is_printed: Bool) {
   claim identical(self, Mailing { ..old self, members: @members })
   claim @members.size == old @members.size and every at, member in old @members {
-    @members[at] == Member { ..member, stage: @members[at].stage }
+    is_same_row(member, @members[at])
       and @members[at].is_approved() == member.is_approved()
       and (@members[at].stage == :printed) == (is_printed and member.is_approved())
   }
 
+  // A letter that's put back is forgotten, and one that doesn't move keeps its member's mark.
+  claim every at, member in old @members {
+    if @members[at].stage == member.stage {
+      @members[at] == member
+    } else {
+      @members[at].earlier_print is none
+    }
+  }
+
+  stage: Stage = if is_printed { :printed } else { :approved }
   for edit member in @members {
-    if member.is_approved() {
-      member.stage = if is_printed { :printed } else { :approved }
+    if member.is_approved() and member.stage != stage {
+      member.stage = stage
+      member.earlier_print = none
     }
   }
 }
@@ -448,6 +538,13 @@ pub fn Mailing.letters_to_print(self) -> List<Letter> {
   // order.
   claim result == @members.filter(it => it.stage == :approved).map(it => @letter(it))
   claim result.size == @members.count(member => member.stage == :approved)
+
+  // Nobody is sent the same letter twice running, and nobody misses one that has changed.
+  claim result
+    == @members
+      .filter(it => it.is_approved() and last_printed(self, it) != digests.of_letter(@letter(it)))
+      .map(it => @letter(it))
+
   claim every letter in result {
     every paragraph in letter.paragraphs {
       @proofread.has(paragraph.wording)

@@ -168,10 +168,87 @@ test "a save in which two members share an id is refused" {
   expect json.try_decode<Mailing>(json.encode(saved)) is none
 }
 
-test "a printed letter that loses its approval is printed again, even if it reads the same" {
+test "a printed letter that loses its approval is printed again only if it reads differently" {
   var mailing = approved_club()
   mailing.set_printed(true)
   mailing.edit_passage(1, Template(`{Boats: one rack / # racks}`), when("Boats", :above, "0"))
+  expect stages(mailing) == [:printed, :unapproved, :unapproved, :printed, :unapproved]
+  mailing.approve(1)
   mailing.approve(2)
-  expect mailing.letters_to_print().flat_map(lines_of) == ["Dear Cy,", "2 racks", "Thanks"]
+  expect stages(mailing) == [:printed, :approved, :printed, :printed, :unapproved]
+  expect mailing.letters_to_print().flat_map(lines_of) == ["Dear Bo,", "one rack"]
+}
+
+test "putting letters back leaves the marks of those that weren't counted as printed" {
+  var mailing = approved_club()
+  mailing.set_printed(true)
+  mailing.edit_member(0, cells_of("Adah,0,"))
+  mailing.approve(0)
+  mailing.edit_member(1, cells_of("Bob,1,"))
+  mailing.set_printed(false)
+  mailing.edit_member(0, cells_of("Ada,0,"))
+  mailing.edit_member(1, cells_of("Bo,1,"))
+  mailing.approve(0)
+  expect stages(mailing) == [:printed, :printed, :approved, :approved, :unapproved]
+}
+
+// Loads what a page without digests saved, once it had printed everyone's letter.
+fn printed_long_ago(second: Passage, lines: [Str]) -> Mailing {
+  mailing = mailing_of([passage(1, `Dear {Name},`), second], lines)
+  var saved = mailing.stand_in()
+  saved.proofread = mailing.members.flat_map(member => mailing.letter(member).wordings())
+  for edit member in saved.members { member.stage = :printed }
+
+  json.decode<Mailing>(json.encode(saved).replace(`,"has_strict_numbers":true`, ""))
+}
+
+test "an old save keeps its marks, even through an edit and a reload" {
+  var mailing = printed_long_ago(passage(2, "Pay."), ["Name", "Ada", "Bo"])
+  expect stages(mailing) == [:printed, :printed]
+  mailing.edit_passage(1, Template("Pay."), when("Name", :equals, "Bo"))
+  mailing = json.decode<Mailing>(json.encode(mailing))
+  mailing.approve(1)
+  expect stages(mailing) == [:approved, :printed]
+}
+
+test "an old save's letter prints again if the rules for numbers have changed it" {
+  berth = passage(2, "Move up.", only: when("Berth", :equals, "20"))
+  var mailing = printed_long_ago(berth, ["Name,Berth", "Ada,20", "Bo,2E1", "Cy,3E1"])
+  expect stages(mailing) == [:printed, :approved, :printed]
+  mailing.set_printed(true)
+  expect json.decode<Mailing>(json.encode(mailing)).letters_to_print().is_empty()
+}
+
+test "an old save's letter that now needs repair prints again only if the repair changes it" {
+  patron = passage(2, "Patron.", only: when("Gift", :at_least, "1000"))
+  var mailing = printed_long_ago(patron, ["Name,Gift", "Ada,€1.200", "Bo,€1.200"])
+  expect stages(mailing) == [:unapproved, :unapproved]
+  mailing.edit_member(0, cells_of("Ada,€1200"))
+  mailing.edit_member(1, cells_of("Bo,€1.20"))
+  mailing.approve(0)
+  expect stages(mailing) == [:approved, :printed]
+}
+
+test "the text that the old page saved still opens, with its marks" {
+  text = `{"columns":["Name"],"members":[{"id":1,"cells":["Ada"],"stage":"printed"},`
+    + `{"id":2,"cells":["Bo"],"stage":"approved"},{"id":3,"cells":["Cy"],"stage":"unapproved"}],`
+    + `"passages":[{"id":1,"title":"","condition":{"rules":[],"joiner":"all_of"},`
+    + `"template":"Dear {Name},"}],"mapping":{"sources":{"name":{"column":0}}},`
+    + `"proofread":[{"passage":1,"turns":["plain","plain","plain"]}]}`
+  expect stages(json.decode<Mailing>(text)) == [:printed, :approved, :unapproved]
+}
+
+test "5,000 long letters' marks take little room in a save" {
+  var mailing = Mailing([passage(1, `Dear {Name}, ` + "Please renew. ".repeat(150))])
+  mailing.replace_table(["Name"], List.filled_by(5000, at => cells_of("Member {at}")))
+  mailing.approve(0)
+  unprinted = json.encode(mailing).size
+  mailing.set_printed(true)
+  expect json.encode(mailing).size <= unprinted
+
+  mailing.edit_passage(0, copy mailing.passages[0].template, when("Name", :filled))
+  expect json.encode(mailing).size < unprinted + 5000 * 50
+  mailing = json.decode<Mailing>(json.encode(mailing))
+  mailing.approve(0)
+  expect stages(mailing) == List.filled(5000, Stage.printed)
 }

@@ -1,16 +1,16 @@
-// An old save marks a letter as printed, but doesn't record what it said. The page that made it
-// read numbers loosely, so today's letter may not be the one that was printed.
+// The old page read numbers loosely, so a letter that it marked as printed
+// may not be the one that its member gets today.
 import ./cells { as_seen, read_loosely }
 import ./conditions { Condition, Rule }
 import ./letters { Passage }
 import ./mapping { Mapping }
 
-// The paragraphs that the old page printed, given that it found the letter complete.
+// The paragraphs that the old page printed, or none if it found the letter incomplete.
 pub fn printed_paragraphs(passages: [Passage], mapping: Mapping, cells: [Text]) -> List<Text>? {
   var printed = List<Text>()
   for passage in passages {
     pieces = passage.template.pieces
-    if pieces.is_empty() or not was_met(passage.condition, mapping, cells) { continue }
+    if pieces.is_empty() or not (try was_met(passage.condition, mapping, cells)) { continue }
     var paragraph = passage.paragraph(mapping, cells)
     for at, piece in pieces {
       :plural(blank, one, many) = piece else continue
@@ -22,30 +22,35 @@ pub fn printed_paragraphs(passages: [Passage], mapping: Mapping, cells: [Text]) 
     printed.push(try paragraph.finished_text())
   }
 
-  printed
+  if printed.is_empty() { none } else { printed }
 }
 
-fn was_met(condition: Condition, mapping: Mapping, cells: [Text]) -> Bool {
-  answers = condition.rules.map(rule => said_yes(rule, mapping, cells))
-  not answers.has(false) or (condition.joiner == :any_of and answers.has(true))
+fn was_met(condition: Condition, mapping: Mapping, cells: [Text]) -> Bool? {
+  answers = condition.rules.map(rule => old_answer(rule, mapping, cells))
+  decisive = condition.joiner == :any_of
+  if answers.has(decisive) { return decisive }
+  if answers.has(none) { none } else { answers.is_empty() or not decisive }
 }
 
-fn said_yes(rule: Rule, mapping: Mapping, cells: [Text]) -> Bool {
-  cell = mapping.value(rule.blank, cells) else return false
-  today = Condition { rules: [rule] }.judge(mapping, cells)
-  match (rule.test, compare_loosely(cell, rule.value)) {
-    (:equals, some(order)) => order == 0
-    (:differs, some(order)) => order != 0
-    (:above, some(order)) => order > 0
-    (:at_least, some(order)) => order >= 0
-    (:below, some(order)) => order < 0
-    (:at_most, some(order)) => order <= 0
-    (:differs, none) => today is :yes | :unsure(:not_a_number(_))
-    else => today == :yes
+fn old_answer(rule: Rule, mapping: Mapping, cells: [Text]) -> Bool? {
+  cell = try mapping.value(rule.blank, cells)
+  match rule.test {
+    :above => (try compare_loosely(cell, rule.value)) > 0
+    :at_least => (try compare_loosely(cell, rule.value)) >= 0
+    :below => (try compare_loosely(cell, rule.value)) < 0
+    :at_most => (try compare_loosely(cell, rule.value)) <= 0
+    :equals | :differs if compare_loosely(as_seen(cell), as_seen(rule.value)) == 0 =>
+      rule.test == :equals
+    else => match Condition { rules: [rule] }.judge(mapping, cells) {
+      :yes => true
+      :no => false
+      :unsure(:not_a_number(_)) => rule.test == :differs
+      :unsure(_) => none
+    }
   }
 }
 
 fn compare_loosely(cell: Str, value: Str) -> Int? {
-  limit = try read_loosely(as_seen(value))
-  (try read_loosely(as_seen(cell))).compare(limit)
+  limit = try read_loosely(value)
+  (try read_loosely(cell)).compare(limit)
 }

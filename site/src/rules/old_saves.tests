@@ -40,3 +40,8 @@ test "the old page counted a plural loosely, but printed no gap" {
   expect printed(boats, "2E1") == "Hi. 2E1 boats"
   expect printed(boats, "two") is none and printed(passage(2, `{N}`), "") is none
 }
+
+test "the old page printed no empty or undecided letter" {
+  expect printed(passage(2, "Yes.", only: when("N", :above, "0")), each("0,00", "#REF!")) is none
+  expect printed_paragraphs([passage(1, "")], Mapping([]), []) is none
+}
