@@ -1,3 +1,4 @@
+import ../rules/oddities
 import ../rules/samples
 
 test "a few samples approve the whole example, but for the rows that were spoiled on purpose" {
@@ -11,3 +12,5 @@ test "a few samples approve the whole example, but for the rows that were spoile
   held = example.members.filter(member => not member.is_approved()).map(member => member.id)
   expect held == [41, 133, 251, 362, 529, 577]
 }
+
+test "the example has no odd values" { expect oddities.find(mailing()).is_empty() }

@@ -85,6 +85,19 @@ fn are_alike(cell: Str, value: Str) -> Bool? {
 
 fn key_of(text: Str) -> Text { unicode.name_key(as_seen(text)) }
 
+// Two cells have the same value just when they're alike.
+pub type Value = number(Text) | words(Text)
+
+pub fn value_of(cell: Str) -> Value {
+  said = key_of(cell)
+  if read_number(said) is some(number) { :number(number.text()) } else { :words(said) }
+}
+
+// Whether this is an "is" or an "is not" that compares with words rather than a number.
+pub fn Rule.names_words(self) -> Bool {
+  @test is :equals | :differs and @is_finished() and value_of(@value) is :words(_)
+}
+
 // One sure rule can settle the matter, however unsure the others are. So "Owed is filled in, and
 // is more than 0" passes over an empty cell, where the second rule alone would hold the letter.
 pub fn Condition.judge(self, mapping: Mapping, cells: [Text]) -> Verdict {
