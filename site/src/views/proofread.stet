@@ -5,12 +5,14 @@ import ../desk
 import ../rules/letters { Wording }
 import ../rules/reviews { Entry }
 import ./masthead { Welcome }
+import ./odd_values { OddValues }
 import ./sheet { Sheet }
 
 // A wording is rare if at most one letter in this many has it.
 const rare_one_in = 50
 
 pub view Proofread() {
+  <OddValues/>
   if attention.open_letter is some(entry) {
     <div class="proofread">
       <Samples open={entry.id}/>
