@@ -5,6 +5,8 @@
   align-items: start;
 }
 .aside { display: grid; justify-items: start; gap: 0.2rem }
+.overlong ul { margin: 0.4rem 0 0; padding: 0; list-style: none }
+.overlong button { white-space: normal; overflow-wrap: anywhere; text-align: start }
 
 .leaf {
   box-sizing: border-box;

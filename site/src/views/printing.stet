@@ -7,6 +7,8 @@ import ../attention
 import ../desk
 import ../rules/letters { Letter }
 
+const max_named = 10
+
 // The heights are rounded up a little, as a browser may measure them.
 pub table Paper | label: Str  | height_px: F64 {
   a4            | "A4"        | 1122.6
@@ -19,23 +21,53 @@ pub Layout is Json
 
 live layout = storage.slot("layout", Layout {})
 live to_print = desk.mailing.letters_to_print()
-var overlong_count = 0
+
+// The places in the pile of the letters that don't fit their page.
+var overlong: List<Int> = []
 
 pub view PrintStep() {
+  var leaf = 0
+
+  fn turn_to(place: Int) {
+    @leaf = place
+    Window.scroll_into_view("pile")
+  }
+
   <div class="printing">
     <section class="step">
       <h2>"Print"</h2>
       <Settings/>
-      if @overlong_count > 0 {
-        <p class="alert warning overlong" role="alert">
-          "{@overlong_count.with_noun("letter runs", "letters run")} past one page. Try smaller type, or fewer words."
-        </p>
-      }
+      if not @overlong.is_empty() { <Overlong on.choose={turn_to(value)}/> }
       <PrintButton/>
       <AlreadyPrinted/>
       <StayingBehind/>
     </section>
-    <Pile/>
+    <Pile leaf={edit @leaf}/>
+  </div>
+}
+
+view Overlong(on.choose: Int) {
+  live names = desk.review.entries
+    .filter(it => desk.mailing.members[it.at].stage == :approved)
+    .map(it => it.name)
+
+  <div class="alert warning overlong" role="alert">
+    <div>
+      <p>
+        "{@overlong.size.with_noun("letter runs", "letters run")} past one page. Try smaller type, or fewer words."
+      </p>
+      <ul>
+        for place in @overlong[..min(@overlong.size, max_named)] {
+          // The pile is measured just after it changes, so for a moment a place may be past its
+          // end.
+          name = @names.get(place) else continue
+          <li><button class="link" on.click={on.choose(place)}>{name}</button></li>
+        }
+        if @overlong.size > max_named {
+          <li>"and {(@overlong.size - max_named).with_commas()} more"</li>
+        }
+      </ul>
+    </div>
   </div>
 }
 
@@ -113,14 +145,12 @@ view StayingBehind() {
   }
 }
 
-view Pile() {
-  var leaf = 0
-
+view Pile(edit leaf: Int) {
   if @to_print.is_empty() {
     <p class="empty">"Letters pile up here as they’re approved."</p>
   } else {
     place = @leaf.floor_mod(@to_print.size)
-    <div class="pile">
+    <div class="pile" id="pile">
       <div class="row">
         <button class="ghost icon" aria-label="Previous letter" on.click={@leaf -= 1}>
           <Icon name={icons.chevron_left}/>
@@ -143,23 +173,28 @@ pub view PrintRun() {
     await until false
   }
 
+  // A long letter can change places with a short one, and leave the run as tall as it was.
+  task measure_new_letters {
+    restart on @to_print
+
+    await next_draw()
+    find_overlong()
+  }
+
   <div class="print-run" on.mount={watch_heights(element)}>
     for at, letter in @to_print key at { <Leaf letter={letter}/> }
   </div>
 }
 
-// The run gets taller or shorter whenever a letter starts or stops fitting its page.
-fn watch_heights(run: HTMLElement) {
-  ResizeObserver(_ => @overlong_count = count_overlong(run)).observe(run)
-}
+fn watch_heights(run: HTMLElement) { ResizeObserver(_ => find_overlong()).observe(run) }
 
-fn count_overlong(run: HTMLElement) -> Int {
-  var count = 0
-  for leaf in run.query_selector_all(".leaf") {
-    if leaf.get_bounding_client_rect().height > @layout.value.paper.height_px { count += 1 }
+fn find_overlong() {
+  var places = List<Int>()
+  for place, leaf in document.query_selector_all(".print-run .leaf") {
+    if leaf.get_bounding_client_rect().height > @layout.value.paper.height_px { places.push(place) }
   }
 
-  count
+  @overlong = places
 }
 
 view Leaf(letter: Letter) {

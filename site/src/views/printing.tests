@@ -2,6 +2,7 @@ import json
 import test_tabs { BrowserTab, css, open_tab, role, wait }
 import ../page_helpers { approved_club, club, go_to, open_with, tally }
 import ../rules/fixtures { cells_of, mailing_of, passage, when }
+import ../rules/mailings { Mailing }
 import ../rules/templates { Template }
 
 with test_tabs
@@ -248,4 +249,52 @@ test "undoing a marking brings back the marks before it" {
   reword_greeting(tab, `Dear {Name},`)
   approve_and_see_pile(tab)
   expect tab.is_visible("3 letters are already printed.")
+}
+
+fn with_long_junior_letters(lines: [Str]) -> Mailing {
+  form = passage(2, "Sign here.\n".repeat(45), only: when("Kind", :equals, "Junior"))
+  var mailing = mailing_of([passage(1, `Dear {Name},`), form], lines)
+  mailing.approve(1)
+  mailing
+}
+
+fn named_as_overlong(tab: BrowserTab) -> List<Text> {
+  wait(100ms)
+  tab.texts(css(".overlong li"))
+}
+
+test "a letter that's too long is named, can be turned to, and still prints" {
+  tab = open_with(with_long_junior_letters(three_members))
+  go_to(tab, "Print")
+  expect named_as_overlong(tab) == ["Bo"]
+  tab.click("Bo")
+  expect tab.is_visible("2 of 3") and tab.texts(css(".pile p"))[0] == "Dear Bo,"
+  expect on_paper(tab) == ["Dear Ada,", "Dear Bo,", "Dear Cy,"]
+  tab.type("Type size", "8 point")
+  expect named_as_overlong(tab).is_empty() and tab.count(css(".overlong")) == 0
+}
+
+test "the first ten long letters on the pile are named, and the rest are counted" {
+  count = each(10, 12)
+  names = List.filled_by(count, at => "Junior {count - at}")
+  table = "Name,Kind\n,Junior\n{names.join(",Junior\n")},Junior"
+  tab = open_with(with_long_junior_letters(table.lines()))
+  go_to(tab, "Print")
+  expect named_as_overlong(tab) == if count == 10 { names } else { names[..10] + ["and 2 more"] }
+  tab.click(names[9])
+  expect tab.is_visible("10 of {count}") and tab.texts(css(".pile p"))[0] == "Dear {names[9]},"
+}
+
+test "the names follow the pile, even when its height stays the same" {
+  var mailing = with_long_junior_letters(three_members)
+  mailing.set_printed(true)
+  tab = open_with(mailing)
+  go_to(tab, "Print")
+  for (second, third, long) in [("Di,Junior", "Ed,Full", "Di"), ("Di,Full", "Ed,Junior", "Ed")] {
+    mailing.edit_member(1, cells_of(second))
+    mailing.edit_member(2, cells_of(third))
+    mailing.approve(1)
+    tab.store(:local, "mailing", json.encode(mailing))
+    expect named_as_overlong(tab) == [long]
+  }
 }
