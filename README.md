@@ -53,6 +53,8 @@ Proofread points out cells that may be mistyped. It's only a notice, and changes
 ### Limits
 
 - A member who matches none of the conditions is approved along with the rest, unseen. The notice misses a slip that four members share, or one in a column that's only compared in other ways.
+- The warning of long letters only covers the pile, so look at it before marking them as printed.
+- A mailing from an older page keeps its marks, but for any that it had already dropped with an approval. If the rules for numbers change a letter there, it prints again, and keeps its approval if it's complete and has nothing unread.
 - A reload loses a table, a row or a condition whose button hasn't been pressed, and a browser that's killed can lose its last minute.
 
 ## The rules, and what's proved
@@ -62,10 +64,10 @@ The rules are in site/src/rules, which has no vars or views. The proofs cover ca
 **No letter leaves with an unfilled blank.** It's proved that:
 - No brace in a passage passes as words to print, even inside a fallback or a plural.
 - A blank is filled with its cell, its fallback or the right side of its plural whenever those words are usable. Otherwise it's marked as a gap.
-- The letters handed over for printing are those of the approved members who aren't marked as printed, once each and in the list's order. None has a gap, an undecided condition or an unread wording.
+- The letters handed over for printing are those of the approved members whose letters don't count as printed, once each and in the list's order. None has a gap, an undecided condition or an unread wording.
 - A paragraph's printed text is all of its words and filled blanks, in order, and nothing else.
 
-The rest of reading a passage, such as which column a blank names, is only tested. So is deciding what's visible, what's a spreadsheet error, and what number a cell holds.
+The rest of reading a passage, such as which column a blank names, is only tested. So is deciding what's visible, what's a spreadsheet error, what number a cell holds, and whether it only looks like one.
 
 **Every passage that any recipient would get appears in at least one sample.** This is proved of the list of samples that the page is given, and so is the same of every wording. It's also proved that:
 - Complete letters that share a wording use the same fallbacks there, and agree on zero, one or many.
@@ -84,11 +86,14 @@ Whether a single rule then says yes or no is only tested.
 **Only Approve gives approval, and only marking says what's printed.** It's proved that:
 - Approving a complete letter marks just its wordings as read, and approves exactly the complete letters that have nothing unread.
 - No other change to a mailing approves a letter, or leaves a changed one approved.
-- Only marking them, or putting them back on the pile, changes whether approved letters count as printed.
+- An approved letter is left off the pile just if it has the same digest as the one last marked for its member.
+- Marking records each approved letter, putting back forgets just those that counted as printed, and a new table forgets them all. No other change alters what was last marked for a member.
 
-Undo, New and another tab's save replace the whole mailing, and so are outside those three. That "Mark as printed" is only offered for the run just sent is tested.
+A digest is 144 bits of SHA-256. That letters share one just when they read the same is only tested, and so is bringing in the marks of an older page's save. Undo, New and another tab's save replace the whole mailing, and so are outside those four. That "Mark as printed" is only offered for the run just sent is tested.
 
 It's also proved that the letters to repair are exactly the incomplete ones, that each member is in the one group that has their passages, and that the Print button first asks whether the tab is up to date. That last proof rests on Stet's experimental model of a page, and the answer is only tested. That the browser's own Print command brings the tab up to date first is only tested.
+
+Given a column's values and the ones that its rules name, it's proved that exactly the odd ones are found, in order, each with its count and its first member. Choosing the columns and the rules, telling which cells are alike, and showing ten are only tested.
 
 It's proved that the mapping which is made for a new table keeps each blank on its column, if there's still one of that name, and keeps the words for everyone, unless a column of the blank's name has just appeared. Matching the names, and putting that mapping to use, are only tested.
 
@@ -99,6 +104,8 @@ Everything else is only tested: what a pasted table is read as, the counts, savi
 - A letter "contains" an edited passage if it has it before the edit or after. A title isn't printed, so renaming isn't an edit.
 - Approval is of wordings, so it doesn't catch a wrong name or amount in a cell.
 - A letter that changes without any new wording, as after a repair, waits for the next press of Approve. That clears all such letters.
+- An empty line reads the same as a break between passages, so splitting a passage there prints nothing again. Invisible characters at the end of a line count as spaces. Any other change of character makes a different letter.
+- A rule that compares with a number names no value for the notice of odd values, even if another rule compares that column with words.
 - A save is checked as it's loaded. A letter that isn't fit to print loses its approval, and a save that repeats a passage's or a member's id isn't opened.
 - Remapping a blank has every passage that prints it read again. A new table starts proofreading and printing over.
 - The page doesn't guess. A letter waits for repair if it needs a number and finds an empty cell, "two" or "12,50", or if it needs a cell that says `#REF!`, `####` or the like. That takes in other languages' errors, such as `#BEZUG!`, but only the commonest translations of `#N/A`. To pass over empty cells, add the rule "is filled in".
