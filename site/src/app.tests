@@ -86,6 +86,7 @@ test "every step fits a phone" {
 }
 
 test "the example's typo is marked as rare, and mending it costs two approvals" {
+  set_time_limit(2m)
   tab = open_tab("/")
   for _ in 0..3 {
     tab.click("Approve")

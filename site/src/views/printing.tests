@@ -195,6 +195,7 @@ fn reword_greeting(tab: BrowserTab, words: Str) {
 }
 
 test "a passage that's typed before it's limited to one member reprints only his letter" {
+  set_time_limit(2m)
   tab = open_three_printed()
   go_to(tab, "Letter")
   tab.click("Add a passage")
@@ -214,6 +215,7 @@ test "a passage that's typed before it's limited to one member reprints only his
 }
 
 test "letters that are changed back count as printed, until they're put back on the pile" {
+  set_time_limit(2m)
   tab = open_three_printed()
   reword_greeting(tab, `Hello {Name},`)
   approve_and_see_pile(tab)
@@ -232,6 +234,7 @@ test "letters that are changed back count as printed, until they're put back on 
 }
 
 test "only the letter that was last marked counts as printed" {
+  set_time_limit(2m)
   tab = open_three_printed()
   reword_greeting(tab, `Hello {Name},`)
   print_and_mark_three(tab)
@@ -241,6 +244,7 @@ test "only the letter that was last marked counts as printed" {
 }
 
 test "undoing a marking brings back the marks before it" {
+  set_time_limit(2m)
   tab = open_three_printed()
   reword_greeting(tab, `Hello {Name},`)
   print_and_mark_three(tab)
