@@ -12,7 +12,7 @@ It's written in Stet, whose pages are experimental. It has only been tried in Ch
 
 The page opens on an example, with a typo in two of its 600 letters. **New** starts your own.
 
-1. **Members:** paste a table from a spreadsheet, or choose a CSV file.
+1. **Members:** paste a table from a spreadsheet, or choose a CSV file. When it changes, **Update the list** keeps your work, and **Paste a new table** starts over.
 2. **Letter:** write passages, each for everyone or for those who meet a condition.
 3. **Blanks:** a blank takes the column of its own name. Point it at another, or give everyone the same words.
 4. **Groups:** see who gets which passages.
@@ -49,6 +49,31 @@ Proofread points out cells that may be mistyped. It's only a notice, and changes
 - Having been printed never gives a letter approval, or saves it from losing approval.
 - The marks last through a reload. Undo takes back a marking, "Put them back on the pile" makes the letters that it counts print again, and a new table starts printing over.
 - A letter that's too long for its page still prints. A warning names the first ten of those, in the order of printing, and says how many more there are. Choosing a name turns the pile to that letter.
+
+### Updating the list
+
+**Who is who**
+- You choose one or more columns that both tables have, by name, whatever its capitals. Applying the update remembers the choice, which is offered again for a table that has all of those columns.
+- A row matches a member if those cells are all alike, as "is" finds them: either all as they now stand, or all as they last came from a table. Two empty cells are alike.
+- The update is refused, naming the rows and why, if a row's chosen cells are all empty, two rows are alike in them, a row matches two members, or a member matches two rows. So is a table with no column in common.
+- Members keep their places and row numbers. A row that matches nobody joins at the end, in the table's order, with a number that nobody on this list has had.
+- Members whom no row matches leave and are forgotten, unless you choose to keep them all.
+- Someone you removed by hand stays out: a row that matches nobody on the list, but matches them, doesn't join. You can bring each back, as a joiner.
+
+**Cells and columns**
+- A matched member takes the table's cells, except that a cell you edited keeps your words while the table says exactly what it last said there. Once it says anything else, even your own words, the table wins and the edit is forgotten.
+- A column that the table lacks stays, and is empty for joiners. A new column goes at the end, and is empty for members who have no row.
+- Blanks keep their columns or their words for everyone. A blank with neither takes a new column of its name.
+
+**Looking first**
+- Before anything changes, you're shown who joins, leaves and stays out, the new and missing columns, the changed cells, your edits that are kept or overwritten, and the letters that lose approval, with which were printed. Each has its count, and opens to list them all. It says so if nothing would change.
+- Cancel changes nothing, and applying is one step of Undo. The same table again, with the same choices, changes nothing.
+
+**Approval and printing**
+- Wordings that you've read stay read, and an unchanged letter keeps its approval. A changed letter, or a joiner's, waits for Approve or for repair, as after editing a row.
+- Every member who stays keeps the record of their last printed letter.
+
+All of this lasts through a reload. In a mailing from an older page, every cell counts as having come from the table.
 
 ### Limits
 
