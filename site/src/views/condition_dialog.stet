@@ -49,7 +49,7 @@ pub view ConditionDialog(passage: Passage, on.close) {
           on.remove={_ = @draft.rules.remove(at)}
         />
       }
-      <div class="row">
+      <div class="row under-rules">
         <button type="button" disabled={@offered.is_empty()} on.click={add_rule()}>
           <Icon name={icons.plus}/>"Add a rule"
         </button>

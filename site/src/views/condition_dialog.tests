@@ -1,4 +1,4 @@
-import test_tabs { css }
+import test_tabs { css, open_tab }
 import ../page_helpers { open_passage, tally }
 
 with test_tabs
@@ -50,4 +50,25 @@ test "a value can be picked from those in its column" {
   expect tab.texts(css("[role=option]")) == ["cox", "coach"]
   tab.click(css("[role=option]", text: "coach"))
   expect tab.value("Value 1") == "coach"
+}
+
+test "the suggested values don't cover Apply, whatever the window's size" {
+  set_time_limit(2m)
+  tab = open_tab("/")
+  tab.click("Edit Greeting")
+  tab.click("Everyone")
+  for number in 1..=3 {
+    tab.click("Add a rule")
+    for (width, height) in [(360, 740), (740, 360), (1280, 800)] {
+      tab.resize(width, height)
+      tab.type("Value {number}", "a")
+      expect tab.count(css("[role=option]")) == 8
+      expect not tab.bounding_box(css("[role=listbox]")).overlaps(tab.bounding_box("Apply"))
+      tab.focus("Cancel")
+    }
+  }
+
+  tab.type("Value 3", "e")
+  tab.click("Apply")
+  expect tab.is_visible("If First name is a and First name is a and First name is e")
 }
