@@ -11,13 +11,22 @@ import ./templates { Blank, Template }
 // A printed letter is an approved one that reads the same as the one last marked for its member.
 pub type Stage = unapproved | approved | printed
 
-// A member's id is their row's number in the table that was pasted.
+// A member's id is their row's number: in the table that was pasted, or given when they joined.
 pub data Member {
   key id: Int,
   cells: List<Text>,
   stage: Stage = :unapproved,
   // The digest of the letter last marked as printed, from when that lost its approval.
   earlier_print: Text? = none,
+  // The cells as they last came from a table. It's none unless one has been edited, to save room.
+  table_cells: List<Text>? = none,
+}
+
+pub fn Member.unedited_cells(self) -> List<Text> { @table_cells else @cells }
+
+fn Member.set_cells(edit self, cells: [Text], unedited: [Text]) {
+  @table_cells = if cells == unedited { none } else { unedited }
+  @cells = cells
 }
 
 pub fn Member.is_approved(self) -> Bool { @stage != :unapproved }
@@ -40,6 +49,12 @@ pub type Mailing {
   pub readonly passages: List<Passage> = [],
   pub readonly mapping: Mapping = Mapping([]),
   pub readonly proofread: List<Wording> = [],
+  // Those who were removed by hand, as they then stood.
+  pub readonly removed: List<Member> = [],
+  // The highest number that anyone has had since the table was pasted, even if they've gone.
+  pub readonly last_id: Int = 0,
+  // The names of the columns that the latest update matched rows to members by.
+  pub readonly matched_on: List<Text> = [],
 }
   // An approved letter has no gaps, and no wording that hasn't been proofread.
   claim every member in @members {
@@ -54,6 +69,7 @@ pub type Mailing {
   // for both. The page finds a member by id too.
   claim are_distinct(@passages.map(passage => passage.id))
   claim are_distinct(@members.map(member => member.id))
+  claim every member in @members { member.id <= @last_id }
   // These hold for any method that's added later, too. Only approving gives approval, and only
   // marking or a new table changes what was last printed.
   claim every method except [approve] { grants_nothing(old self, self) }
@@ -114,6 +130,9 @@ pub data Saved {
   proofread: List<Wording>,
   // This is missing from the saves of the old page, which read numbers loosely.
   has_strict_numbers: Bool = false,
+  removed: List<Member> = [],
+  last_id: Int = 0,
+  matched_on: List<Text> = [],
 }
 
 pub Saved is Json
@@ -153,6 +172,9 @@ pub Mailing is StandIn {
       mapping: @mapping,
       proofread: @proofread,
       has_strict_numbers: true,
+      removed: @removed,
+      last_id: @last_id,
+      matched_on: @matched_on,
     }
   }
 
@@ -163,7 +185,8 @@ pub Mailing is StandIn {
         and are_distinct(saved.members.map(it => it.id)))
     claim if result is some(loaded) { is_loaded_from(saved.upgraded(), loaded) }
 
-    Saved { columns, members, passages, mapping, proofread, .. } = saved.upgraded()
+    Saved { columns, members, passages, mapping, proofread, removed, matched_on, .. } =
+      saved.upgraded()
     if has_repeat(passages.map(it => it.id)) or has_repeat(members.map(it => it.id)) { return none }
     var checked = members
     for edit member in checked {
@@ -176,7 +199,18 @@ pub Mailing is StandIn {
       }
     }
 
-    Mailing { columns, members: checked, passages, mapping, proofread }
+    // An older page didn't save the highest number.
+    last_id = max(saved.last_id, members.map(it => it.id).max() else 0)
+    Mailing {
+      columns,
+      members: checked,
+      passages,
+      mapping,
+      proofread,
+      removed,
+      last_id,
+      matched_on,
+    }
   }
 }
 
@@ -186,6 +220,9 @@ pub spec fn is_loaded_from(saved: Saved, loaded: Mailing) -> Bool {
     and loaded.passages == saved.passages
     and identical(loaded.mapping, saved.mapping)
     and loaded.proofread == saved.proofread
+    and loaded.removed == saved.removed
+    and loaded.last_id >= saved.last_id
+    and loaded.matched_on == saved.matched_on
     and loaded.members.size == saved.members.size
     and every at, member in saved.members {
       now = loaded.members[at]
@@ -200,7 +237,7 @@ pub spec fn is_loaded_from(saved: Saved, loaded: Mailing) -> Bool {
 }
 
 pub spec fn is_same_row(before: Member, after: Member) -> Bool {
-  after.id == before.id and after.cells == before.cells
+  after.id == before.id and after.cells == before.cells and after.table_cells == before.table_cells
 }
 
 pub fn is_fit(letter: Letter, proofread: [Wording]) -> Bool {
@@ -236,9 +273,7 @@ pub spec fn is_careful(before: Mailing, after: Mailing) -> Bool {
 pub spec fn keeps_table(before: Mailing, after: Mailing) -> Bool {
   after.columns == before.columns
     and after.members.size == before.members.size
-    and every at, member in before.members {
-      after.members[at].id == member.id and after.members[at].cells == member.cells
-    }
+    and every at, member in before.members { is_same_row(member, after.members[at]) }
 }
 
 // The wordings of just these passages have to be read again.
@@ -473,22 +508,25 @@ pub fn Mailing.edit_member(edit self, at: Size, cells: [Text]) {
   claim is_careful(old self, self)
   claim spares_unchanged(old self, self)
   claim @members[at].id == old @members[at].id and @members[at].cells == cells
+  claim @members[at].unedited_cells() == (old @members[at]).unedited_cells()
   claim every other, member in old @members { other == at or @members[other] == member }
   claim identical(self, Mailing { ..old self, members: @members })
 
   before = @letter(@members[at])
   is_unchanged = compose(@passages, @mapping, cells) == before
   edit member = @members[at]
-  member.cells = cells
+  member.set_cells(cells, member.unedited_cells())
   if not is_unchanged { member.withdraw(before) }
 }
 
+// The member is remembered, so that an update doesn't bring them back.
 pub fn Mailing.remove_member(edit self, at: Size) {
   require at < @members.size
   claim @members == (old @members).without(at)
-  claim identical(self, Mailing { ..old self, members: @members })
+  claim @removed == old @removed + [old @members[at]]
+  claim identical(self, Mailing { ..old self, members: @members, removed: @removed })
 
-  _ = @members.remove(at)
+  @removed.push(@members.remove(at))
 }
 
 // Replaces the members. A column may mean something else now, so proofreading and printing start
@@ -498,11 +536,15 @@ pub fn Mailing.replace_table(edit self, columns: [Text], rows: [List<Text>]) {
   claim every member in @members { last_printed(self, member) is none }
   claim @columns == columns and @members.map(member => member.cells) == rows
   claim @passages == old @passages
+  claim @removed.is_empty() and every member in @members { member.table_cells is none }
 
   @mapping = @mapping.carried_over(@columns, columns)
   @columns = columns
   @members = List.filled_by(rows.size, at => Member { id: at + 1, cells: rows[at] })
   @proofread = []
+  @removed = []
+  @last_id = rows.size
+  @matched_on = []
 }
 
 // Marks all the approved letters as printed, or puts those that count as printed back on the pile.

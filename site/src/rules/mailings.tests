@@ -252,3 +252,33 @@ test "5,000 long letters' marks take little room in a save" {
   mailing.approve(0)
   expect stages(mailing) == List.filled(5000, Stage.printed)
 }
+
+test "an edited row remembers what its table said, until it's edited back" {
+  var mailing = club()
+  for line in ["Adah,0,", "Adah,1,"] {
+    mailing.edit_member(0, cells_of(line))
+    mailing = json.decode<Mailing>(json.encode(mailing))
+    expect mailing.members[0].unedited_cells() == cells_of("Ada,0,")
+  }
+
+  mailing.edit_member(0, cells_of("Ada,0,"))
+  expect mailing == club()
+}
+
+test "a removed member and their number are remembered, until a new table is pasted" {
+  var mailing = club()
+  mailing.remove_member(4)
+  mailing = json.decode<Mailing>(json.encode(mailing))
+  expect mailing.removed.map(it => it.cells) == [cells_of(",3,")] and mailing.last_id == 5
+  mailing.replace_table(["Name"], [cells_of("Eve")])
+  expect mailing.removed.is_empty() and mailing.last_id == 1
+}
+
+test "an older save's cells count as having come from the table" {
+  text = `{"columns":["Name"],"members":[{"id":7,"cells":["Ada"],"stage":"unapproved"},`
+    + `{"id":2,"cells":["Bo"],"stage":"unapproved"}],"passages":[],"mapping":{"sources":{}},`
+    + `"proofread":[],"has_strict_numbers":true}`
+  mailing = json.decode<Mailing>(text)
+  expect mailing.members.flat_map(it => it.unedited_cells()) == ["Ada", "Bo"]
+  expect mailing.removed.is_empty() and mailing.last_id == 7
+}
