@@ -1,0 +1,92 @@
+// Works out which row of a new table is which member, and refuses to guess.
+import ./conditions { Value, value_of }
+import ./mailings { Member }
+
+// What someone has in the columns that were chosen. Keys are equal when those cells are all alike.
+pub data Key { values: List<Value> }
+
+pub fn key_of(cells: [Text], columns: [Size]) -> Key {
+  Key { values: columns.map(column => value_of(cells.get(column) else "")) }
+}
+
+pub fn Key.is_empty(self) -> Bool { @values.all(value => value == :words("")) }
+
+// A member is known by their cells as they now stand, and as they last came from a table.
+pub data Identity { now: Key, unedited: Key }
+
+pub fn identity_of(member: Member, columns: [Size]) -> Identity {
+  Identity {
+    now: key_of(member.cells, columns),
+    unedited: key_of(member.unedited_cells(), columns),
+  }
+}
+
+pub spec fn is_match(member: Identity, row: Key) -> Bool {
+  row == member.now or row == member.unedited
+}
+
+// Rows and members are given by their positions.
+pub type Clash =
+  | empty_row(row: Size)
+  | alike_rows(first: Size, second: Size)
+  | two_members(row: Size, first: Size, second: Size)
+  | two_rows(member: Size, first: Size, second: Size)
+
+pub data Unclear { clashes: List<Clash> }
+
+pub spec fn is_real(clash: Clash, rows: [Key], members: [Identity]) -> Bool {
+  match clash {
+    :empty_row(row) => row < rows.size and rows[row].is_empty()
+    :alike_rows(first, second) => first < second < rows.size and rows[first] == rows[second]
+    :two_members(row, first, second) => row < rows.size
+      and first < second < members.size
+      and is_match(members[first], rows[row])
+      and is_match(members[second], rows[row])
+    :two_rows(member, first, second) => member < members.size
+      and first < second < rows.size
+      and is_match(members[member], rows[first])
+      and is_match(members[member], rows[second])
+  }
+}
+
+// Gives each member the position of their row, if they have one.
+pub fn pair(rows: [Key], members: [Identity]) -> List<Size?> fails Unclear {
+  claim succeeds == every clash: Clash { not is_real(clash, rows, members) }
+  claim if succeeds {
+    result.size == members.size and every at, member in members {
+      (if result[at] is some(row) { row < rows.size })
+        and every row, key in rows { (result[at] == row) == is_match(member, key) }
+    }
+  }
+
+  var clashes = List<Clash>(), row_with = Map<Key, Size>()
+  for row, key in rows {
+    if key.is_empty() {
+      clashes.push(:empty_row(row))
+    } else if row_with.get(key) is some(first) {
+      clashes.push(:alike_rows(first, row))
+    } else {
+      row_with[key] = row
+    }
+  }
+
+  var paired = List<Size?>(), member_of = Map<Size, Size>()
+  for at, member in members {
+    (now, unedited) = (row_with.get(member.now), row_with.get(member.unedited))
+    if now is some(one) and unedited is some(other) and one != other {
+      clashes.push(:two_rows(at, min(one, other), max(one, other)))
+    }
+
+    found = if now is none { unedited } else { now }
+    paired.push(found)
+    row = found else continue
+    if member_of.get(row) is some(first) {
+      clashes.push(:two_members(row, first, at))
+    } else {
+      member_of[row] = at
+    }
+  }
+
+  if not clashes.is_empty() { fail Unclear { clashes } }
+  paired
+}
