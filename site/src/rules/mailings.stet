@@ -71,9 +71,11 @@ pub type Mailing {
   claim are_distinct(@members.map(member => member.id))
   claim every member in @members { member.id <= @last_id }
   // These hold for any method that's added later, too. Only approving gives approval, and only
-  // marking or a new table changes what was last printed.
+  // marking or a new table changes what was last printed. Those who are admitted have no past.
   claim every method except [approve] { grants_nothing(old self, self) }
-  claim every method except [set_printed, replace_table] { keeps_print_marks(old self, self) }
+  claim every method except [set_printed, replace_table, admit] {
+    keeps_print_marks(old self, self)
+  }
 
 pub spec fn are_distinct(ids: [Int]) -> Bool {
   every later in 0..ids.size {
@@ -527,6 +529,90 @@ pub fn Mailing.remove_member(edit self, at: Size) {
   claim identical(self, Mailing { ..old self, members: @members, removed: @removed })
 
   @removed.push(@members.remove(at))
+}
+
+// A member's cells, and what they'd be without the edits that were made here.
+pub data Listing { cells: List<Text>, unedited: List<Text> }
+
+// The member has these cells now. They keep their approval just if their letter is unchanged, and
+// the record of their last printed letter regardless.
+pub spec fn is_relisted(
+  before: Mailing,
+  was: Member,
+  after: Mailing,
+  now: Member,
+  listing: Listing,
+) -> Bool {
+  now.id == was.id
+    and now.cells == listing.cells
+    and now.unedited_cells() == listing.unedited
+    and now.stage == (if after.letter(now) == before.letter(was) { was.stage } else { :unapproved })
+    and last_printed(after, now) == last_printed(before, was)
+}
+
+// Adds columns at the end, and gives each member the listing at their position.
+pub fn Mailing.relist(edit self, new_columns: [Text], listings: [Listing]) {
+  require listings.size == @members.size
+  claim @columns == old @columns + new_columns
+  claim @mapping.keeps(old @mapping)
+  claim @members.size == old @members.size and every at, was in old @members {
+    is_relisted(old self, was, self, @members[at], listings[at])
+  }
+
+  claim identical(self, Mailing {
+    ..old self,
+    columns: @columns,
+    mapping: @mapping,
+    members: @members,
+  })
+
+  mapping = @mapping.with_columns(new_columns, @columns.size)
+  for at, edit member in @members {
+    if member.is_approved() {
+      before = compose(@passages, @mapping, member.cells)
+      if compose(@passages, mapping, listings[at].cells) != before { member.withdraw(before) }
+    }
+
+    member.set_cells(listings[at].cells, listings[at].unedited)
+  }
+
+  @mapping = mapping
+  @columns += new_columns
+}
+
+// Unlike those who are removed by hand, these members are forgotten.
+pub fn Mailing.dismiss(edit self, ids: Set<Int>) {
+  claim @members == (old @members).filter(member => not ids.has(member.id))
+  claim identical(self, Mailing { ..old self, members: @members })
+
+  @members.retain(member => not ids.has(member.id))
+}
+
+// Each row joins at the end, unapproved and unprinted, with a number that nobody has had.
+pub fn Mailing.admit(edit self, rows: [List<Text>]) {
+  claim @members.size == old @members.size + rows.size
+    and @members[..old @members.size] == old @members
+  claim every at, cells in rows {
+    @members[old @members.size + at] == Member { id: old @last_id + 1 + at, cells }
+  }
+
+  claim identical(self, Mailing {
+    ..old self,
+    members: @members,
+    last_id: old @last_id + rows.size,
+  })
+
+  @members += List.filled_by(rows.size, at => Member { id: @last_id + 1 + at, cells: rows[at] })
+  @last_id += rows.size
+}
+
+// Keeps what the next update needs to know.
+pub fn Mailing.remember(edit self, matched_on: [Text], removed: [Member]) {
+  claim @matched_on == matched_on and @removed == removed
+  claim identical(self, Mailing { ..old self, matched_on: @matched_on, removed: @removed })
+
+  @matched_on = matched_on
+  @removed = removed
 }
 
 // Replaces the members. A column may mean something else now, so proofreading and printing start

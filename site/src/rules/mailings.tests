@@ -282,3 +282,27 @@ test "an older save's cells count as having come from the table" {
   expect mailing.members.flat_map(it => it.unedited_cells()) == ["Ada", "Bo"]
   expect mailing.removed.is_empty() and mailing.last_id == 7
 }
+
+test "new cells withdraw just the letters that change, and the last print is remembered" {
+  var mailing = approved_club()
+  mailing.set_printed(true)
+  for name in ["Adah", "Ada"] {
+    lines: List<Text> = ["{name},0,,1", "Bo,1,,2", "Cy,2,captain,3", "Di,0,coach,4", "Eve,3,,5"]
+    listings = lines.map(line => Listing { cells: cells_of(line), unedited: cells_of(line) })
+    mailing.relist(if name == "Adah" { ["Phone"] } else { [] }, listings)
+    expect stages(mailing) == [:unapproved, :printed, :printed, :printed, :unapproved]
+  }
+
+  mailing.approve(0)
+  expect stages(mailing) == [:printed, :printed, :printed, :printed, :approved]
+  expect mailing.columns == cells_of("Name,Boats,Role,Phone")
+}
+
+test "someone who is admitted waits, and doesn't get the number of anyone who has gone" {
+  var mailing = approved_club()
+  mailing.remove_member(4)
+  mailing.dismiss(Set.of([2, 4]))
+  mailing.admit([cells_of("Di,0,coach"), cells_of("Eve,0,")])
+  expect mailing.members.map(it => it.id) == [1, 3, 6, 7] and approved(mailing) == ["Ada", "Cy"]
+  expect mailing.removed.map(it => it.id) == [5]
+}

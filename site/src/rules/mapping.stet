@@ -68,6 +68,26 @@ pub fn Mapping.column_behind(self, gap: Gap) -> Size? {
   if @source(try gap.blank()) is some(:column(position)) { position } else { none }
 }
 
+// Every blank that had a column or words in the earlier mapping still has them.
+pub spec fn Mapping.keeps(self, earlier: Mapping) -> Bool {
+  every blank: Blank {
+    earlier.source(blank) is none or @source(blank) == earlier.source(blank)
+  }
+}
+
+// The mapping once columns are added, from the position `first` on. A blank that has no source
+// takes the new column of its name.
+pub fn Mapping.with_columns(self, names: [Text], first: Size) -> Mapping {
+  claim result.keeps(self)
+
+  var mapping = self
+  for at, name in names {
+    if mapping.source(Blank(name)) is none { mapping.set(Blank(name), :column(first + at)) }
+  }
+
+  mapping
+}
+
 // The mapping for a new table. Choices follow their columns by name, wherever those have moved, and
 // a new column takes over from fixed words of the same name.
 pub fn Mapping.carried_over(self, old_columns: [Text], new_columns: [Text]) -> Mapping {

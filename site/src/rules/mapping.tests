@@ -25,3 +25,14 @@ test "words that stood in for a column still do when the table is pasted again" 
   next = mapping.carried_over(["Name", "Fee"], ["Name", "Fee"])
   expect next.value(Blank("Fee"), ["Ada", "£50"]) == "£60"
 }
+
+test "an added column is taken only by a blank of its name that has no source" {
+  var mapping = Mapping(["Name"])
+  mapping.set(Blank("Who"), :column(0))
+  mapping.set(Blank("Fee"), :fixed("£5"))
+
+  next = mapping.with_columns(["Who", "Fee", "PHONE"], 1)
+  cells: List<Text> = ["Ada", "Dr", "£9", "555"]
+  expect ["Name", "Who", "Fee", "Phone"].filter_map(name => next.value(Blank(name), cells))
+    == ["Ada", "Ada", "£5", "555"]
+}
