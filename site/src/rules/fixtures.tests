@@ -2,6 +2,8 @@
 import ./conditions { Condition, Rule, Test }
 import ./letters { Letter, Passage, Run }
 import ./mailings { Mailing }
+import ./reviews { Review }
+import ./rosters { Roster }
 import ./templates { Blank, Template }
 
 pub fn when(blank: Str, test: Test, value: Str = "") -> Condition {
@@ -36,3 +38,21 @@ pub fn mailing_of(passages: [Passage], lines: [Str]) -> Mailing {
 }
 
 pub fn cells_of(line: Str) -> List<Text> { line.split(',').list().map(cell => "{cell}") }
+
+pub fn roster_of(lines: [Str]) -> Roster {
+  Roster { columns: cells_of(lines[0]), rows: lines[1..].map(cells_of) }
+}
+
+pub const first_table: List<Str> = [
+  "No,Name,Town,Owed", "1,Ada,Ely,0", "2,Bo,Bath,0", "3,Cy,,0", "4,Di,Ely,0",
+]
+
+// Cy's Town has been repaired, and all four are approved and marked as printed.
+pub fn printed_four() -> Mailing {
+  owing = passage(2, `You owe {Owed}.`, only: when("Owed", :above, "0"))
+  var mailing = mailing_of([passage(1, `Dear {Name} of {Town},`), owing], first_table)
+  mailing.edit_member(2, cells_of("3,Cy,Wells,0"))
+  for at in Review(mailing).to_read { mailing.approve(at) }
+  mailing.set_printed(true)
+  mailing
+}

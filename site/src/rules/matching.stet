@@ -21,6 +21,8 @@ pub fn identity_of(member: Member, columns: [Size]) -> Identity {
   }
 }
 
+pub fn Identity.keys(self) -> List<Key> { [@now, @unedited] }
+
 pub spec fn is_match(member: Identity, row: Key) -> Bool {
   row == member.now or row == member.unedited
 }
