@@ -160,7 +160,7 @@ fn entry(member: Member, at: Size, letter: Letter, naming: [Size]) -> Entry {
 }
 
 // A member is called by the first two columns with "name" in their heading, or else by the first.
-fn name_columns(columns: [Text]) -> List<Size> {
+pub fn name_columns(columns: [Text]) -> List<Size> {
   var found = List<Size>()
   for at, column in columns {
     if found.size < 2 and unicode.lower(column).contains("name") { found.push(at) }
@@ -169,9 +169,13 @@ fn name_columns(columns: [Text]) -> List<Size> {
   if found.is_empty() { [0] } else { found }
 }
 
-fn name_of(member: Member, naming: [Size]) -> Text {
-  parts = naming.map(at => "{member.cells.get(at) else ""}").filter(cell => has_ink(cell))
-  if parts.is_empty() { "Row {member.id}" } else { parts.join(" ") }
+pub fn name_in(cells: [Text], naming: [Size]) -> Text? {
+  parts = naming.map(at => "{cells.get(at) else ""}").filter(cell => has_ink(cell))
+  if parts.is_empty() { none } else { parts.join(" ") }
+}
+
+pub fn name_of(member: Member, naming: [Size]) -> Text {
+  name_in(member.cells, naming) else "Row {member.id}"
 }
 
 pub fn Review.count(self, status: Status) -> Int { @entries.count(it => it.status == status) }

@@ -2,6 +2,7 @@
 import unicode
 import ./mailings { Listing, Mailing, Member, grants_nothing, is_relisted }
 import ./matching { Key, Unclear, identity_of, key_of }
+import ./reviews { name_columns, name_in }
 import ./rosters { Roster }
 
 pub data Choices {
@@ -30,6 +31,32 @@ fn position_of(column: Str, columns: [Text]) -> Size? {
 
 pub fn shared_columns(mailing: Mailing, roster: Roster) -> List<Text> {
   mailing.columns.filter(name => position_of(name, roster.columns) is not none)
+}
+
+// Only a part of the last choice could take one member for another, so it's all of it or nothing.
+pub fn remembered_columns(mailing: Mailing, roster: Roster) -> List<Text> {
+  shared = shared_columns(mailing, roster)
+  if mailing.matched_on.all(name => shared.has(name)) { mailing.matched_on } else { [] }
+}
+
+// A sentence for each clash, which names its rows.
+pub fn reasons(unclear: Unclear, mailing: Mailing, roster: Roster) -> List<Text> {
+  (table_naming, list_naming) = (name_columns(roster.columns), name_columns(mailing.columns))
+  rows = List.filled_by(roster.rows.size, at => called(at + 1, roster.rows[at], table_naming))
+  members = mailing.members.map(member => called(member.id, member.cells, list_naming))
+  unclear.clashes.map(clash => match clash {
+    :empty_row(row) => "The table’s row {rows[row]} has nothing in the chosen columns."
+    :alike_rows(first, second) =>
+      "The table’s rows {rows[first]} and {rows[second]} are alike in the chosen columns."
+    :two_members(row, first, second) => "The table’s row {rows[row]} matches two members: "
+      + "rows {members[first]} and {members[second]} of the list."
+    :two_rows(member, first, second) => "The member in row {members[member]} matches two of "
+      + "the table’s rows: {rows[first]} and {rows[second]}."
+  })
+}
+
+fn called(number: Int, cells: [Text], naming: [Size]) -> Text {
+  if name_in(cells, naming) is some(name) { "{number} ({name})" } else { "{number}" }
 }
 
 // A table whose cells have been put under the list's columns, and then its new ones.

@@ -82,6 +82,31 @@ test "nothing is matched on a column that the table lacks" {
   expect Update(printed_four(), roster, by_number) fails Unclear { .. }
 }
 
+test "the last choice of columns is offered only for a table that has them all" {
+  mailing = updated(printed_four(), first_table, Choices { columns: ["Name", "No"] })
+  expect remembered_columns(mailing, roster_of(["NAME,Fee,no"])) == ["No", "Name"]
+  expect remembered_columns(mailing, roster_of(["Name,Town"])).is_empty()
+}
+
+test "a refusal numbers the table's rows by their places, and the members by their own numbers" {
+  var mailing = printed_four()
+  mailing.edit_member(1, cells_of("9,Bo,Bath,0"))
+  mailing.edit_member(2, cells_of("4,Cy,Wells,0"))
+  mailing.remove_member(0)
+  roster = roster_of(["Name,No", "Dee,4", ",", "Nina,9", "Bob,2", "Flo,02"])
+  _ = Update(mailing, roster, by_number) catch unclear {
+    expect reasons(unclear, mailing, roster) == [
+      "The table’s row 2 has nothing in the chosen columns.",
+      "The table’s rows 4 (Bob) and 5 (Flo) are alike in the chosen columns.",
+      "The member in row 2 (Bo) matches two of the table’s rows: 3 (Nina) and 4 (Bob).",
+      "The table’s row 1 (Dee) matches two members: rows 3 (Cy) and 4 (Di) of the list.",
+    ]
+    return
+  }
+
+  panic("it wasn't refused")
+}
+
 test "a blank that had no source takes the new column of its name" {
   var mailing = printed_four()
   mailing.edit_passage(0, Template(`{Name}: {phone}, {Fee}`), copy mailing.passages[0].condition)
