@@ -9,6 +9,7 @@ import ../desk
 import ../rules/reviews { Entry, Status }
 import ../rules/rosters { Roster }
 import ./paste { PasteForm }
+import ./update_dialog { UpdateDialog }
 
 // The pasted columns aren't fields, so the table searches `all_cells` in their place.
 pub data Row { id: Int, name: Text, status: Status, cells: List<Text>, all_cells: Text }
@@ -19,21 +20,29 @@ var pasted = ""
 
 pub view Members() {
   var is_pasting = false
+  var is_updating = false
 
   fn close_form() {
     @is_pasting = false
     @pasted = ""
   }
 
+  fn start_over(roster: Roster) -> Bool {
+    if not desk.change(it => it.replace_table(roster.columns, roster.rows)) { return false }
+    close_form()
+    true
+  }
+
   if desk.mailing.members.is_empty() {
     <div class="card">
-      <PasteForm
-        text={edit @pasted}
-        on.done={
-          close_form()
-          attention.go_to(:letter)
+      <PasteForm text={edit @pasted} on.table={if start_over(value) { attention.go_to(:letter) }}>
+        // Everyone has gone, but what was read and who was removed are still known.
+        if not desk.mailing.columns.is_empty() {
+          <button type="button" class="ghost" on.click={@is_updating = true}>
+            "Update the list"
+          </button>
         }
-      />
+      </PasteForm>
     </div>
   } else {
     <section class="step">
@@ -42,8 +51,11 @@ pub view Members() {
         <button class="ghost" on.click={download()}>
           <Icon name={icons.download}/>"Download as CSV"
         </button>
-        <button class="primary" on.click={@is_pasting = true}>
+        <button class="ghost" on.click={@is_pasting = true}>
           <Icon name={icons.clipboard_paste}/>"Paste a new table"
+        </button>
+        <button class="primary" on.click={@is_updating = true}>
+          <Icon name={icons.refresh_cw}/>"Update the list"
         </button>
       </header>
       <MemberTable key={desk.mailing.columns.join("|")}/>
@@ -51,12 +63,13 @@ pub view Members() {
   }
   if @is_pasting {
     <dialog.AlertDialog class="roomy" aria-label="New table" on.close={close_form()}>
-      <PasteForm text={edit @pasted} on.done={close_form()}>
+      <PasteForm text={edit @pasted} on.table={_ = start_over(value)}>
         <button type="button" class="ghost" on.click={close_form()}>"Cancel"</button>
         <small class="muted">"Your letter is kept, and proofreading starts over."</small>
       </PasteForm>
     </dialog.AlertDialog>
   }
+  if @is_updating { <UpdateDialog on.close={@is_updating = false}/> }
 }
 
 fn download() {

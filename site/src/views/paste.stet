@@ -1,7 +1,6 @@
 // Takes a member table that's pasted, chosen or dropped, and says what it found before using it.
 import icons { Icon }
 import uploads
-import ../desk
 import ../rules/rosters { Roster }
 
 type Reading = nothing | found(Roster) | refused(Text)
@@ -11,7 +10,13 @@ fn reading_of(text: Str) -> Reading {
   :found(rosters.parse(text) catch error { return :refused(error.message()) })
 }
 
-pub view PasteForm(edit text: Text, on.done, children: view()) {
+pub view PasteForm(
+  edit text: Text,
+  heading: Str = "Paste your members",
+  button: Str = "Use this table",
+  on.table: Roster,
+  children: view(),
+) {
   var is_file_unreadable = false
   live reading = reading_of(@text)
 
@@ -25,12 +30,12 @@ pub view PasteForm(edit text: Text, on.done, children: view()) {
 
   fn use_table() {
     :found(roster) = copy @reading else return
-    if desk.change(it => it.replace_table(roster.columns, roster.rows)) { on.done() }
+    on.table(roster)
   }
 
   <uploads.DropZone on.files={if value.first() is some(file) { load(file) }}>
     <form class="stack" on.submit={use_table()}>
-      <h2>"Paste your members"</h2>
+      <h2>{heading}</h2>
       <p class="muted">
         "Copy the whole table from your spreadsheet, with its column names. It stays in this browser."
       </p>
@@ -60,7 +65,7 @@ pub view PasteForm(edit text: Text, on.done, children: view()) {
         }
       </p>
       <footer>
-        <button class="primary" disabled={@reading is not :found(_)}>"Use this table"</button>
+        <button class="primary" disabled={@reading is not :found(_)}>{button}</button>
         <uploads.FileButton
           accept=".csv,.tsv,.txt"
           multiple={false}
