@@ -5,15 +5,16 @@ import ../desk
 import ../rules/mailings { Mailing }
 import ../rules/rosters { Roster }
 import ../rules/updates { Choices, Update }
+import ./changes { Changes }
 import ./paste { PasteForm }
 
 pub view UpdateDialog(on.close) {
   var text = ""
   var table: Roster? = none
 
-  <dialog.AlertDialog class="roomy" aria-label="List update" on.close={on.close()}>
+  <dialog.AlertDialog class="roomy update" aria-label="List update" on.close={on.close()}>
     if @table is some(roster) {
-      <UpdateForm roster={roster} on.back={@table = none} on.close={on.close()}/>
+      <UpdateReview roster={roster} on.back={@table = none} on.close={on.close()}/>
     } else {
       <PasteForm
         text={edit @text}
@@ -47,7 +48,7 @@ fn outcome_of(mailing: Mailing, roster: Roster, choices: Choices) -> Outcome {
   })
 }
 
-view UpdateForm(roster: Roster, on.back, on.close) {
+view UpdateReview(roster: Roster, on.back, on.close) {
   var choices = Choices { columns: updates.remembered_columns(desk.mailing, roster) }
   live shared = updates.shared_columns(desk.mailing, roster)
   live outcome = outcome_of(desk.mailing, roster, @choices)
@@ -64,7 +65,8 @@ view UpdateForm(roster: Roster, on.back, on.close) {
     if desk.confirm_up_to_date() and desk.change(it => it = copy update.after) { on.close() }
   }
 
-  <form class="stack" on.submit={apply()}>
+  // In a form, Enter on any of the checkboxes would apply the update.
+  <div class="stack">
     <h2 id="update-heading" tabindex="-1">
       "Update the list "
       <small>"from a table of {roster.rows.size.with_noun("row", "rows")}"</small>
@@ -95,14 +97,20 @@ view UpdateForm(roster: Roster, on.back, on.close) {
         "Choose the columns that tell your members apart, such as a number, or both names."
       </p>
       :refused(reasons) => <Refusal reasons={reasons}/>
-      :ready(_) => {}
+      :ready(update) => <Changes
+        update={update}
+        roster={roster}
+        brought_back={edit @choices.brought_back}
+      />
     }
     <footer>
-      <button type="button" class="ghost back" on.click={on.back()}>"Back"</button>
-      <button class="primary" disabled={@outcome is not :ready(_)}>"Apply"</button>
-      <button type="button" class="ghost" on.click={on.close()}>"Cancel"</button>
+      <button class="ghost back" on.click={on.back()}>"Back"</button>
+      <button class="primary" disabled={@outcome is not :ready(_)} on.click={apply()}>
+        "Apply"
+      </button>
+      <button class="ghost" on.click={on.close()}>"Cancel"</button>
     </footer>
-  </form>
+  </div>
 }
 
 view Refusal(reasons: [Text]) {

@@ -1,26 +1,10 @@
 import json
-import test_tabs { BrowserTab, css }
-import ../page_helpers { go_to, open_with, tally }
+import test_tabs { css }
+import ../page_helpers { open_with, tally }
 import ../rules/fixtures { cells_of, first_table, printed_four }
+import ./update_helpers { look, reasons, saved }
 
 with test_tabs
-
-// Pastes the table, and ticks the columns that aren't ticked already.
-fn look(tab: BrowserTab, lines: [Str], on: [Str] = ["No"]) {
-  go_to(tab, "Members")
-  tab.click("Update the list")
-  tab.type("Member table", lines.join("\n"))
-  tab.click("Look at the changes")
-  for column in on {
-    if not tab.is_checked(column) { tab.click(column) }
-  }
-}
-
-fn reasons(tab: BrowserTab) -> List<Text> { tab.texts(css(".refusal li")) }
-
-fn saved(tab: BrowserTab) -> Mailing {
-  json.decode<Mailing>(tab.stored(:local, "mailing") else panic("nothing was saved"))
-}
 
 test "nothing can be applied until a column is chosen, and Cancel changes nothing" {
   tab = open_with(printed_four())
