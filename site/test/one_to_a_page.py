@@ -3,50 +3,13 @@
 
 A page test can apply the print styles, but doesn't split the page into sheets of paper.
 """
-import base64, functools, http.server, json, os, re, shutil, signal, subprocess, sys, tempfile
-import threading, time
+import base64, re, sys
+
+sys.dont_write_bytecode = True
+import driver
 
 COMPLETE_LETTERS = 594
 PAPER_POINTS = {"a4": (595, 842), "us_letter": (612, 792)}
-TIME_LIMIT_SECONDS = 240
-
-
-class Tab:
-    """Drives Chromium by its debugging pipes, which it expects as files 3 and 4."""
-
-    def __init__(self, browser):
-        self.browser, self.last_id, self.unread, self.session = browser, 0, bytearray(), {}
-        target = self.call("Target.createTarget", url="about:blank")
-        self.session = self.call("Target.attachToTarget", flatten=True, **target)
-
-    def call(self, method, **params):
-        self.last_id += 1
-        request = {"id": self.last_id, "method": method, "params": params, **self.session}
-        self.browser.stdin.write(json.dumps(request).encode() + b"\0")
-        while True:
-            reply = self.next_message()
-            if reply.get("id") == self.last_id:
-                assert "result" in reply, reply
-                return reply["result"]
-
-    def next_message(self):
-        while b"\0" not in self.unread:
-            self.unread += self.browser.stdout.read(1 << 20) or sys.exit("Chromium stopped")
-        message, _, self.unread = self.unread.partition(b"\0")
-        return json.loads(message)
-
-    def until(self, script):
-        """Runs the script again and again, until it gives true."""
-        while not self.call("Runtime.evaluate", expression=script)["result"].get("value"):
-            time.sleep(0.05)
-
-    def click(self, label):
-        self.until(f"""{{
-            const button = [...document.querySelectorAll('button:enabled')]
-                .find(it => it.textContent.trim() == '{label}')
-            button?.click()
-            button != null
-        }}""")
 
 
 def printed_pages(tab):
@@ -86,36 +49,9 @@ def check_missed_change(tab):
     assert count == COMPLETE_LETTERS - 10, f"{count} pages after a missed change"
 
 
-def main():
-    names = [os.environ.get("CHROME_PATH", ""), "chromium", "chromium-browser", "google-chrome"]
-    chromium = next(filter(None, map(shutil.which, names)), None)
-    if not chromium:
-        with open(os.environ["SKIP_FILE"], "w") as reason:
-            reason.write("Chromium isn't on the PATH")
-        return
-
-    signal.signal(signal.SIGALRM, signal.default_int_handler)
-    signal.alarm(TIME_LIMIT_SECONDS)
-    files = functools.partial(http.server.SimpleHTTPRequestHandler, directory=os.environ["SITE"])
-    server = http.server.ThreadingHTTPServer(("127.0.0.1", 0), files)
-    threading.Thread(target=server.serve_forever, daemon=True).start()
-
-    with tempfile.TemporaryDirectory(ignore_cleanup_errors=True) as profile:
-        command = [chromium, "--headless", "--remote-debugging-pipe", f"--user-data-dir={profile}"]
-        command.append("--disable-background-networking")
-        if os.getuid() == 0:
-            command.append("--no-sandbox")  # Chromium's own sandbox doesn't work for root.
-        browser = subprocess.Popen(
-            ["sh", "-c", 'exec "$@" 3<&0 4>&1 1>&2', "sh", *command],
-            stdin=subprocess.PIPE, stdout=subprocess.PIPE, bufsize=0,
-        )
-        try:
-            tab = Tab(browser)
-            check_pages(tab, f"http://127.0.0.1:{server.server_port}/")
-            check_missed_change(tab)
-        finally:
-            browser.terminate()
-            browser.wait()
+def check(tab, url):
+    check_pages(tab, url)
+    check_missed_change(tab)
 
 
-main()
+driver.run(check)

@@ -26,6 +26,8 @@
   background: conic-gradient(from -50deg at 50% 64%, #fff6 100deg, #0000 0) var(--waiting);
   transition: background-color 0.5s, opacity 0.2s;
 }
+/* Fading thousands at once would keep the page busy for seconds. */
+.crowded .envelope { transition: none }
 .wall .envelope:hover { outline: 2px solid var(--foreground); cursor: pointer }
 .dimmed { opacity: 0.18 }
 .is-approved { background-color: var(--approved) }
