@@ -567,17 +567,21 @@ pub fn Mailing.relist(edit self, new_columns: [Text], listings: [Listing]) {
   })
 
   mapping = @mapping.with_columns(new_columns, @columns.size)
-  for at, edit member in @members {
-    if member.is_approved() {
-      before = compose(@passages, @mapping, member.cells)
-      if compose(@passages, mapping, listings[at].cells) != before { member.withdraw(before) }
-    }
-
-    member.set_cells(listings[at].cells, listings[at].unedited)
-  }
-
+  @members = List.filled_by(listings.size, at => @relisted(@members[at], listings[at], mapping))
   @mapping = mapping
   @columns += new_columns
+}
+
+// The member as they'll be once they have the listing, and the mailing has the mapping.
+fn Mailing.relisted(self, was: Member, listing: Listing, mapping: Mapping) -> Member {
+  var member = was
+  if was.is_approved() {
+    before = @letter(was)
+    if compose(@passages, mapping, listing.cells) != before { member.withdraw(before) }
+  }
+
+  member.set_cells(listing.cells, listing.unedited)
+  member
 }
 
 // Unlike those who are removed by hand, these members are forgotten.

@@ -51,18 +51,30 @@ pub spec fn is_real(clash: Clash, rows: [Key], members: [Identity]) -> Bool {
   }
 }
 
+// The member matches this row and no other, or else none at all.
+pub spec fn is_row_of(member: Identity, found: Size?, rows: [Key]) -> Bool {
+  (if found is some(row) { row < rows.size })
+    and every row, key in rows { (found == row) == is_match(member, key) }
+}
+
 // Gives each member the position of their row, if they have one.
 pub fn pair(rows: [Key], members: [Identity]) -> List<Size?> fails Unclear {
   claim succeeds == every clash: Clash { not is_real(clash, rows, members) }
   claim if succeeds {
-    result.size == members.size and every at, member in members {
-      (if result[at] is some(row) { row < rows.size })
-        and every row, key in rows { (result[at] == row) == is_match(member, key) }
-    }
+    result.size == members.size
+      and every at, member in members { is_row_of(member, result[at], rows) }
   }
 
   var clashes = List<Clash>(), row_with = Map<Key, Size>()
   for row, key in rows {
+    invariant every clash in clashes { is_real(clash, rows, members) }
+    invariant every seen, first in row_with { first < row and rows[first] == seen }
+    invariant if clashes.is_empty() {
+      every done in 0..row {
+        not rows[done].is_empty() and row_with.get(rows[done]) == done
+      }
+    }
+
     if key.is_empty() {
       clashes.push(:empty_row(row))
     } else if row_with.get(key) is some(first) {
@@ -73,7 +85,21 @@ pub fn pair(rows: [Key], members: [Identity]) -> List<Size?> fails Unclear {
   }
 
   var paired = List<Size?>(), member_of = Map<Size, Size>()
+  spec are_rows_clear = clashes.is_empty()
   for at, member in members {
+    invariant every clash in clashes { is_real(clash, rows, members) }
+    invariant every row, first in member_of {
+      first < at and row < rows.size and is_match(members[first], rows[row])
+    }
+
+    invariant paired.size == at
+      and if clashes.is_empty() {
+        are_rows_clear and every done in 0..at {
+          is_row_of(members[done], paired[done], rows)
+            and if paired[done] is some(row) { member_of.get(row) == done }
+        }
+      }
+
     (now, unedited) = (row_with.get(member.now), row_with.get(member.unedited))
     if now is some(one) and unedited is some(other) and one != other {
       clashes.push(:two_rows(at, min(one, other), max(one, other)))
@@ -89,6 +115,10 @@ pub fn pair(rows: [Key], members: [Identity]) -> List<Size?> fails Unclear {
     }
   }
 
-  if not clashes.is_empty() { fail Unclear { clashes } }
+  if not clashes.is_empty() {
+    prove is_real(clashes[0], rows, members)
+    fail Unclear { clashes }
+  }
+
   paired
 }

@@ -84,40 +84,103 @@ pub fn Update.new(before: Mailing, roster: Roster, choices: Choices) -> Update f
   keys = table.rows.map(row => key_of(row, table.chosen))
   paired = matching.pair(keys, before.members.map(member => identity_of(member, table.chosen)))
   strangers = sort_strangers(keys, paired, before.removed, table.chosen, choices.brought_back)
-
-  var listings = List<Listing>(), leavers = Set<Int>()
-  for at, member in before.members {
-    listings.push(merged(member, table, paired[at]))
-    if paired[at] is none and not choices.keeps_absent { leavers.add(member.id) }
-  }
-
-  var after = before
-  after.relist(table.new_columns, listings)
-  after.dismiss(leavers)
-  after.admit(strangers.joiners.map(row => table.rows[row]))
+  var after = carried_out(before, table, paired, choices.keeps_absent, strangers.joiners)
   after.remember(table.chosen.map(at => before.columns[at]), strangers.still_removed)
   Update { after, is_in_table: table.is_in_table, paired, returners: strangers.returners }
 }
 
-// The table's words go in wherever it says something new. Elsewhere the cell stays, edited or not.
-fn merged(member: Member, table: Aligned, row: Size?) -> Listing {
-  width = table.is_in_table.size
-  var cells = filled_out(member.cells, width), unedited = filled_out(member.unedited_cells(), width)
-  if row is some(at) {
-    for column, said in table.rows[at] {
-      if table.is_in_table[column] and said != unedited[column] {
-        cells[column] = said
-        unedited[column] = said
+fn carried_out(
+  before: Mailing,
+  table: Aligned,
+  paired: [Size?],
+  keeps_absent: Bool,
+  joiners: [Size],
+) -> Mailing {
+  require paired.size == before.members.size
+  claim grants_nothing(before, result)
+  claim result.passages == before.passages and result.proofread == before.proofread
+  claim result.columns == before.columns + table.new_columns
+    and result.mapping.keeps(before.mapping)
+
+  // A member who stays has only their own cells and their own row's, and their own approval and
+  // mark.
+  claim every at, was in before.members {
+    if paired[at] is not none or keeps_absent {
+      any now in result.members {
+        is_relisted(before, was, result, now, merged(was, table, paired[at]))
       }
+    } else {
+      every now in result.members { now.id != was.id }
     }
   }
+
+  // Anyone else is a joiner, who waits, has never been printed, and has a number of their own.
+  claim every now in result.members {
+    before.members.any(was => was.id == now.id) or any at, row in joiners {
+      now == Member { id: before.last_id + 1 + at, cells: table.rows[row] }
+    }
+  }
+
+  listings = List.filled_by(paired.size, at => merged(before.members[at], table, paired[at]))
+  var leavers = Set<Int>()
+  for at, member in before.members {
+    invariant every other, was in before.members {
+      leavers.has(was.id) == (other < at and paired[other] is none and not keeps_absent)
+    }
+
+    if paired[at] is none and not keeps_absent { leavers.add(member.id) }
+  }
+
+  var after = before
+  after.relist(table.new_columns, listings)
+  spec relisted = after.members
+  after.dismiss(leavers)
+  after.admit(joiners.map(row => table.rows[row]))
+  prove every at, was in before.members {
+    is_relisted(before, was, after, relisted[at], listings[at])
+      and after.members.has(relisted[at]) == not leavers.has(was.id)
+  }
+
+  after
+}
+
+// The table's words go in wherever it says something new. Elsewhere the cell stays, edited or not.
+fn merged(member: Member, table: Aligned, row: Size?) -> Listing {
+  claim result.cells.size == table.is_in_table.size and result.unedited.size == result.cells.size
+  claim every column, is_in_table in table.is_in_table {
+    mine = cell_at(member.cells, column)
+    last_said = cell_at(member.unedited_cells(), column)
+    if is_in_table and row is some(at) {
+      said = table.rows[at][column]
+      result.unedited[column] == said
+        and result.cells[column] == if said == last_said { mine } else { said }
+    } else {
+      result.cells[column] == mine and result.unedited[column] == last_said
+    }
+  }
+
+  (width, last_said) = (table.is_in_table.size, member.unedited_cells())
+  unedited = List.filled_by(width, column => {
+    if table.is_in_table[column] and row is some(at) {
+      table.rows[at][column]
+    } else {
+      cell_at(last_said, column)
+    }
+  })
+
+  cells = List.filled_by(width, column => {
+    if unedited[column] == cell_at(last_said, column) {
+      cell_at(member.cells, column)
+    } else {
+      unedited[column]
+    }
+  })
 
   Listing { cells, unedited }
 }
 
-fn filled_out(cells: [Text], width: Size) -> List<Text> {
-  List.filled_by(width, at => "{cells.get(at) else ""}")
-}
+// A row has no cell for a column that has just been added.
+pub fn cell_at(cells: [Text], column: Int) -> Text { cells.get(column) else "" }
 
 // What becomes of the rows that match nobody on the list.
 data Strangers { joiners: List<Size>, returners: List<Size>, still_removed: List<Member> }
