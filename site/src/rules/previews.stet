@@ -1,7 +1,7 @@
 // What an update would do. It's found by comparing the mailing with the very one that would take
 // its place, so it can't drift from what's applied.
 import ./mailings { Mailing, Member }
-import ./updates { Update }
+import ./updates { Update, cell_at }
 
 // One cell of a member who stays, with its words and what a table last said there, before and
 // after.
@@ -28,6 +28,33 @@ pub type Preview {
 }
 
 pub fn Preview.new(before: Mailing, update: Update) -> Preview {
+  spec stayers = update.after.members
+  claim result.joiners == stayers.filter(now => not before.members.any(was => was.id == now.id))
+  claim result.leavers == before.members.filter(was => not stayers.any(now => now.id == was.id))
+  claim result.withdrawn == before.members.filter(
+    was => was.is_approved() and stayers.any(now => now.id == was.id and not now.is_approved())
+  )
+
+  // Every cell that changes is shown, with its old words and its new, and no other is.
+  claim every was in before.members {
+    every now in stayers {
+      every column in 0..before.columns.size {
+        if now.id == was.id and cell_at(now.cells, column) != cell_at(was.cells, column) {
+          result.changed.has(cell_of(was, now, column))
+        }
+      }
+    }
+  }
+
+  claim every cell in result.changed {
+    cell.now != cell.was and any was in before.members {
+      any now in stayers { now.id == was.id and cell == cell_of(was, now, cell.column) }
+    }
+  }
+
+  claim result.changes_nothing
+    == (stayers == before.members and update.after.columns == before.columns)
+
   after = update.after
   ids_before = Set.of(before.members.map(it => it.id))
   position_after = positions_by_id(after.members)
@@ -37,7 +64,7 @@ pub fn Preview.new(before: Mailing, update: Update) -> Preview {
     if position_after.get(was.id) is some(position) {
       now = after.members[position]
       if was.is_approved() and not now.is_approved() { withdrawn.push(was) }
-      cells = cells_of(was, now, before.columns.size)
+      cells = List.filled_by(before.columns.size, column => cell_of(was, now, column))
       changed += cells.filter(it => it.is_changed())
       if update.paired[at] is not none {
         edits += cells.filter(it => it.was_edited() and update.is_in_table[it.column])
@@ -67,20 +94,22 @@ pub fn Preview.new(before: Mailing, update: Update) -> Preview {
 }
 
 fn positions_by_id(members: [Member]) -> Map<Int, Size> {
+  claim every id, at in result { at < members.size and members[at].id == id }
+  claim every member in members { result.has(member.id) }
+
   var positions = Map<Int, Size>()
   for at, member in members { positions[member.id] = at }
 
   positions
 }
 
-fn cells_of(was: Member, now: Member, width: Size) -> List<Cell> {
-  (was_said, now_said) = (was.unedited_cells(), now.unedited_cells())
-  List.filled_by(width, column => Cell {
+fn cell_of(was: Member, now: Member, column: Size) -> Cell {
+  Cell {
     member: was.id,
     column,
-    was: was.cells.get(column) else "",
-    was_said: was_said.get(column) else "",
-    now: now.cells.get(column) else "",
-    now_said: now_said.get(column) else "",
-  })
+    was: cell_at(was.cells, column),
+    was_said: cell_at(was.table_cells else was.cells, column),
+    now: cell_at(now.cells, column),
+    now_said: cell_at(now.table_cells else now.cells, column),
+  }
 }

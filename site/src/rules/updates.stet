@@ -1,7 +1,7 @@
 // Brings the list up to date from a new table, without starting over.
 import unicode
-import ./mailings { Listing, Mailing, Member, grants_nothing, is_relisted }
-import ./matching { Key, Unclear, identity_of, key_of }
+import ./mailings { Listing, Mailing, Member, grants_nothing, is_relisted, last_printed }
+import ./matching { Clash, Key, Unclear, identity_of, is_match, is_real, is_row_of, key_of }
 import ./reviews { name_columns, name_in }
 import ./rosters { Roster }
 
@@ -80,6 +80,39 @@ fn align(roster: Roster, columns: [Text], chosen_names: [Text]) -> Aligned {
 }
 
 pub fn Update.new(before: Mailing, roster: Roster, choices: Choices) -> Update fails Unclear {
+  spec aligned = align(roster, before.columns, choices.columns)
+  spec rows = aligned.rows.map(row => key_of(row, aligned.chosen))
+  spec members = before.members.map(member => identity_of(member, aligned.chosen))
+  claim succeeds == every clash: Clash { not is_real(clash, rows, members) }
+  claim if succeeds {
+    grants_nothing(before, result.after) and keeps_letter(before, result.after)
+  }
+
+  claim if succeeds {
+    keeps_each_their_own(before, result.after, aligned, result.paired, choices.keeps_absent)
+      and every at, member in members { is_row_of(member, result.paired[at], rows) }
+  }
+
+  claim if succeeds {
+    strays =
+      sort_strangers(rows, result.paired, before.removed, aligned.chosen, choices.brought_back)
+    admits_just(before, result.after, aligned, strays.joiners)
+  }
+
+  // Whichever rows it takes for whom, it withdraws just the letters that change, and it never
+  // forgets what was printed for someone who stays.
+  claim if succeeds {
+    every was in before.members {
+      every now in result.after.members {
+        if now.id == was.id {
+          now.is_approved()
+              == (was.is_approved() and result.after.letter(now) == before.letter(was))
+            and last_printed(result.after, now) == last_printed(before, was)
+        }
+      }
+    }
+  }
+
   table = align(roster, before.columns, choices.columns)
   keys = table.rows.map(row => key_of(row, table.chosen))
   paired = matching.pair(keys, before.members.map(member => identity_of(member, table.chosen)))
@@ -87,6 +120,42 @@ pub fn Update.new(before: Mailing, roster: Roster, choices: Choices) -> Update f
   var after = carried_out(before, table, paired, choices.keeps_absent, strangers.joiners)
   after.remember(table.chosen.map(at => before.columns[at]), strangers.still_removed)
   Update { after, is_in_table: table.is_in_table, paired, returners: strangers.returners }
+}
+
+spec fn keeps_letter(before: Mailing, after: Mailing) -> Bool {
+  after.passages == before.passages
+    and after.proofread == before.proofread
+    and after.mapping.keeps(before.mapping)
+}
+
+// A member who stays has only their own cells and their own row's, and their own approval and mark.
+// The number of one who leaves goes to nobody.
+spec fn keeps_each_their_own(
+  before: Mailing,
+  after: Mailing,
+  table: Aligned,
+  paired: [Size?],
+  keeps_absent: Bool,
+) -> Bool {
+  paired.size == before.members.size and every at, was in before.members {
+    if paired[at] is not none or keeps_absent {
+      any now in after.members {
+        is_relisted(before, was, after, now, merged(was, table, paired[at]))
+      }
+    } else {
+      every now in after.members { now.id != was.id }
+    }
+  }
+}
+
+// These rows end the list, unapproved, unprinted and newly numbered, and nobody else is new.
+spec fn admits_just(before: Mailing, after: Mailing, table: Aligned, joiners: [Size]) -> Bool {
+  first = after.members.size - joiners.size
+  first >= 0
+    and (every now in after.members[..first] { before.members.any(was => was.id == now.id) })
+    and every at, row in joiners {
+      after.members[first + at] == Member { id: before.last_id + 1 + at, cells: table.rows[row] }
+    }
 }
 
 fn carried_out(
@@ -97,29 +166,10 @@ fn carried_out(
   joiners: [Size],
 ) -> Mailing {
   require paired.size == before.members.size
-  claim grants_nothing(before, result)
-  claim result.passages == before.passages and result.proofread == before.proofread
+  claim grants_nothing(before, result) and keeps_letter(before, result)
   claim result.columns == before.columns + table.new_columns
-    and result.mapping.keeps(before.mapping)
-
-  // A member who stays has only their own cells and their own row's, and their own approval and
-  // mark.
-  claim every at, was in before.members {
-    if paired[at] is not none or keeps_absent {
-      any now in result.members {
-        is_relisted(before, was, result, now, merged(was, table, paired[at]))
-      }
-    } else {
-      every now in result.members { now.id != was.id }
-    }
-  }
-
-  // Anyone else is a joiner, who waits, has never been printed, and has a number of their own.
-  claim every now in result.members {
-    before.members.any(was => was.id == now.id) or any at, row in joiners {
-      now == Member { id: before.last_id + 1 + at, cells: table.rows[row] }
-    }
-  }
+  claim keeps_each_their_own(before, result, table, paired, keeps_absent)
+  claim admits_just(before, result, table, joiners)
 
   listings = List.filled_by(paired.size, at => merged(before.members[at], table, paired[at]))
   var leavers = Set<Int>()
@@ -192,6 +242,15 @@ fn sort_strangers(
   chosen: [Size],
   brought_back: [Size],
 ) -> Strangers {
+  claim every row, key in keys {
+    is_removed = any member in removed { is_match(identity_of(member, chosen), key) }
+    result.returners.has(row) == (not paired.has(row) and is_removed)
+      and result.joiners.has(row)
+        == (not paired.has(row) and (not is_removed or brought_back.has(row)))
+  }
+
+  claim every at in 1..result.joiners.size { result.joiners[at - 1] < result.joiners[at] }
+
   taken = Set.of(paired)
   removed_keys = Set.of(removed.flat_map(member => identity_of(member, chosen).keys()))
   var joiners = List<Size>(), returners = List<Size>()
