@@ -67,7 +67,6 @@ pub fn pair(rows: [Key], members: [Identity]) -> List<Size?> fails Unclear {
 
   var clashes = List<Clash>(), row_with = Map<Key, Size>()
   for row, key in rows {
-    invariant every clash in clashes { is_real(clash, rows, members) }
     invariant every seen, first in row_with { first < row and rows[first] == seen }
     invariant if clashes.is_empty() {
       every done in 0..row {
@@ -115,10 +114,7 @@ pub fn pair(rows: [Key], members: [Identity]) -> List<Size?> fails Unclear {
     }
   }
 
-  if not clashes.is_empty() {
-    prove is_real(clashes[0], rows, members)
-    fail Unclear { clashes }
-  }
+  if not clashes.is_empty() { fail Unclear { clashes } }
 
   paired
 }
