@@ -27,6 +27,10 @@ test "a member is matched by all their cells as they stand, or all as they came"
   expect pair(keys(["Bo,Leigh", "Beau,Lee"]), renamed) == [none]
 }
 
+test "a cell that “is” can't judge is alike only with the same words" {
+  expect pair(keys(["#N/A", "1.2.3"]), members(["123", "#REF!", "#N/A"])) == [none, none, some(0)]
+}
+
 test "cells aren't run together" { expect pair(keys(["a b,c"]), members(["a,b c"])) == [none] }
 
 test "every empty row is refused, and every row that's like an earlier one" {

@@ -2,7 +2,7 @@ import json
 import test_tabs { css }
 import ../page_helpers { open_with, tally }
 import ../rules/fixtures { cells_of, first_table, printed_four }
-import ./update_helpers { look, reasons, saved }
+import ./update_helpers { counts, look, reasons, saved }
 
 with test_tabs
 
@@ -67,4 +67,19 @@ test "an update isn't applied over another tab's change that it never showed" {
   expect saved(tab) == theirs and tab.screen().contains("try again")
   tab.click("Apply")
   expect saved(tab).members[0].cells[1] == "Adah" and tab.count(css("dialog")) == 0
+}
+
+test "what's shown follows another tab's changes, even to a whole new list" {
+  tab = open_with(printed_four())
+  look(tab, first_table)
+  var theirs = printed_four()
+  theirs.admit([cells_of("5,Ed,Ely,0")])
+  tab.store(:local, "mailing", json.encode(theirs))
+  expect counts(tab) == ["1 member leaves", "1 edit is kept"]
+
+  theirs.replace_table(["Town", "No"], [cells_of("Ely,4")])
+  tab.store(:local, "mailing", json.encode(theirs))
+  expect counts(tab) == ["3 members join", "2 columns are new: Name, Owed"]
+  tab.click("Apply")
+  expect saved(tab).members.map(it => it.cells[2]) == ["Di", "Ada", "Bo", "Cy"]
 }
