@@ -5,7 +5,7 @@ Nobody proofreads six hundred letters, so mistakes hide in the rare ones. This p
 It's written in Stet, whose pages are experimental. It has only been tried in Chromium.
 
     stet run --watch    # serves it at http://127.0.0.1:8080, and needs Node 22.15 or later
-    stet test           # runs the tests, and with --scripts counts printed pages, using Python 3.10 or later
+    stet test           # runs the tests, and with --scripts counts pages and times an update, using Python 3.10 or later
     stet prove          # proves the claims
 
 ## Using it
@@ -80,6 +80,9 @@ All of this lasts through a reload. In a mailing from an older page, every cell 
 - A member who matches none of the conditions is approved along with the rest, unseen. The notice misses a slip that four members share, or one in a column that's only compared in other ways.
 - The warning of long letters only covers the pile, so look at it before marking them as printed.
 - A mailing from an older page keeps its marks, but for any that it had already dropped with an approval. If the rules for numbers change a letter there, it prints again, and keeps its approval if it's complete and has nothing unread.
+- An update knows people only by the chosen cells. If those change in the table, one member leaves and another joins, unprinted. If a number is given to someone else, they're taken for its old holder. Both show before you apply it. A renamed column is a missing one and a new one.
+- Someone who was removed is known by the cells that they had then, so they'd join if you matched on a column that came later, or on a cell that has changed since.
+- An older page didn't record edits or removals. So a table overwrites a repair that was made there, as a changed cell, and someone who was removed there joins again. If they were last on the list, their number may be used again.
 - A reload loses a table, a row or a condition whose button hasn't been pressed, and a browser that's killed can lose its last minute.
 
 ## The rules, and what's proved
@@ -116,6 +119,15 @@ Whether a single rule then says yes or no is only tested.
 
 A digest is 144 bits of SHA-256. That letters share one just when they read the same is only tested, and so is bringing in the marks of an older page's save. Undo, New and another tab's save replace the whole mailing, and so are outside those four. That "Mark as printed" is only offered for the run just sent is tested.
 
+**An update approves nothing, and withdraws approval from exactly the letters that it changes.** This is proved of the mailing that it makes, and so is that everyone who stays keeps the record of their last printed letter. Given the table's cells under the list's columns, and which cells are alike, it's also proved that:
+- It's refused just when a row is empty or like another in the chosen columns, a row matches two members, or a member two rows. Otherwise each member is paired with the one row that matches them, if there is one.
+- A member who stays keeps their number, and has only their own cells and their own row's, with edits kept or forgotten as the rule says. Those without a row leave, unless they're kept.
+- The joiners are the rows that match nobody, less those that stay out. They end the list in the table's order, unapproved, unprinted and with new numbers.
+- The passages and what's been read are untouched, and no blank loses its column or its words.
+- The preview has exactly those who join, those who leave, the cells that change and the letters that lose approval. It says that nothing would change just when the members and the columns stay the same.
+
+The rest is only tested: lining up the columns by name, telling which cells are alike or empty, keeping the members in order, a blank's taking a new column, forgetting a removal when someone is brought back, the preview's lists of edits and columns, and the wording of a refusal. So is that Apply saves the mailing that was previewed, and that the same table again changes nothing. site/src/rules/update_sessions.tests compares sessions of updating with a plain model, and site/test/large_update.py updates 5,000 printed members in Chromium, where each step takes a second or two.
+
 It's also proved that the letters to repair are exactly the incomplete ones, that each member is in the one group that has their passages, and that the Print button first asks whether the tab is up to date. That last proof rests on Stet's experimental model of a page, and the answer is only tested. That the browser's own Print command brings the tab up to date first is only tested.
 
 Given a column's values and the ones that its rules name, it's proved that exactly the odd ones are found, in order, each with its count and its first member. Choosing the columns and the rules, telling which cells are alike, and showing ten are only tested.
@@ -141,8 +153,11 @@ Everything else is only tested: what a pasted table is read as, the counts, savi
 - A short row is filled out with empty cells. A row with more cells than headings is refused, unless every row ends in the same empty ones.
 - Rows are numbered from the first member, not counting the headings or empty lines.
 - Undo goes back 50 steps, until the page is reloaded or another tab changes the mailing. Each visit to a field is one step.
+- In matching, a spreadsheet error is alike with the same error, so that the same table matches twice. "0,00" isn't alike with "0".
+- An update's preview counts an overwritten edit among the changed cells too, but not the cells of a new column. It lists an edit as kept only if the table has that cell, and lists apart those that the table now agrees with.
+- Someone who is brought back no longer counts as removed, unless they're keeping another row out. A new table forgets the edits, the removed and the choice of columns.
 - A tab that has missed another's change catches up, and asks you to press the button again. Typing goes in regardless, unless the other tab changed that same field.
-- It's made for a club's list. With 5,000 members, each edit takes about half a second.
+- It's made for a club's list. With 5,000 members, each edit takes about half a second. Above 1,000, the envelopes change color without fading.
 
 ## Stet's parts
 
@@ -150,5 +165,6 @@ It uses the look, data_table, sortable, undo, uploads, icons, dialog, toasts, ta
 
 - **data_table's grid** edits a record's fields, and pasted columns aren't known until the page runs. So a row is edited in a dialog, and those columns can be searched but not sorted.
 - **code_view's CodeField** is for code, and a passage is prose.
-- **diff_view** would show only what changed, and an edited passage should be read again whole.
+- **diff_view** would show only what changed, and an edited passage should be read again whole. An update's changed cells are short, so their old and new words are shown side by side in a table.
+- **combobox's MultiSelect** hides its options until it's opened. The columns to match on are few, so they're checkboxes.
 - **panes** fill a box of a fixed size, and here the whole page scrolls, in one column on a phone.
