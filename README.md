@@ -14,7 +14,7 @@ The page opens on an example, with a typo in two of its 600 letters. **New** sta
 
 1. **Members:** paste a table from a spreadsheet, or choose a CSV file. When it changes, **Update the list** keeps your work, and **Paste a new table** starts over.
 2. **Letter:** write passages, each for everyone or for those who meet a condition.
-3. **Blanks:** a blank takes the column of its own name. Point it at another, or give everyone the same words.
+3. **Blanks:** a blank takes the column of its own name. Point it at another, or give everyone the same words. Tick **Optional** to close up its line where it's empty.
 4. **Groups:** see who gets which passages.
 5. **Proofread:** read and approve the samples.
 6. **Repair:** mend the rows whose letters can't be finished.
@@ -22,11 +22,21 @@ The page opens on an example, with a typo in two of its 600 letters. **New** sta
 
 | Write | For |
 |-|-|
-| `{Town}` | a blank, which holds the letter back if its cell is empty |
+| `{Town}` | a blank, which holds the letter back if its cell is empty, unless it's optional and alone on its line |
 | `{First name \| friend}` | a blank with a fallback |
 | `{Boats: a boat / # boats}` | a plural, where `#` is the number |
 
-A *wording* is one way that a passage comes out: with each fallback or without, and with each plural as zero, one or many. Each combination of fallbacks is a wording, so split a passage that has many, and there will be fewer samples.
+A *wording* is one way that a passage comes out: with each fallback or without, with each optional line or without, and with each plural as zero, one or many. Each combination of those is a wording, so split a passage that has many, and there will be fewer samples.
+
+### Optional blanks
+
+- Where an optional blank has a line of a passage to itself, and a member's cell is empty, that line is left out of their letter, on the screen and on paper. The letter doesn't wait for repair on its account.
+- The line is still the blank's own if it has spaces or invisible characters before or after it. If it has anything else, even a comma or another optional blank, an empty cell holds the letter back as usual.
+- A cell is empty just when "is empty" finds it so. So a spreadsheet error or a blank with no column still waits for repair, and empty words for everyone leave the line out for everyone.
+- A blank that's written with a fallback still gets it. Plurals are as they were, and so are the empty lines that you typed.
+- The letter reads just as if the passage had been written without that line. A passage never starts or ends with spaces or empty lines, so any that this leaves at an end go too. A passage with no line left isn't in that letter, and a letter with no passage left waits for repair.
+- Ticking changes no letter that was already complete, nor whether it's approved or printed. A letter that it completes waits for approval. Unticking sends just the letters that had such a line left out back to Repair, and what was printed is remembered.
+- A tick belongs to the blank, however it's capitalized, in every passage. Each is one step of Undo, and lasts through a reload, an update of the list and a new table. Blanks start unticked, in an older saved mailing too.
 
 ### Numbers
 
@@ -148,7 +158,7 @@ Everything else is only tested: what a pasted table is read as, the counts, savi
 - The page doesn't guess. A letter waits for repair if it needs a number and finds an empty cell, "two" or "12,50", or if it needs a cell that says `#REF!`, `####` or the like. That takes in other languages' errors, such as `#BEZUG!`, but only the commonest translations of `#N/A`. To pass over empty cells, add the rule "is filled in".
 - "Is" and "contains" ignore capitals, invisible characters and the kind or number of spaces between words. "Is" compares numbers by value. An empty cell "is not" anything.
 - In a passage, braces always mean a blank. In a cell, or in words that everyone gets, they're printed as they are.
-- A fallback or either side of a plural can't be empty. For something optional, use a passage with a condition.
+- A fallback or either side of a plural can't be empty. For a line that's optional, tick its blank, and for anything else use a passage with a condition.
 - A table with tabs between its headings is split at its tabs. It's refused if quotes, such as ditto marks, seem to have run its cells together, and so is one with a tab in a cell.
 - A short row is filled out with empty cells. A row with more cells than headings is refused, unless every row ends in the same empty ones.
 - Rows are numbered from the first member, not counting the headings or empty lines.
