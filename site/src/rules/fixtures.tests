@@ -56,3 +56,16 @@ pub fn printed_four() -> Mailing {
   mailing.set_printed(true)
   mailing
 }
+
+pub const address_table: List<Str> = [
+  "Name,Flat,Street,Village,Town",
+  "Ada,Flat 2,1 Mill Lane,Sedge,Ely",
+  "Bo,,2 Lock Row,,Bath",
+  "Cy,,3 Weir View,Wickham,Wells",
+  "Di,Flat 9,,,York",
+]
+
+// Here " / " stands for the end of a line.
+pub fn addressed(address: Str = `{Name} / {Flat} / {Street} / {Village} / {Town}`) -> Mailing {
+  mailing_of([passage(1, address.replace(" / ", "\n")), passage(2, `Dear {Name},`)], address_table)
+}

@@ -28,11 +28,22 @@ pub table Turn | label: Str {
 
 // One way that a passage can read. Letters that share a wording differ there only by what was
 // copied from their cells, so proofreading one of them does for all.
-pub data Wording { passage: Int, turns: List<Turn> }
+pub data Wording {
+  passage: Int,
+  // There's a turn for each piece that remains, once the lines below are left out.
+  turns: List<Turn>,
+  lines_left_out: List<Size> = [],
+}
 
-// Names the turns that set this wording apart, as in "fallback, plural".
+// Names what sets this wording apart, as in "fallback, plural".
 pub fn Wording.label(self) -> Text {
-  Turn.all.filter(turn => turn != :plain and @turns.has(turn)).map(turn => turn.label).join(", ")
+  var parts: List<Text> =
+    Turn.all.filter(turn => turn != :plain and @turns.has(turn)).map(turn => "{turn.label}")
+  if not @lines_left_out.is_empty() {
+    parts.push("{@lines_left_out.size.with_noun("line", "lines")} left out")
+  }
+
+  parts.join(", ")
 }
 
 pub type Run = words(Text) | filled(Text, Turn) | gap(Gap, Turn)
@@ -42,9 +53,23 @@ pub data Paragraph { wording: Wording, runs: List<Run>, doubt: Gap? = none }
 
 pub data Letter { paragraphs: List<Paragraph> }
 
+// The lines that hold only an optional blank, whose cell is empty for this member.
+pub fn Passage.lines_left_out(self, mapping: Mapping, cells: [Text]) -> List<Size> {
+  @template.lone_blanks.filter(it => is_left_out(it.blank, mapping, cells)).map(it => it.line)
+}
+
+fn is_left_out(blank: Blank, mapping: Mapping, cells: [Text]) -> Bool {
+  mapping.is_optional(blank) and mapping.value(blank, cells) is some(cell) and not has_ink(cell)
+}
+
+// The passage as it's written for this member.
+pub fn Passage.pieces_for(self, mapping: Mapping, cells: [Text]) -> List<Piece> {
+  @template.pieces_without(@lines_left_out(mapping, cells))
+}
+
 // Whether the passage is in this member's letter. One that's in doubt counts, and holds it back.
 pub fn Passage.goes_to(self, mapping: Mapping, cells: [Text]) -> Bool {
-  not @template.pieces.is_empty() and @condition.judge(mapping, cells) is not :no
+  @condition.judge(mapping, cells) is not :no and not @pieces_for(mapping, cells).is_empty()
 }
 
 pub fn compose(passages: [Passage], mapping: Mapping, cells: [Text]) -> Letter {
@@ -54,10 +79,11 @@ pub fn compose(passages: [Passage], mapping: Mapping, cells: [Text]) -> Letter {
     result.contains(passage.id) or not passage.goes_to(mapping, cells)
   }
 
-  // A passage with any words is left out only if its condition is sure to fail, and then always.
+  // A passage with any words for this member is left out only if its condition is sure to fail, and
+  // then always.
   claim every passage in passages {
     passage.goes_to(mapping, cells)
-      == (passage.template.pieces.size > 0
+      == (passage.pieces_for(mapping, cells).size > 0
         and passage.condition.judge(mapping, cells) is :yes | :unsure(_))
   }
 
@@ -101,10 +127,12 @@ pub proof fn unsent_passages_do_not_matter(
 }
 
 pub fn Passage.paragraph(self, mapping: Mapping, cells: [Text]) -> Paragraph {
+  spec pieces = @pieces_for(mapping, cells)
   claim result.wording.passage == @id
-  claim result.runs.size == @template.pieces.size
-  claim every at, piece in @template.pieces { is_honest(piece, result.runs[at]) }
-  claim every at, piece in @template.pieces { is_faithful(piece, mapping, cells, result.runs[at]) }
+  claim result.wording.lines_left_out == @lines_left_out(mapping, cells)
+  claim result.runs.size == pieces.size
+  claim every at, piece in pieces { is_honest(piece, result.runs[at]) }
+  claim every at, piece in pieces { is_faithful(piece, mapping, cells, result.runs[at]) }
 
   // The wording records how every run came out.
   claim result.wording.turns.size == result.runs.size and every at, run in result.runs {
@@ -113,8 +141,9 @@ pub fn Passage.paragraph(self, mapping: Mapping, cells: [Text]) -> Paragraph {
 
   claim (result.doubt is none) == (@condition.judge(mapping, cells) is :yes | :no)
 
-  runs = @template.pieces.map(piece => fill(piece, mapping, cells))
-  wording = Wording { passage: @id, turns: runs.map(run => run.turn()) }
+  lines_left_out = @lines_left_out(mapping, cells)
+  runs = @template.pieces_without(lines_left_out).map(piece => fill(piece, mapping, cells))
+  wording = Wording { passage: @id, turns: runs.map(run => run.turn()), lines_left_out }
   doubt = if @condition.judge(mapping, cells) is :unsure(gap) { some(gap) } else { none }
   Paragraph { wording, runs, doubt }
 }
@@ -169,7 +198,8 @@ pub spec fn words_for(piece: Piece, turn: Turn, cell: Text) -> Text {
   }
 }
 
-// A sample never vouches for a fallback, a zero, a singular or a plural that it doesn't show.
+// A sample never vouches for a closed-up line, a fallback, a zero, a singular or a plural that it
+// doesn't show.
 pub proof fn one_wording_reads_one_way(
   passage: Passage,
   mapping: Mapping,
@@ -179,13 +209,14 @@ pub proof fn one_wording_reads_one_way(
   spec seen = passage.paragraph(mapping, sample)
   spec unseen = passage.paragraph(mapping, other)
   claim if seen.wording == unseen.wording and seen.is_complete() and unseen.is_complete() {
-    every piece in passage.template.pieces {
-      if piece is :fallback(blank, _) | :plural(blank, _, _)
-          and mapping.value(blank, sample) is some(seen_cell)
-          and mapping.value(blank, other) is some(unseen_cell) {
-        turn_for(piece, seen_cell) == turn_for(piece, unseen_cell)
+    passage.pieces_for(mapping, sample) == passage.pieces_for(mapping, other)
+      and every piece in passage.pieces_for(mapping, sample) {
+        if piece is :fallback(blank, _) | :plural(blank, _, _)
+            and mapping.value(blank, sample) is some(seen_cell)
+            and mapping.value(blank, other) is some(unseen_cell) {
+          turn_for(piece, seen_cell) == turn_for(piece, unseen_cell)
+        }
       }
-    }
   }
 }
 

@@ -471,6 +471,13 @@ pub fn Mailing.map_blank(edit self, blank: Blank, source: Source) {
   @revise(copy @passages, mapping, reworded.map(passage => passage.id))
 }
 
+// No passage has to be read again, since a line that's left out makes a wording of its own.
+pub fn Mailing.set_optional(edit self, blank: Blank, is_optional: Bool) {
+  var mapping = @mapping
+  mapping.set_optional(blank, is_optional)
+  @revise(copy @passages, mapping, [])
+}
+
 // Puts in new passages or a new mapping. The passages whose ids are in `reworded` have to be read
 // again, and a letter loses its approval if it has one of those or has changed in any way.
 fn Mailing.revise(edit self, take passages: List<Passage>, take mapping: Mapping, reworded: [Int]) {

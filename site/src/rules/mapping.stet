@@ -33,8 +33,8 @@ pub fn Gap.message(self) -> Text {
   }
 }
 
-// The sources are kept by their blanks' keys.
-pub type Mapping { sources: Map<Text, Source> }
+// The sources, and the blanks that are ticked as optional, are kept by the blanks' keys.
+pub type Mapping { sources: Map<Text, Source>, optional: Set<Text> = Set() }
 pub Mapping is Json
 
 // Gives each column a blank of the same name.
@@ -48,6 +48,12 @@ pub fn Mapping.new(columns: [Text]) -> Mapping {
 pub fn Mapping.source(self, blank: Blank) -> read Source? { @sources.get(blank.key) }
 
 pub fn Mapping.set(edit self, blank: Blank, source: Source) { @sources[blank.key] = source }
+
+pub fn Mapping.is_optional(self, blank: Blank) -> Bool { @optional.has(blank.key) }
+
+pub fn Mapping.set_optional(edit self, blank: Blank, is_optional: Bool) {
+  if is_optional { @optional.add(blank.key) } else { @optional.swap_remove(blank.key) }
+}
 
 // Returns what one member's cells put in a blank, or none if the blank has no source.
 pub fn Mapping.value(self, blank: Blank, cells: [Text]) -> Text? {
@@ -68,11 +74,16 @@ pub fn Mapping.column_behind(self, gap: Gap) -> Size? {
   if @source(try gap.blank()) is some(:column(position)) { position } else { none }
 }
 
-// Every blank that had a column or words in the earlier mapping still has them.
+// Every blank that had a column or words in the earlier mapping still has them, and the same ones
+// are ticked.
 pub spec fn Mapping.keeps(self, earlier: Mapping) -> Bool {
-  every blank: Blank {
+  @has_ticks_of(earlier) and every blank: Blank {
     earlier.source(blank) is none or @source(blank) == earlier.source(blank)
   }
+}
+
+pub spec fn Mapping.has_ticks_of(self, other: Mapping) -> Bool {
+  every blank: Blank { @is_optional(blank) == other.is_optional(blank) }
 }
 
 // The mapping once columns are added, from the position `first` on. A blank that has no source
@@ -91,6 +102,8 @@ pub fn Mapping.with_columns(self, names: [Text], first: Size) -> Mapping {
 // The mapping for a new table. Choices follow their columns by name, wherever those have moved, and
 // a new column takes over from fixed words of the same name.
 pub fn Mapping.carried_over(self, old_columns: [Text], new_columns: [Text]) -> Mapping {
+  claim result.has_ticks_of(self)
+
   // Words that were typed for everyone are kept, unless a column of their name has just appeared.
   claim every key, source in @sources {
     if source is :fixed(_)
@@ -109,7 +122,7 @@ pub fn Mapping.carried_over(self, old_columns: [Text], new_columns: [Text]) -> M
   }
 
   (by_old_name, by_name) = (Mapping(old_columns), Mapping(new_columns))
-  var mapping = by_name
+  var mapping = Mapping { ..by_name, optional: copy @optional }
   for key, source in @sources {
     invariant every done, choice in @sources {
       if not _rest.has(done)

@@ -9,7 +9,7 @@ import ./mapping { Mapping }
 pub fn printed_paragraphs(passages: [Passage], mapping: Mapping, cells: [Text]) -> List<Text>? {
   var printed = List<Text>()
   for passage in passages {
-    pieces = passage.template.pieces
+    pieces = passage.pieces_for(mapping, cells)
     if pieces.is_empty() or not (try was_met(passage.condition, mapping, cells)) { continue }
     var paragraph = passage.paragraph(mapping, cells)
     for at, piece in pieces {

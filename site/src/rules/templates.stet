@@ -4,6 +4,7 @@
 //     {First name | friend}          a blank with a fallback
 //     {Boats: your boat / # boats}   a plural, in which # is the number
 import unicode
+import ./cells { has_ink }
 
 // Two blanks with the same key are the same blank, however they're capitalized.
 pub type Blank { pub readonly name: Text, pub readonly key: Text }
@@ -28,12 +29,40 @@ pub type Piece =
   // Braces that can't be read. They were probably meant as a blank, so they're never printed.
   | slip(Text)
 
-pub type Template { pub readonly source: Text, pub readonly pieces: List<Piece> }
+// A line that holds one plain blank, and nothing else that shows. Lines are numbered from 0.
+pub data LoneBlank { line: Size, blank: Blank }
+
+pub type Template {
+  pub readonly source: Text,
+  pub readonly pieces: List<Piece>,
+  pub readonly lone_blanks: List<LoneBlank>,
+}
 
 pub fn Template.new(source: Str) -> Template {
   claim every piece in result.pieces { hides_no_blank(piece) }
 
-  Template { source, pieces: parse(source.trim()) }
+  var lone_blanks = List<LoneBlank>()
+  for line, text in source.split('\n').list() {
+    if lone_blank(text) is some(blank) { lone_blanks.push(LoneBlank { line, blank }) }
+  }
+
+  Template { source, pieces: parse(source.trim()), lone_blanks }
+}
+
+fn lone_blank(line: Str) -> Blank? {
+  shown = parse(line).filter(piece => piece is not :words(text) or has_ink(text))
+  if shown is [:blank(blank)] { blank } else { none }
+}
+
+// The pieces of the passage, had it been written without these lines.
+pub fn Template.pieces_without(self, lines: [Size]) -> List<Piece> {
+  if lines.is_empty() { return @pieces }
+  var kept = List<Str>()
+  for line, text in @source.split('\n').list() {
+    if not lines.has(line) { kept.push(text) }
+  }
+
+  parse(kept.join("\n").trim())
 }
 
 // No brace passes as words to be printed, even inside a fallback or a plural.

@@ -40,3 +40,30 @@ test "only an unclosed blank is being typed" {
   expect blank_being_typed(each(`Hi {First name}`, `Hi {A} there`, `Hi {A | friend`, "short"), 11)
     is none
 }
+
+test "a blank has a line to itself whatever spaces are beside it" {
+  source = "\n\{Name}\r\n \t\{ flat }\u{a0}\u{200b}\n\nand\n\{Name}"
+  expect Template(source).lone_blanks.map(it => "{it.line} {it.blank}")
+    == ["1 Name", "2 flat", "5 Name"]
+}
+
+test "a blank that shares its line, a fallback, a plural and a slip aren't lone blanks" {
+  line = each(
+    `{Flat},`,
+    `c/o {Flat}`,
+    `{Flat} {Flat}`,
+    `{Flat | no}`,
+    `{Flat: a / b}`,
+    `{Flat`,
+    `{Flat}}`,
+  )
+  expect Template("To\n{line}\nEly").lone_blanks.is_empty()
+}
+
+test "a passage without some of its lines reads as if it had been written so" {
+  template = Template("\{A}\n\n  one\n\{B}\n\ntwo \n\{C}\n")
+  expect template.pieces_without([]) == template.pieces
+  expect template.pieces_without([3]) == Template("\{A}\n\n  one\n\ntwo \n\{C}").pieces
+  expect template.pieces_without([0, 3, 6]) == [:words("one\n\ntwo")]
+  expect Template("\{A}\n\n\{B}").pieces_without([0, 2]).is_empty()
+}
