@@ -1,4 +1,5 @@
-// Maps each blank in the letter to a column, or to words that are the same for everyone.
+// Maps each blank in the letter to a column, or to words that are the same for everyone, and
+// ticks those that are optional.
 import fields
 import extra/data_table
 import ../desk
@@ -24,6 +25,7 @@ pub view BlanksStep() {
   live columns = [
     data_table.column("name", "Blank"),
     data_table.column("source", "Filled from", has_data: false),
+    data_table.column("optional", "Optional", has_data: false),
     data_table.column("example", "Example", sortable: false, cell_class: "wrap"),
     data_table.column("empty_count", "Empty rows"),
   ]
@@ -33,6 +35,9 @@ pub view BlanksStep() {
     <h2>"Blanks"</h2>
     <p class="muted">
       "A blank takes the column of its own name. Point it at another, or give everyone the same words."
+    </p>
+    <p class="muted">
+      "Where an optional blank has a line to itself and its cell is empty, that line is left out."
     </p>
     <div class="card">
       <data_table.Table
@@ -46,6 +51,7 @@ pub view BlanksStep() {
               {row.name}
             </mark>
             "source" => <SourceFields blank={Blank(row.name)}/>
+            "optional" => <OptionalBox blank={Blank(row.name)}/>
             else => <span class="fact">{@table.cell_text(row, field)}</span>
           }
         }
@@ -84,4 +90,13 @@ view SourceFields(blank: Blank) {
       />
     }
   </div>
+}
+
+view OptionalBox(blank: Blank) {
+  <input
+    type="checkbox"
+    aria-label="Optional: {blank.name}"
+    checked={desk.mailing.mapping.is_optional(blank)}
+    on.change={_ = desk.change(it => it.set_optional(blank, checked))}
+  />
 }

@@ -32,7 +32,10 @@ pub view Repair() {
       <p class="empty">"There’s nothing to repair."</p>
     } else {
       <p class="muted">
-        "These letters won’t print as they are. Mend the row, or give the blank a fallback."
+        "These letters won’t print as they are. Mend the row, or give the blank a fallback. "
+        "If it has a line to itself, you can "
+        <button class="link" on.click={attention.go_to(:blanks)}>"tick it as Optional"</button>
+        " to leave that line out."
       </p>
       <LetterFaults/>
       <div class="card stack">

@@ -59,3 +59,10 @@ test "a fault in the letter itself leads to where it can be mended" {
   tab.click("Edit the passage")
   expect tab.is_focused("Words")
 }
+
+test "the advice on fallbacks also leads to the tick boxes" {
+  tab = open_with(approved_club())
+  go_to(tab, "Repair")
+  tab.click("tick it as Optional")
+  expect tab.is_visible("Optional: Name")
+}
