@@ -1,0 +1,162 @@
+// Addresses with optional blanks as the secretary makes them, from the tick to the pile.
+import test_tabs { BrowserTab, css }
+import ../page_helpers { go_to, open_with, tally }
+import ../rules/fixtures { address_table, addressed }
+import ./update_helpers { counts, listed, look, saved }
+
+with test_tabs
+
+const ada = "Ada / Flat 2 / 1 Mill Lane / Sedge / Ely"
+const bo = "Bo / 2 Lock Row / Bath"
+const cy = "Cy / 3 Weir View / Wickham / Wells"
+
+fn tick(tab: BrowserTab, names: [Str] = ["Flat", "Village"]) {
+  go_to(tab, "Blanks")
+  for name in names { tab.click("Optional: {name}") }
+}
+
+fn ticks(tab: BrowserTab) -> List<Text> {
+  go_to(tab, "Blanks")
+  names = tab.texts(css("tbody mark"))
+  names.filter(name => tab.is_checked("Optional: {name}"))
+}
+
+fn repairs(tab: BrowserTab) -> List<Text> {
+  go_to(tab, "Repair")
+  tab.texts(css("tbody td")).chunks(4).map(row => "{row[0]}: {row[1]}")
+}
+
+fn approve_all(tab: BrowserTab) {
+  go_to(tab, "Proofread")
+  loop {
+    if tab.is_enabled("Approve") { tab.click("Approve") }
+    if tab.is_disabled("Next") { return }
+    tab.click("Next")
+  }
+}
+
+fn print_and_mark(tab: BrowserTab, button: Str) {
+  go_to(tab, "Print")
+  tab.click(button)
+  tab.click("Mark as printed")
+}
+
+// A test is given text with its lines run together, so they're counted by height. The last
+// paragraph is always a greeting of one line.
+fn drawn(tab: BrowserTab, paragraphs: Str) -> List<(Text, F64)> {
+  (texts, boxes) = (tab.texts(css(paragraphs)), tab.bounding_boxes(css(paragraphs)))
+  List.filled_by(
+    texts.size,
+    at => (texts[at], (boxes[at].height / boxes[boxes.size - 1].height).round()),
+  )
+}
+
+// The addresses on the pile, with " / " for the end of a line. The paper has to agree.
+fn pile(tab: BrowserTab) -> List<Text> {
+  letters =
+    saved(tab).letters_to_print().map(it => it.paragraphs.filter_map(p => p.finished_text()))
+  go_to(tab, "Print")
+  tab.set_printing(true)
+  expect drawn(tab, ".print-run p")
+    == letters.flat_map(it => it).map(it => (it.words().list().join(" "), F64(it.lines().size)))
+  tab.set_printing(false)
+  letters.map(it => it[0].replace("\n", " / "))
+}
+
+test "each tick takes the letters that it completes out of Repair" {
+  set_time_limit(2m)
+  tab = open_with(addressed())
+  expect ticks(tab).is_empty() and tally(tab) == "0 1 3"
+  tick(tab, names: ["Flat"])
+  expect tally(tab) == "0 2 2"
+  expect repairs(tab) == ["Bo: Village is empty", "Di: Street is empty, and Village is empty"]
+  tick(tab, names: ["Village"])
+  expect tally(tab) == "0 3 1" and repairs(tab) == ["Di: Street is empty"]
+}
+
+test "the addresses on the pile are closed up" {
+  set_time_limit(2m)
+  tab = open_with(addressed())
+  tick(tab)
+  approve_all(tab)
+  expect pile(tab) == [ada, bo, cy]
+}
+
+test "a printed letter stays printed through a tick, and the completed ones wait" {
+  set_time_limit(2m)
+  tab = open_with(addressed())
+  tab.click("Approve")
+  print_and_mark(tab, "Print 1 letter")
+  tick(tab)
+  expect saved(tab).members.map(it => it.stage) == [:printed, :unapproved, :unapproved, :unapproved]
+  expect tally(tab) == "1 2 1"
+  approve_all(tab)
+  expect pile(tab) == [bo, cy]
+}
+
+test "a first and a last line leave no trace, wherever the letter is shown" {
+  set_time_limit(2m)
+  tab = open_with(addressed(address: `{flat} / {Street} /   {Village}`))
+  tick(tab, names: ["flat", "Village"])
+  bos: List<(Text, F64)> = [("2 Lock Row", 1.0), ("Dear Bo,", 1.0)]
+
+  go_to(tab, "Letter")
+  tab.click("Next letter")
+  expect drawn(tab, ".prose") == bos
+  go_to(tab, "Members")
+  tab.click("Edit row 2")
+  expect drawn(tab, ".prose") == bos
+  tab.click("Cancel")
+  go_to(tab, "Proofread")
+  tab.click(css(".sample b", text: "Bo"))
+  expect drawn(tab, ".prose") == bos
+
+  approve_all(tab)
+  expect pile(tab) == ["Flat 2 / 1 Mill Lane /   Sedge", "2 Lock Row", "3 Weir View /   Wickham"]
+}
+
+test "an optional blank that's written with a fallback gets it" {
+  set_time_limit(2m)
+  tab = open_with(
+    addressed(address: `{Name} / {Flat} / {Street} / {Village | No village} / {Town}`)
+  )
+  tick(tab)
+  approve_all(tab)
+  expect pile(tab) == [ada, "Bo / 2 Lock Row / No village / Bath", cy]
+}
+
+test "an update that fills an optional cell prints just that letter again" {
+  set_time_limit(2m)
+  tab = open_with(addressed())
+  tick(tab)
+  approve_all(tab)
+  print_and_mark(tab, "Print 3 letters")
+
+  var lines = address_table
+  lines[2] = "Bo,Flat 5,2 Lock Row,,Bath"
+  look(tab, lines, on: ["Name"])
+  expect counts(tab) == ["1 cell changes", "1 letter loses approval (1 already printed)"]
+  expect listed(tab) == "Bo|2|Flat|(empty)|Flat 5|Bo|2|Already printed"
+  tab.click("Apply")
+  expect ticks(tab) == ["Flat", "Village"]
+  approve_all(tab)
+  expect pile(tab) == ["Bo / Flat 5 / 2 Lock Row / Bath"]
+}
+
+test "each tick is a step of Undo, and lasts through a reload and a new table" {
+  set_time_limit(2m)
+  tab = open_with(addressed())
+  tick(tab)
+  tab.click("Undo")
+  expect ticks(tab) == ["Flat"]
+  expect repairs(tab) == ["Bo: Village is empty", "Di: Street is empty, and Village is empty"]
+  tab.click("Redo")
+  tab.reload()
+  expect ticks(tab) == ["Flat", "Village"]
+
+  go_to(tab, "Members")
+  tab.click("Paste a new table")
+  tab.type("Member table", address_table.join("\n"))
+  tab.click("Use this table")
+  expect ticks(tab) == ["Flat", "Village"] and tally(tab) == "0 3 1"
+}
