@@ -32,8 +32,13 @@ type Limit = Cell where it is not :empty | :invisible | :broken
 data Row { left: Cell, right: Cell }
 data Check { column: Column, test: Test, limit: Limit }
 
-data Draft { parts: List<Part>, checks: List<Check>, joiner: Joiner }
-  where parts.size <= 3 and checks.size <= 2
+type Parts = List<Part> where it.size <= 3
+
+// A blank by itself is a case of its own, so that it's drawn often.
+type Line = mixed(Parts) | spaced(Column)
+
+data Draft { lines: List<Line>, checks: List<Check>, joiner: Joiner }
+  where lines.size <= 3 and checks.size <= 2
 
 type Drafts = List<Draft> where it.size <= 3
 
@@ -68,6 +73,39 @@ fn Part.reading(self, row: Row) -> Reading? {
   }
 }
 
+fn Line.parts(self) -> List<Part> {
+  match self {
+    :mixed(parts) => parts
+    :spaced(column) => [:blank(column)]
+  }
+}
+
+fn Line.written(self, words: [Text]) -> Text {
+  if self is :spaced(_) { "  {words.join(" ")} " } else { words.join(" ") }
+}
+
+fn Line.is_left_out(self, row: Row, optional: [Column]) -> Bool {
+  @parts() is [:blank(column)] and optional.has(column) and row.cell(column) is :empty | :invisible
+}
+
+// The words are empty if there's nothing to print.
+fn Draft.reading(self, row: Row, optional: [Column]) -> Reading? {
+  var texts = List<Text>(), ways = List<Text>()
+  for line in @lines {
+    if line.is_left_out(row, optional) {
+      ways.push("left out")
+      continue
+    }
+
+    parts = line.parts().filter_map(part => part.reading(row))
+    if parts.size < line.parts().size { return none }
+    texts.push(line.written(parts.map(it => it.words)))
+    ways.push(parts.map(it => it.way).join(","))
+  }
+
+  Reading { words: texts.join("\n").trim(), way: ways.join("/") }
+}
+
 fn Check.holds(self, row: Row) -> Bool? {
   cell = row.cell(@column)
   if cell == :broken { return none }
@@ -93,22 +131,19 @@ fn Draft.applies(self, row: Row) -> Bool? {
 }
 
 // A reading for each paragraph, or none if the row needs repair.
-fn model_letter(drafts: [Draft], row: Row) -> List<Reading>? {
+fn model_letter(drafts: [Draft], row: Row, optional: [Column]) -> List<Reading>? {
   var paragraphs = List<Reading>()
   for at, draft in drafts {
-    if draft.parts.is_empty() or not (try draft.applies(row)) { continue }
-    parts = draft.parts.filter_map(part => part.reading(row))
-    if parts.size < draft.parts.size { return none }
-    paragraphs.push(Reading {
-      words: parts.map(it => it.words).join(" "),
-      way: "{at}: {parts.map(it => it.way).join(",")}",
-    })
+    reading = draft.reading(row, optional)
+    if reading?.words == "" or not (try draft.applies(row)) { continue }
+    Reading { words, way } = try reading
+    paragraphs.push(Reading { words, way: "{at}: {way}" })
   }
 
   if paragraphs.is_empty() { none } else { paragraphs }
 }
 
-fn real_mailing(drafts: [Draft], rows: [Row]) -> Mailing {
+fn real_mailing(drafts: [Draft], rows: [Row], optional: [Column]) -> Mailing {
   var mailing = Mailing(List.filled_by(drafts.size, at => {
     draft = drafts[at]
     rules = draft.checks.map(it => Rule {
@@ -117,9 +152,11 @@ fn real_mailing(drafts: [Draft], rows: [Row]) -> Mailing {
       value: it.limit.typed,
     })
 
-    source = draft.parts.map(part => part.typed()).join(" ")
+    source = draft.lines.map(line => line.written(line.parts().map(it => it.typed()))).join("\n")
     passage(at + 1, source, only: Condition { rules, joiner: draft.joiner })
   }))
+
+  for column in optional { mailing.set_optional(Blank(column.name.upper_ascii()), true) }
 
   lines = rows.map(row => "{row.right.typed}\tmember\t {row.left.typed} ")
   roster = rosters.parse("Right\tKind\tLEFT\n{lines.join("\n")}")
@@ -127,10 +164,15 @@ fn real_mailing(drafts: [Draft], rows: [Row]) -> Mailing {
   mailing
 }
 
-test "a merge prints what the model does, and only wordings that were read" (drafts: Drafts) {
+test "a merge prints what the model does, and only wordings that were read" (
+  drafts: Drafts,
+  is_left_optional: Bool,
+  is_right_optional: Bool,
+) {
+  optional = Column.all.filter(it => if it == :left { is_left_optional } else { is_right_optional })
   rows = Cell.all.flat_map(left => Cell.all.map(right => Row { left, right }))
-  expected = rows.map(row => model_letter(drafts, row))
-  var mailing = real_mailing(drafts, rows)
+  expected = rows.map(row => model_letter(drafts, row, optional))
+  var mailing = real_mailing(drafts, rows, optional)
   review = Review(mailing)
   expect review.entries.map(it => it.status == :held) == expected.map(letter => letter is none)
 

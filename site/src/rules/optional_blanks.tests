@@ -111,3 +111,49 @@ test "an older save has nothing ticked, and keeps its approvals through a tick" 
   expect outcome(older, at: 1) == ["Flat is empty"] and outcome(ticked(older), at: 1) == ["Bo"]
   expect stages(older) == [:printed, :unapproved] and ticked(older).members == older.members
 }
+
+// Lines of all sorts, of which the first four are a blank's own.
+const lines: List<Text> = [
+  `{Flat}`,
+  " \{flat}\t",
+  `{Village}`,
+  "\u{a0}\{ Village }\r",
+  "",
+  "  ",
+  "\u{a0}",
+  " and ",
+  `{Flat},`,
+  `{Village | none}`,
+  `{Name}`,
+  `{Flat`,
+]
+
+type Pick = Int where 0 <= it < lines.size
+type Picks = List<Pick> where it.size <= 6
+
+fn written(picks: [Pick]) -> Mailing { addressed(address: picks.map(it => lines[it]).join("\n")) }
+
+test "a letter reads just as if its passage had been written without the lines" (picks: Picks) {
+  mailing = ticked(written(picks))
+  for member in mailing.members {
+    (has_flat, has_village) = (member.cells[1] != "", member.cells[3] != "")
+    plain = written(picks.filter(it => it >= 4 or if it < 2 { has_flat } else { has_village }))
+    expect mailing.letter(member).paragraphs.map(it => it.runs)
+      == plain.letter(member).paragraphs.map(it => it.runs)
+  }
+}
+
+test "ticking changes no complete letter, and nobody's approval or mark" (picks: Picks) {
+  var mailing = written(picks)
+  for name in ["Flat", "Village"] {
+    approve_all(edit mailing)
+    mailing.set_printed(true)
+    after = ticked(mailing, names: [name])
+    expect after.members == mailing.members
+    for member in mailing.members {
+      if member.is_approved() { expect after.letter(member) == mailing.letter(member) }
+    }
+
+    mailing = after
+  }
+}

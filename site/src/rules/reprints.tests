@@ -18,13 +18,23 @@ type Edit =
   | edit_member(member: Pick, row: Pick)
   | remove_member(Pick)
   | map_name(column: Pick)
+  | tick_name(Bool)
   | paste_again
   | reload
 
 // What the secretary does after an edit.
 type Sequel = nothing | approve | approve_and_mark | mark | put_back
 
-const sources: List<Text> = [`Dear {Name},`, `Hello {Name},`, "A\nB", "A \nB", "A B", `{oops`]
+const sources: List<Text> = [
+  `Dear {Name},`,
+  `Hello {Name},`,
+  "A\nB",
+  "A \nB",
+  "A B",
+  `{oops`,
+  "A\n\{Name}\nB",
+]
+
 const rows: List<Str> = ["Ada,Full", "Bo,Junior", "Ada,Junior", ",Full"]
 
 fn play(edit mailing: Mailing, change: Edit) {
@@ -40,6 +50,7 @@ fn play(edit mailing: Mailing, change: Edit) {
     :edit_member(at, row) => mailing.edit_member(at % size, cells_of(rows[row % rows.size]))
     :remove_member(at) => if size > 1 { mailing.remove_member(at % size) }
     :map_name(column) => mailing.map_blank(Blank("Name"), :column(column % 2))
+    :tick_name(is_optional) => mailing.set_optional(Blank("Name"), is_optional)
     :paste_again => mailing.replace_table(cells_of("Name,Kind"), rows.map(cells_of))
     :reload => mailing = json.decode<Mailing>(json.encode(mailing))
   }

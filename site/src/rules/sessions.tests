@@ -17,6 +17,7 @@ type Move =
   | move_passage(from: Pick, to: Pick)
   | edit_member(member: Pick, row: Pick)
   | map_name(column: Pick)
+  | set_optional(is_name: Bool, is_optional: Bool)
 
 const sources: List<Text> = [
   `{Name}`,
@@ -25,6 +26,7 @@ const sources: List<Text> = [
   "plain",
   `{Role | nobody} {Boats: a / b}`,
   `{oops`,
+  "to\n\{Name}\n\{role}",
 ]
 
 const audiences: List<Condition> = [
@@ -61,6 +63,8 @@ fn play(edit mailing: Mailing, move: Move) {
     :move_passage(from, to) => mailing.move_passage(from % count, to % count)
     :edit_member(at, row) => mailing.edit_member(at % rows.size, cells_of(rows[row % rows.size]))
     :map_name(column) => mailing.map_blank(Blank("Name"), :column(column % 3))
+    :set_optional(is_name, is_optional) =>
+      mailing.set_optional(Blank(if is_name { "Name" } else { "Role" }), is_optional)
   }
 }
 
@@ -82,7 +86,7 @@ fn after(moves: [Move]) -> Mailing {
   mailing
 }
 
-test "a change to the order or to a row withdraws approval from just the letters that read differently" (
+test "a change to the order, a row or a tick withdraws approval from just the letters that read differently" (
   moves: List<Move>,
 ) {
   var mailing = approved_start()
