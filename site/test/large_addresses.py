@@ -1,0 +1,67 @@
+#!/usr/bin/env python3
+"""Closes up 5,000 addresses in the built site, and reads back all that would reach the printer."""
+import json, sys
+
+sys.dont_write_bytecode = True
+import driver
+from timing import click_text, evaluate, timed, wait_for
+
+MEMBERS = 5000
+COLUMNS = ["Flat", "Name", "Street", "Village"]
+
+
+def row(at):
+    """One in ten has a flat and one in five a village, but only the first has both."""
+    flat = f"Flat {at}" if at == 0 or at % 10 == 1 else ""
+    return [flat, f"Member {at}", f"{at} Mill Lane", "Sedge" if at % 5 == 0 else ""]
+
+
+def open_older_save(tab, url, rows):
+    templates = ["\n".join("{%s}" % name for name in COLUMNS), "Dear {Name},"]
+    everyone = {"rules": [], "joiner": "all_of"}
+    mailing = {
+        "columns": COLUMNS,
+        "members": [{"id": at + 1, "cells": it, "stage": "unapproved"} for at, it in enumerate(rows)],
+        "passages": [
+            {"id": at + 1, "title": "", "condition": everyone, "template": it}
+            for at, it in enumerate(templates)
+        ],
+        "mapping": {"sources": {name.lower(): {"column": at} for at, name in enumerate(COLUMNS)}},
+        "proofread": [],
+    }
+    tab.call("Page.navigate", url=url)
+    wait_for(tab, "to repair")
+    evaluate(tab, f"localStorage.mailing = {json.dumps(json.dumps(mailing))}")
+    tab.call("Page.reload")
+    wait_for(tab, "4,999 to repair")
+
+
+def tick(tab, name):
+    evaluate(tab, f"""document.querySelector('[aria-label="Optional: {name}"]').click()""")
+
+
+def check(tab, url):
+    rows = [row(at) for at in range(MEMBERS)]
+    open_older_save(tab, url, rows)
+    tab.call("Performance.enable", timeDomain="threadTicks")
+    click_text(tab, "[role=tab] span", "Blanks")
+    wait_for(tab, "Empty rows")
+    timed(tab, "tick Flat", lambda: tick(tab, "Flat"), "4,000 to repair")
+    timed(tab, "tick Village", lambda: tick(tab, "Village"), "5,000 to approve")
+
+    click_text(tab, "[role=tab] span", "Proofread")
+    for label in ["Approve", "Next"] * 3:
+        tab.click(label)
+    timed(tab, "approve", lambda: tab.click("Approve"), "5,000 approved")
+    timed(tab, "pile", lambda: tab.click("Go on to print"), "Print 5,000 letters")
+    printed = json.loads(evaluate(tab, """
+        JSON.stringify([...document.querySelectorAll('.print-run p')].map(it => it.textContent))
+    """))
+    assert printed == [text for it in rows for text in ("\n".join(filter(None, it)), f"Dear {it[1]},")]
+
+    click_text(tab, "[role=tab] span", "Blanks")
+    wait_for(tab, "Empty rows")
+    timed(tab, "untick Village", lambda: tick(tab, "Village"), "1,000 approved")
+
+
+driver.run(check)
