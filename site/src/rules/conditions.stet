@@ -65,6 +65,10 @@ fn Rule.judge(self, mapping: Mapping, cells: [Text]) -> Verdict {
   }
 }
 
+pub fn is_found_empty(blank: Blank, mapping: Mapping, cells: [Text]) -> Bool {
+  Rule { blank, test: :empty }.judge(mapping, cells) == :yes
+}
+
 fn Rule.judge_number(self, cell: Str, accepts: fn(Int) -> Bool) -> Verdict {
   if not has_ink(cell) { return :unsure(:empty(@blank)) }
   order = compare_numbers(cell, @value) else return :unsure(:not_a_number(@blank))

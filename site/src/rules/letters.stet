@@ -1,6 +1,6 @@
 // Turns the passages and one member's cells into that member's letter.
 import ./cells { has_ink, is_error, read_number }
-import ./conditions { Condition }
+import ./conditions { Condition, is_found_empty }
 import ./mapping { Gap, Mapping }
 import ./templates { Blank, Piece, Template }
 
@@ -55,11 +55,17 @@ pub data Letter { paragraphs: List<Paragraph> }
 
 // The lines that hold only an optional blank, whose cell is empty for this member.
 pub fn Passage.lines_left_out(self, mapping: Mapping, cells: [Text]) -> List<Size> {
+  claim every line: Size {
+    result.has(line) == any lone in @template.lone_blanks {
+      lone.line == line and is_left_out(lone.blank, mapping, cells)
+    }
+  }
+
   @template.lone_blanks.filter(it => is_left_out(it.blank, mapping, cells)).map(it => it.line)
 }
 
-fn is_left_out(blank: Blank, mapping: Mapping, cells: [Text]) -> Bool {
-  mapping.is_optional(blank) and mapping.value(blank, cells) is some(cell) and not has_ink(cell)
+pub fn is_left_out(blank: Blank, mapping: Mapping, cells: [Text]) -> Bool {
+  mapping.is_optional(blank) and is_found_empty(blank, mapping, cells)
 }
 
 // The passage as it's written for this member.
@@ -85,6 +91,12 @@ pub fn compose(passages: [Passage], mapping: Mapping, cells: [Text]) -> Letter {
     passage.goes_to(mapping, cells)
       == (passage.pieces_for(mapping, cells).size > 0
         and passage.condition.judge(mapping, cells) is :yes | :unsure(_))
+  }
+
+  // The lemmas below need to know that these calls return.
+  claim every passage in passages {
+    passage.goes_to(mapping, cells) returns _
+      and if passage.goes_to(mapping, cells) { passage.paragraph(mapping, cells) returns _ }
   }
 
   var paragraphs = List<Paragraph>()
@@ -123,6 +135,76 @@ pub proof fn unsent_passages_do_not_matter(
       mapping,
       cells,
     )
+  }
+}
+
+// If all of a letter's paragraphs are complete, more ticks make no difference to it.
+pub proof fn ticks_spare_complete_letter(
+  passages: [Passage],
+  before: Mapping,
+  after: Mapping,
+  cells: [Text],
+) {
+  require after.only_adds_ticks_to(before)
+  require every passage in passages { passage.goes_to(before, cells) returns _ }
+  require every passage in passages { passage.goes_to(after, cells) returns _ }
+  require every passage in passages {
+    if passage.goes_to(before, cells) {
+      passage.paragraph(before, cells) returns _ and passage.paragraph(before, cells).is_complete()
+    }
+  }
+
+  claim sent(passages, after, cells) == sent(passages, before, cells)
+  claim every passage in sent(passages, before, cells) {
+    passage.paragraph(after, cells) == passage.paragraph(before, cells)
+  }
+
+  if passages.size > 0 {
+    ticks_spare_complete_letter(passages[..passages.size - 1], before, after, cells)
+    ticks_spare_complete_paragraph(passages[passages.size - 1], before, after, cells)
+  }
+}
+
+proof fn ticks_spare_complete_paragraph(
+  passage: Passage,
+  before: Mapping,
+  after: Mapping,
+  cells: [Text],
+) {
+  require after.only_adds_ticks_to(before)
+  require passage.goes_to(before, cells) returns _ and passage.goes_to(after, cells) returns _
+  require if passage.goes_to(before, cells) {
+    passage.paragraph(before, cells) returns _ and passage.paragraph(before, cells).is_complete()
+  }
+
+  claim passage.goes_to(after, cells) == passage.goes_to(before, cells)
+  claim if passage.goes_to(before, cells) {
+    passage.paragraph(after, cells) == passage.paragraph(before, cells)
+  }
+
+  prove passage.condition.judge(after, cells) == passage.condition.judge(before, cells)
+
+  if passage.condition.judge(before, cells) is not :no {
+    spec (lones, pieces) = (passage.template.lone_blanks, passage.pieces_for(before, cells))
+
+    // A line that a tick would leave out is a gap until then, so this paragraph hasn't any.
+    prove every lone in lones {
+      is_left_out(lone.blank, before, cells) or pieces.has(:blank(lone.blank))
+    }
+
+    prove every piece in pieces {
+      if piece is :blank(blank) { not is_found_empty(blank, before, cells) }
+    }
+
+    prove every lone in lones {
+      is_left_out(lone.blank, after, cells) == is_left_out(lone.blank, before, cells)
+    }
+
+    prove lones.filter(it => is_left_out(it.blank, after, cells))
+      == lones.filter(it => is_left_out(it.blank, before, cells))
+    prove passage.lines_left_out(after, cells) == passage.lines_left_out(before, cells)
+    prove passage.pieces_for(after, cells) == pieces
+    prove every piece in pieces { fill(piece, after, cells) == fill(piece, before, cells) }
   }
 }
 

@@ -321,7 +321,13 @@ pub fn Mailing.approve(edit self, at: Size) {
 
   letter = @letter(@members[at])
   if not letter.is_complete() { return }
-  for paragraph in letter.paragraphs {
+  for done, paragraph in letter.paragraphs {
+    invariant every wording: Wording {
+      @proofread.has(wording)
+        == ((old @proofread).has(wording)
+          or letter.paragraphs[..done].any(it => it.wording == wording))
+    }
+
     if not @proofread.has(paragraph.wording) { @proofread.push(paragraph.wording) }
   }
 
@@ -398,13 +404,16 @@ pub fn Mailing.add_passage(edit self, at: Size) {
   // An empty passage goes to nobody, so every letter is as it was.
   prove passages == @passages[..at] + [Passage { id }] + @passages[at..]
   prove @passages == @passages[..at] + @passages[at..]
-  prove passages[at].template.pieces.is_empty()
+  prove passages[at].template.pieces.is_empty() and passages[at].template.lone_blanks.is_empty()
+  prove every member in @members { not passages[at].goes_to(@mapping, member.cells) }
   prove every member in @members {
     letters.sent(passages, @mapping, member.cells)
       == letters.sent(@passages, @mapping, member.cells)
   }
 
   @revise(passages, copy @mapping, [])
+  prove every member in old @members { (old self).letter(member) == @letter(member) }
+  prove every place, member in old @members { @members[place] == member }
 }
 
 pub fn Mailing.remove_passage(edit self, at: Size) {
@@ -443,6 +452,7 @@ pub fn Mailing.move_passage(edit self, from: Size, to: Size) {
 pub fn Mailing.map_blank(edit self, blank: Blank, source: Source) {
   claim is_careful(old self, self)
   claim keeps_table(old self, self) and @passages == old @passages
+  claim @mapping.has_ticks_of(old @mapping)
   claim every other: Blank {
     @mapping.source(other)
       == if other.key == blank.key { some(source) } else { (old @mapping).source(other) }
@@ -473,8 +483,49 @@ pub fn Mailing.map_blank(edit self, blank: Blank, source: Source) {
 
 // No passage has to be read again, since a line that's left out makes a wording of its own.
 pub fn Mailing.set_optional(edit self, blank: Blank, is_optional: Bool) {
+  claim is_careful(old self, self) and spares_unchanged(old self, self)
+  claim keeps_table(old self, self) and @passages == old @passages and @proofread == old @proofread
+  claim every other: Blank {
+    @mapping.source(other) == (old @mapping).source(other)
+      and @mapping.is_optional(other)
+        == if other.key == blank.key { is_optional } else { (old @mapping).is_optional(other) }
+  }
+
+  // Ticking changes no letter that was complete, and nobody's approval or mark.
+  claim every member in old @members {
+    if is_optional and (old self).letter(member).is_complete() {
+      @letter(member) == (old self).letter(member)
+    }
+  }
+
+  claim if is_optional { @members == old @members }
+
   var mapping = @mapping
   mapping.set_optional(blank, is_optional)
+  prove every member in @members {
+    if compose(@passages, @mapping, member.cells) returns before {
+      if compose(@passages, mapping, member.cells) returns after {
+        if is_optional and before.is_complete() { after == before }
+      }
+    }
+  } by {
+    if compose(@passages, @mapping, member.cells) returns before {
+      if compose(@passages, mapping, member.cells) returns _ {
+        if is_optional and before.is_complete() {
+          prove mapping.only_adds_ticks_to(@mapping)
+          prove every passage in @passages { passage.goes_to(@mapping, member.cells) returns _ }
+          prove every passage in @passages {
+            if passage.goes_to(@mapping, member.cells) {
+              passage.paragraph(@mapping, member.cells).is_complete()
+            }
+          }
+
+          letters.ticks_spare_complete_letter(@passages, @mapping, mapping, member.cells)
+        }
+      }
+    }
+  }
+
   @revise(copy @passages, mapping, [])
 }
 
@@ -632,7 +683,7 @@ pub fn Mailing.replace_table(edit self, columns: [Text], rows: [List<Text>]) {
   claim @proofread.is_empty() and every member in @members { not member.is_approved() }
   claim every member in @members { last_printed(self, member) is none }
   claim @columns == columns and @members.map(member => member.cells) == rows
-  claim @passages == old @passages
+  claim @passages == old @passages and @mapping.has_ticks_of(old @mapping)
   claim @removed.is_empty() and every member in @members { member.table_cells is none }
 
   @mapping = @mapping.carried_over(@columns, columns)

@@ -82,6 +82,12 @@ pub spec fn Mapping.keeps(self, earlier: Mapping) -> Bool {
   }
 }
 
+// The sources are as they were, and no blank has lost its tick.
+pub spec fn Mapping.only_adds_ticks_to(self, earlier: Mapping) -> Bool {
+  identical(@sources, earlier.sources)
+    and every blank: Blank { @is_optional(blank) or not earlier.is_optional(blank) }
+}
+
 pub spec fn Mapping.has_ticks_of(self, other: Mapping) -> Bool {
   every blank: Blank { @is_optional(blank) == other.is_optional(blank) }
 }
