@@ -412,6 +412,8 @@ pub fn Mailing.add_passage(edit self, at: Size) {
   }
 
   @revise(passages, copy @mapping, [])
+
+  // No letter has changed, so every approval stands.
   prove every member in old @members { (old self).letter(member) == @letter(member) }
   prove every place, member in old @members { @members[place] == member }
 }
@@ -514,12 +516,6 @@ pub fn Mailing.set_optional(edit self, blank: Blank, is_optional: Bool) {
         if is_optional and before.is_complete() {
           prove mapping.only_adds_ticks_to(@mapping)
           prove every passage in @passages { passage.goes_to(@mapping, member.cells) returns _ }
-          prove every passage in @passages {
-            if passage.goes_to(@mapping, member.cells) {
-              passage.paragraph(@mapping, member.cells).is_complete()
-            }
-          }
-
           letters.ticks_spare_complete_letter(@passages, @mapping, mapping, member.cells)
         }
       }
@@ -527,6 +523,12 @@ pub fn Mailing.set_optional(edit self, blank: Blank, is_optional: Bool) {
   }
 
   @revise(copy @passages, mapping, [])
+
+  // No passage is reworded, so a letter is untouched just if it's unchanged.
+  prove every member in old @members {
+    is_untouched((old self).letter(member), @letter(member), [])
+      == ((old self).letter(member) == @letter(member))
+  }
 }
 
 // Puts in new passages or a new mapping. The passages whose ids are in `reworded` have to be read

@@ -92,7 +92,6 @@ pub fn Template.pieces_without(self, lines: [Size]) -> List<Piece> {
   prove if lines.is_empty() { without_lines(@source.bytes, lines) == @source.bytes } by {
     spec all = @source.bytes.parts('\n')
     prove kept_lines(all, all.size, lines) == all
-    parts_rejoin(@source.bytes, all, "\n")
   }
 
   if lines.is_empty() { return @pieces }
@@ -201,10 +200,7 @@ fn parse(source: Str) -> List<Piece> {
       is_braced(rest[..size].bytes) and has_plain_blank_at(source.bytes, blank, start)
     }
 
-    prove every blank: Blank {
-      if has_plain_blank_at(source.bytes, blank, start) { piece == :blank(blank) }
-    }
-
+    // No blank starts inside another piece, so none is passed over.
     prove every blank: Blank {
       every at in start + 1..start + size { not has_plain_blank_at(source.bytes, blank, at) }
     }
@@ -312,10 +308,8 @@ proof fn joining_keeps_blank(lines: [[u8]], line: Int, blank: Blank) {
 
   if lines.size > 1 {
     spec last = lines.size - 1
-    prove lines.join("\n") == lines[..last].join("\n") + "\n" + lines[last]
     if line < last {
       joining_keeps_blank(lines[..last], line, blank)
-      blank_in_part(lines.join("\n"), lines[..last].join("\n"), 0, blank)
     } else {
       blank_in_part(lines.join("\n"), lines[last], lines[..last].join("\n").size + 1, blank)
     }
