@@ -5,7 +5,7 @@ Nobody proofreads six hundred letters, so mistakes hide in the rare ones. This p
 It's written in Stet, whose pages are experimental. It has only been tried in Chromium.
 
     stet run --watch    # serves it at http://127.0.0.1:8080, and needs Node 22.15 or later
-    stet test           # runs the tests, and with --scripts counts pages and times an update, using Python 3.10 or later
+    stet test           # runs the tests, and with --scripts counts pages and times a long list, using Python 3.10 or later
     stet prove          # proves the claims
 
 ## Using it
@@ -87,7 +87,7 @@ All of this lasts through a reload. In a mailing from an older page, every cell 
 
 ### Limits
 
-- A member who matches none of the conditions is approved along with the rest, unseen. The notice misses a slip that four members share, or one in a column that's only compared in other ways.
+- A member who matches none of the conditions is approved along with the rest, unseen, and so is one for whom a whole passage is closed up. The notice misses a slip that four members share, or one in a column that's only compared in other ways.
 - The warning of long letters only covers the pile, so look at it before marking them as printed.
 - A mailing from an older page keeps its marks, but for any that it had already dropped with an approval. If the rules for numbers change a letter there, it prints again, and keeps its approval if it's complete and has nothing unread.
 - An update knows people only by the chosen cells. If those change in the table, one member leaves and another joins, unprinted. If a number is given to someone else, they're taken for its old holder. Both show before you apply it. A renamed column is a missing one and a new one.
@@ -101,14 +101,14 @@ The rules are in site/src/rules, which has no vars or views. The proofs cover ca
 
 **No letter leaves with an unfilled blank.** It's proved that:
 - No brace in a passage passes as words to print, even inside a fallback or a plural.
-- A blank is filled with its cell, its fallback or the right side of its plural whenever those words are usable. Otherwise it's marked as a gap.
+- Unless its line is left out, a blank is filled with its cell, its fallback or the right side of its plural whenever those words are usable. Otherwise it's marked as a gap.
 - The letters handed over for printing are those of the approved members whose letters don't count as printed, once each and in the list's order. None has a gap, an undecided condition or an unread wording.
 - A paragraph's printed text is all of its words and filled blanks, in order, and nothing else.
 
 The rest of reading a passage, such as which column a blank names, is only tested. So is deciding what's visible, what's a spreadsheet error, what number a cell holds, and whether it only looks like one.
 
 **Every passage that any recipient would get appears in at least one sample.** This is proved of the list of samples that the page is given, and so is the same of every wording. It's also proved that:
-- Complete letters that share a wording use the same fallbacks there, and agree on zero, one or many.
+- Complete letters that share a wording leave out the same lines there, use the same fallbacks, and agree on zero, one or many.
 - A complete letter's wordings are all in complete samples.
 - There's an order in which each sample adds a wording, though they may be shown in another. The set may not be the smallest.
 - The letters that you're asked to read have every unread wording of every letter that's waiting.
@@ -120,6 +120,14 @@ Whether a single rule then says yes or no is only tested.
 - Adding or renaming a passage withdraws nothing.
 - Moving a passage or editing a row withdraws just the letters that change, and removing a row leaves the others alone.
 - Remapping a blank makes every passage that prints it unread, and withdraws just the letters that change or have something unread.
+
+**A line that's left out leaves no trace, and ticking changes no complete letter.** It's proved that:
+- Given which lines a blank has to itself, one is left out just when its blank is ticked and "is empty" finds the cell so.
+- The words and blanks that go into the letter are exactly those of the passage written without those lines.
+- Ticking changes no letter that was complete, and nobody's approval or record of printing. Unticking withdraws just the letters that change. Neither alters another blank, the table, the passages or what's been read.
+- Remapping a blank, an update and a new table keep every tick.
+
+Telling which lines a blank has to itself, and which names are the same blank, is only tested. site/test/large_addresses.py closes up 5,000 addresses in Chromium, where a tick takes about half a second.
 
 **Only Approve gives approval, and only marking says what's printed.** It's proved that:
 - Approving a complete letter marks just its wordings as read, and approves exactly the complete letters that have nothing unread.

@@ -68,6 +68,15 @@ pub fn is_left_out(blank: Blank, mapping: Mapping, cells: [Text]) -> Bool {
   mapping.is_optional(blank) and is_found_empty(blank, mapping, cells)
 }
 
+// Nobody loses a line that has something to say, or whose blank wasn't ticked.
+pub proof fn only_ticked_empty_lines_go(blank: Blank, mapping: Mapping, cells: [Text]) {
+  claim is_left_out(blank, mapping, cells)
+    == (mapping.is_optional(blank)
+      and mapping.value(blank, cells) is some(cell)
+      and not has_ink(cell)
+      and not is_error(cell))
+}
+
 // The passage as it's written for this member.
 pub fn Passage.pieces_for(self, mapping: Mapping, cells: [Text]) -> List<Piece> {
   @template.pieces_without(@lines_left_out(mapping, cells))
