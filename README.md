@@ -97,22 +97,28 @@ All of this lasts through a reload. In a mailing from an older page, every cell 
 
 ## The rules, and what's proved
 
-The rules are in site/src/rules, which has no vars or views. The proofs cover calls that return, and not those that panic or run out of memory. They hold for a save that's been tampered with too, though its word is taken for what has been read and printed.
+The rules are in site/src/rules, which has no vars or views. All the proofs below stop at the same places:
+
+- They're about a letter's words. How those are laid out, on the screen and on paper, is only tested.
+- Reading what you give the page is only tested: the pasted table, which column a blank names, which names or cells are alike, and whether a cell is empty, a number or a spreadsheet error.
+- Undo, New and another tab's save replace the whole mailing, with its approvals and its record of printing. They're only tested, and so are saving, the counts, and which change each control makes.
+- The proofs hold for a save that's been tampered with, but take its word for what has been read and printed.
+- They don't cover a step that panics or runs out of memory.
 
 **No letter leaves with an unfilled blank.** It's proved that:
-- No brace in a passage passes as words to print, even inside a fallback or a plural.
-- Unless its line is left out, a blank is filled with its cell, its fallback or the right side of its plural whenever those words are usable. Otherwise it's marked as a gap.
+- A brace that's typed in a passage is never printed, even from inside a fallback or a plural.
+- Unless its line is left out, a blank is filled with its cell, its fallback, or the singular or plural that its number calls for. It's marked as a gap just when those words are missing or unusable.
 - The letters handed over for printing are those of the approved members whose letters don't count as printed, once each and in the list's order. None has a gap, an undecided condition or an unread wording.
-- A paragraph's printed text is all of its words and filled blanks, in order, and nothing else.
+- The text handed over for a passage is all of its words and filled blanks, in order, and nothing else.
 
-The rest of reading a passage, such as which column a blank names, is only tested. So is deciding what's visible, what's a spreadsheet error, what number a cell holds, and whether it only looks like one.
+The rest of splitting a passage into its words and blanks is only tested.
 
-**Every passage that any recipient would get appears in at least one sample.** This is proved of the list of samples that the page is given, and so is the same of every wording. It's also proved that:
+**Every passage that any recipient would get appears in at least one sample.** This is proved, and so is the same of every wording. A passage that's missing from a letter has no wording there, so no sample has to show the letter without it (see Limits). It's also proved that:
 - Complete letters that share a wording leave out the same lines there, use the same fallbacks, and agree on zero, one or many.
-- A complete letter's wordings are all in complete samples.
-- There's an order in which each sample adds a wording, though they may be shown in another. The set may not be the smallest.
+- Each wording of a complete letter is in a sample that needs no repair.
+- Each sample had a new wording when it was picked. There may be a smaller set.
 - The letters that you're asked to read have every unread wording of every letter that's waiting.
-- A condition combines its rules as "all" or "any" says, and a rule is undecided just when it lacks what it needs.
+- A condition combines its rules as "all" or "any" says, and a rule is undecided just when it's unfinished or its cell can't be used.
 
 Whether a single rule then says yes or no is only tested.
 
@@ -127,32 +133,40 @@ Whether a single rule then says yes or no is only tested.
 - Ticking changes no letter that was complete, and nobody's approval or record of printing. Unticking withdraws just the letters that change. Neither alters another blank, the table, the passages or what's been read.
 - Remapping a blank, an update and a new table keep every tick.
 
-Telling which lines a blank has to itself, and which names are the same blank, is only tested. site/test/large_addresses.py closes up 5,000 addresses in Chromium, where a tick takes about half a second.
+Telling which lines a blank has to itself is only tested. site/test/large_addresses.py closes up 5,000 addresses in Chromium, where a tick takes about half a second.
 
 **Only Approve gives approval, and only marking says what's printed.** It's proved that:
 - Approving a complete letter marks just its wordings as read, and approves exactly the complete letters that have nothing unread.
 - No other change to a mailing approves a letter, or leaves a changed one approved.
-- An approved letter is left off the pile just if it has the same digest as the one last marked for its member.
-- Marking records each approved letter, putting back forgets just those that counted as printed, and a new table forgets them all. No other change alters what was last marked for a member.
+- An approved letter is left off the pile just if it has the same fingerprint as the one last marked for its member.
+- Marking records each approved letter, putting back forgets just those that counted as printed, and a new table forgets them all.
+- No other change alters that record while the member stays on the list. Someone who leaves or is removed comes back without it, and prints again.
 
-A digest is 144 bits of SHA-256. That letters share one just when they read the same is only tested, and so is bringing in the marks of an older page's save. Undo, New and another tab's save replace the whole mailing, and so are outside those four. That "Mark as printed" is only offered for the run just sent is tested.
+A fingerprint is 144 bits of SHA-256. It's only tested that letters share one just when they read the same, that an older page's marks are brought in, and that "Mark as printed" is only offered for the run just sent.
 
-**An update approves nothing, and withdraws approval from exactly the letters that it changes.** This is proved of the mailing that it makes, and so is that everyone who stays keeps the record of their last printed letter. Given the table's cells under the list's columns, and which cells are alike, it's also proved that:
+**An update approves nothing, and withdraws approval from exactly the letters that it changes.** This is proved, and so is that everyone who stays keeps the record of their last printed letter. It's also proved that:
 - It's refused just when a row is empty or like another in the chosen columns, a row matches two members, or a member two rows. Otherwise each member is paired with the one row that matches them, if there is one.
 - A member who stays keeps their number, and has only their own cells and their own row's, with edits kept or forgotten as the rule says. Those without a row leave, unless they're kept.
 - The joiners are the rows that match nobody, less those that stay out. They end the list in the table's order, unapproved, unprinted and with new numbers.
 - The passages and what's been read are untouched, and no blank loses its column or its words.
 - The preview has exactly those who join, those who leave, the cells that change and the letters that lose approval. It says that nothing would change just when the members and the columns stay the same.
 
-The rest is only tested: lining up the columns by name, telling which cells are alike or empty, keeping the members in order, a blank's taking a new column, forgetting a removal when someone is brought back, the preview's lists of edits and columns, and the wording of a refusal. So is that Apply saves the mailing that was previewed, and that the same table again changes nothing. site/src/rules/update_sessions.tests compares sessions of updating with a plain model, and site/test/large_update.py updates 5,000 printed members in Chromium, where each step takes a second or two.
+These parts of an update are only tested:
+- What counts as a match: lining up the columns by name, and knowing a member by their chosen cells, both as they now stand and as they last came from a table.
+- Remembering who was removed from one update to the next, until they're brought back.
+- Keeping the members in order, and giving a blank a new column.
+- The preview's lists of edits and columns, and the words of a refusal.
+- That Apply saves what was previewed, and that the same table again changes nothing.
 
-It's also proved that the letters to repair are exactly the incomplete ones, that each member is in the one group that has their passages, and that the Print button first asks whether the tab is up to date. That last proof rests on Stet's experimental model of a page, and the answer is only tested. That the browser's own Print command brings the tab up to date first is only tested.
+site/src/rules/update_sessions.tests compares sessions of updating with a plain model, and site/test/large_update.py updates 5,000 printed members in Chromium, where each step takes a second or two.
 
-Given a column's values and the ones that its rules name, it's proved that exactly the odd ones are found, in order, each with its count and its first member. Choosing the columns and the rules, telling which cells are alike, and showing ten are only tested.
+**These smaller rules are proved too:**
+- The letters to repair are exactly the incomplete ones, and each member is in the one group that has their passages.
+- The Print button first checks for a change in another tab. This proof rests on Stet's experimental model of a page. That the check notices a change, and that the browser's own Print command makes it too, are only tested.
+- In a column that's looked at, exactly the odd values are found, in order, each with its count and its first member. Choosing the columns and their rules, and showing ten, are only tested.
+- The blanks that are worked out for a new table keep their columns, if those names are still there. They keep their words for everyone, unless a column of the blank's name has just appeared. That the new table then uses them is only tested.
 
-It's proved that the mapping which is made for a new table keeps each blank on its column, if there's still one of that name, and keeps the words for everyone, unless a column of the blank's name has just appeared. Matching the names, and putting that mapping to use, are only tested.
-
-Everything else is only tested: what a pasted table is read as, the counts, saving, Undo, which change each control makes, and all that's drawn or printed. site/src/rules/merges.tests compares whole merges with a plain model, from the pasted table to the printed words. site/test/one_to_a_page.py has Chromium print the example's 594 complete letters, and expects 594 pages on both sizes of paper.
+Everything else is only tested. site/src/rules/merges.tests compares whole merges with a plain model, from the pasted table to the printed words. site/test/one_to_a_page.py has Chromium print the example's 594 complete letters, and expects 594 pages on both sizes of paper.
 
 ## Where the brief was silent
 
