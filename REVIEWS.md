@@ -51,3 +51,56 @@ README.md allows each of these, but each could hurt. I saw them all.
 These limits are as README.md gives them: a slip that four members share gets no notice; a member whose number changes is printed again; someone who was removed joins again if a chosen cell has changed; and "#YOK", the Turkish #N/A, prints as words.
 
 A mailing of over about 5 MB (5,000 members with 41 full columns) can't be saved. The page says so, and a reload brings back the one before it. With 5,000 members and ten optional lines in one passage, there are over 1,000 samples, and each Approve takes about 4 seconds.
+
+## 2027-01-08, a second review, of commit 4ba8805
+
+The code is as it was for the review above, so its four bugs stand. I drove the built page in Chromium with mouse and key events, and looked where that review didn't. I found three more bugs, none of them grave, and none of the spec's three rules broke.
+
+These all held:
+
+- Double clicks on Mark as printed, Look at the changes, Delete and a row's Edit and Repair, in four sizes of window, and Ctrl+Z inside a dialog.
+- Removing rules from a condition, its suggested values, "contains" with accents, and typing through an input method.
+- 30 odd tables, 50 odd cells as numbers, and 1,000 rows of quotes, separators and formula signs that were downloaded and pasted back.
+- Saves made by the page of commit c66b4ba, which kept their marks and their words.
+- The warning of long letters against the PDF's page count, at four screen scales, and the print styles while storage is full.
+- 6,400 random clicks and keys, without a panic, and 5,000 members with 40 conditions. There an Approve takes about a second, but a title of 20 letters takes 13 seconds to type.
+
+### Bugs, worst first
+
+**1. Repair can't give an empty cell an address of two lines.**
+
+- Input: paste this table, and write the passage "{Name} / {Address}" (on two lines). In Repair, type Bo's address as "2 Lock Row", Enter, "Bath". For Cy, paste "3 Weir View" and "Wells" as two lines, and save. Approve.
+
+      Name,Address
+      Ada,"1 Mill Lane
+      Ely"
+      Bo,
+      Cy,
+
+- Right: both addresses have two lines, as Ada's does. A missing address is just what Repair is for, and a cell may have several lines.
+- Seen: Enter, with or without Shift, saves and closes the dialog. Bo leaves the repair list with half an address, and the pile has "Bo / 2 Lock Row". Cy's line end becomes a space, and the pile has "Cy / 3 Weir View Wells". The dialog has no way to enter the second line.
+
+**2. Words for everyone lose a space when you look at another tab.**
+
+- Input: write the passage "Pay {Payee}", and in Blanks give Payee the same words for everyone. Type "Ely Rowing ", with the space. Switch to another of the browser's tabs, as you would to look something up. Come back, and type "Club".
+- Right: "Ely Rowing Club", which is what was typed.
+- Seen: "Ely RowingClub" is saved for every letter. It shows in the field, so it can be caught.
+
+**3. An amount with a no-break space beside its money sign isn't a number, except to "is".**
+
+- Input: one member's Gift is "100 €" with an ordinary space, and another's has U+00A0 there, as French and German money formats often do. After a greeting, a passage is for "Gift is at least 100", or has a plural of Gift.
+- Right: they're treated alike. The cells look the same, none of README.md's rules for numbers excludes either, and "is" already reads both as the number.
+- Seen: the first gets the passage. The second waits for repair, because "Gift isn't a number", with nothing to be seen wrong in the cell. "£ 12" with U+00A0 does the same. No wrong letter prints, but a column in that format would send the whole list to Repair.
+
+Whoever mends bug 3 of the first review should also try a vertical tab (U+000B), which some databases export for a line break in a cell. It doesn't break the line either.
+
+### For the owner to decide
+
+README.md allows each of these, or is silent. I saw them all.
+
+1. **Should "Mark as printed" outlast a look at another step?** Print Ada's and Bo's letters, follow the link "1 letter to repair" just below, mend Cy's row and approve it. The offer has gone, and the pile holds all three, with no way to mark only the two that were sent. The browser's own Print command never brings up the offer at all. Either way, members can get the letter twice.
+2. **Should a repeated row, or a second row of headings, be pointed out?** Two sheets pasted one under the other give the rows `Ada,Ely`, `Bo,Bath`, `Name,Town` and `Ada,Ely`. Approving Ada's sample puts "Dear Name of Town," on the pile, which reads as an unfilled blank, and Ada's letter twice. An update refuses rows that are alike, but a new table says nothing.
+3. **Should amounts in different currencies be compared?** "¥100" meets "Gift is at least £100", and "€50" and "$50" both meet "is £50", unseen.
+4. **Should an error in small letters hold a letter back?** Access writes "#Name?" and "#Error". They count as words, so "Dear Cy of #Name?," is approved unseen.
+5. **Should a table of one column be allowed commas?** The pasted lines `Name`, `Ada Lee` and `Bo Fox, Jr` are refused for having too many cells, though a spreadsheet copies one column just so.
+6. **Should a name that's typed in full come first among the suggested blanks?** With the columns "First name" and "Name", typing `{Name` and Enter writes `{First name}`.
