@@ -4,6 +4,7 @@ import json, sys
 
 sys.dont_write_bytecode = True
 import driver
+from saves import open_older_save
 from timing import click_text, evaluate, timed, wait_for
 
 MEMBERS = 5000
@@ -16,33 +17,15 @@ def row(at):
     return [flat, f"Member {at}", f"{at} Mill Lane", "Sedge" if at % 5 == 0 else ""]
 
 
-def open_older_save(tab, url, rows):
-    templates = ["\n".join("{%s}" % name for name in COLUMNS), "Dear {Name},"]
-    everyone = {"rules": [], "joiner": "all_of"}
-    mailing = {
-        "columns": COLUMNS,
-        "members": [{"id": at + 1, "cells": it, "stage": "unapproved"} for at, it in enumerate(rows)],
-        "passages": [
-            {"id": at + 1, "title": "", "condition": everyone, "template": it}
-            for at, it in enumerate(templates)
-        ],
-        "mapping": {"sources": {name.lower(): {"column": at} for at, name in enumerate(COLUMNS)}},
-        "proofread": [],
-    }
-    tab.call("Page.navigate", url=url)
-    wait_for(tab, "to repair")
-    evaluate(tab, f"localStorage.mailing = {json.dumps(json.dumps(mailing))}")
-    tab.call("Page.reload")
-    wait_for(tab, "4,999 to repair")
-
-
 def tick(tab, name):
     evaluate(tab, f"""document.querySelector('[aria-label="Optional: {name}"]').click()""")
 
 
 def check(tab, url):
     rows = [row(at) for at in range(MEMBERS)]
-    open_older_save(tab, url, rows)
+    templates = ["\n".join("{%s}" % name for name in COLUMNS), "Dear {Name},"]
+    open_older_save(tab, url, COLUMNS, rows, templates)
+    wait_for(tab, "4,999 to repair")
     tab.call("Performance.enable", timeDomain="threadTicks")
     click_text(tab, "[role=tab] span", "Blanks")
     wait_for(tab, "Empty rows")
