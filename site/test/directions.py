@@ -3,7 +3,7 @@
 
 A page test can only measure whole elements.
 """
-import json, sys
+import json, random, re, sys
 
 sys.dont_write_bytecode = True
 import driver
@@ -17,6 +17,10 @@ MEMBERS = [
     [DAVID, "12-14 Lock Row", "Bath"],
     [MARYAM, "3 Weir View", "Wells"],
 ]
+
+# No passage here has these. The unseen ones are Unicode's controls of direction, and a separator.
+FILL_INK = "Zתم7٣(-"
+UNSEEN = "\u200e\u200f\u202a\u202b\u202c\u202d\u202e\u2066\u2067\u2068\u2069\x1d"
 
 # Gives each line of each paragraph as the margin that it stands at, and its text from left to right.
 READ_LINES = r"""selector => [...document.querySelectorAll(selector)].flatMap(paragraph => {
@@ -94,10 +98,48 @@ def check_hebrew_letter(tab, url):
         assert letter == [("right", it) for it in lines], letter
 
 
+def drawn_fill(dice):
+    parts = [dice.choice(FILL_INK)] + dice.choices(FILL_INK + UNSEEN + " ", k=dice.randrange(6))
+    dice.shuffle(parts)
+    return "".join(parts).strip(" ")
+
+
+def outline(letter):
+    """The passages' own words where they stand, with a _ for each stretch of what was filled in."""
+    shown = [(margin, re.sub(f"[ {UNSEEN}]", "", line)) for margin, line in letter]
+    return [(margin, re.sub(f"[{re.escape(FILL_INK)}]+", "_", line)) for margin, line in shown]
+
+
+def check_any_fill(tab, url):
+    """Whatever fills the blanks, the words around them stand just as they do in the sample."""
+    dice = random.Random(26)
+    rows = [["Z", "Z", "Z"]] + [[drawn_fill(dice) for _ in COLUMNS] for _ in range(100)]
+    passages = [
+        "{Name}, 1 {Street | x}. 2 {Town}!",
+        "{Name}, 1 of {Street}. 2 אב {Town} גד 3!\n{Name} 4 cards.",
+        "{Name}, 1 אב {Street}. 2 of {Town} us 3!\n{Name} 4 גד.",
+    ]
+    for templates in [passages, passages[::-1]]:
+        letters = letters_seen(tab, url, rows, templates)
+        for row, letter in zip(rows, letters):
+            assert outline(letter) == outline(letters[0]), f"{ascii(row)} gives {outline(letter)}"
+
+
+def check_lines_of_a_cell(tab, url):
+    """Each line of a cell reads its own way, and stands at its passage's margin."""
+    lines = [DAVID, "12-14 Lock Row", "020 7946 0000", MARYAM]
+    rows = [["Z", "\n".join(lines[at:] + lines[:at]), "Z"] for at in range(len(lines))]
+    for greeting, margin in [("Hello", "left"), (SHALOM, "right")]:
+        for row, letter in zip(rows, letters_seen(tab, url, rows, ["{Street}", greeting])):
+            assert letter == [(margin, as_drawn(it)) for it in row[1].split("\n") + [greeting]], letter
+
+
 def check(tab, url):
     tab.call("Emulation.setDeviceMetricsOverride", width=1400, height=900, deviceScaleFactor=1, mobile=False)
     check_english_letter(tab, url)
     check_hebrew_letter(tab, url)
+    check_any_fill(tab, url)
+    check_lines_of_a_cell(tab, url)
 
 
 driver.run(check)
