@@ -38,6 +38,13 @@ A *wording* is one way that a passage comes out: with each fallback or without, 
 - Ticking changes no letter that was already complete, nor whether it's approved or printed. A letter that it completes waits for approval. Unticking sends just the letters that had such a line left out back to Repair, and what was printed is remembered.
 - A tick belongs to the blank, however it's capitalized, in every passage. Each is one step of Undo, and lasts through a reload, an update of the list and a new table. Blanks start unticked, in an older saved mailing too.
 
+### Hebrew and Arabic
+
+These hold on the screen and on paper.
+
+- A passage runs the way of its first letter outside braces. One with no such letter follows the first passage of that member's letter that has one, or else runs left to right.
+- What fills a blank reads its own way, in the blank's place, and never moves the words around it. So does each line of a cell.
+
 ### Numbers
 
 These hold in a cell, in a rule and in a plural's count.

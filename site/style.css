@@ -54,6 +54,9 @@ mark.gap {
   font: 0.8em var(--font-sans);
 }
 
+/* Each line of a cell reads its own way, as a Hebrew name above an English street needs. */
+bdi { unicode-bidi: plaintext }
+
 [role=tablist] { flex-wrap: wrap; gap: 0 clamp(1rem, 2.4vw, 2rem); padding-inline: 2px }
 [role=tab] { gap: 0.45rem; font-size: 1rem }
 [role=tabpanel] { padding: 0; margin: 0 }

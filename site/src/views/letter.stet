@@ -61,7 +61,9 @@ view Preview() {
       place = @leaf.floor_mod(@count)
       entry = desk.review.entries[@with_passage.get(place) else place]
       <header>
-        <h2>"To {entry.name} "<small>"{place + 1} of {@count.with_commas()}"</small></h2>
+        <h2>
+          "To "<bdi>{entry.name}</bdi>" "<small>"{place + 1} of {@count.with_commas()}"</small>
+        </h2>
         <button class="ghost icon" aria-label="Previous letter" on.click={@leaf -= 1}>
           <Icon name={icons.chevron_left}/>
         </button>

@@ -1,5 +1,6 @@
 import test_tabs { css }
 import ../page_helpers { approved_club, go_to, open_passage, open_with, tally }
+import ../rules/fixtures { mailing_of, passage }
 
 with test_tabs
 
@@ -61,4 +62,11 @@ test "a passage can be moved with the keys" {
   tab.press("down")
   tab.press("space")
   expect tab.texts(css(".closed b")) == ["Greeting", "Thanks", "Racks"] and tally(tab) == "3 1 1"
+}
+
+test "a name in Hebrew leaves the preview's heading in order" {
+  tab = open_with(mailing_of([passage(1, `{Name} שלום`)], ["Name", "דוד לוי"]))
+  go_to(tab, "Letter")
+  expect tab.bounding_box(css(".preview h2 bdi")).x < tab.bounding_box(css(".preview h2 small")).x
+  expect tab.count(css(".draft:dir(rtl)")) == 1
 }

@@ -34,15 +34,16 @@ view Reach(count: Int) {
   <span class="badge reach" class.warning={count == 0}>{count.with_noun("letter", "letters")}</span>
 }
 
+// A mark with a direction of its own has no say in the passage's.
 view Draft(template: Template) {
   <span class="draft" dir="auto">
     for at, piece in template.pieces key at {
       match piece {
         :words(text) => "{text}"
-        :blank(blank) => <mark>{blank.name}</mark>
-        :fallback(blank, words) => <mark class="turn-fallback">"{blank.name} | {words}"</mark>
-        :plural(blank, one, many) => <mark class="turn-many">"{blank.name}: {one} / {many}"</mark>
-        :slip(text) => <mark class="gap">{text}</mark>
+        :blank(blank) => <mark dir="auto">{blank.name}</mark>
+        :fallback(blank, words) => <mark class="turn-fallback" dir="auto">"{blank.name} | {words}"</mark>
+        :plural(blank, one, many) => <mark class="turn-many" dir="auto">"{blank.name}: {one} / {many}"</mark>
+        :slip(text) => <mark class="gap" dir="auto">{text}</mark>
       }
     }
   </span>

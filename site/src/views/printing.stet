@@ -5,6 +5,7 @@ import json { Json }
 import storage
 import ../attention
 import ../desk
+import ../rules/directions { contained }
 import ../rules/letters { Letter }
 
 const max_named = 10
@@ -199,8 +200,20 @@ fn find_overlong() {
 
 view Leaf(letter: Letter) {
   <article class="leaf on-{@layout.value.paper.name}" style.font-size="{@layout.value.points}pt">
+    ways = directions.of_paragraphs(letter)
     for place, paragraph in letter.paragraphs key place {
-      <p dir="auto">{paragraph.finished_text() else panic("an approved letter has no gaps")}</p>
+      text = paragraph.finished_text() else panic("an approved letter has no gaps")
+      <p dir={ways[place].name}>
+        // One piece of text is much quicker to lay out, and does where nothing could be reordered.
+        if ways[place] == :ltr and not directions.may_reorder(text) {
+          "{text}"
+        } else {
+          for at, run in paragraph.runs key at {
+            if run is :words(words) { "{words}" }
+            if run is :filled(fill, _) { <bdi>{contained(fill)}</bdi> }
+          }
+        }
+      </p>
     }
   </article>
 }

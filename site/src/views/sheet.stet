@@ -1,4 +1,5 @@
 // A letter on screen, with what was filled in marked.
+import ../rules/directions { Direction, contained }
 import ../rules/letters { Letter, Paragraph }
 
 // `current` is the id of a passage to point out.
@@ -10,9 +11,10 @@ pub view Sheet(
   ...article,
 ) {
   <article class="sheet light" ...>
-    for paragraph in letter.paragraphs key paragraph.wording.passage {
+    ways = directions.of_paragraphs(letter)
+    for place, paragraph in letter.paragraphs key paragraph.wording.passage {
       <div class="paragraph" class.current={paragraph.wording.passage == current}>
-        <Prose paragraph={paragraph}/>
+        <Prose paragraph={paragraph} direction={ways[place]}/>
         note(paragraph)
       </div>
     }
@@ -21,14 +23,14 @@ pub view Sheet(
   </article>
 }
 
-view Prose(paragraph: Paragraph) {
-  <p class="prose" dir="auto">
-    if paragraph.doubt is some(gap) { <mark class="gap">"May not apply: {gap.message()}"</mark>" " }
+view Prose(paragraph: Paragraph, direction: Direction) {
+  <p class="prose" dir={direction.name}>
+    if paragraph.doubt is some(gap) { <mark class="gap" dir="ltr">"May not apply: {gap.message()}"</mark>" " }
     for at, run in paragraph.runs key at {
       match run {
         :words(text) => "{text}"
-        :filled(text, turn) => <mark class="turn-{turn.name}">{text}</mark>
-        :gap(gap, _) => <mark class="gap">{gap.message()}</mark>
+        :filled(text, turn) => <mark class="turn-{turn.name}"><bdi>{contained(text)}</bdi></mark>
+        :gap(gap, _) => <mark class="gap" dir="ltr">{gap.message()}</mark>
       }
     }
   </p>

@@ -1,0 +1,73 @@
+// Which way a letter's words run. That's up to the writer, and never to what fills a blank.
+import unicode
+import ./letters { Letter, Paragraph }
+
+// These are HTML's names for left to right, and right to left.
+pub type Direction = ltr | rtl
+
+// A paragraph with no letter of its own follows the first that has one.
+pub fn of_paragraphs(letter: Letter) -> List<Direction> {
+  own = letter.paragraphs.map(own_direction)
+  usual = own.filter_map(it => it).first() else :ltr
+  own.map(it => it else usual)
+}
+
+// The way of the first letter outside braces.
+fn own_direction(paragraph: Paragraph) -> Direction? {
+  for run in paragraph.runs {
+    :words(text) = run else continue
+    for character in text.chars {
+      if unicode.is_letter(character) { return direction_of(character) }
+    }
+  }
+
+  none
+}
+
+// Unicode sets these ranges aside for Hebrew, Arabic and the other scripts that run their way.
+table direction_of(character: Char) -> Direction {
+  '\u{590}'..='\u{8ff}'     => :rtl
+  '\u{fb1d}'..='\u{fdff}'   => :rtl
+  '\u{fe70}'..='\u{feff}'   => :rtl
+  '\u{10800}'..='\u{10fff}' => :rtl
+  '\u{1e800}'..='\u{1efff}' => :rtl
+  else                      => :ltr
+}
+
+// Whether the text has anything that runs from right to left, or a control of direction.
+pub fn may_reorder(text: Str) -> Bool {
+  for character in text.chars {
+    if direction_of(character) == :rtl or (character.is_unsafe_to_print() and character != '\n') {
+      return true
+    }
+  }
+
+  false
+}
+
+const isolate_end = "\u{2069}"
+
+// The text to draw in a <bdi>, which a browser keeps apart as one of Unicode's isolates. A cell can
+// have unseen characters that would end that early or leave it open, and so move the words after
+// it.
+pub fn contained(fill: Str) -> Text {
+  var drawn = "", open = 0
+  for character in fill.chars {
+    match character {
+      '\u{2066}'..='\u{2068}' => open += 1
+      '\u{2069}' if open == 0 => continue
+      '\u{2069}' => open -= 1
+      '\n' => drawn.add(isolate_end.repeat(replace(edit open, 0)))
+      // These end every isolate, though they start no new line.
+      '\r' | '\u{1c}'..='\u{1e}' | '\u{85}' | '\u{2029}' => {
+        drawn.push(' ')
+        continue
+      }
+      else => {}
+    }
+
+    drawn.push_char(character)
+  }
+
+  drawn + isolate_end.repeat(open)
+}
