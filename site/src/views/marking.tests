@@ -1,7 +1,8 @@
 // The offer to mark letters as printed, from the moment that they're sent.
-import test_tabs { BrowserTab, css }
+import test_tabs { BrowserTab, css, open_tab }
 import ../page_helpers { go_to, open_with, tally }
 import ../rules/fixtures { mailing_of, passage }
+import ./update_helpers { look }
 
 with test_tabs
 
@@ -85,4 +86,99 @@ test "a letter is marked as it was sent, though it has changed since" {
   set_town(tab, 2, "Bath")
   approve(tab)
   expect pile(tab).is_empty() and tab.is_visible("2 letters are already printed.")
+}
+
+fn reword(tab: BrowserTab, words: Str) {
+  go_to(tab, "Proofread")
+  tab.click("Edit Passage 1")
+  tab.type("Words", words)
+}
+
+fn paste_new_table(tab: BrowserTab) {
+  go_to(tab, "Members")
+  tab.click("Paste a new table")
+  tab.type("Member table", table.join("\n"))
+  tab.click("Use this table")
+}
+
+fn update(tab: BrowserTab, lines: [Str]) {
+  look(tab, lines, on: ["Name"])
+  tab.click("Apply")
+}
+
+// What can happen after Ada's and Bo's letters are sent, how many letters the offer is then for,
+// and who is still owed one once they're marked.
+table Meanwhile   | offer: Int? | owed: Str {
+  reworded        | 2           | "Ada Bo"
+  reworded_back   | 2           | ""
+  bo_removed      | 1           | ""
+  removal_undone  | 2           | ""
+  bo_moved        | 2           | "Bo Di"
+  bo_rejoined     | 1           | "Bo"
+  number_reused   | 2           | "Ed"
+  printed_again   | 3           | ""
+  hint_printed    | 2           | ""
+  nothing_printed | 2           | ""
+  mended_in_a_tab | 2           | "Cy"
+  reloaded        | none        | "Ada Bo"
+  new_table       | none        | "Ada Bo"
+  table_in_a_tab  | none        | "Ada Bo"
+  table_undone    | none        | "Ada Bo"
+}
+
+fn play(tab: BrowserTab, meanwhile: Meanwhile) {
+  match meanwhile {
+    :reworded => reword(tab, `Hello {Name} of {Town},`)
+    :reworded_back => for words in ["Hello", `Dear {Name} of {Town}, `] { reword(tab, words) }
+    :bo_removed | :removal_undone => {
+      go_to(tab, "Members")
+      for target in ["Edit row 2", "Remove from the list"] { tab.click(target) }
+      if meanwhile == :removal_undone { tab.click("Undo") }
+    }
+    :bo_moved => update(tab, ["Name,Town", "Di,Rye", "Bo,York", "Ada,Ely"])
+    :bo_rejoined => for lines in [table[..2], table] { update(tab, lines) }
+    :number_reused => {
+      update(tab, table + ["Di,Rye"])
+      approve(tab)
+      send(tab, :button)
+      for _ in 0..2 { tab.click("Undo") }
+      update(tab, table + ["Ed,Rye"])
+    }
+    :printed_again => {
+      set_town(tab, 3, "Wells")
+      approve(tab)
+      send(tab, :browsers_own)
+    }
+    :hint_printed => {
+      go_to(tab, "Repair")
+      for is_printing in [true, false] { tab.set_printing(is_printing) }
+    }
+    :nothing_printed => {
+      reword(tab, `Dear {Name} of {Town}, `)
+      send(tab, :browsers_own)
+    }
+    :mended_in_a_tab => set_town(open_tab("/"), 3, "Wells")
+    :reloaded => tab.reload()
+    :new_table => paste_new_table(tab)
+    :table_in_a_tab => paste_new_table(open_tab("/"))
+    :table_undone => {
+      paste_new_table(tab)
+      approve(tab)
+      send(tab, :button)
+      for _ in 0..2 { tab.click("Undo") }
+    }
+  }
+}
+
+test "whatever happens before marking, just those who weren't sent their letter are owed it" {
+  set_time_limit(5m)
+  meanwhile = Meanwhile.all[each(0..Meanwhile.all.size)]
+  tab = open_two_sent()
+  play(tab, meanwhile)
+  expect offer(tab) == meanwhile.offer
+  approvals = tally(tab)
+  if meanwhile.offer is not none { tab.click("Mark as printed") }
+  expect offer(tab) is none and tally(tab) == approvals
+  approve(tab)
+  expect pile(tab).map(letter => letter.words().list()[1]).join(" ") == meanwhile.owed
 }
