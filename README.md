@@ -63,6 +63,8 @@ Proofread points out cells that may be mistyped. It's only a notice, and changes
 ### Printing
 
 - An approved letter counts as printed if it reads the same as the one last marked as printed for that member. Spaces at the end of a line, the paper and the type size make no difference. Every other approved letter prints, once.
+- Printing the pile, by the Print button or the browser's own command, brings up **Mark as printed**. The offer stays in Print, and says how many letters it's for, until you mark them, print again, reload, or start a new table or mailing.
+- Marking records just the letters that were sent, as they were sent, for those members who are still on the list. It approves nothing.
 - Having been printed never gives a letter approval, or saves it from losing approval.
 - The marks last through a reload. Undo takes back a marking, "Put them back on the pile" makes the letters that it counts print again, and a new table starts printing over.
 - A letter that's too long for its page still prints. A warning names the first ten of those, in the order of printing, and says how many more there are. Choosing a name turns the pile to that letter.

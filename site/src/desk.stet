@@ -10,6 +10,7 @@ import ./rules/templates { Blank, Template }
 
 const max_undo_steps = 50
 const typing_pause = 300ms
+const stamp_count = 1 << 50
 
 pub type Field = words_of(passage: Int) | title_of(passage: Int) | words_for(Blank)
 
@@ -37,6 +38,15 @@ pub fn change(make_change: fn(edit Mailing), burst: Text? = none) -> Bool {
   if burst is none or burst != @latest_burst { @history.record(before) }
   @latest_burst = burst
   true
+}
+
+// For a change that gives out row numbers, from `first_id` on.
+pub fn take_in(first_id: Int, make_change: fn(edit Mailing)) -> Bool {
+  stamp = Random.below(stamp_count)
+  change(it => {
+    make_change(edit it)
+    it.stamp_intake(first_id, stamp)
+  })
 }
 
 pub fn step_back() {

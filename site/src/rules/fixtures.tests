@@ -53,7 +53,7 @@ pub fn printed_four() -> Mailing {
   var mailing = mailing_of([passage(1, `Dear {Name} of {Town},`), owing], first_table)
   mailing.edit_member(2, cells_of("3,Cy,Wells,0"))
   for at in Review(mailing).to_read { mailing.approve(at) }
-  mailing.set_printed(true)
+  mailing.mark_printed(mailing.letters_to_send())
   mailing
 }
 

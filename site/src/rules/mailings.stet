@@ -43,6 +43,13 @@ fn Member.withdraw(edit self, letter: Letter) {
   @stage = :unapproved
 }
 
+// The row numbers that one table or update gave out, from `first_id` up to the next intake's.
+pub data Intake { first_id: Int, stamp: Int }
+
+// A new table or Undo frees a number for someone else, so it takes its intake's stamp too to tell
+// who was sent a letter. The example and an older page's members have none.
+pub data Recipient { id: Int, stamp: Int? }
+
 pub type Mailing {
   pub readonly columns: List<Text> = [],
   pub readonly members: List<Member> = [],
@@ -55,6 +62,7 @@ pub type Mailing {
   pub readonly last_id: Int = 0,
   // The names of the columns that the latest update matched rows to members by.
   pub readonly matched_on: List<Text> = [],
+  pub readonly intakes: List<Intake> = [],
 }
   // An approved letter has no gaps, and no wording that hasn't been proofread.
   claim every member in @members {
@@ -73,7 +81,7 @@ pub type Mailing {
   // These hold for any method that's added later, too. Only approving gives approval, and only
   // marking or a new table changes what was last printed. Those who are admitted have no past.
   claim every method except [approve] { grants_nothing(old self, self) }
-  claim every method except [set_printed, replace_table, admit] {
+  claim every method except [mark_printed, put_back, replace_table, admit] {
     keeps_print_marks(old self, self)
   }
 
@@ -135,6 +143,7 @@ pub data Saved {
   removed: List<Member> = [],
   last_id: Int = 0,
   matched_on: List<Text> = [],
+  intakes: List<Intake> = [],
 }
 
 pub Saved is Json
@@ -177,6 +186,7 @@ pub Mailing is StandIn {
       removed: @removed,
       last_id: @last_id,
       matched_on: @matched_on,
+      intakes: @intakes,
     }
   }
 
@@ -187,7 +197,7 @@ pub Mailing is StandIn {
         and are_distinct(saved.members.map(it => it.id)))
     claim if result is some(loaded) { is_loaded_from(saved.upgraded(), loaded) }
 
-    Saved { columns, members, passages, mapping, proofread, removed, matched_on, .. } =
+    Saved { columns, members, passages, mapping, proofread, removed, matched_on, intakes, .. } =
       saved.upgraded()
     if has_repeat(passages.map(it => it.id)) or has_repeat(members.map(it => it.id)) { return none }
     var checked = members
@@ -212,6 +222,7 @@ pub Mailing is StandIn {
       removed,
       last_id,
       matched_on,
+      intakes,
     }
   }
 }
@@ -225,6 +236,7 @@ pub spec fn is_loaded_from(saved: Saved, loaded: Mailing) -> Bool {
     and loaded.removed == saved.removed
     and loaded.last_id >= saved.last_id
     and loaded.matched_on == saved.matched_on
+    and loaded.intakes == saved.intakes
     and loaded.members.size == saved.members.size
     and every at, member in saved.members {
       now = loaded.members[at]
@@ -695,30 +707,94 @@ pub fn Mailing.replace_table(edit self, columns: [Text], rows: [List<Text>]) {
   @removed = []
   @last_id = rows.size
   @matched_on = []
+  @intakes = []
 }
 
-// Marks all the approved letters as printed, or puts those that count as printed back on the pile.
-pub fn Mailing.set_printed(edit self, is_printed: Bool) {
-  claim identical(self, Mailing { ..old self, members: @members })
-  claim @members.size == old @members.size and every at, member in old @members {
-    is_same_row(member, @members[at])
-      and @members[at].is_approved() == member.is_approved()
-      and (@members[at].stage == :printed) == (is_printed and member.is_approved())
+// Stamps the numbers from `first_id` on, which have just been given out.
+pub fn Mailing.stamp_intake(edit self, first_id: Int, stamp: Int) {
+  claim identical(self, Mailing { ..old self, intakes: @intakes })
+  claim every member in @members {
+    @recipient(member)
+      == if member.id < first_id {
+        (old self).recipient(member)
+      } else {
+        Recipient { id: member.id, stamp }
+      }
   }
 
-  // A letter that's put back is forgotten, and one that doesn't move keeps its member's mark.
-  claim every at, member in old @members {
-    if @members[at].stage == member.stage {
-      @members[at] == member
+  if first_id > @last_id { return }
+  @intakes.push(Intake { first_id, stamp })
+}
+
+pub fn Mailing.recipient(self, member: Member) -> Recipient { recipient_in(@intakes, member.id) }
+
+fn recipient_in(intakes: [Intake], id: Int) -> Recipient {
+  Recipient { id, stamp: intakes.last_where(intake => intake.first_id <= id)?.stamp }
+}
+
+// The letters on the pile, each with whom it's for.
+pub fn Mailing.letters_to_send(self) -> Map<Recipient, Letter> {
+  claim every member in @members {
+    result.get(@recipient(member))
+      == if member.stage == :approved { some(@letter(member)) } else { none }
+  }
+
+  claim every recipient, _ in result {
+    any member in @members { @recipient(member) == recipient }
+  }
+
+  var sent = Map<Recipient, Letter>()
+  for member in @members {
+    if member.stage == :approved { sent[@recipient(member)] = @letter(member) }
+  }
+
+  sent
+}
+
+// Records the letters as they were sent, whatever has become of their members' letters since.
+pub fn Mailing.mark_printed(edit self, sent: Map<Recipient, Letter>) {
+  claim identical(self, Mailing { ..old self, members: @members })
+  claim @members.size == old @members.size and every at, was in old @members {
+    now = @members[at]
+    if sent.get(@recipient(was)) is some(letter) {
+      is_same_row(was, now)
+        and now.is_approved() == was.is_approved()
+        and last_printed(self, now) == digests.of_letter(letter)
     } else {
-      @members[at].earlier_print is none
+      now == was
     }
   }
 
-  stage: Stage = if is_printed { :printed } else { :approved }
   for edit member in @members {
-    if member.is_approved() and member.stage != stage {
-      member.stage = stage
+    letter = sent.get(recipient_in(@intakes, member.id)) else continue
+    today = compose(@passages, @mapping, member.cells)
+
+    // Most letters haven't changed, and digests are slow to make.
+    if member.is_approved() and today == letter {
+      member.stage = :printed
+      member.earlier_print = none
+    } else {
+      member.earlier_print = digests.of_letter(letter)
+      if member.is_approved() { member.approve(today) }
+    }
+  }
+}
+
+// The letters that count as printed go back on the pile, and are forgotten.
+pub fn Mailing.put_back(edit self) {
+  claim identical(self, Mailing { ..old self, members: @members })
+  claim @members.size == old @members.size and every at, was in old @members {
+    @members[at]
+      == if was.stage == :printed {
+        Member { ..was, stage: :approved, earlier_print: none }
+      } else {
+        was
+      }
+  }
+
+  for edit member in @members {
+    if member.stage == :printed {
+      member.stage = :approved
       member.earlier_print = none
     }
   }

@@ -133,7 +133,7 @@ fn stages(mailing: Mailing) -> List<Stage> { mailing.members.map(member => membe
 test "approving more letters leaves the printed ones printed, and the new ones to print" {
   var mailing = club()
   mailing.approve(2)
-  mailing.set_printed(true)
+  mailing.mark_printed(mailing.letters_to_send())
   mailing.approve(1)
   expect stages(mailing) == [:printed, :approved, :printed, :printed, :unapproved]
   expect mailing.letters_to_print().flat_map(lines_of) == ["Dear Bo,", "a rack"]
@@ -144,7 +144,7 @@ test "removing a member takes their letter off the pile, and leaves the others' 
   mailing.remove_member(1)
   expect mailing.letters_to_print().map(it => lines_of(it)[0])
     == ["Dear Ada,", "Dear Cy,", "Dear Di,"]
-  mailing.set_printed(true)
+  mailing.mark_printed(mailing.letters_to_send())
   mailing.remove_member(0)
   expect stages(mailing) == [:printed, :printed, :unapproved]
 }
@@ -170,7 +170,7 @@ test "a save in which two members share an id is refused" {
 
 test "a printed letter that loses its approval is printed again only if it reads differently" {
   var mailing = approved_club()
-  mailing.set_printed(true)
+  mailing.mark_printed(mailing.letters_to_send())
   mailing.edit_passage(1, Template(`{Boats: one rack / # racks}`), when("Boats", :above, "0"))
   expect stages(mailing) == [:printed, :unapproved, :unapproved, :printed, :unapproved]
   mailing.approve(1)
@@ -181,11 +181,11 @@ test "a printed letter that loses its approval is printed again only if it reads
 
 test "putting letters back leaves the marks of those that weren't counted as printed" {
   var mailing = approved_club()
-  mailing.set_printed(true)
+  mailing.mark_printed(mailing.letters_to_send())
   mailing.edit_member(0, cells_of("Adah,0,"))
   mailing.approve(0)
   mailing.edit_member(1, cells_of("Bob,1,"))
-  mailing.set_printed(false)
+  mailing.put_back()
   mailing.edit_member(0, cells_of("Ada,0,"))
   mailing.edit_member(1, cells_of("Bo,1,"))
   mailing.approve(0)
@@ -215,7 +215,7 @@ test "an old save's letter prints again if the rules for numbers have changed it
   berth = passage(2, "Move up.", only: when("Berth", :equals, "20"))
   var mailing = printed_long_ago(berth, ["Name,Berth", "Ada,20", "Bo,2E1", "Cy,3E1"])
   expect stages(mailing) == [:printed, :approved, :printed]
-  mailing.set_printed(true)
+  mailing.mark_printed(mailing.letters_to_send())
   expect json.decode<Mailing>(json.encode(mailing)).letters_to_print().is_empty()
 }
 
@@ -243,7 +243,7 @@ test "5,000 long letters' marks take little room in a save" {
   mailing.replace_table(["Name"], List.filled_by(5000, at => cells_of("Member {at}")))
   mailing.approve(0)
   unprinted = json.encode(mailing).size
-  mailing.set_printed(true)
+  mailing.mark_printed(mailing.letters_to_send())
   expect json.encode(mailing).size <= unprinted
 
   mailing.edit_passage(0, copy mailing.passages[0].template, when("Name", :filled))
@@ -285,7 +285,7 @@ test "an older save's cells count as having come from the table" {
 
 test "new cells withdraw just the letters that change, and the last print is remembered" {
   var mailing = approved_club()
-  mailing.set_printed(true)
+  mailing.mark_printed(mailing.letters_to_send())
   for name in ["Adah", "Ada"] {
     lines: List<Text> = ["{name},0,,1", "Bo,1,,2", "Cy,2,captain,3", "Di,0,coach,4", "Eve,3,,5"]
     listings = lines.map(line => Listing { cells: cells_of(line), unedited: cells_of(line) })

@@ -77,7 +77,7 @@ test "each way of closing up a passage is read before it's approved" {
 test "unticking withdraws just the closed-up letters, which don't print again once it's ticked" {
   var mailing = ticked(addressed())
   approve_all(edit mailing)
-  mailing.set_printed(true)
+  mailing.mark_printed(mailing.letters_to_send())
   mailing.set_optional(Blank("village"), false)
   expect stages(mailing) == [:printed, :unapproved, :printed, :unapproved]
   expect outcome(mailing, at: 1) == ["Village is empty"]
@@ -147,7 +147,7 @@ test "ticking changes no complete letter, and nobody's approval or mark" (picks:
   var mailing = written(picks)
   for name in ["Flat", "Village"] {
     approve_all(edit mailing)
-    mailing.set_printed(true)
+    mailing.mark_printed(mailing.letters_to_send())
     after = ticked(mailing, names: [name])
     expect after.members == mailing.members
     for member in mailing.members {

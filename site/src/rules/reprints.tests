@@ -4,7 +4,7 @@ import json
 import ./conditions { Condition }
 import ./fixtures { cells_of, lines_of, mailing_of, passage, when }
 import ./letters { Letter }
-import ./mailings { Mailing }
+import ./mailings { Mailing, Recipient }
 import ./reviews { Review }
 import ./templates { Blank, Template }
 
@@ -23,7 +23,7 @@ type Edit =
   | reload
 
 // What the secretary does after an edit.
-type Sequel = nothing | approve | approve_and_mark | mark | put_back
+type Sequel = nothing | approve | print | approve_and_print | mark | approve_and_mark | put_back
 
 const sources: List<Text> = [
   `Dear {Name},`,
@@ -72,20 +72,31 @@ test "the pile holds just the approved letters that differ from those last marke
 ) {
   var mailing = mailing_of([passage(1, sources[0]), passage(2, sources[2])], ["Name,Kind"] + rows)
   var never_printed = copy mailing, last_sent = Map<Int, List<Text>>()
-  for (change, sequel) in [(Edit.reload, Sequel.approve_and_mark)] + steps {
+  var sent = Map<Recipient, Letter>(), unmarked = List<(Int, List<Text>)>()
+  for step, (change, sequel) in [(Edit.reload, Sequel.approve_and_mark)] + steps {
     play(edit mailing, change)
     play(edit never_printed, change)
-    if change is :paste_again { last_sent.clear() }
-    if sequel is :approve | :approve_and_mark {
+    if change is :paste_again {
+      mailing.stamp_intake(1, step)
+      last_sent.clear()
+      unmarked.clear()
+    }
+
+    if sequel is :approve | :approve_and_print | :approve_and_mark {
       approve_all(edit mailing)
       approve_all(edit never_printed)
     }
 
+    if sequel is :print | :approve_and_print | :approve_and_mark {
+      sent = mailing.letters_to_send()
+      unmarked = approved(never_printed).filter(((id, words)) => last_sent.get(id) != words)
+    }
+
     if sequel is :mark | :approve_and_mark {
-      mailing.set_printed(true)
-      for (id, words) in approved(never_printed) { last_sent[id] = words }
+      mailing.mark_printed(sent)
+      for (id, words) in unmarked { last_sent[id] = words }
     } else if sequel == :put_back {
-      mailing.set_printed(false)
+      mailing.put_back()
       for (id, words) in approved(never_printed) {
         if last_sent.get(id) == words { _ = last_sent.swap_remove(id) }
       }

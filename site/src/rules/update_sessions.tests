@@ -227,7 +227,7 @@ fn play(edit mailing: Mailing, edit model: Model, edit dice: random.Rng) {
 
 fn approve(edit mailing: Mailing, edit model: Model, marks: Bool = true) {
   for at in Review(mailing).to_read { mailing.approve(at) }
-  if marks { mailing.set_printed(true) }
+  if marks { mailing.mark_printed(mailing.letters_to_send()) }
   for edit person in model.people {
     person.is_approved = letter(person) is not none
     if marks and person.is_approved { person.last_sent = letter(person) }

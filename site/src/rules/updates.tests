@@ -133,7 +133,7 @@ test "5,000 printed members whose letters all change take little more room, and 
   var mailing = printed_four()
   mailing.replace_table(crowd_in("Ely").columns, crowd_in("Ely").rows)
   mailing.approve(0)
-  mailing.set_printed(true)
+  mailing.mark_printed(mailing.letters_to_send())
   moved = json.encode(Update(mailing, crowd_in("Rye"), by_number).after)
   expect moved.size < json.encode(mailing).size + 5000 * 50
 

@@ -1,8 +1,9 @@
 // The offer to mark letters as printed, from the moment that they're sent.
+import json
 import test_tabs { BrowserTab, css, open_tab }
 import ../page_helpers { go_to, open_with, tally }
 import ../rules/fixtures { mailing_of, passage }
-import ./update_helpers { look }
+import ./update_helpers { look, saved }
 
 with test_tabs
 
@@ -181,4 +182,26 @@ test "whatever happens before marking, just those who weren't sent their letter 
   expect offer(tab) is none and tally(tab) == approvals
   approve(tab)
   expect pile(tab).map(letter => letter.words().list()[1]).join(" ") == meanwhile.owed
+}
+
+test "a new mailing ends the offer, even if it's the same example again" {
+  set_time_limit(3m)
+  tab = open_tab("/")
+  tab.click("Approve")
+  send(tab, :button)
+  expect offer(tab) is not none
+  for target in ["New", "The rowing club example", "Replace"] { tab.click(target) }
+  expect offer(tab) is none
+}
+
+test "marking waits for a look at a change that the tab had missed, and a double click is one" {
+  set_time_limit(2m)
+  tab = open_two_sent()
+  var theirs = saved(tab)
+  theirs.remove_member(1)
+  tab.store(:local, "mailing", json.encode(theirs), is_heard: false)
+  tab.click("Mark as printed")
+  expect saved(tab) == theirs and offer(tab) == 1
+  tab.double_click("Mark as printed")
+  expect offer(tab) is none and pile(tab).is_empty()
 }

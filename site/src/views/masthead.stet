@@ -21,7 +21,7 @@ pub action start_over(mailing: Mailing) {
     return
   }
 
-  if desk.change(it => it = copy mailing) { attention.start_over() }
+  if desk.take_in(1, it => it = copy mailing) { attention.start_over() }
 }
 
 pub view Masthead() {

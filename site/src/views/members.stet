@@ -28,7 +28,7 @@ pub view Members() {
   }
 
   fn start_over(roster: Roster) -> Bool {
-    if not desk.change(it => it.replace_table(roster.columns, roster.rows)) { return false }
+    if not desk.take_in(1, it => it.replace_table(roster.columns, roster.rows)) { return false }
     close_form()
     true
   }

@@ -41,8 +41,12 @@ view Draft(template: Template) {
       match piece {
         :words(text) => "{text}"
         :blank(blank) => <mark dir="auto">{blank.name}</mark>
-        :fallback(blank, words) => <mark class="turn-fallback" dir="auto">"{blank.name} | {words}"</mark>
-        :plural(blank, one, many) => <mark class="turn-many" dir="auto">"{blank.name}: {one} / {many}"</mark>
+        :fallback(blank, words) => <mark class="turn-fallback" dir="auto">
+          "{blank.name} | {words}"
+        </mark>
+        :plural(blank, one, many) => <mark class="turn-many" dir="auto">
+          "{blank.name}: {one} / {many}"
+        </mark>
         :slip(text) => <mark class="gap" dir="auto">{text}</mark>
       }
     }

@@ -7,6 +7,7 @@ import ../attention
 import ../desk
 import ../rules/directions { contained }
 import ../rules/letters { Letter }
+import ../rules/mailings { Recipient }
 
 const max_named = 10
 
@@ -22,6 +23,9 @@ pub Layout is Json
 
 live layout = storage.slot("layout", Layout {})
 live to_print = desk.mailing.letters_to_print()
+
+// The letters that were last sent to the printer, until they're marked.
+var sent = Map<Recipient, Letter>()
 
 // The places in the pile of the letters that don't fit their page.
 var overlong: List<Int> = []
@@ -39,7 +43,10 @@ pub view PrintStep() {
       <h2>"Print"</h2>
       <Settings/>
       if not @overlong.is_empty() { <Overlong on.choose={turn_to(value)}/> }
-      <PrintButton/>
+      <button class="primary" disabled={@to_print.is_empty()} on.click={print()}>
+        <Icon name={icons.printer}/>"Print {@to_print.size.with_noun("letter", "letters")}"
+      </button>
+      <Offer/>
       <AlreadyPrinted/>
       <StayingBehind/>
     </section>
@@ -72,29 +79,36 @@ view Overlong(on.choose: Int) {
   </div>
 }
 
-fn set_printed(is_printed: Bool) -> Bool { desk.change(it => it.set_printed(is_printed)) }
+fn note_what_is_sent() {
+  if not @to_print.is_empty() { @sent = desk.mailing.letters_to_send() }
+}
+
+fn print() {
+  if not desk.confirm_up_to_date() { return }
+  note_what_is_sent()
+  Window.print()
+}
 
 // A page can't tell whether printing was canceled, or the paper jammed, so it asks.
-view PrintButton() {
-  var sent: List<Letter>? = none
+view Offer() {
+  live count = desk.mailing.members.count(member => @sent.has(desk.mailing.recipient(member)))
 
-  fn print() {
-    if not desk.confirm_up_to_date() { return }
-    Window.print()
-    @sent = @to_print
+  fn mark() {
+    letters = copy @sent
+    if desk.change(it => it.mark_printed(letters)) { @sent.clear() }
   }
 
-  fn confirm() {
-    if set_printed(true) { @sent = none }
-  }
-
-  <button class="primary" disabled={@to_print.is_empty()} on.click={print()}>
-    <Icon name={icons.printer}/>"Print {@to_print.size.with_noun("letter", "letters")}"
-  </button>
-  if @sent == @to_print {
+  if @count > 0 {
     <div class="card stack">
-      <p>"Did they all come out? Mark them, and they’ll be left out next time."</p>
-      <button on.click={confirm()}>"Mark as printed"</button>
+      <p>
+        "You sent {@count.with_noun("letter", "letters")} to print. "
+        if @count == 1 {
+          "Did it come out? Mark it, and it’ll be left out next time."
+        } else {
+          "Did they all come out? Mark them, and they’ll be left out next time."
+        }
+      </p>
+      <button on.click={mark()}>"Mark as printed"</button>
     </div>
   }
 }
@@ -105,7 +119,9 @@ view AlreadyPrinted() {
   if @count > 0 {
     <div class="aside">
       <p class="muted">"{@count.with_noun("letter is", "letters are")} already printed."</p>
-      <button class="link" on.click={_ = set_printed(false)}>"Put them back on the pile"</button>
+      <button class="link" on.click={_ = desk.change(it => it.put_back())}>
+        "Put them back on the pile"
+      </button>
     </div>
   }
 }
@@ -170,7 +186,11 @@ view Pile(edit leaf: Int) {
 pub view PrintRun() {
   // The browser's own Print command can't be refused, so the run is brought up to date for it.
   task catch_up_to_print {
-    window.on_beforeprint(_ => _ = desk.confirm_up_to_date())
+    window.on_beforeprint(_ => {
+      _ = desk.confirm_up_to_date()
+      note_what_is_sent()
+    })
+
     await until false
   }
 

@@ -87,7 +87,9 @@ test "a letter that another tab approves after the run isn't marked along with i
   first.click("Print 3 letters")
   expect first.is_visible("Mark as printed")
   open_tab("/").click("Approve")
-  expect first.is_visible("Print 4 letters") and not first.is_visible("Mark as printed")
+  expect first.is_visible("Print 4 letters")
+  first.click("Mark as printed")
+  expect first.is_visible("3 letters are already printed.") and on_paper(first) == ["Dear Bo,"]
 }
 
 test "an edit in another tab takes its letters off the paper" {
@@ -130,7 +132,7 @@ test "whatever a tab has missed, it prints just what a fresh one would" {
     :reworded => other.edit_passage(1, Template("Mind your boat."), when("Boats", :above, "0"))
     :row_edited => other.edit_member(0, cells_of(",0,"))
     :row_removed => other.remove_member(1)
-    :marked => other.set_printed(true)
+    :marked => other.mark_printed(other.letters_to_send())
     :replaced => other.replace_table(cells_of("Name"), [cells_of("Eve")])
   }
 
@@ -291,7 +293,7 @@ test "the first ten long letters on the pile are named, and the rest are counted
 
 test "the names follow the pile, even when its height stays the same" {
   var mailing = with_long_junior_letters(three_members)
-  mailing.set_printed(true)
+  mailing.mark_printed(mailing.letters_to_send())
   tab = open_with(mailing)
   go_to(tab, "Print")
   for (second, third, long) in [("Di,Junior", "Ed,Full", "Di"), ("Di,Full", "Ed,Junior", "Ed")] {

@@ -25,7 +25,9 @@ pub view Sheet(
 
 view Prose(paragraph: Paragraph, direction: Direction) {
   <p class="prose" dir={direction.name}>
-    if paragraph.doubt is some(gap) { <mark class="gap" dir="ltr">"May not apply: {gap.message()}"</mark>" " }
+    if paragraph.doubt is some(gap) {
+      <mark class="gap" dir="ltr">"May not apply: {gap.message()}"</mark>" "
+    }
     for at, run in paragraph.runs key at {
       match run {
         :words(text) => "{text}"

@@ -62,7 +62,8 @@ view UpdateReview(roster: Roster, on.back, on.close) {
   // another tab has changed needs a fresh look.
   fn apply() {
     :ready(update) = copy @outcome else return
-    if desk.confirm_up_to_date() and desk.change(it => it = copy update.after) { on.close() }
+    if not desk.confirm_up_to_date() { return }
+    if desk.take_in(desk.mailing.last_id + 1, it => it = copy update.after) { on.close() }
   }
 
   // In a form, Enter on any of the checkboxes would apply the update.
