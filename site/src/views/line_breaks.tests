@@ -1,0 +1,80 @@
+// Addresses of several lines, however they reach the page.
+import test_tabs { BrowserTab, css, open_blank_tab }
+import ../page_helpers { go_to, open_with }
+import ../rules/fixtures { lines_of, passage }
+import ../rules/mailings { Mailing }
+import ./update_helpers { counts, saved }
+
+with test_tabs
+
+const address = "\{Name}\n\{Address}"
+const file = "No,Name,Address\r\n1,Ada,\"1 Mill Lane\r\nEly\"\r\n2,Bo,\"2 Lock Rwo\r\nBath\"\r\n"
+
+fn give_table(tab: BrowserTab, text: Str, is_chosen: Bool) {
+  if is_chosen {
+    tab.add_file("members.csv", "text/csv", text.bytes)
+    tab.drop_files("Member table", ["members.csv"])
+  } else {
+    tab.paste("Member table", text)
+  }
+}
+
+fn open_on_table(text: Str, is_chosen: Bool = false) -> BrowserTab {
+  tab = open_with(Mailing([passage(1, address)]))
+  give_table(tab, text, is_chosen)
+  tab.click("Use this table")
+  tab
+}
+
+fn letters(mailing: Mailing) -> List<Text> {
+  mailing.members.flat_map(it => lines_of(mailing.letter(it))).map(it => it.replace("\n", " / "))
+}
+
+fn expect_no_change(tab: BrowserTab, is_chosen: Bool) {
+  go_to(tab, "Members")
+  tab.click("Update the list")
+  give_table(tab, file, is_chosen)
+  for target in ["Look at the changes", "No"] { tab.click(target) }
+  expect counts(tab) == ["1 edit is kept"] and tab.is_visible("Nothing would change.")
+  tab.click("Apply")
+  expect letters(saved(tab)) == ["Ada / 1 Mill Lane / Ely", "Bo / 2 Lock Row / Bath"]
+  go_to(tab, "Print")
+  expect tab.is_visible("Print 0 letters") and tab.is_visible("2 letters are already printed.")
+}
+
+test "the same table keeps a repair, whether it's chosen or pasted first" {
+  set_time_limit(2m)
+  is_chosen_first = each(true, false)
+  tab = open_on_table(file, is_chosen: is_chosen_first)
+  go_to(tab, "Members")
+  tab.click("Edit row 2")
+  tab.type(css(".cells label:last-of-type textarea"), "2 Lock Row\nBath")
+  tab.click("Save")
+  go_to(tab, "Proofread")
+  for target in ["Approve", "Go on to print", "Print 2 letters", "Mark as printed"] {
+    tab.click(target)
+  }
+
+  expect_no_change(tab, not is_chosen_first)
+}
+
+test "the same table keeps a repair that an older page saved" {
+  set_time_limit(2m)
+  older = `{"columns":["No","Name","Address"],"members":[`
+    + `{"id":1,"cells":["1","Ada","1 Mill Lane\r\nEly"],"stage":"printed"},`
+    + `{"id":2,"cells":["2","Bo","2 Lock Row\nBath"],"stage":"printed",`
+    + `"table_cells":["2","Bo","2 Lock Rwo\r\nBath"]}],`
+    + `"passages":[{"id":1,"title":"","condition":{"rules":[],"joiner":"all_of"},`
+    + `"template":"{Name}\n{Address}"}],`
+    + `"mapping":{"sources":{"no":{"column":0},"name":{"column":1},"address":{"column":2}}},`
+    + `"proofread":[{"passage":1,"turns":["plain","plain","plain"]}],"has_strict_numbers":true}`
+  tab = open_blank_tab()
+  tab.store(:local, "mailing", older)
+  tab.visit("/")
+  expect_no_change(tab, each(true, false))
+}
+
+test "a file with old Mac line ends keeps the lines of an address apart" {
+  tab = open_on_table("Name,Address\rAda,\"1 Mill Lane\rEly\"\r", is_chosen: true)
+  expect letters(saved(tab)) == ["Ada / 1 Mill Lane / Ely"]
+}
