@@ -53,6 +53,10 @@ These hold in a cell, in a rule and in a plural's count.
 - Nothing with a money sign and exactly three digits after its point is a number, so "€1.200" isn't. A plain "1.200" is 1.2.
 - Where "is" or "is not" compares with a number, a cell that would only be a number without its commas and points, such as "0,00", leaves the rule undecided. Other words, and empty cells, simply differ from the number.
 
+### Lines in a cell
+
+- A line break in a cell is one and the same, however it's written, and whether it was pasted, chosen, typed or saved earlier. That takes in Windows and old Mac line ends, a vertical tab, a form feed and Unicode's own breaks.
+
 ### Odd values
 
 Proofread points out cells that may be mistyped. It's only a notice, and changes neither the samples nor approval.

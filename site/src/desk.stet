@@ -5,6 +5,7 @@ import extra/undo
 import widgets/toasts
 import ./example/renewal
 import ./rules/mailings { Mailing }
+import ./rules/old_breaks
 import ./rules/reviews { Review }
 import ./rules/templates { Blank, Template }
 
@@ -22,7 +23,7 @@ pub var history = undo.History<Mailing>.new(max_steps: max_undo_steps)
 var typing: Typing? = none
 var latest_burst: Text? = none
 
-pub live mailing = @saved.value
+pub live mailing = old_breaks.respelled(@saved.value)
 pub live review = Review(@mailing)
 pub live is_save_unreadable = @saved.is_unreadable
 

@@ -37,6 +37,24 @@ pub fn as_seen(text: Str) -> Text {
 
 pub fn without_blank_end(text: Str) -> Str { unicode.split_suffix_where(text, is_invisible).0 }
 
+// The cell with each line break written as \n. Some databases export one as a vertical tab.
+pub fn with_plain_breaks(cell: Str) -> Text {
+  if has_plain_breaks(cell) { return cell }
+  unicode.split_where(cell.replace("\r\n", "\n"), is_other_break).join("\n")
+}
+
+pub fn has_plain_breaks(cell: Str) -> Bool {
+  for character in cell.chars {
+    if is_other_break(character) { return false }
+  }
+
+  true
+}
+
+fn is_other_break(character: Char) -> Bool {
+  character is '\r' | '\u{b}' | '\u{c}' | '\u{85}' | '\u{2028}' | '\u{2029}'
+}
+
 pub fn is_error(text: Str) -> Bool {
   cell = unicode.trim_where(text, is_invisible)
 

@@ -24,7 +24,7 @@ pub data Member {
 
 pub fn Member.unedited_cells(self) -> List<Text> { @table_cells else @cells }
 
-fn Member.set_cells(edit self, cells: [Text], unedited: [Text]) {
+pub fn Member.set_cells(edit self, cells: [Text], unedited: [Text]) {
   @table_cells = if cells == unedited { none } else { unedited }
   @cells = cells
 }

@@ -1,7 +1,7 @@
 // Reads a member table that was pasted from a spreadsheet or saved as CSV, and writes one back.
 import csv
 import unicode
-import ./cells { has_ink }
+import ./cells { has_ink, with_plain_breaks }
 
 // Every row has a cell for each column.
 pub data Roster { columns: List<Text>, rows: List<List<Text>> }
@@ -77,7 +77,7 @@ fn filled_lines(text: Str, separator: csv.Separator) -> List<Line> {
   var reader = csv.reader(repaired, separator), lines = List<Line>()
   while reader.next() {
     if not reader.row.any(cell => has_ink(cell)) { continue }
-    lines.push(Line { number: reader.line, cells: reader.row })
+    lines.push(Line { number: reader.line, cells: reader.row.map(cell => with_plain_breaks(cell)) })
   }
 
   lines

@@ -2,6 +2,7 @@
 import json
 import ./fixtures { passage, when }
 import ./mailings { Mailing }
+import ./old_breaks
 import ./rosters
 import ./templates { Template }
 
@@ -35,6 +36,11 @@ test "a table reads the same, however its breaks are written" (breaks: Breaks) {
   cell = address("Lane", breaks, false)
   roster = rosters.parse("Name{separator}Address{row_end}Ada{separator}\"{cell}\"{row_end}")
   expect roster.rows == [["Ada", address("Lane", breaks, true)]]
+}
+
+// As the page opens a save.
+fn opened(saved: Mailing) -> Mailing {
+  old_breaks.respelled(json.decode<Mailing>(json.encode(saved)))
 }
 
 // What had become of a member when the mailing was saved.
@@ -73,7 +79,7 @@ test "a save keeps its repairs, approvals and marks, however its breaks were wri
   members: Members,
   is_reworded: Bool,
 ) {
-  expect json.decode<Mailing>(json.encode(mailing_with(members, is_reworded, false)))
+  expect opened(mailing_with(members, is_reworded, false))
     == mailing_with(members, is_reworded, true)
 }
 
@@ -81,5 +87,5 @@ test "a save's edit that only respelled a break is no edit" {
   var mailing = Mailing()
   mailing.replace_table(["Address"], [["a\r\nb"]])
   mailing.edit_member(0, ["a\nb"])
-  expect json.decode<Mailing>(json.encode(mailing)).members[0].table_cells is none
+  expect opened(mailing).members[0].table_cells is none
 }

@@ -2,13 +2,14 @@
 import unicode
 import widgets/dialog
 import ../desk
+import ../rules/cells { with_plain_breaks }
 import ../rules/letters { compose }
 import ../rules/mailings { Member }
 import ./sheet { Sheet }
 
 pub view RowDialog(member: Member, on.close) {
   var typed = List.filled_by(desk.mailing.columns.size, at => "{member.cells.get(at) else ""}")
-  live cells = @typed.map(cell => "{unicode.trim(cell)}")
+  live cells = @typed.map(cell => "{unicode.trim(with_plain_breaks(cell))}")
   live letter = compose(desk.mailing.passages, desk.mailing.mapping, @cells)
   live faulty = @letter.gaps().filter_map(gap => desk.mailing.mapping.column_behind(gap))
   var first_faulty = @faulty.min()
