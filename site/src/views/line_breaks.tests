@@ -78,3 +78,24 @@ test "a file with old Mac line ends keeps the lines of an address apart" {
   tab = open_on_table("Name,Address\rAda,\"1 Mill Lane\rEly\"\r", is_chosen: true)
   expect letters(saved(tab)) == ["Ada / 1 Mill Lane / Ely"]
 }
+
+fn open_repair_list() -> BrowserTab {
+  tab = open_on_table("Name,Address\nAda,\"1 Mill Lane\nEly\"\nBo,\nCy,")
+  go_to(tab, "Repair")
+  tab
+}
+
+test "an empty cell can be given two lines, by typing or by pasting" {
+  set_time_limit(2m)
+  tab = open_repair_list()
+  tab.click("Repair row 2")
+  tab.type("Address", "2 Lock Row")
+  for key in ["shift+enter", "B", "a", "t", "h", "enter"] { tab.press(key) }
+  tab.click("Repair row 3")
+  tab.paste("Address", "3 Weir View\nWells")
+  tab.click("Save")
+  go_to(tab, "Proofread")
+  tab.click("Approve")
+  expect saved(tab).letters_to_print().flat_map(lines_of).map(it => it.replace("\n", " / "))
+    == ["Ada / 1 Mill Lane / Ely", "Bo / 2 Lock Row / Bath", "Cy / 3 Weir View / Wells"]
+}
