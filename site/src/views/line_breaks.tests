@@ -99,3 +99,45 @@ test "an empty cell can be given two lines, by typing or by pasting" {
   expect saved(tab).letters_to_print().flat_map(lines_of).map(it => it.replace("\n", " / "))
     == ["Ada / 1 Mill Lane / Ely", "Bo / 2 Lock Row / Bath", "Cy / 3 Weir View / Wells"]
 }
+
+// Its cells have nothing, one line and two lines.
+fn open_mixed_row() -> BrowserTab {
+  tab = open_on_table("Note,Name,Address\n,Ada,\"1 Mill Lane\nEly\"")
+  go_to(tab, "Members")
+  tab.click("Edit row 1")
+  tab
+}
+
+fn field(column: Int) -> Text { css(".cells label:nth-of-type({column + 1}) > *") }
+
+test "any cell takes the lines that it's given, whatever it held" {
+  set_time_limit(3m)
+  (column, pasted_break) = (each(0..3), each(none, some("\n"), some("\r\n"), some("\u{b}")))
+  tab = open_mixed_row()
+  var expected = copy saved(tab).members[0].cells
+  tab.type(field(column), "a")
+  if pasted_break is some(written) {
+    tab.paste(field(column), "{written}b{written}")
+  } else {
+    for key in ["shift+enter", "b"] { tab.press(key) }
+  }
+
+  tab.click("Save")
+  expected[column] = "a\nb"
+  expect saved(tab).members[0].cells == expected
+}
+
+test "Enter alone saves the row, except in a cell that had several lines" {
+  set_time_limit(2m)
+  column = each(0..3)
+  tab = open_mixed_row()
+  tab.type(field(column), "a")
+  tab.press("enter")
+  if column == 2 {
+    tab.press("b")
+    tab.click("Save")
+  }
+
+  expect tab.count(css("dialog")) == 0
+  expect saved(tab).members[0].cells[column] == if column == 2 { "a\nb" } else { "a" }
+}
