@@ -56,6 +56,7 @@ These hold in a cell, in a rule and in a plural's count.
 ### Lines in a cell
 
 - A line break in a cell is one and the same, however it's written, and whether it was pasted, chosen, typed or saved earlier. That takes in Windows and old Mac line ends, a vertical tab, a form feed and Unicode's own breaks.
+- In any cell of a row, Shift+Enter starts a new line, and pasted lines stay lines. Enter alone saves the row, except in a cell that already had several lines, where it starts another.
 
 ### Odd values
 

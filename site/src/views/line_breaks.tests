@@ -89,6 +89,7 @@ test "an empty cell can be given two lines, by typing or by pasting" {
   set_time_limit(2m)
   tab = open_repair_list()
   tab.click("Repair row 2")
+  expect tab.is_visible("Shift+Enter starts a new line.")
   tab.type("Address", "2 Lock Row")
   for key in ["shift+enter", "B", "a", "t", "h", "enter"] { tab.press(key) }
   tab.click("Repair row 3")
@@ -108,7 +109,7 @@ fn open_mixed_row() -> BrowserTab {
   tab
 }
 
-fn field(column: Int) -> Text { css(".cells label:nth-of-type({column + 1}) > *") }
+fn field(column: Int) -> Text { css(".cells label:nth-of-type({column + 1}) textarea") }
 
 test "any cell takes the lines that it's given, whatever it held" {
   set_time_limit(3m)

@@ -33,7 +33,7 @@ fn open_two_sent(command: Command = :button) -> BrowserTab {
 fn set_town(tab: BrowserTab, row: Int, town: Str) {
   go_to(tab, "Members")
   tab.click("Edit row {row}")
-  tab.type(css(".cells label:last-of-type > *"), town)
+  tab.type(css(".cells label:last-of-type textarea"), town)
   tab.click("Save")
 }
 

@@ -32,7 +32,7 @@ test "a mistyped kind is pointed out until it's mended, and holds nothing back" 
   go_to(tab, "Members")
   for row in [3, 4] {
     tab.click("Edit row {row}")
-    tab.type(css(".cells label:last-of-type input"), "Full")
+    tab.type(css(".cells label:last-of-type textarea"), "Full")
     tab.click("Save")
   }
 

@@ -58,7 +58,7 @@ test "after a run is marked as printed, only repaired and changed letters print"
   go_to(tab, "Members")
   for (row, name) in [(5, "Eve"), (1, "Adah")] {
     tab.click("Edit row {row}")
-    tab.type(css(".cells label:first-of-type input"), name)
+    tab.type(css(".cells label:first-of-type textarea"), name)
     tab.click("Save")
   }
 

@@ -13,7 +13,7 @@ fn open_fifth_row() -> BrowserTab {
 
 test "a repaired row leaves the list, and waits for approval" {
   tab = open_fifth_row()
-  expect tab.is_focused(css(".faulty input"))
+  expect tab.is_focused(css(".faulty textarea"))
   tab.type("Name", " Eve ")
   expect tab.texts(css(".prose")) == ["Dear Eve,", "You have 3 racks."]
   tab.press("enter")
@@ -42,7 +42,7 @@ test "rows keep their numbers when another is removed" {
   tab.click("Edit row 1")
   tab.click("Remove from the list")
   tab.click("Edit row 2")
-  tab.type(css(".cells label:nth-of-type(2) input"), "lots")
+  tab.type(css(".cells label:nth-of-type(2) textarea"), "lots")
   tab.click("Save")
   go_to(tab, "Repair")
   expect tab.texts(css("tbody td"))[..3] == ["Bo", "Boats isn’t a number", "2"]

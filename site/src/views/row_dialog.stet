@@ -19,6 +19,13 @@ pub view RowDialog(member: Member, on.close) {
     if desk.change_member(member.id, (it, at) => it.edit_member(at, edited)) { on.close() }
   }
 
+  // Enter saves, except in a cell that already had several lines.
+  fn press_enter(key: KeyEvent, column: Int) {
+    if member.cells.get(column) is some(cell) and cell.has('\n') { return }
+    key.prevent_default()
+    save()
+  }
+
   fn remove() {
     if desk.change_member(member.id, (it, at) => it.remove_member(at)) { on.close() }
   }
@@ -41,14 +48,15 @@ pub view RowDialog(member: Member, on.close) {
             if at >= @typed.size { continue }
             <label class.faulty={@faulty.has(Size(at))}>
               {column}
-              // A one-line field would drop the breaks from an address.
-              if member.cells.get(at) is some(cell) and cell.has('\n') {
-                <textarea value={edit @typed[at]}></textarea>
-              } else {
-                <input autofocus={at == (@first_faulty else 0)} value={edit @typed[at]}/>
-              }
+              <textarea
+                rows={@typed[at].split('\n').list().size}
+                autofocus={at == (@first_faulty else 0)}
+                value={edit @typed[at]}
+                on.keydown.enter={press_enter(event, at)}
+              ></textarea>
             </label>
           }
+          <small class="hint muted">"Shift+Enter starts a new line."</small>
         </div>
         <Sheet letter={@letter}/>
       </div>
