@@ -31,7 +31,7 @@ view Prose(paragraph: Paragraph, direction: Direction) {
     for at, run in paragraph.runs key at {
       match run {
         :words(text) => "{text}"
-        :filled(text, turn) => <mark class="turn-{turn.name}"><bdi>{contained(text)}</bdi></mark>
+        :filled(text, turn) => <bdi><mark class="turn-{turn.name}">{contained(text)}</mark></bdi>
         :gap(gap, _) => <mark class="gap" dir="ltr">{gap.message()}</mark>
       }
     }
