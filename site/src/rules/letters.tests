@@ -96,3 +96,10 @@ test "berth 2E1 isn't berth 20, and needs no repair" {
   berth = passage(2, "Move up.", only: when("Berth", :equals, "20"))
   expect outcomes(berth, "Berth", ["20", "2E1"]) == ["Hello. Move up.", "Hello."]
 }
+
+test "an amount is a number with a no-break space, just when it is with an ordinary one" {
+  patron = passage(2, "Patron.", only: when("Gift", :at_least, "100"))
+  gifts: List<Text> = ["100 €", "100\u{a0}€", "100\u{202f}€", "£\u{a0}12", "1\u{a0}200"]
+  expect outcomes(patron, "Gift", gifts)
+    == ["Hello. Patron.", "Hello. Patron.", "Hello. Patron.", "Hello.", "Gift isn’t a number"]
+}
