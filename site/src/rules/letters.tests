@@ -1,3 +1,4 @@
+import ./conditions { Test }
 import ./fixtures { lines_of, passage, when }
 
 fn letter(passages: [Passage], name: Str, boats: Str) -> Letter {
@@ -102,4 +103,39 @@ test "an amount is a number with a no-break space, just when it is with an ordin
   gifts: List<Text> = ["100 €", "100\u{a0}€", "100\u{202f}€", "£\u{a0}12", "1\u{a0}200"]
   expect outcomes(patron, "Gift", gifts)
     == ["Hello. Patron.", "Hello. Patron.", "Hello. Patron.", "Hello.", "Gift isn’t a number"]
+}
+
+const spaces =
+  "\t\n\u{b}\u{85}\u{a0}\u{1680}\u{2002}\u{2007}\u{2009}\u{2028}\u{202f}\u{205f}\u{3000}"
+
+const zero_width_spaces = "\u{200b}\u{feff}"
+
+// Each _ is a place for a space. The last four are no numbers, whatever is there.
+const amounts: List<Text> = [
+  "_1_", "1_€", "£_12", "-$_1,200.50_", "_¥_0", "1_200", "-_£5", "1.200_€", "0,00_€",
+]
+
+// Which passages the member gets and how they turn out, or none if the letter waits for repair.
+fn turnout(second: Passage, cell: Text) -> List<Wording>? {
+  letter = compose([passage(1, "Hello."), second], Mapping(["N"]), [cell])
+  if letter.is_complete() { letter.wordings() } else { none }
+}
+
+test "any kind of space does as an ordinary one does, in a cell, a rule or a count" (
+  picks: (u8, u8),
+) {
+  (amount, limit) = (amounts[Int(picks.0) % amounts.size], amounts[Int(picks.1) % amounts.size])
+  for space in "{spaces}{zero_width_spaces}".chars {
+    (odd, plain) = (amount.replace("_", "{space}"), amount.replace("_", " "))
+    boats = passage(2, `{N: a boat / # boats}`)
+    expect turnout(boats, odd) == turnout(boats, plain)
+
+    // To the rules for words, a space of no width isn't there at all.
+    for test in Test.all.filter(it => it.is_numeric or space.is_space()) {
+      odd_rule = passage(2, "Yes.", only: when("N", test, limit.replace("_", "{space}")))
+      plain_rule = passage(2, "Yes.", only: when("N", test, limit.replace("_", " ")))
+      expect turnout(plain_rule, odd) == turnout(plain_rule, plain)
+      expect turnout(odd_rule, plain) == turnout(plain_rule, plain)
+    }
+  }
 }
