@@ -49,6 +49,7 @@ These hold on the screen and on paper.
 
 These hold in a cell, in a rule and in a plural's count.
 
+- Wherever a number may have a space, any kind of space does. So "100 €" is a number with a no-break space too, and "1 200" isn't one with either.
 - Nothing with a letter in it is a number, so "2E1" isn't.
 - Nothing with a money sign and exactly three digits after its point is a number, so "€1.200" isn't. A plain "1.200" is 1.2.
 - Where "is" or "is not" compares with a number, a cell that would only be a number without its commas and points, such as "0,00", leaves the rule undecided. Other words, and empty cells, simply differ from the number.

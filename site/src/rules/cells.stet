@@ -99,14 +99,19 @@ pub fn is_unclear_number(cell: Str) -> Bool {
 // Takes any point for a decimal point, and an E for an exponent. A comma has to be between
 // thousands.
 pub fn read_loosely(cell: Str) -> Unbounded? {
-  sign = if cell.trim().starts_with("-") { "-" } else { "" }
-  var amount = cell.trim().trim_prefix("-")
+  sign = if unspaced(cell).starts_with("-") { "-" } else { "" }
+  var amount = unspaced(cell).trim_prefix("-")
   for currency in currency_signs { amount = amount.trim_prefix(currency).trim_suffix(currency) }
 
-  (whole, fraction) = amount.trim().cut('.')
+  (whole, fraction) = unspaced(amount).cut('.')
   if whole.has(',') and not is_in_thousands(whole) { return none }
   decimals = if fraction is some(digits) { ".{digits}" } else { "" }
   Unbounded.read("{sign}{whole.replace(",", "")}{decimals}")
+}
+
+// The text without any kind of space at its ends, even one that has no width.
+fn unspaced(text: Str) -> Str {
+  unicode.trim_where(text, it => it.is_space() or it is '\u{200b}' | '\u{feff}')
 }
 
 fn is_in_thousands(whole: Str) -> Bool {
