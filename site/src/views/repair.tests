@@ -1,5 +1,6 @@
 import test_tabs { BrowserTab, css }
 import ../page_helpers { approved_club, go_to, open_passage, open_with, tally }
+import ../rules/fixtures { mailing_of, passage }
 
 with test_tabs
 
@@ -65,4 +66,17 @@ test "the advice on fallbacks also leads to the tick boxes" {
   go_to(tab, "Repair")
   tab.click("tick it as Optional")
   expect tab.is_visible("Optional: Name")
+}
+
+test "a plural with a fallback holds its letters back, until the fallback is taken out" {
+  children = passage(1, `You have {N: one child / # children | no children}.`)
+  tab = open_with(mailing_of([children], ["Name,N", "Ada,1", "Bo,2", "Cy,"]))
+  go_to(tab, "Repair")
+  expect tally(tab) == "0 0 3" and tab.has_text(css(".alert"), "has a mistyped blank")
+  tab.click("Edit the passage")
+  tab.type("Words", `You have {N: one child / # children}.`)
+  tab.click("Done")
+  expect tally(tab) == "0 2 1" and tab.texts(css(".prose")) == ["You have one child."]
+  tab.click("Next letter")
+  expect tab.texts(css(".prose")) == ["You have 2 children."]
 }
