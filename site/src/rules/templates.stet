@@ -133,11 +133,15 @@ spec fn kept_lines(all: [[u8]], count: Int, lines: [Size]) -> [[u8]] {
   range_list(0, count).filter(at => every line in lines { line != at }).map(at => all[at])
 }
 
-// No brace passes as words to be printed, even inside a fallback or a plural.
+// No brace passes as words to be printed, even inside a fallback or a plural. Nor does a plural
+// print a bar, which was meant to start a fallback.
 pub spec fn hides_no_blank(piece: Piece) -> Bool {
   match piece {
     :words(words) | :fallback(_, words) => has_no_brace(words.bytes)
-    :plural(_, one, many) => has_no_brace(one.bytes) and has_no_brace(many.bytes)
+    :plural(_, one, many) => has_no_brace(one.bytes)
+      and has_no_brace(many.bytes)
+      and not one.bytes.has('|')
+      and not many.bytes.has('|')
     :blank(_) | :slip(_) => true
   }
 }
