@@ -26,6 +26,8 @@ The page opens on an example, with a typo in two of its 600 letters. **New** sta
 | `{First name \| friend}` | a blank with a fallback |
 | `{Boats: a boat / # boats}` | a plural, where `#` is the number |
 
+A plural can't have a fallback. One with a bar in it is a mistyped blank, and holds its letters back as any other does.
+
 A *wording* is one way that a passage comes out: with each fallback or without, with each optional line or without, and with each plural as zero, one or many. Each combination of those is a wording, so split a passage that has many, and there will be fewer samples.
 
 ### Optional blanks

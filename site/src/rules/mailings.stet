@@ -148,23 +148,31 @@ pub data Saved {
 
 pub Saved is Json
 
-// If the rules for numbers have changed a printed letter, its mark stays with the words that were
-// sent.
+// If the rules for numbers or plurals have changed a printed letter, its mark stays with the words
+// that were sent.
 fn Saved.upgraded(self) -> Saved {
   claim identical(result, Saved { ..self, members: result.members })
   claim result.members.size == @members.size and every at, member in @members {
-    if @has_strict_numbers or member.stage != :printed {
+    if member.stage != :printed
+        or (@has_strict_numbers and compose(@passages, @mapping, member.cells).is_complete()) {
       result.members[at] == member
     } else {
       is_same_row(member, result.members[at]) and result.members[at].is_approved()
     }
   }
 
+  if @has_strict_numbers and @passages.all(it => it.template.slips().is_empty()) { return self }
   var members = @members
   for edit member in members {
-    if @has_strict_numbers or member.stage != :printed { continue }
-    sent = old_saves.printed_paragraphs(@passages, @mapping, member.cells) else continue
+    if member.stage != :printed { continue }
     today = compose(@passages, @mapping, member.cells)
+    if @has_strict_numbers and today.is_complete() { continue }
+    sent = old_saves.printed_paragraphs(
+      @passages,
+      @mapping,
+      member.cells,
+      has_strict_numbers: @has_strict_numbers,
+    ) else continue
     if not today.is_complete() or today.paragraphs.filter_map(it => it.finished_text()) != sent {
       member.earlier_print = digests.of_paragraphs(sent)
       member.stage = :approved

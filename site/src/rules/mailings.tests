@@ -229,6 +229,24 @@ test "an old save's letter that now needs repair prints again only if the repair
   expect stages(mailing) == [:approved, :printed]
 }
 
+test "a save's plural with a bar holds its letters back, and what they said is remembered" {
+  plural = `{N: one child / # children}.`
+  only = when("Berth", :differs, "20")
+  var mailing = mailing_of(
+    [passage(1, `Dear {Name},`), passage(2, plural, only: only)],
+    ["Name,N,Berth", "Ada,1,2E1", "Bo,2,5", "Cy,,20"],
+  )
+  for at in [0, 1] { mailing.approve(at) }
+  mailing.mark_printed(mailing.letters_to_send())
+  mailing = json.decode<Mailing>(json.encode(mailing).replace("# children", "# children | none"))
+  expect stages(mailing) == [:unapproved, :unapproved, :printed]
+
+  // Ada's letter was right, and Bo's had the notation in it.
+  mailing.edit_passage(1, Template(plural), only)
+  for at in [0, 1] { mailing.approve(at) }
+  expect stages(mailing) == [:printed, :approved, :printed]
+}
+
 test "the text that the old page saved still opens, with its marks" {
   text = `{"columns":["Name"],"members":[{"id":1,"cells":["Ada"],"stage":"printed"},`
     + `{"id":2,"cells":["Bo"],"stage":"approved"},{"id":3,"cells":["Cy"],"stage":"unapproved"}],`

@@ -1,19 +1,33 @@
-// The old page read numbers loosely, so a letter that it marked as printed
-// may not be the one that its member gets today.
+// Older pages printed a plural with a bar in it, and the oldest read numbers loosely. So a letter
+// that one marked as printed may not be the one that its member gets today.
+import unicode
 import ./cells { as_seen, read_loosely }
 import ./conditions { Condition, Rule }
 import ./letters { Passage }
 import ./mapping { Mapping }
+import ./templates { Blank, Piece }
 
 // The paragraphs that the old page printed, or none if it found the letter incomplete.
-pub fn printed_paragraphs(passages: [Passage], mapping: Mapping, cells: [Text]) -> List<Text>? {
+pub fn printed_paragraphs(
+  passages: [Passage],
+  mapping: Mapping,
+  cells: [Text],
+  has_strict_numbers: Bool = false,
+) -> List<Text>? {
   var printed = List<Text>()
   for passage in passages {
     pieces = passage.pieces_for(mapping, cells)
-    if pieces.is_empty() or not (try was_met(passage.condition, mapping, cells)) { continue }
+    if pieces.is_empty() { continue }
+    is_met = if has_strict_numbers {
+      answer(passage.condition, mapping, cells)
+    } else {
+      was_met(passage.condition, mapping, cells)
+    }
+
+    if not (try is_met) { continue }
     var paragraph = passage.paragraph(mapping, cells)
     for at, piece in pieces {
-      :plural(blank, one, many) = piece else continue
+      :plural(blank, one, many) = as_read_then(piece) else continue
       count = try mapping.value(blank, cells)
       words = if (try read_loosely(count)).int() == 1 { one } else { many }
       paragraph.runs[at] = :words(words.replace("#", count))
@@ -23,6 +37,18 @@ pub fn printed_paragraphs(passages: [Passage], mapping: Mapping, cells: [Text]) 
   }
 
   if printed.is_empty() { none } else { printed }
+}
+
+fn as_read_then(piece: Piece) -> Piece {
+  :slip(text) = piece else return piece
+  (name, some(words)) = text.trim_prefix(`{`).trim_suffix(`}`).cut(':') else return piece
+  [one, many] = words.split('/').list() else return piece
+  if words.has('|') { :plural(Blank(name), unicode.trim(one), unicode.trim(many)) } else { piece }
+}
+
+fn answer(condition: Condition, mapping: Mapping, cells: [Text]) -> Bool? {
+  verdict = condition.judge(mapping, cells)
+  if verdict is :unsure(_) { none } else { verdict == :yes }
 }
 
 fn was_met(condition: Condition, mapping: Mapping, cells: [Text]) -> Bool? {

@@ -246,12 +246,14 @@ fn parse_blank(text: Str) -> Piece? {
   words = rest else return :blank(Blank(name))
   if inside[name.size] == '|' { return :fallback(Blank(name), try inked(words)) }
 
+  if words.has('|') { return none }
   [one, many] = words.split('/').list() else return none
   :plural(Blank(name), try inked(one), try inked(many))
 }
 
 fn inked(words: Str) -> Text? {
   claim if has_no_brace(words.bytes) and result is some(kept) { has_no_brace(kept.bytes) }
+  claim if not words.bytes.has('|') and result is some(kept) { not kept.bytes.has('|') }
 
   if is_written(words) { unicode.trim(words) } else { none }
 }

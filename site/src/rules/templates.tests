@@ -21,6 +21,12 @@ test "braces that can't be read are a slip" {
   expect parse(text) == [:slip(text)]
 }
 
+test "a plural with a bar anywhere in it is a slip, and a fallback with one isn't" {
+  text = each(`{N: a / b | c}`, `{N: a | c / b}`, `{N:| a / b}`, `{N: a / b|}`)
+  expect parse(text) == [:slip(text)]
+  expect parse(`{N | a: b / c | d}`) == [:fallback(Blank("N"), "a: b / c | d")]
+}
+
 test "an unclosed brace doesn't swallow the next blank or line" {
   expect parse(`{First {Last}`) == [:slip(`{First `), :blank(Blank("Last"))]
   expect parse("\{First\nhello") == [:slip(`{First`), :words("\nhello")]
