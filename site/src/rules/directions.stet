@@ -1,12 +1,17 @@
 // Which way a letter's words run. That's up to the writer, and never to what fills a blank.
 import unicode
-import ./letters { Letter, Paragraph }
+import ./letters { Letter, Paragraph, Passage, Run }
+import ./mapping { Mapping }
 
 // These are HTML's names for left to right, and right to left.
 pub type Direction = ltr | rtl
 
 // A paragraph with no letter of its own follows the first that has one.
 pub fn of_paragraphs(letter: Letter) -> List<Direction> {
+  claim result.size == letter.paragraphs.size and every at, paragraph in letter.paragraphs {
+    if own_direction(paragraph) is some(its_own) { result[at] == its_own }
+  }
+
   own = letter.paragraphs.map(own_direction)
   usual = own.filter_map(it => it).first() else :ltr
   own.map(it => it else usual)
@@ -14,14 +19,33 @@ pub fn of_paragraphs(letter: Letter) -> List<Direction> {
 
 // The way of the first letter outside braces.
 fn own_direction(paragraph: Paragraph) -> Direction? {
-  for run in paragraph.runs {
-    :words(text) = run else continue
-    for character in text.chars {
-      if unicode.is_letter(character) { return direction_of(character) }
-    }
+  paragraph.runs.map(direction_in).filter_map(it => it).first()
+}
+
+fn direction_in(run: Run) -> Direction? {
+  :words(text) = run else return none
+  for character in text.chars {
+    if unicode.is_letter(character) { return direction_of(character) }
   }
 
   none
+}
+
+// Nobody's cells turn a passage round from how it ran in the sample.
+pub proof fn cells_turn_no_passage(
+  passage: Passage,
+  mapping: Mapping,
+  sample: [Text],
+  other: [Text],
+) {
+  spec seen = passage.paragraph(mapping, sample)
+  spec unseen = passage.paragraph(mapping, other)
+  claim if seen.wording == unseen.wording { own_direction(seen) == own_direction(unseen) }
+
+  if seen.wording == unseen.wording {
+    prove passage.pieces_for(mapping, sample) == passage.pieces_for(mapping, other)
+    prove seen.runs.map(direction_in) == unseen.runs.map(direction_in)
+  }
 }
 
 // Unicode sets these ranges aside for Hebrew, Arabic and the other scripts that run their way.

@@ -1,6 +1,5 @@
 import ./fixtures { passage, when }
 import ./letters { compose }
-import ./mapping { Mapping }
 
 fn ways(sources: [Str], name: Text) -> Text {
   passages = List.filled_by(sources.size, at => passage(at + 1, sources[at]))

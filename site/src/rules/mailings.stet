@@ -219,6 +219,10 @@ pub Mailing is StandIn {
       }
     }
 
+    prove every member in checked {
+      not member.is_approved() or is_fit(compose(passages, mapping, member.cells), proofread)
+    }
+
     // An older page didn't save the highest number.
     last_id = max(saved.last_id, members.map(it => it.id).max() else 0)
     Mailing {
