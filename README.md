@@ -45,7 +45,7 @@ A *wording* is one way that a passage comes out: with each fallback or without, 
 These hold on the screen and on paper.
 
 - A passage runs the way of its first letter outside braces. One with no such letter follows the first passage of that member's letter that has one, or else runs left to right.
-- What fills a blank reads its own way, in the blank's place, and never moves the words around it. So does each line of a cell.
+- What fills a blank reads its own way, in the blank's place, and never moves the words around it. So does each line of a cell. In a passage with any right-to-left text, a tab in a cell is drawn as a space.
 
 ### Numbers
 

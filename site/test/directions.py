@@ -18,9 +18,9 @@ MEMBERS = [
     [MARYAM, "3 Weir View", "Wells"],
 ]
 
-# No passage here has these. The unseen ones are Unicode's controls of direction, and a separator.
+# No passage here has these. The unseen ones are Unicode's controls of direction, a tab and two separators.
 FILL_INK = "Zתم7٣(-"
-UNSEEN = "\u200e\u200f\u202a\u202b\u202c\u202d\u202e\u2066\u2067\u2068\u2069\x1d"
+UNSEEN = "\u200e\u200f\u202a\u202b\u202c\u202d\u202e\u2066\u2067\u2068\u2069\x1d\x1f\t"
 
 # Gives each line of each paragraph as the margin that it stands at, and its text from left to right.
 READ_LINES = r"""selector => [...document.querySelectorAll(selector)].flatMap(paragraph => {

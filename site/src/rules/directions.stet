@@ -58,12 +58,17 @@ table direction_of(character: Char) -> Direction {
   else                      => :ltr
 }
 
+// A paragraph that all runs from left to right stays in order, with no need to keep its fills apart.
+pub fn may_reorder(paragraph: Paragraph, direction: Direction) -> Bool {
+  direction == :rtl
+    or paragraph.runs.any(run => run is :words(text) | :filled(text, _) and may_turn(text))
+}
+
 // Whether the text has anything that runs from right to left, or a control of direction.
-pub fn may_reorder(text: Str) -> Bool {
+fn may_turn(text: Str) -> Bool {
   for character in text.chars {
-    if direction_of(character) == :rtl or (character.is_unsafe_to_print() and character != '\n') {
-      return true
-    }
+    if character is '\n' | '\t' { continue }
+    if direction_of(character) == :rtl or character.is_unsafe_to_print() { return true }
   }
 
   false
@@ -82,8 +87,8 @@ pub fn contained(fill: Str) -> Text {
       '\u{2069}' if open == 0 => continue
       '\u{2069}' => open -= 1
       '\n' => drawn.add(isolate_end.repeat(replace(edit open, 0)))
-      // These end every isolate, though they start no new line.
-      '\r' | '\u{1c}'..='\u{1e}' | '\u{85}' | '\u{2029}' => {
+      // These break through every isolate, though they start no new line.
+      '\t' | '\r' | '\u{1c}'..='\u{1f}' | '\u{85}' | '\u{2029}' => {
         drawn.push(' ')
         continue
       }

@@ -34,11 +34,11 @@ test "a fill is drawn as it is, unless it would get out of its place" {
   expect contained(fill) == fill
   expect contained("a\u{2069}\u{2067}b\nc\u{2069}\u{2068}")
     == "a\u{2067}b\u{2069}\nc\u{2068}\u{2069}"
-  expect contained("a\u{2029}b") == "a b"
+  expect contained(each("a\u{2029}b", "a\tb")) == "a b"
 }
 
 test "only text that all runs from left to right is sure to stay in order" {
-  expect not may_reorder("Zoë’s €5,\n李")
+  expect not may_turn("Zoë’s €5,\t\n李")
   control = each("\u{200f}", "\u{61c}", "\u{202b}", "\u{202e}", "\u{2067}", "\u{2068}")
-  expect may_reorder("a{control}1 2") and may_reorder(each("aת", "٣ ٤"))
+  expect may_turn("a{control}1 2") and may_turn(each("aת", "٣ ٤"))
 }

@@ -225,7 +225,7 @@ view Leaf(letter: Letter) {
       text = paragraph.finished_text() else panic("an approved letter has no gaps")
       <p dir={ways[place].name}>
         // One piece of text is much quicker to lay out, and does where nothing could be reordered.
-        if ways[place] == :ltr and not directions.may_reorder(text) {
+        if not directions.may_reorder(paragraph, ways[place]) {
           "{text}"
         } else {
           for at, run in paragraph.runs key at {

@@ -24,6 +24,8 @@ pub view Sheet(
 }
 
 view Prose(paragraph: Paragraph, direction: Direction) {
+  live may_reorder = directions.may_reorder(paragraph, direction)
+
   <p class="prose" dir={direction.name}>
     if paragraph.doubt is some(gap) {
       <mark class="gap" dir="ltr">"May not apply: {gap.message()}"</mark>" "
@@ -31,7 +33,10 @@ view Prose(paragraph: Paragraph, direction: Direction) {
     for at, run in paragraph.runs key at {
       match run {
         :words(text) => "{text}"
-        :filled(text, turn) => <bdi><mark class="turn-{turn.name}">{contained(text)}</mark></bdi>
+        :filled(text, turn) => {
+          drawn = if @may_reorder { contained(text) } else { text }
+          <bdi><mark class="turn-{turn.name}">{drawn}</mark></bdi>
+        }
         :gap(gap, _) => <mark class="gap" dir="ltr">{gap.message()}</mark>
       }
     }
