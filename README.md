@@ -5,7 +5,7 @@ Nobody proofreads six hundred letters, so mistakes hide in the rare ones. This p
 It's written in Stet, whose pages are experimental. It has only been tried in Chromium.
 
     stet run --watch    # serves it at http://127.0.0.1:8080, and needs Node 22.15 or later
-    stet test           # runs the tests, and with --scripts counts pages and times a long list, using Python 3.10 or later
+    stet test           # runs the tests, and with --scripts counts pages, reads Hebrew and times a long list, using Python 3.10 or later
     stet prove          # proves the claims
 
 ## Using it
@@ -105,30 +105,43 @@ All of this lasts through a reload. In a mailing from an older page, every cell 
 ### Limits
 
 - A member who matches none of the conditions is approved along with the rest, unseen, and so is one for whom a whole passage is closed up. The notice misses a slip that four members share, or one in a column that's only compared in other ways.
+- "Is not 0" is met by an empty cell, and by one that's no number, such as "£ -" or "CHF 0.00". Amounts are compared whatever their currencies, so "¥100" is at least "£100".
+- An error in small letters, such as "#Name?" or "#Error", prints as words, and so does the Turkish "#YOK".
+- A new table takes a repeated row, or a second row of headings, as a member. With commas between its cells, two ditto marks join the rows between them into one, and a table of one column is refused if a cell has a comma outside quotes.
+- Suggested blanks come in the table's order, so `{Name` and Enter may write `{First name}`.
 - The warning of long letters only covers the pile, so look at it before marking them as printed.
 - A mailing from an older page keeps its marks, but for any that it had already dropped with an approval. If the rules for numbers change a letter there, it prints again, and keeps its approval if it's complete and has nothing unread.
+- An older page's record of a printed letter may no longer match if a cell's lines were broken by anything but Windows or plain line ends, and the letter had changed since. Changed back, it prints again.
 - An update knows people only by the chosen cells. If those change in the table, one member leaves and another joins, unprinted. If a number is given to someone else, they're taken for its old holder. Both show before you apply it. A renamed column is a missing one and a new one.
+- If an update's table lacks an optional blank's column, a joiner's line is left out without a warning.
+- Someone who is brought back has no record of printing, so their letter prints again, and the preview doesn't say so.
 - Someone who was removed is known by the cells that they had then, so they'd join if you matched on a column that came later, or on a cell that has changed since.
 - An older page didn't record edits or removals. So a table overwrites a repair that was made there, as a changed cell, and someone who was removed there joins again. If they were last on the list, their number may be used again.
 - A reload loses a table, a row or a condition whose button hasn't been pressed, and a browser that's killed can lose its last minute.
+- A mailing of over about 5 MB can't be saved, and the page says so. With 5,000 members, ten optional lines in one passage make each Approve take about 4 seconds, and 40 conditions make a title slow to type.
+
+Two bugs from REVIEWS.md remain:
+
+- A line that holds only a no-break space survives closing up. If it's all that's left of a letter, that prints as a blank page.
+- Words for everyone lose a space at their end if you look at another of the browser's tabs while typing them.
 
 ## The rules, and what's proved
 
 The rules are in site/src/rules, which has no vars or views. All the proofs below stop at the same places:
 
 - They're about a letter's words. How those are laid out, on the screen and on paper, is only tested.
-- Reading what you give the page is only tested: the pasted table, which column a blank names, which names or cells are alike, and whether a cell is empty, a number or a spreadsheet error.
+- Reading what you give the page is only tested: the pasted table, which column a blank names, what counts as a line break, which names or cells are alike, and whether a cell is empty, a number or a spreadsheet error.
 - Undo, New and another tab's save replace the whole mailing, with its approvals and its record of printing. They're only tested, and so are saving, the counts, and which change each control makes.
 - The proofs hold for a save that's been tampered with, but take its word for what has been read and printed.
 - They don't cover a step that panics or runs out of memory.
 
 **No letter leaves with an unfilled blank.** It's proved that:
-- A brace that's typed in a passage is never printed, even from inside a fallback or a plural.
+- A brace that's typed in a passage is never printed, even from inside a fallback or a plural. Nor is a bar that's typed in a plural.
 - Unless its line is left out, a blank is filled with its cell, its fallback, or the singular or plural that its number calls for. It's marked as a gap just when those words are missing or unusable.
 - The letters handed over for printing are those of the approved members whose letters don't count as printed, once each and in the list's order. None has a gap, an undecided condition or an unread wording.
 - The text handed over for a passage is all of its words and filled blanks, in order, and nothing else.
 
-The rest of splitting a passage into its words and blanks is only tested.
+The rest of splitting a passage into its words and blanks is only tested. So is drawing one that has right-to-left text, which is done a piece at a time.
 
 **Every passage that any recipient would get appears in at least one sample.** This is proved, and so is the same of every wording. A passage that's missing from a letter has no wording there, so no sample has to show the letter without it (see Limits). It's also proved that:
 - Complete letters that share a wording leave out the same lines there, use the same fallbacks, and agree on zero, one or many.
@@ -156,10 +169,14 @@ Telling which lines a blank has to itself is only tested. site/test/large_addres
 - Approving a complete letter marks just its wordings as read, and approves exactly the complete letters that have nothing unread.
 - No other change to a mailing approves a letter, or leaves a changed one approved.
 - An approved letter is left off the pile just if it has the same fingerprint as the one last marked for its member.
-- Marking records each approved letter, putting back forgets just those that counted as printed, and a new table forgets them all.
+- What's noted as sent is just the letters on the pile, each under its own member's number and stamp (see below).
+- Marking records those letters as they were sent, for the members who have those numbers and stamps. It changes nobody's approval, and nobody else's record.
+- Putting back forgets just the letters that counted as printed, and a new table forgets them all.
 - No other change alters that record while the member stays on the list. Someone who leaves or is removed comes back without it, and prints again.
 
-A fingerprint is 144 bits of SHA-256. It's only tested that letters share one just when they read the same, that an older page's marks are brought in, and that "Mark as printed" is only offered for the run just sent.
+A fingerprint is 144 bits of SHA-256. It's only tested that letters share one just when they read the same, that an older page's repairs, approvals and marks are brought in, and that both ways of printing note what they send.
+
+A new table or Undo can give a row's number to someone else, so the members who come in together get a random stamp. That a new table, a new mailing and an update each give one, and so when the offer ends, is only tested.
 
 **An update approves nothing, and withdraws approval from exactly the letters that it changes.** This is proved, and so is that everyone who stays keeps the record of their last printed letter. It's also proved that:
 - It's refused just when a row is empty or like another in the chosen columns, a row matches two members, or a member two rows. Otherwise each member is paired with the one row that matches them, if there is one.
@@ -178,6 +195,7 @@ These parts of an update are only tested:
 site/src/rules/update_sessions.tests compares sessions of updating with a plain model, and site/test/large_update.py updates 5,000 printed members in Chromium, where each step takes a second or two.
 
 **These smaller rules are proved too:**
+- A passage with a letter outside its braces runs the same way for everyone who shares its wording. Which way that is, how other passages follow it, and that a fill moves no words are only tested: site/test/directions.py reads where Chromium puts each character.
 - The letters to repair are exactly the incomplete ones, and each member is in the one group that has their passages.
 - The Print button first checks for a change in another tab. This proof rests on Stet's experimental model of a page. That the check notices a change, and that the browser's own Print command makes it too, are only tested.
 - In a column that's looked at, exactly the odd values are found, in order, each with its count and its first member. Choosing the columns and their rules, and showing ten, are only tested.
@@ -205,6 +223,7 @@ Everything else is only tested. site/src/rules/merges.tests compares whole merge
 - In matching, a spreadsheet error is alike with the same error, so that the same table matches twice. "0,00" isn't alike with "0".
 - An update's preview counts an overwritten edit among the changed cells too, but not the cells of a new column. It lists an edit as kept only if the table has that cell, and lists apart those that the table now agrees with.
 - Someone who is brought back no longer counts as removed, unless they're keeping another row out. A new table forgets the edits, the removed and the choice of columns.
+- The offer to mark counts those who are still on the list, and goes if there are none. Printing an empty pile leaves it as it was, and undoing a new table brings it back.
 - A tab that has missed another's change catches up, and asks you to press the button again. Typing goes in regardless, unless the other tab changed that same field.
 - It's made for a club's list. With 5,000 members, each edit takes about half a second. Above 1,000, the envelopes change color without fading.
 
