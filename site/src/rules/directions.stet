@@ -58,7 +58,8 @@ table direction_of(character: Char) -> Direction {
   else                      => :ltr
 }
 
-// A paragraph that all runs from left to right stays in order, with no need to keep its fills apart.
+// A paragraph that all runs from left to right stays in order, with no need to keep its fills
+// apart.
 pub fn may_reorder(paragraph: Paragraph, direction: Direction) -> Bool {
   direction == :rtl
     or paragraph.runs.any(run => run is :words(text) | :filled(text, _) and may_turn(text))
