@@ -35,6 +35,12 @@ fn key_in(tab: BrowserTab, words: Str) {
   }
 }
 
+fn click_at(tab: BrowserTab, target: Str, x: F64, y: F64) {
+  tab.point_at(target, x, y)
+  tab.pointer_down()
+  tab.pointer_up()
+}
+
 fn save_row(tab: BrowserTab, row: Int) -> Text {
   tab.click("Save")
   saved(tab).members[row - 1].cells.join(",")
@@ -88,9 +94,7 @@ test "typing adds to a cell that has just been given a second line" {
 test "a click selects nothing" {
   tab = open_dues()
   open_row(tab, 1)
-  tab.point_at(field(2), 40.0, 18.0)
-  tab.pointer_down()
-  tab.pointer_up()
+  click_at(tab, field(2), 40.0, 18.0)
   key_in(tab, " Cambs")
   expect save_row(tab, 1) == "1,Ada,Ely Cambs,£5"
 }
@@ -132,4 +136,109 @@ test "opening a row puts the caret at the end of its first cell, or of the one t
   tab.press_in("Repair row 3", "enter")
   key_in(tab, "a")
   expect save_row(tab, 3) == "3,Cy,#N/Aa,£7"
+}
+
+type Column = Int where 0 <= it < 4
+
+type Move =
+  | forward
+  | backward
+  | letter
+  | new_line
+  | paste_lines(is_vertical_tab: Bool)
+  | select_all
+  | click_end(Column)
+  | click_name(Column)
+
+// The caret is always at the end of a cell. Place 4 is the button after the last one.
+data Form { cells: List<Text>, place: Int = 0, is_selected: Bool = false }
+
+fn Form.tab_to(edit self, place: Int) {
+  @place = place
+  @is_selected = place < 4 and not @cells[place].has('\n') and not @cells[place].has('\u{b}')
+}
+
+fn Form.click(edit self, column: Column) {
+  @place = column
+  @is_selected = false
+}
+
+fn Form.put(edit self, words: Str) {
+  @cells[@place] = if @is_selected { "{words}" } else { @cells[@place] + words }
+  @is_selected = false
+}
+
+fn play(tab: BrowserTab, edit form: Form, move: Move) {
+  match move {
+    :forward if form.place < 4 => {
+      tab.press("tab")
+      form.tab_to(form.place + 1)
+    }
+    :backward if form.place > 0 => {
+      tab.press("shift+tab")
+      form.tab_to(form.place - 1)
+    }
+    :letter if form.place < 4 => {
+      tab.press("x")
+      form.put("x")
+    }
+    :new_line if form.place < 4 => {
+      tab.press("shift+enter")
+      form.put("\n")
+    }
+    :paste_lines(is_vertical_tab) if form.place < 4 => {
+      lines = if is_vertical_tab { "a\u{b}b" } else { "a\nb" }
+      tab.paste(field(form.place), lines)
+      form.put(lines)
+    }
+    :select_all if form.place < 4 => {
+      tab.press("ctrl+a")
+      form.is_selected = true
+    }
+    :click_end(column) => {
+      box = tab.bounding_box(field(column))
+      click_at(tab, field(column), box.width - 6.0, box.height - 6.0)
+      form.click(column)
+    }
+    :click_name(column) => {
+      click_at(tab, css(".cells label:nth-of-type({column + 1})"), 5.0, 5.0)
+      form.click(column)
+    }
+    else => {}
+  }
+}
+
+// Its cells have a word, nothing, two lines, and one line that's too long for its field.
+fn expect_as_modeled(moves: [Move]) {
+  var form = Form {
+    cells: cells_of("Ada,,Sedge\nBath,the old boathouse by the lock on the Great Ouse"),
+  }
+
+  var mailing = Mailing([passage(1, `Dear {Name},`)])
+  mailing.replace_table(cells_of("Name,Note,Town,Mooring"), [form.cells])
+  tab = open_with(mailing)
+  open_row(tab, 1)
+  for move in moves { play(tab, edit form, move) }
+
+  play(tab, edit form, :letter)
+  expect List.filled_by(4, column => tab.value(field(column))) == form.cells
+}
+
+test "however the row is gone through, typing replaces just a line that was tabbed to" (
+  moves: List<Move>,
+) {
+  set_time_limit(5m)
+  expect_as_modeled(moves)
+}
+
+test "what was selected in a cell makes no difference on coming back to it" {
+  set_time_limit(3m)
+  column = Column(each(0..4))
+  way: List<Move> = match each(0..3) {
+    0 => [:backward]
+    1 => [:click_end(column)]
+    else => [:click_name(column)]
+  }
+
+  expect_as_modeled(List.filled(column, Move.forward) + [:select_all, :forward] + way)
 }
