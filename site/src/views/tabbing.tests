@@ -1,4 +1,5 @@
 // Correcting a row by the keys.
+import random
 import test_tabs { BrowserTab, css }
 import ../page_helpers { go_to, open_with }
 import ../rules/fixtures { cells_of, passage }
@@ -208,37 +209,59 @@ fn play(tab: BrowserTab, edit form: Form, move: Move) {
   }
 }
 
-// Its cells have a word, nothing, two lines, and one line that's too long for its field.
-fn expect_as_modeled(moves: [Move]) {
-  var form = Form {
-    cells: cells_of("Ada,,Sedge\nBath,the old boathouse by the lock on the Great Ouse"),
-  }
+// A word, nothing, two lines, and one line that's too long for its field.
+const mixed_row = "Ada,,Sedge\nBath,the old boathouse by the lock on the Great Ouse"
 
+fn open_mixed_row() -> BrowserTab {
   var mailing = Mailing([passage(1, `Dear {Name},`)])
-  mailing.replace_table(cells_of("Name,Note,Town,Mooring"), [form.cells])
+  mailing.replace_table(cells_of("Name,Note,Town,Mooring"), [cells_of(mixed_row)])
   tab = open_with(mailing)
+
+  // The pointer can't reach a cell that has grown out of sight.
+  tab.resize(1280, 1200)
+  tab
+}
+
+fn expect_as_modeled(tab: BrowserTab, moves: [Move]) {
+  var form = Form { cells: cells_of(mixed_row) }
   open_row(tab, 1)
   for move in moves { play(tab, edit form, move) }
 
   play(tab, edit form, :letter)
-  expect List.filled_by(4, column => tab.value(field(column))) == form.cells
+  expect (moves, List.filled_by(4, column => tab.value(field(column)))) == (moves, form.cells)
+  tab.click("Cancel")
 }
 
-test "however the row is gone through, typing replaces just a line that was tabbed to" (
-  moves: List<Move>,
-) {
+fn drawn_move(edit dice: random.Rng) -> Move {
+  match dice.below(12) {
+    0..=2 => :forward
+    3..=4 => :backward
+    5..=6 => :letter
+    7 => :new_line
+    8 => :paste_lines(dice.below(2) == 0)
+    9 => :select_all
+    10 => :click_end(Column(dice.below(4)))
+    else => :click_name(Column(dice.below(4)))
+  }
+}
+
+// The sessions share a tab, since loading the page takes far longer than they do.
+test "however the row is gone through, typing replaces just a line that was tabbed to" {
   set_time_limit(5m)
-  expect_as_modeled(moves)
+  tab = open_mixed_row()
+  var dice = random.new(29)
+  for _ in 0..30 {
+    expect_as_modeled(tab, List.filled_by(12, _ => drawn_move(edit dice)))
+  }
 }
 
 test "what was selected in a cell makes no difference on coming back to it" {
   set_time_limit(3m)
-  column = Column(each(0..4))
-  way: List<Move> = match each(0..3) {
-    0 => [:backward]
-    1 => [:click_end(column)]
-    else => [:click_name(column)]
+  tab = open_mixed_row()
+  for at in 0..4 {
+    column = Column(at)
+    for way in [Move.backward, :click_end(column), :click_name(column)] {
+      expect_as_modeled(tab, List.filled(column, Move.forward) + [:select_all, :forward, way])
+    }
   }
-
-  expect_as_modeled(List.filled(column, Move.forward) + [:select_all, :forward] + way)
 }
