@@ -5,7 +5,7 @@ Nobody proofreads six hundred letters, so mistakes hide in the rare ones. This p
 It's written in Stet, whose pages are experimental. It has only been tried in Chromium.
 
     stet run --watch    # serves it at http://127.0.0.1:8080, and needs Node 22.15 or later
-    stet test           # runs the tests, and with --scripts counts pages, reads Hebrew and times a long list, using Python 3.10 or later
+    stet test           # runs the tests, and with --scripts counts pages, reads Hebrew, switches tabs and times a long list, using Python 3.10 or later
     stet prove          # proves the claims
 
 ## Using it
@@ -60,6 +60,8 @@ These hold in a cell, in a rule and in a plural's count.
 
 - A line break in a cell is one and the same, however it's written, and whether it was pasted, chosen, typed or saved earlier. That takes in Windows and old Mac line ends, a vertical tab, a form feed and Unicode's own breaks.
 - In any cell of a row, Shift+Enter starts a new line, and pasted lines stay lines. Enter alone saves the row, except in a cell that already had several lines, where it starts another.
+- Coming to a cell by Tab or Shift+Tab selects all of its words if it holds one line at that moment, so that what you type or paste takes their place.
+- Coming to a cell in any other way, or to one of several lines, selects nothing. A look at another of the browser's tabs leaves the caret or the selection as it was.
 
 ### Odd values
 
@@ -201,7 +203,7 @@ site/src/rules/update_sessions.tests compares sessions of updating with a plain 
 - In a column that's looked at, exactly the odd values are found, in order, each with its count and its first member. Choosing the columns and their rules, and showing ten, are only tested.
 - The blanks that are worked out for a new table keep their columns, if those names are still there. They keep their words for everyone, unless a column of the blank's name has just appeared. That the new table then uses them is only tested.
 
-Everything else is only tested. site/src/rules/merges.tests compares whole merges with a plain model, from the pasted table to the printed words. site/test/one_to_a_page.py has Chromium print the example's 594 complete letters, and expects 594 pages on both sizes of paper.
+Everything else is only tested. site/src/rules/merges.tests compares whole merges with a plain model, from the pasted table to the printed words. site/test/one_to_a_page.py has Chromium print the example's 594 complete letters, and expects 594 pages on both sizes of paper. site/src/views/tabbing.tests compares keys and clicks in a row with a plain model, and site/test/caret.py leaves the page and comes back to it.
 
 ## Where the brief was silent
 

@@ -1,4 +1,5 @@
 // Edits one member's cells, beside the letter that they would make.
+import browser
 import unicode
 import widgets/dialog
 import ../desk
@@ -14,6 +15,10 @@ pub view RowDialog(member: Member, on.close) {
   live faulty = @letter.gaps().filter_map(gap => desk.mailing.mapping.column_behind(gap))
   var first_faulty = @faulty.min()
 
+  // A cell also gets the focus from a click, as the row opens, and as the browser comes back to
+  // the page. Only the key that came just before tells Tab from those.
+  var is_tabbing = false
+
   fn save() {
     edited = copy @cells
     if desk.change_member(member.id, (it, at) => it.edit_member(at, edited)) { on.close() }
@@ -26,11 +31,22 @@ pub view RowDialog(member: Member, on.close) {
     save()
   }
 
+  fn enter_cell(field: HTMLTextAreaElement) {
+    if @is_tabbing and not with_plain_breaks(field.value).has('\n') { field.select() }
+  }
+
   fn remove() {
     if desk.change_member(member.id, (it, at) => it.remove_member(at)) { on.close() }
   }
 
-  <dialog.AlertDialog class="roomy" aria-label="Row {member.id}" on.close={on.close()}>
+  <dialog.AlertDialog
+    class="roomy"
+    aria-label="Row {member.id}"
+    on.close={on.close()}
+    on.keydown={@is_tabbing = event.key == "Tab" and not (event.ctrl or event.alt or event.meta)}
+    on.pointerdown={@is_tabbing = false}
+    on.focusin={@is_tabbing = false}
+  >
     <form class="stack" on.submit={save()}>
       <h2>
         "Row {member.id} "
@@ -53,6 +69,8 @@ pub view RowDialog(member: Member, on.close) {
                 autofocus={at == (@first_faulty else 0)}
                 value={edit @typed[at]}
                 on.keydown.enter={press_enter(event, at)}
+                on.focus={enter_cell(field_of(event.handle))}
+                on.blur={leave_cell(field_of(event.handle))}
               ></textarea>
             </label>
           }
@@ -69,4 +87,14 @@ pub view RowDialog(member: Member, on.close) {
       </footer>
     </form>
   </dialog.AlertDialog>
+}
+
+fn field_of(handle: EventHandle) -> HTMLTextAreaElement {
+  browser.event_of(handle)?.target?.as<HTMLTextAreaElement>() else panic("a cell is a textarea")
+}
+
+// The browser would bring the selection back with the focus, as at a click on the cell's name. A
+// cell stays the active element while another tab is looked at, and then it keeps its selection.
+fn leave_cell(field: HTMLTextAreaElement) {
+  if not field.is_same_node(document.active_element) { field.selection_start = field.selection_end }
 }
