@@ -4,6 +4,7 @@ import test_tabs { BrowserTab, css }
 import ../page_helpers { go_to, open_with }
 import ../rules/fixtures { cells_of, passage }
 import ../rules/mailings { Mailing }
+import ../rules/rosters
 import ./update_helpers { saved }
 
 with test_tabs
@@ -126,6 +127,20 @@ test "tabbing through a row changes no cell, approval or mark" {
   expect saved(tab) == before
   go_to(tab, "Print")
   expect tab.is_visible("Print 0 letters") and tab.is_visible("2 letters are already printed.")
+}
+
+// A spreadsheet writes ' before what looks like a formula, and the space after it is the cell's.
+test "tabbing past a cell that starts with a space keeps its letter printed" {
+  roster = rosters.parse("Name,Balance\nAda,' -5")
+  expect roster.rows[0][1] == " -5"
+  var mailing = Mailing([passage(1, `Dear {Name}, your balance is {Balance}.`)])
+  mailing.replace_table(roster.columns, roster.rows)
+  mailing.approve(0)
+  mailing.mark_printed(mailing.letters_to_send())
+  tab = open_with(mailing)
+  open_row(tab, 1)
+  press_tab(tab, times: 2)
+  expect save_row(tab, 1) == "Ada, -5" and saved(tab) == mailing
 }
 
 test "opening a row puts the caret at the end of its first cell, or of the one to repair" {
