@@ -143,6 +143,22 @@ test "tabbing past a cell that starts with a space keeps its letter printed" {
   expect save_row(tab, 1) == "Ada, -5" and saved(tab) == mailing
 }
 
+test "whatever a row's cells hold, saving changes just the one that was typed in" {
+  set_time_limit(2m)
+  edges: List<Str> = ["", " ", "\t", "\n", "\u{a0}", "\u{3000}", "\u{200b}", "'"]
+  var cells = cells_of("Ada") + edges.flat_map(it => cells_of("{it},{it}a,a{it},a{it}{it}b"))
+  columns = List.filled_by(cells.size, at => "C{at}")
+  var mailing = Mailing([passage(1, `Dear {C0},`)])
+  mailing.replace_table(columns, [cells])
+  tab = open_with(mailing)
+  open_row(tab, 1)
+  typed = each("", "m ")
+  key_in(tab, typed)
+  press_tab(tab, times: cells.size)
+  cells[0] += typed.trim()
+  expect save_row(tab, 1) == cells.join(",")
+}
+
 test "opening a row puts the caret at the end of its first cell, or of the one to repair" {
   tab = open_dues()
   open_row(tab, 1)
