@@ -62,6 +62,7 @@ These hold in a cell, in a rule and in a plural's count.
 - In any cell of a row, Shift+Enter starts a new line, and pasted lines stay lines. Enter alone saves the row, except in a cell that already had several lines, where it starts another.
 - Coming to a cell by Tab or Shift+Tab selects all of its words if it holds one line at that moment, so that what you type or paste takes their place.
 - Coming to a cell in any other way, or to one of several lines, selects nothing. A look at another of the browser's tabs leaves the caret or the selection as it was.
+- Saving a row changes only the cells that you've altered, so moving through it without typing changes no cell, approval or mark.
 
 ### Odd values
 

@@ -10,7 +10,8 @@ import ./sheet { Sheet }
 
 pub view RowDialog(member: Member, on.close) {
   var typed = List.filled_by(desk.mailing.columns.size, at => "{member.cells.get(at) else ""}")
-  live cells = @typed.map(cell => "{unicode.trim(with_plain_breaks(cell))}")
+  live cells =
+    List.filled_by(@typed.size, at => cell_to_save(@typed[at], member.cells.get(at) else ""))
   live letter = compose(desk.mailing.passages, desk.mailing.mapping, @cells)
   live faulty = @letter.gaps().filter_map(gap => desk.mailing.mapping.column_behind(gap))
   var first_faulty = @faulty.min()
@@ -87,6 +88,11 @@ pub view RowDialog(member: Member, on.close) {
       </footer>
     </form>
   </dialog.AlertDialog>
+}
+
+// A table can give a cell a space at its start, so only what was typed in is tidied.
+fn cell_to_save(typed: Str, was: Str) -> Text {
+  if typed == was { was } else { unicode.trim(with_plain_breaks(typed)) }
 }
 
 fn field_of(handle: EventHandle) -> HTMLTextAreaElement {
