@@ -1,6 +1,7 @@
 import json
 import test_tabs { css, open_tab }
-import ./page_helpers { approved_club, club, go_to, open_with, tally }
+import ./page_helpers { go_to, open_with, tally }
+import ./rules/fixtures { approved_club, club }
 
 with test_tabs
 

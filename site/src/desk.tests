@@ -1,7 +1,7 @@
 import json
 import test_tabs { BrowserTab, css, open_tab, wait }
-import ./page_helpers { approved_club, club, go_to, open_passage, open_with, tally }
-import ./rules/fixtures { when }
+import ./page_helpers { go_to, open_passage, open_with, tally }
+import ./rules/fixtures { approved_club, club, when }
 import ./rules/templates { Blank }
 
 with test_tabs

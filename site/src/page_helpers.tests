@@ -1,28 +1,8 @@
 // What the page tests share.
 import json
 import test_tabs { BrowserTab, css, open_blank_tab }
-import ./rules/fixtures { mailing_of, passage, when }
-import ./rules/letters { Passage }
+import ./rules/fixtures { approved_club }
 import ./rules/mailings { Mailing }
-
-// Small enough to work out by hand. Cy's and Bo's letters show everything, and the fifth row has
-// no name.
-pub fn club() -> Mailing {
-  racks = passage(2, `You have {Boats: a rack / # racks}.`, only: when("Boats", :above, "0"))
-  passages = [
-    Passage { ..passage(1, `Dear {Name},`), title: "Greeting" },
-    Passage { ..racks, title: "Racks" },
-    Passage { ..passage(3, "Thank you.", only: when("Role", :filled)), title: "Thanks" },
-  ]
-  mailing_of(passages, ["Name,Boats,Role", "Ada,0,", "Bo,1,", "Cy,2,cox", "Di,0,coach", ",3,"])
-}
-
-pub fn approved_club() -> Mailing {
-  var mailing = club()
-  mailing.approve(1)
-  mailing.approve(2)
-  mailing
-}
 
 pub fn open_with(mailing: Mailing) -> BrowserTab {
   tab = open_blank_tab()

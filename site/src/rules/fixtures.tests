@@ -1,7 +1,7 @@
 // Short ways for tests to build passages, and to read letters.
 import ./conditions { Condition, Rule, Test }
 import ./letters { Letter, Passage, Run }
-import ./mailings { Mailing }
+import ./mailings { Mailing, Stage }
 import ./reviews { Review }
 import ./rosters { Roster }
 import ./templates { Blank, Template }
@@ -43,6 +43,32 @@ pub fn roster_of(lines: [Str]) -> Roster {
   Roster { columns: cells_of(lines[0]), rows: lines[1..].map(cells_of) }
 }
 
+// Approves each letter that Proofread asks for.
+pub fn approve_all(edit mailing: Mailing) {
+  for at in Review(mailing).to_read { mailing.approve(at) }
+}
+
+pub fn stages(mailing: Mailing) -> List<Stage> { mailing.members.map(member => member.stage) }
+
+// Small enough to work out by hand. Cy's and Bo's letters show everything, and the fifth row has
+// no name.
+pub fn club() -> Mailing {
+  racks = passage(2, `You have {Boats: a rack / # racks}.`, only: when("Boats", :above, "0"))
+  passages = [
+    Passage { ..passage(1, `Dear {Name},`), title: "Greeting" },
+    Passage { ..racks, title: "Racks" },
+    Passage { ..passage(3, "Thank you.", only: when("Role", :filled)), title: "Thanks" },
+  ]
+  mailing_of(passages, ["Name,Boats,Role", "Ada,0,", "Bo,1,", "Cy,2,cox", "Di,0,coach", ",3,"])
+}
+
+pub fn approved_club() -> Mailing {
+  var mailing = club()
+  mailing.approve(1)
+  mailing.approve(2)
+  mailing
+}
+
 pub const first_table: List<Str> = [
   "No,Name,Town,Owed", "1,Ada,Ely,0", "2,Bo,Bath,0", "3,Cy,,0", "4,Di,Ely,0",
 ]
@@ -52,7 +78,7 @@ pub fn printed_four() -> Mailing {
   owing = passage(2, `You owe {Owed}.`, only: when("Owed", :above, "0"))
   var mailing = mailing_of([passage(1, `Dear {Name} of {Town},`), owing], first_table)
   mailing.edit_member(2, cells_of("3,Cy,Wells,0"))
-  for at in Review(mailing).to_read { mailing.approve(at) }
+  approve_all(edit mailing)
   mailing.mark_printed(mailing.letters_to_send())
   mailing
 }

@@ -1,20 +1,4 @@
-import ./fixtures { cells_of, lines_of, mailing_of, passage, when }
-
-fn club() -> Mailing {
-  passages = [
-    passage(1, `Dear {Name},`),
-    passage(2, `{Boats: a rack / # racks}`, only: when("Boats", :above, "0")),
-    passage(3, "Thanks", only: when("Role", :filled)),
-  ]
-  mailing_of(passages, ["Name,Boats,Role", "Ada,0,", "Bo,1,", "Cy,2,cox", "Di,0,coach", ",3,"])
-}
-
-fn approved_club() -> Mailing {
-  var mailing = club()
-  mailing.approve(1)
-  mailing.approve(2)
-  mailing
-}
+import ./fixtures { approved_club, cells_of, club, lines_of, mailing_of, passage, stages, when }
 
 fn approved(mailing: Mailing) -> List<Text> {
   mailing.members.filter(member => member.is_approved()).map(member => member.cells[0])
@@ -24,7 +8,7 @@ test "a sample approves the complete letters that have no other wording" {
   var mailing = club()
   mailing.approve(2)
   expect mailing.letters_to_print().map(letter => lines_of(letter).join(" "))
-    == ["Dear Ada,", "Dear Cy, 2 racks Thanks", "Dear Di, Thanks"]
+    == ["Dear Ada,", "Dear Cy, You have 2 racks. Thank you.", "Dear Di, Thank you."]
 }
 
 test "an incomplete letter can't be approved, and vouches for no other" {
@@ -35,7 +19,11 @@ test "an incomplete letter can't be approved, and vouches for no other" {
 
 test "new words withdraw approval from all who get the passage, even if theirs read the same" {
   var mailing = approved_club()
-  mailing.edit_passage(1, Template(`{Boats: one rack / # racks}`), when("Boats", :above, "0"))
+  mailing.edit_passage(
+    1,
+    Template(`You have {Boats: one rack / # racks}.`),
+    when("Boats", :above, "0"),
+  )
   expect approved(mailing) == ["Ada", "Di"]
   mailing.approve(1)
   expect approved(mailing) == ["Ada", "Bo", "Di"]
@@ -43,13 +31,13 @@ test "new words withdraw approval from all who get the passage, even if theirs r
 
 test "a new condition withdraws approval from those who lose the passage and those who gain it" {
   var mailing = approved_club()
-  mailing.edit_passage(2, Template("Thanks"), when("Name", :equals, "Ada"))
+  mailing.edit_passage(2, Template("Thank you."), when("Name", :equals, "Ada"))
   expect approved(mailing) == ["Bo"]
 }
 
 test "an edit that changes nothing withdraws nothing" {
   var mailing = approved_club()
-  mailing.edit_passage(2, Template("Thanks"), when("Role", :filled))
+  mailing.edit_passage(2, Template("Thank you."), when("Role", :filled))
   expect approved(mailing) == ["Ada", "Bo", "Cy", "Di"]
 }
 
@@ -57,7 +45,7 @@ test "adding an empty passage or renaming one withdraws nothing" {
   var mailing = approved_club()
   mailing.add_passage(1)
   expect mailing.passages.map(it => it.id) == [1, 4, 2, 3]
-  mailing.rename_passage(0, "Greeting")
+  mailing.rename_passage(0, "Hello")
   expect approved(mailing) == ["Ada", "Bo", "Cy", "Di"]
 }
 
@@ -128,15 +116,13 @@ test "a save with a cell that's no longer trusted loses that approval, and nothi
   expect loaded?.stand_in() == saved
 }
 
-fn stages(mailing: Mailing) -> List<Stage> { mailing.members.map(member => member.stage) }
-
 test "approving more letters leaves the printed ones printed, and the new ones to print" {
   var mailing = club()
   mailing.approve(2)
   mailing.mark_printed(mailing.letters_to_send())
   mailing.approve(1)
   expect stages(mailing) == [:printed, :approved, :printed, :printed, :unapproved]
-  expect mailing.letters_to_print().flat_map(lines_of) == ["Dear Bo,", "a rack"]
+  expect mailing.letters_to_print().flat_map(lines_of) == ["Dear Bo,", "You have a rack."]
 }
 
 test "removing a member takes their letter off the pile, and leaves the others' marks" {
@@ -171,12 +157,16 @@ test "a save in which two members share an id is refused" {
 test "a printed letter that loses its approval is printed again only if it reads differently" {
   var mailing = approved_club()
   mailing.mark_printed(mailing.letters_to_send())
-  mailing.edit_passage(1, Template(`{Boats: one rack / # racks}`), when("Boats", :above, "0"))
+  mailing.edit_passage(
+    1,
+    Template(`You have {Boats: one rack / # racks}.`),
+    when("Boats", :above, "0"),
+  )
   expect stages(mailing) == [:printed, :unapproved, :unapproved, :printed, :unapproved]
   mailing.approve(1)
   mailing.approve(2)
   expect stages(mailing) == [:printed, :approved, :printed, :printed, :unapproved]
-  expect mailing.letters_to_print().flat_map(lines_of) == ["Dear Bo,", "one rack"]
+  expect mailing.letters_to_print().flat_map(lines_of) == ["Dear Bo,", "You have one rack."]
 }
 
 test "putting letters back leaves the marks of those that weren't counted as printed" {

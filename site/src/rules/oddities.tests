@@ -3,7 +3,7 @@ import ./fixtures { mailing_of, passage, when }
 import ./mapping { Mapping }
 import ./templates { Blank }
 
-fn club(audiences: [Condition], lines: [Str]) -> Mailing {
+fn billed(audiences: [Condition], lines: [Str]) -> Mailing {
   mailing_of(
     List.filled_by(audiences.size, at => passage(at + 1, "Pay.", only: audiences[at])),
     lines,
@@ -21,16 +21,17 @@ fn listed(mailing: Mailing) -> List<Text> {
 const kinds: List<Condition> = [when("Kind", :equals, "Full"), when("Kind", :differs, "Junior")]
 
 test "a value that no rule names is odd, even if it's empty" {
-  expect listed(club(kinds, ["Kind", "Full", "Junior", "Ful", "", "FULL"]))
+  expect listed(billed(kinds, ["Kind", "Full", "Junior", "Ful", "", "FULL"]))
     == ["Kind: Ful 1", "Kind:  1"]
-  expect find(club(kinds, ["Kind", "Full"])).is_empty() and find(club(kinds, ["Kind"])).is_empty()
+  expect find(billed(kinds, ["Kind", "Full"])).is_empty()
+    and find(billed(kinds, ["Kind"])).is_empty()
 }
 
 test "a value that three members have is odd, and one that four have isn't" {
   lines: List<Str> = [
     "Kind", "Social", "Honorary", "Social", "honorary", "SOCIAL", "Honorary", "Social",
   ]
-  expect listed(club(kinds, lines)) == ["Kind: Honorary 3"]
+  expect listed(billed(kinds, lines)) == ["Kind: Honorary 3"]
 }
 
 test "a column is looked at only if it's compared with words by is or is not" {
@@ -40,13 +41,13 @@ test "a column is looked at only if it's compared with words by is or is not" {
     when("Kind", :contains, "Full"),
     when("Kind", :filled, "Full"),
   )
-  expect find(club([other], ["Kind", "Ful"])).is_empty()
-  expect listed(club([other, when("Kind", :differs, "2E1")], ["Kind", "2e1", "Full", "20", ""]))
+  expect find(billed([other], ["Kind", "Ful"])).is_empty()
+  expect listed(billed([other, when("Kind", :differs, "2E1")], ["Kind", "2e1", "Full", "20", ""]))
     == ["Kind: Full 1", "Kind: 20 1", "Kind:  1"]
 }
 
 test "a rule is on the column that its blank is mapped to" {
-  var mailing = club(
+  var mailing = billed(
     [when("Town", :equals, "Ely"), when("Kind", :equals, "Full"), when("Sort", :equals, "Junior")],
     ["Kind,Town", "Junior,Full", "Ely,Ely"],
   )
@@ -92,5 +93,5 @@ test "values are counted as the rule is would count them, fewest first and then 
     }
   }
 
-  expect listed(club(kinds, ["Kind"] + cells)) == expected
+  expect listed(billed(kinds, ["Kind"] + cells)) == expected
 }

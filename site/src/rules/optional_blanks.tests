@@ -1,8 +1,8 @@
 // Lines that are left out, and what ticking does to approval and printing.
 import json
 import ./conditions { Condition }
-import ./fixtures { addressed, cells_of, lines_of, mailing_of, passage, when }
-import ./mailings { Mailing, Stage }
+import ./fixtures { addressed, approve_all, cells_of, lines_of, mailing_of, passage, stages, when }
+import ./mailings { Mailing }
 import ./reviews { Review }
 import ./templates { Blank }
 
@@ -23,12 +23,6 @@ fn flat_in(source: Str, cell: Str, only: Condition = Condition {}) -> List<Text>
   passages = [passage(1, "Hi"), passage(2, source, only: only)]
   outcome(ticked(mailing_of(passages, ["Flat,Town", "{cell},Ely"]), names: ["FLAT"]))
 }
-
-fn approve_all(edit mailing: Mailing) {
-  for at in Review(mailing).to_read { mailing.approve(at) }
-}
-
-fn stages(mailing: Mailing) -> List<Stage> { mailing.members.map(it => it.stage) }
 
 test "an optional blank's line is left out just where its cell is empty" {
   source = "A\n \{flat}\t\n\{Town}"

@@ -2,10 +2,9 @@
 // sent. There are few words to choose from, so that letters often come back to what they were.
 import json
 import ./conditions { Condition }
-import ./fixtures { cells_of, lines_of, mailing_of, passage, when }
+import ./fixtures { approve_all, cells_of, lines_of, mailing_of, passage, when }
 import ./letters { Letter }
 import ./mailings { Mailing, Recipient }
-import ./reviews { Review }
 import ./templates { Blank, Template }
 
 type Pick = Int where 0 <= it < 12
@@ -56,14 +55,10 @@ fn play(edit mailing: Mailing, change: Edit) {
   }
 }
 
-fn approve_all(edit mailing: Mailing) {
-  for at in Review(mailing).to_read { mailing.approve(at) }
-}
-
 fn words_of(letter: Letter) -> List<Text> { lines_of(letter).map(it => it.replace(" \n", "\n")) }
 
 // Each approved member's id, and what their letter says.
-fn approved(mailing: Mailing) -> List<(Int, List<Text>)> {
+fn approved_words(mailing: Mailing) -> List<(Int, List<Text>)> {
   mailing.members.filter(it => it.is_approved()).map(it => (it.id, words_of(mailing.letter(it))))
 }
 
@@ -89,7 +84,7 @@ test "the pile holds just the approved letters that differ from those last marke
 
     if sequel is :print | :approve_and_print | :approve_and_mark {
       sent = mailing.letters_to_send()
-      unmarked = approved(never_printed).filter(((id, words)) => last_sent.get(id) != words)
+      unmarked = approved_words(never_printed).filter(((id, words)) => last_sent.get(id) != words)
     }
 
     if sequel is :mark | :approve_and_mark {
@@ -97,13 +92,15 @@ test "the pile holds just the approved letters that differ from those last marke
       for (id, words) in unmarked { last_sent[id] = words }
     } else if sequel == :put_back {
       mailing.put_back()
-      for (id, words) in approved(never_printed) {
+      for (id, words) in approved_words(never_printed) {
         if last_sent.get(id) == words { _ = last_sent.swap_remove(id) }
       }
     }
 
-    expect approved(mailing) == approved(never_printed)
+    expect approved_words(mailing) == approved_words(never_printed)
     expect mailing.letters_to_print().map(words_of)
-      == approved(never_printed).filter(((id, words)) => last_sent.get(id) != words).map(it => it.1)
+      == approved_words(never_printed)
+        .filter(((id, words)) => last_sent.get(id) != words)
+        .map(it => it.1)
   }
 }

@@ -1,7 +1,7 @@
 // Random sessions of editing and approving, checked by what each letter says.
 import json
 import ./conditions { Condition }
-import ./fixtures { cells_of, lines_of, mailing_of, passage, when }
+import ./fixtures { approve_all, cells_of, lines_of, mailing_of, passage, when }
 import ./letters { Wording }
 import ./mailings { Mailing }
 import ./reviews { Review }
@@ -68,14 +68,10 @@ fn play(edit mailing: Mailing, move: Move) {
   }
 }
 
-fn read_what_is_asked(edit mailing: Mailing) {
-  for at in Review(mailing).to_read { mailing.approve(at) }
-}
-
 fn approved_start() -> Mailing {
   passages = List.filled_by(4, at => passage(at + 1, numbered(at + 1, at + 1), only: audiences[at]))
   var mailing = mailing_of(passages, ["Name,Boats,Role"] + rows)
-  read_what_is_asked(edit mailing)
+  approve_all(edit mailing)
   mailing
 }
 
@@ -102,7 +98,7 @@ test "a change to the order, a row or a tick withdraws approval from just the le
 
 test "reading what the page asks for leaves nobody waiting" (moves: List<Move>) {
   var mailing = after(moves)
-  read_what_is_asked(edit mailing)
+  approve_all(edit mailing)
   expect Review(mailing).count(:waiting) == 0
   whole =
     texts(mailing).filter(lines => not lines.is_empty() and not lines.join("").contains("___"))

@@ -3,10 +3,9 @@
 // back.
 import json
 import random
-import ./fixtures { lines_of, mailing_of, passage }
+import ./fixtures { approve_all, lines_of, mailing_of, passage }
 import ./mailings { Mailing }
 import ./previews { Cell, Preview }
-import ./reviews { Review }
 import ./rosters { Roster }
 import ./updates { Choices, Update }
 
@@ -219,14 +218,14 @@ fn play(edit mailing: Mailing, edit model: Model, edit dice: random.Rng) {
       model.removed.push(model.people.remove(at))
       mailing.remove_member(at)
     }
-    3..=4 => approve(edit mailing, edit model, marks: dice.below(2) == 0)
+    3..=4 => approve_in_both(edit mailing, edit model, marks: dice.below(2) == 0)
     5 => mailing = json.decode<Mailing>(json.encode(mailing))
     else => try_update(edit mailing, edit model, edit dice)
   }
 }
 
-fn approve(edit mailing: Mailing, edit model: Model, marks: Bool = true) {
-  for at in Review(mailing).to_read { mailing.approve(at) }
+fn approve_in_both(edit mailing: Mailing, edit model: Model, marks: Bool = true) {
+  approve_all(edit mailing)
   if marks { mailing.mark_printed(mailing.letters_to_send()) }
   for edit person in model.people {
     person.is_approved = letter(person) is not none
@@ -245,7 +244,7 @@ test "updates do what a plain model does, show just that, and do nothing the sec
     model.join(Map.of([0, 1, 2], at => (mailing.columns[at], member.cells[at])))
   }
 
-  approve(edit mailing, edit model)
+  approve_in_both(edit mailing, edit model)
   for _ in 0..40 {
     play(edit mailing, edit model, edit dice)
     expect mailing.columns == model.columns

@@ -1,7 +1,7 @@
 import json
 import test_tabs { css, open_tab }
-import ../page_helpers { approved_club, go_to, open_passage, open_with, tally }
-import ../rules/fixtures { addressed }
+import ../page_helpers { go_to, open_passage, open_with, tally }
+import ../rules/fixtures { addressed, approved_club }
 import ../rules/templates { Blank }
 
 with test_tabs

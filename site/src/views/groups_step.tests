@@ -1,5 +1,6 @@
 import test_tabs { css }
-import ../page_helpers { club, go_to, open_with }
+import ../page_helpers { go_to, open_with }
+import ../rules/fixtures { club }
 
 with test_tabs
 

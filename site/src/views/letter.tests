@@ -1,6 +1,6 @@
 import test_tabs { css }
-import ../page_helpers { approved_club, go_to, open_passage, open_with, tally }
-import ../rules/fixtures { mailing_of, passage }
+import ../page_helpers { go_to, open_passage, open_with, tally }
+import ../rules/fixtures { approved_club, mailing_of, passage }
 
 with test_tabs
 

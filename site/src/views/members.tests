@@ -1,6 +1,7 @@
 import json
 import test_tabs { BrowserTab, css, wait }
-import ../page_helpers { approved_club, go_to, open_with, tally }
+import ../page_helpers { go_to, open_with, tally }
+import ../rules/fixtures { approved_club }
 import ../rules/mailings { Mailing }
 
 with test_tabs

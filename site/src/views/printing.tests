@@ -1,7 +1,7 @@
 import json
 import test_tabs { BrowserTab, css, open_tab, role, wait }
-import ../page_helpers { approved_club, club, go_to, open_with, tally }
-import ../rules/fixtures { cells_of, mailing_of, passage, when }
+import ../page_helpers { go_to, open_with, tally }
+import ../rules/fixtures { approved_club, cells_of, club, mailing_of, passage, when }
 import ../rules/mailings { Mailing }
 import ../rules/templates { Template }
 

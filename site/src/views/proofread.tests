@@ -1,6 +1,6 @@
 import test_tabs { css }
-import ../page_helpers { approved_club, club, open_with, tally }
-import ../rules/fixtures { cells_of }
+import ../page_helpers { open_with, tally }
+import ../rules/fixtures { approved_club, cells_of, club }
 
 with test_tabs
 
