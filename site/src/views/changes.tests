@@ -1,7 +1,7 @@
 import test_tabs { css }
-import ../page_helpers { open_with }
+import ../page_helpers { open_with, saved }
 import ../rules/fixtures { cells_of, first_table, printed_four }
-import ./update_helpers { counts, listed, look, saved }
+import ./update_helpers { counts, listed, look }
 
 with test_tabs
 

@@ -1,8 +1,10 @@
 // Addresses with optional blanks as the secretary makes them, from the tick to the pile.
 import test_tabs { BrowserTab, css }
-import ../page_helpers { go_to, open_with, tally }
+import ../page_helpers {
+  approve_samples, go_to, open_row, open_with, paste_new_table, print_and_mark, saved, tally,
+}
 import ../rules/fixtures { address_table, addressed }
-import ./update_helpers { counts, listed, look, saved }
+import ./update_helpers { counts, listed, look }
 
 with test_tabs
 
@@ -26,21 +28,6 @@ fn repairs(tab: BrowserTab) -> List<Text> {
   tab.texts(css("tbody td")).chunks(4).map(row => "{row[0]}: {row[1]}")
 }
 
-fn approve_all(tab: BrowserTab) {
-  go_to(tab, "Proofread")
-  loop {
-    if tab.is_enabled("Approve") { tab.click("Approve") }
-    if tab.is_disabled("Next") { return }
-    tab.click("Next")
-  }
-}
-
-fn print_and_mark(tab: BrowserTab, button: Str) {
-  go_to(tab, "Print")
-  tab.click(button)
-  tab.click("Mark as printed")
-}
-
 // A test is given text with its lines run together, so they're counted by height. The last
 // paragraph is always a greeting of one line.
 fn drawn(tab: BrowserTab, paragraphs: Str) -> List<(Text, F64)> {
@@ -52,7 +39,7 @@ fn drawn(tab: BrowserTab, paragraphs: Str) -> List<(Text, F64)> {
 }
 
 // The addresses on the pile, with " / " for the end of a line. The paper has to agree.
-fn pile(tab: BrowserTab) -> List<Text> {
+fn addresses_on_paper(tab: BrowserTab) -> List<Text> {
   letters =
     saved(tab).letters_to_print().map(it => it.paragraphs.filter_map(p => p.finished_text()))
   go_to(tab, "Print")
@@ -78,8 +65,8 @@ test "the addresses on the pile are closed up" {
   set_time_limit(2m)
   tab = open_with(addressed())
   tick(tab)
-  approve_all(tab)
-  expect pile(tab) == [ada, bo, cy]
+  approve_samples(tab)
+  expect addresses_on_paper(tab) == [ada, bo, cy]
 }
 
 test "a printed letter stays printed through a tick, and the completed ones wait" {
@@ -90,8 +77,8 @@ test "a printed letter stays printed through a tick, and the completed ones wait
   tick(tab)
   expect saved(tab).members.map(it => it.stage) == [:printed, :unapproved, :unapproved, :unapproved]
   expect tally(tab) == "1 2 1"
-  approve_all(tab)
-  expect pile(tab) == [bo, cy]
+  approve_samples(tab)
+  expect addresses_on_paper(tab) == [bo, cy]
 }
 
 test "a first and a last line leave no trace, wherever the letter is shown" {
@@ -103,16 +90,16 @@ test "a first and a last line leave no trace, wherever the letter is shown" {
   go_to(tab, "Letter")
   tab.click("Next letter")
   expect drawn(tab, ".prose") == bos
-  go_to(tab, "Members")
-  tab.click("Edit row 2")
+  open_row(tab, 2)
   expect drawn(tab, ".prose") == bos
   tab.click("Cancel")
   go_to(tab, "Proofread")
   tab.click(css(".sample b", text: "Bo"))
   expect drawn(tab, ".prose") == bos
 
-  approve_all(tab)
-  expect pile(tab) == ["Flat 2 / 1 Mill Lane /   Sedge", "2 Lock Row", "3 Weir View /   Wickham"]
+  approve_samples(tab)
+  expect addresses_on_paper(tab)
+    == ["Flat 2 / 1 Mill Lane /   Sedge", "2 Lock Row", "3 Weir View /   Wickham"]
 }
 
 test "an optional blank that's written with a fallback gets it" {
@@ -121,15 +108,15 @@ test "an optional blank that's written with a fallback gets it" {
     addressed(address: `{Name} / {Flat} / {Street} / {Village | No village} / {Town}`)
   )
   tick(tab)
-  approve_all(tab)
-  expect pile(tab) == [ada, "Bo / 2 Lock Row / No village / Bath", cy]
+  approve_samples(tab)
+  expect addresses_on_paper(tab) == [ada, "Bo / 2 Lock Row / No village / Bath", cy]
 }
 
 test "an update that fills an optional cell prints just that letter again" {
   set_time_limit(2m)
   tab = open_with(addressed())
   tick(tab)
-  approve_all(tab)
+  approve_samples(tab)
   print_and_mark(tab, "Print 3 letters")
 
   var lines = address_table
@@ -139,8 +126,8 @@ test "an update that fills an optional cell prints just that letter again" {
   expect listed(tab) == "Bo|2|Flat|(empty)|Flat 5|Bo|2|Already printed"
   tab.click("Apply")
   expect ticks(tab) == ["Flat", "Village"]
-  approve_all(tab)
-  expect pile(tab) == ["Bo / Flat 5 / 2 Lock Row / Bath"]
+  approve_samples(tab)
+  expect addresses_on_paper(tab) == ["Bo / Flat 5 / 2 Lock Row / Bath"]
 }
 
 test "each tick is a step of Undo, and lasts through a reload and a new table" {
@@ -154,9 +141,6 @@ test "each tick is a step of Undo, and lasts through a reload and a new table" {
   tab.reload()
   expect ticks(tab) == ["Flat", "Village"]
 
-  go_to(tab, "Members")
-  tab.click("Paste a new table")
-  tab.type("Member table", address_table.join("\n"))
-  tab.click("Use this table")
+  paste_new_table(tab, address_table)
   expect ticks(tab) == ["Flat", "Village"] and tally(tab) == "0 3 1"
 }

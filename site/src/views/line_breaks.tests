@@ -1,9 +1,9 @@
 // Addresses of several lines, however they reach the page.
 import test_tabs { BrowserTab, css, open_blank_tab }
-import ../page_helpers { go_to, open_with }
+import ../page_helpers { approve, field, go_to, open_row, open_with, saved, set_cell }
 import ../rules/fixtures { lines_of, passage }
 import ../rules/mailings { Mailing }
-import ./update_helpers { counts, saved }
+import ./update_helpers { counts }
 
 with test_tabs
 
@@ -46,10 +46,7 @@ test "the same table keeps a repair, whether it's chosen or pasted first" {
   set_time_limit(2m)
   is_chosen_first = each(true, false)
   tab = open_on_table(file, is_chosen: is_chosen_first)
-  go_to(tab, "Members")
-  tab.click("Edit row 2")
-  tab.type(css(".cells label:last-of-type textarea"), "2 Lock Row\nBath")
-  tab.click("Save")
+  set_cell(tab, 2, 2, "2 Lock Row\nBath")
   go_to(tab, "Proofread")
   for target in ["Approve", "Go on to print", "Print 2 letters", "Mark as printed"] {
     tab.click(target)
@@ -95,26 +92,22 @@ test "an empty cell can be given two lines, by typing or by pasting" {
   tab.click("Repair row 3")
   tab.paste("Address", "3 Weir View\nWells")
   tab.click("Save")
-  go_to(tab, "Proofread")
-  tab.click("Approve")
+  approve(tab)
   expect saved(tab).letters_to_print().flat_map(lines_of).map(it => it.replace("\n", " / "))
     == ["Ada / 1 Mill Lane / Ely", "Bo / 2 Lock Row / Bath", "Cy / 3 Weir View / Wells"]
 }
 
 // Its cells have nothing, one line and two lines.
-fn open_mixed_row() -> BrowserTab {
+fn open_row_of_each_height() -> BrowserTab {
   tab = open_on_table("Note,Name,Address\n,Ada,\"1 Mill Lane\nEly\"")
-  go_to(tab, "Members")
-  tab.click("Edit row 1")
+  open_row(tab, 1)
   tab
 }
-
-fn field(column: Int) -> Text { css(".cells label:nth-of-type({column + 1}) textarea") }
 
 test "any cell takes the lines that it's given, whatever it held" {
   set_time_limit(3m)
   (column, pasted_break) = (each(0..3), each(none, some("\n"), some("\r\n"), some("\u{b}")))
-  tab = open_mixed_row()
+  tab = open_row_of_each_height()
   var expected = copy saved(tab).members[0].cells
   tab.type(field(column), "a")
   if pasted_break is some(written) {
@@ -131,7 +124,7 @@ test "any cell takes the lines that it's given, whatever it held" {
 test "Enter alone saves the row, except in a cell that had several lines" {
   set_time_limit(2m)
   column = each(0..3)
-  tab = open_mixed_row()
+  tab = open_row_of_each_height()
   tab.type(field(column), "a")
   tab.press("enter")
   if column == 2 {

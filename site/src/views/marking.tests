@@ -1,13 +1,17 @@
 // The offer to mark letters as printed, from the moment that they're sent.
 import json
 import test_tabs { BrowserTab, css, open_tab }
-import ../page_helpers { go_to, open_with, tally }
+import ../page_helpers {
+  approve, approve_samples, go_to, open_row, open_with, paste_new_table, reword_first_passage,
+  saved, set_cell, tally,
+}
 import ../rules/fixtures { mailing_of, passage }
-import ./update_helpers { look, saved }
+import ./update_helpers { update }
 
 with test_tabs
 
 const table: List<Str> = ["Name,Town", "Ada,Ely", "Bo,Bath", "Cy,"]
+const town = 1
 
 type Command = button | browsers_own
 
@@ -30,18 +34,6 @@ fn open_two_sent(command: Command = :button) -> BrowserTab {
   tab
 }
 
-fn set_town(tab: BrowserTab, row: Int, town: Str) {
-  go_to(tab, "Members")
-  tab.click("Edit row {row}")
-  tab.type(css(".cells label:last-of-type textarea"), town)
-  tab.click("Save")
-}
-
-fn approve(tab: BrowserTab) {
-  go_to(tab, "Proofread")
-  if tab.is_enabled("Approve") { tab.click("Approve") }
-}
-
 // How many letters the offer says that it's for, if there is one.
 fn offer(tab: BrowserTab) -> Int? {
   go_to(tab, "Print")
@@ -49,8 +41,8 @@ fn offer(tab: BrowserTab) -> Int? {
   tab.texts(css(".printing .card"))[0].words().list().filter_map(it => it.to_int()).first()
 }
 
-// Leafs through it, since a look at the paper would be another printing.
-fn pile(tab: BrowserTab) -> List<Text> {
+// Reads letters of one paragraph on the screen, since `on_paper` would be another printing.
+fn leaf_through_pile(tab: BrowserTab) -> List<Text> {
   go_to(tab, "Print")
   var letters = List<Text>()
   while tab.texts(css(".pile p")) is [letter] and not letters.has(letter) {
@@ -72,39 +64,21 @@ test "two letters can be marked after a third has joined the pile" {
   expect offer(tab) == 2 and tab.is_visible("Print 3 letters")
   tab.click("Mark as printed")
   expect offer(tab) is none and tab.is_visible("2 letters are already printed.")
-  expect pile(tab) == ["Dear Cy of Wells,"]
+  expect leaf_through_pile(tab) == ["Dear Cy of Wells,"]
 }
 
 test "a letter is marked as it was sent, though it has changed since" {
   set_time_limit(2m)
   tab = open_two_sent()
-  set_town(tab, 2, "York")
+  set_cell(tab, 2, town, "York")
   expect offer(tab) == 2
   tab.click("Mark as printed")
   expect tab.is_visible("1 letter is already printed.") and tally(tab) == "1 1 1"
   approve(tab)
-  expect pile(tab) == ["Dear Bo of York,"]
-  set_town(tab, 2, "Bath")
+  expect leaf_through_pile(tab) == ["Dear Bo of York,"]
+  set_cell(tab, 2, town, "Bath")
   approve(tab)
-  expect pile(tab).is_empty() and tab.is_visible("2 letters are already printed.")
-}
-
-fn reword(tab: BrowserTab, words: Str) {
-  go_to(tab, "Proofread")
-  tab.click("Edit Passage 1")
-  tab.type("Words", words)
-}
-
-fn paste_new_table(tab: BrowserTab) {
-  go_to(tab, "Members")
-  tab.click("Paste a new table")
-  tab.type("Member table", table.join("\n"))
-  tab.click("Use this table")
-}
-
-fn update(tab: BrowserTab, lines: [Str]) {
-  look(tab, lines, on: ["Name"])
-  tab.click("Apply")
+  expect leaf_through_pile(tab).is_empty() and tab.is_visible("2 letters are already printed.")
 }
 
 // What can happen after Ada's and Bo's letters are sent, how many letters the offer is then for,
@@ -129,24 +103,26 @@ table Meanwhile   | offer: Int? | owed: Str {
 
 fn play(tab: BrowserTab, meanwhile: Meanwhile) {
   match meanwhile {
-    :reworded => reword(tab, `Hello {Name} of {Town},`)
-    :reworded_back => for words in ["Hello", `Dear {Name} of {Town}, `] { reword(tab, words) }
+    :reworded => reword_first_passage(tab, `Hello {Name} of {Town},`)
+    :reworded_back => for words in ["Hello", `Dear {Name} of {Town}, `] {
+      reword_first_passage(tab, words)
+    }
     :bo_removed | :removal_undone => {
-      go_to(tab, "Members")
-      for target in ["Edit row 2", "Remove from the list"] { tab.click(target) }
+      open_row(tab, 2)
+      tab.click("Remove from the list")
       if meanwhile == :removal_undone { tab.click("Undo") }
     }
-    :bo_moved => update(tab, ["Name,Town", "Di,Rye", "Bo,York", "Ada,Ely"])
-    :bo_rejoined => for lines in [table[..2], table] { update(tab, lines) }
+    :bo_moved => update(tab, ["Name,Town", "Di,Rye", "Bo,York", "Ada,Ely"], on: ["Name"])
+    :bo_rejoined => for lines in [table[..2], table] { update(tab, lines, on: ["Name"]) }
     :number_reused => {
-      update(tab, table + ["Di,Rye"])
+      update(tab, table + ["Di,Rye"], on: ["Name"])
       approve(tab)
       send(tab, :button)
       for _ in 0..2 { tab.click("Undo") }
-      update(tab, table + ["Ed,Rye"])
+      update(tab, table + ["Ed,Rye"], on: ["Name"])
     }
     :printed_again => {
-      set_town(tab, 3, "Wells")
+      set_cell(tab, 3, town, "Wells")
       approve(tab)
       send(tab, :browsers_own)
     }
@@ -155,15 +131,15 @@ fn play(tab: BrowserTab, meanwhile: Meanwhile) {
       for is_printing in [true, false] { tab.set_printing(is_printing) }
     }
     :nothing_printed => {
-      reword(tab, `Dear {Name} of {Town}, `)
+      reword_first_passage(tab, `Dear {Name} of {Town}, `)
       send(tab, :browsers_own)
     }
-    :mended_in_a_tab => set_town(open_tab("/"), 3, "Wells")
+    :mended_in_a_tab => set_cell(open_tab("/"), 3, town, "Wells")
     :reloaded => tab.reload()
-    :new_table => paste_new_table(tab)
-    :table_in_a_tab => paste_new_table(open_tab("/"))
+    :new_table => paste_new_table(tab, table)
+    :table_in_a_tab => paste_new_table(open_tab("/"), table)
     :table_undone => {
-      paste_new_table(tab)
+      paste_new_table(tab, table)
       approve(tab)
       send(tab, :button)
       for _ in 0..2 { tab.click("Undo") }
@@ -180,8 +156,8 @@ test "whatever happens before marking, just those who weren't sent their letter 
   approvals = tally(tab)
   if meanwhile.offer is not none { tab.click("Mark as printed") }
   expect offer(tab) is none and tally(tab) == approvals
-  approve(tab)
-  expect pile(tab).map(letter => letter.words().list()[1]).join(" ") == meanwhile.owed
+  approve_samples(tab)
+  expect leaf_through_pile(tab).map(letter => letter.words().list()[1]).join(" ") == meanwhile.owed
 }
 
 test "a new mailing ends the offer, even if it's the same example again" {
@@ -203,5 +179,5 @@ test "marking waits for a look at a change that the tab had missed, and a double
   tab.click("Mark as printed")
   expect saved(tab) == theirs and offer(tab) == 1
   tab.double_click("Mark as printed")
-  expect offer(tab) is none and pile(tab).is_empty()
+  expect offer(tab) is none and leaf_through_pile(tab).is_empty()
 }

@@ -1,10 +1,10 @@
 import test_tabs { BrowserTab, css }
-import ../page_helpers { go_to, open_with, tally }
+import ../page_helpers { go_to, open_with, set_cell, tally }
 import ../rules/fixtures { mailing_of, passage, when }
 
 with test_tabs
 
-fn open_club(rows: [Text]) -> BrowserTab {
+fn open_on_kinds(rows: [Text]) -> BrowserTab {
   passages = [
     passage(1, `Dear {Name},`),
     passage(2, "Pay £90.", only: when("Kind", :equals, "Full")),
@@ -16,7 +16,7 @@ fn open_club(rows: [Text]) -> BrowserTab {
 fn notice(tab: BrowserTab) -> List<Text> { tab.texts(css(".odd-values :is(h3, li)")) }
 
 test "a mistyped kind is pointed out until it's mended, and holds nothing back" {
-  tab = open_club(["Ada,Full", "Bo,Junior", "Cy,Ful", "Di,", "Ed,FULL"])
+  tab = open_on_kinds(["Ada,Full", "Bo,Junior", "Cy,Ful", "Di,", "Ed,FULL"])
   expect tab.texts(css(".sample b")) == ["Ada", "Bo"]
   expect notice(tab) == ["Kind", "Ful 1 member", "(empty) 1 member"]
   tab.click("Approve")
@@ -29,19 +29,14 @@ test "a mistyped kind is pointed out until it's mended, and holds nothing back" 
   tab.click("(empty)")
   expect tab.texts(css(".prose")) == ["Dear Di,"]
 
-  go_to(tab, "Members")
-  for row in [3, 4] {
-    tab.click("Edit row {row}")
-    tab.type(css(".cells label:last-of-type textarea"), "Full")
-    tab.click("Save")
-  }
+  for row in [3, 4] { set_cell(tab, row, 1, "Full") }
 
   go_to(tab, "Proofread")
   expect tab.count(css(".odd-values")) == 0
 }
 
 test "a value that three members share opens the first one's letter" {
-  tab = open_club([
+  tab = open_on_kinds([
     "A,Social", "B,Honorary", "C,Social", "D,Honorary", "E,Social", "F,Honorary", "G,Social",
   ])
   expect notice(tab) == ["Kind", "Honorary 3 members"]
@@ -51,7 +46,7 @@ test "a value that three members share opens the first one's letter" {
 
 test "ten values are listed for a column, and the rest are counted" {
   count = each(10, 11)
-  tab = open_club(List.filled_by(count, at => "Member {at},K{at}"))
+  tab = open_on_kinds(List.filled_by(count, at => "Member {at},K{at}"))
   ten = List.filled_by(10, at => "K{at} 1 member")
   expect notice(tab)[1..] == if count == 10 { ten } else { ten + ["and 1 more"] }
 }

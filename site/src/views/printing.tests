@@ -1,6 +1,8 @@
 import json
 import test_tabs { BrowserTab, css, open_tab, role, wait }
-import ../page_helpers { go_to, open_with, tally }
+import ../page_helpers {
+  approve, go_to, on_paper, open_with, print_and_mark, reword_first_passage, set_cell, tally,
+}
 import ../rules/fixtures { approved_club, cells_of, club, mailing_of, passage, when }
 import ../rules/mailings { Mailing }
 import ../rules/templates { Template }
@@ -55,15 +57,9 @@ test "after a run is marked as printed, only repaired and changed letters print"
   tab.click("Print 4 letters")
   tab.click("Mark as printed")
 
-  go_to(tab, "Members")
-  for (row, name) in [(5, "Eve"), (1, "Adah")] {
-    tab.click("Edit row {row}")
-    tab.type(css(".cells label:first-of-type textarea"), name)
-    tab.click("Save")
-  }
+  for (row, name) in [(5, "Eve"), (1, "Adah")] { set_cell(tab, row, 0, name) }
 
-  go_to(tab, "Proofread")
-  tab.click("Approve")
+  approve(tab)
   go_to(tab, "Print")
   expect tab.is_visible("Print 2 letters") and tab.is_visible("3 letters are already printed.")
   expect tab.texts(css(".pile p")) == ["Dear Adah,"]
@@ -73,12 +69,7 @@ test "after a run is marked as printed, only repaired and changed letters print"
   expect tab.is_visible("Print 5 letters")
 }
 
-fn on_paper(tab: BrowserTab) -> List<Text> {
-  tab.set_printing(true)
-  greetings = tab.texts(css(".print-run p:first-child"))
-  tab.set_printing(false)
-  greetings
-}
+fn greetings_on_paper(tab: BrowserTab) -> List<Text> { on_paper(tab, paragraphs: "p:first-child") }
 
 test "a letter that another tab approves after the run isn't marked along with it" {
   first = open_with(club())
@@ -89,7 +80,8 @@ test "a letter that another tab approves after the run isn't marked along with i
   open_tab("/").click("Approve")
   expect first.is_visible("Print 4 letters")
   first.click("Mark as printed")
-  expect first.is_visible("3 letters are already printed.") and on_paper(first) == ["Dear Bo,"]
+  expect first.is_visible("3 letters are already printed.")
+    and greetings_on_paper(first) == ["Dear Bo,"]
 }
 
 test "an edit in another tab takes its letters off the paper" {
@@ -99,7 +91,7 @@ test "an edit in another tab takes its letters off the paper" {
   second.click("Edit Thanks")
   second.type("Words", "Many thanks.")
   wait(1s)
-  expect on_paper(first) == ["Dear Ada,", "Dear Bo,"]
+  expect greetings_on_paper(first) == ["Dear Ada,", "Dear Bo,"]
 }
 
 test "a tab that has missed an edit doesn't print the letters that it withdrew" {
@@ -111,7 +103,7 @@ test "a tab that has missed an edit doesn't print the letters that it withdrew" 
   tab.click("Print 4 letters")
   expect not tab.is_visible("Mark as printed") and tab.screen().contains("changed in another tab")
   tab.click("Print 2 letters")
-  expect tab.is_visible("Mark as printed") and on_paper(tab) == ["Dear Ada,", "Dear Bo,"]
+  expect tab.is_visible("Mark as printed") and greetings_on_paper(tab) == ["Dear Ada,", "Dear Bo,"]
 }
 
 test "the browser's own Print leaves out the letters that a missed edit withdrew" {
@@ -120,7 +112,7 @@ test "the browser's own Print leaves out the letters that a missed edit withdrew
   var edited = approved_club()
   edited.edit_passage(2, Template("Many thanks."), when("Role", :filled))
   tab.store(:local, "mailing", json.encode(edited), is_heard: false)
-  expect on_paper(tab) == ["Dear Ada,", "Dear Bo,"]
+  expect greetings_on_paper(tab) == ["Dear Ada,", "Dear Bo,"]
 }
 
 type Missed = reworded | row_edited | row_removed | marked | replaced
@@ -140,23 +132,19 @@ test "whatever a tab has missed, it prints just what a fresh one would" {
   go_to(tab, "Print")
   tab.store(:local, "mailing", json.encode(other), is_heard: false)
   if each(true, false) { tab.click("Print 4 letters") }
-  printed = on_paper(tab)
+  printed = greetings_on_paper(tab)
   tab.reload()
-  go_to(tab, "Print")
-  expect printed == on_paper(tab)
+  expect printed == greetings_on_paper(tab)
 }
 
 test "marking can be undone, and otherwise outlasts a reload" {
   tab = open_with(approved_club())
-  go_to(tab, "Print")
-  tab.click("Print 4 letters")
-  tab.click("Mark as printed")
+  print_and_mark(tab, "Print 4 letters")
   tab.click("Undo")
-  expect on_paper(tab) == ["Dear Ada,", "Dear Bo,", "Dear Cy,", "Dear Di,"]
+  expect greetings_on_paper(tab) == ["Dear Ada,", "Dear Bo,", "Dear Cy,", "Dear Di,"]
   tab.click("Redo")
   tab.reload()
-  go_to(tab, "Print")
-  expect on_paper(tab).is_empty() and tab.is_visible("4 letters are already printed.")
+  expect greetings_on_paper(tab).is_empty() and tab.is_visible("4 letters are already printed.")
 }
 
 test "letters that were approved while storage was full still print" {
@@ -168,16 +156,9 @@ test "letters that were approved while storage was full still print" {
   expect tab.is_visible("Mark as printed")
 }
 
-fn approve_and_see_pile(tab: BrowserTab) {
-  go_to(tab, "Proofread")
-  tab.click("Approve")
-  go_to(tab, "Print")
-}
-
 fn print_and_mark_three(tab: BrowserTab) {
-  approve_and_see_pile(tab)
-  tab.click("Print 3 letters")
-  tab.click("Mark as printed")
+  approve(tab)
+  print_and_mark(tab, "Print 3 letters")
 }
 
 const three_members: List<Str> = ["Name,Kind", "Ada,Full", "Bo,Junior", "Cy,Full"]
@@ -189,9 +170,7 @@ fn open_three_printed() -> BrowserTab {
 }
 
 fn reword_greeting(tab: BrowserTab, words: Str) {
-  go_to(tab, "Proofread")
-  tab.click("Edit Passage 1")
-  tab.type("Words", words)
+  reword_first_passage(tab, words)
   go_to(tab, "Print")
   expect tally(tab) == "0 3 0" and tab.is_disabled("Print 0 letters")
 }
@@ -210,7 +189,8 @@ test "a passage that's typed before it's limited to one member reprints only his
   go_to(tab, "Print")
   expect tally(tab) == "0 3 0" and tab.is_disabled("Print 0 letters")
 
-  approve_and_see_pile(tab)
+  approve(tab)
+  go_to(tab, "Print")
   expect tally(tab) == "3 0 0" and tab.is_visible("2 letters are already printed.")
   expect tab.is_visible("Print 1 letter")
   expect tab.texts(css(".pile p")) == ["Dear Bo,", "Bring a form."]
@@ -220,19 +200,19 @@ test "letters that are changed back count as printed, until they're put back on 
   set_time_limit(2m)
   tab = open_three_printed()
   reword_greeting(tab, `Hello {Name},`)
-  approve_and_see_pile(tab)
+  approve(tab)
+  go_to(tab, "Print")
   expect tab.is_visible("Print 3 letters")
 
   tab.reload()
   reword_greeting(tab, `Dear {Name}, `)
-  approve_and_see_pile(tab)
-  expect on_paper(tab).is_empty() and tab.is_visible("3 letters are already printed.")
+  approve(tab)
+  expect greetings_on_paper(tab).is_empty() and tab.is_visible("3 letters are already printed.")
 
   tab.click("Put them back on the pile")
   expect tab.is_visible("Print 3 letters")
   tab.reload()
-  go_to(tab, "Print")
-  expect on_paper(tab) == ["Dear Ada,", "Dear Bo,", "Dear Cy,"]
+  expect greetings_on_paper(tab) == ["Dear Ada,", "Dear Bo,", "Dear Cy,"]
 }
 
 test "only the letter that was last marked counts as printed" {
@@ -241,8 +221,8 @@ test "only the letter that was last marked counts as printed" {
   reword_greeting(tab, `Hello {Name},`)
   print_and_mark_three(tab)
   reword_greeting(tab, `Dear {Name},`)
-  approve_and_see_pile(tab)
-  expect on_paper(tab) == ["Dear Ada,", "Dear Bo,", "Dear Cy,"]
+  approve(tab)
+  expect greetings_on_paper(tab) == ["Dear Ada,", "Dear Bo,", "Dear Cy,"]
 }
 
 test "undoing a marking brings back the marks before it" {
@@ -253,7 +233,8 @@ test "undoing a marking brings back the marks before it" {
   tab.click("Undo")
   expect tab.is_visible("Print 3 letters")
   reword_greeting(tab, `Dear {Name},`)
-  approve_and_see_pile(tab)
+  approve(tab)
+  go_to(tab, "Print")
   expect tab.is_visible("3 letters are already printed.")
 }
 
@@ -275,7 +256,7 @@ test "a letter that's too long is named, can be turned to, and still prints" {
   expect named_as_overlong(tab) == ["Bo"]
   tab.click("Bo")
   expect tab.is_visible("2 of 3") and tab.texts(css(".pile p"))[0] == "Dear Bo,"
-  expect on_paper(tab) == ["Dear Ada,", "Dear Bo,", "Dear Cy,"]
+  expect greetings_on_paper(tab) == ["Dear Ada,", "Dear Bo,", "Dear Cy,"]
   tab.type("Type size", "8 point")
   expect named_as_overlong(tab).is_empty() and tab.count(css(".overlong")) == 0
 }

@@ -1,5 +1,5 @@
 import test_tabs { BrowserTab, css }
-import ../page_helpers { go_to, open_passage, open_with, tally }
+import ../page_helpers { go_to, open_passage, open_row, open_with, set_cell, tally }
 import ../rules/fixtures { approved_club, mailing_of, passage }
 
 with test_tabs
@@ -39,12 +39,9 @@ test "spaces don't repair a row, and a canceled repair is forgotten" {
 
 test "rows keep their numbers when another is removed" {
   tab = open_with(approved_club())
-  go_to(tab, "Members")
-  tab.click("Edit row 1")
+  open_row(tab, 1)
   tab.click("Remove from the list")
-  tab.click("Edit row 2")
-  tab.type(css(".cells label:nth-of-type(2) textarea"), "lots")
-  tab.click("Save")
+  set_cell(tab, 2, 1, "lots")
   go_to(tab, "Repair")
   expect tab.texts(css("tbody td"))[..3] == ["Bo", "Boats isn’t a number", "2"]
   expect tally(tab) == "2 0 2"

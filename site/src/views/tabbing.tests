@@ -1,11 +1,10 @@
 // Correcting a row by the keys.
 import random
 import test_tabs { BrowserTab, css }
-import ../page_helpers { go_to, open_with }
+import ../page_helpers { approve, field, go_to, open_row, open_with, print_and_mark, saved }
 import ../rules/fixtures { cells_of, passage }
 import ../rules/mailings { Mailing }
 import ../rules/rosters
-import ./update_helpers { saved }
 
 with test_tabs
 
@@ -18,13 +17,6 @@ fn open_dues() -> BrowserTab {
   mailing.approve(0)
   open_with(mailing)
 }
-
-fn open_row(tab: BrowserTab, row: Int) {
-  go_to(tab, "Members")
-  tab.click("Edit row {row}")
-}
-
-fn field(column: Int) -> Text { css(".cells label:nth-of-type({column + 1}) textarea") }
 
 fn press_tab(tab: BrowserTab, times: Int = 1) {
   for _ in 0..times { tab.press("tab") }
@@ -56,8 +48,7 @@ test "what's typed after Tab takes the place of a cell's words" {
   press_tab(tab)
   key_in(tab, "£9")
   tab.press("enter")
-  go_to(tab, "Proofread")
-  tab.click("Approve")
+  approve(tab)
   go_to(tab, "Print")
   expect tab.texts(css(".pile p")) == ["Dear Ada of York, you owe £9."]
 }
@@ -115,8 +106,7 @@ test "a look at another of the browser's tabs leaves the caret where it was" {
 test "tabbing through a row changes no cell, approval or mark" {
   set_time_limit(2m)
   tab = open_dues()
-  go_to(tab, "Print")
-  for target in ["Print 2 letters", "Mark as printed"] { tab.click(target) }
+  print_and_mark(tab, "Print 2 letters")
   before = saved(tab)
   for row in [1, 2] {
     open_row(tab, row)
@@ -243,7 +233,7 @@ fn play(tab: BrowserTab, edit form: Form, move: Move) {
 // A word, nothing, two lines, and one line that's too long for its field.
 const mixed_row = "Ada,,Sedge\nBath,the old boathouse by the lock on the Great Ouse"
 
-fn open_mixed_row() -> BrowserTab {
+fn open_with_mixed_row() -> BrowserTab {
   var mailing = Mailing([passage(1, `Dear {Name},`)])
   mailing.replace_table(cells_of("Name,Note,Town,Mooring"), [cells_of(mixed_row)])
   tab = open_with(mailing)
@@ -279,7 +269,7 @@ fn drawn_move(edit dice: random.Rng) -> Move {
 // The sessions share a tab, since loading the page takes far longer than they do.
 test "however the row is gone through, typing replaces just a line that was tabbed to" {
   set_time_limit(5m)
-  tab = open_mixed_row()
+  tab = open_with_mixed_row()
   var dice = random.new(29)
   for _ in 0..30 {
     expect_as_modeled(tab, List.filled_by(12, _ => drawn_move(edit dice)))
@@ -288,7 +278,7 @@ test "however the row is gone through, typing replaces just a line that was tabb
 
 test "what was selected in a cell makes no difference on coming back to it" {
   set_time_limit(3m)
-  tab = open_mixed_row()
+  tab = open_with_mixed_row()
   for at in 0..4 {
     column = Column(at)
     for way in [Move.backward, :click_end(column), :click_name(column)] {

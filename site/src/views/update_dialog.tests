@@ -1,8 +1,8 @@
 import json
 import test_tabs { css }
-import ../page_helpers { open_with, tally }
+import ../page_helpers { open_with, saved, tally }
 import ../rules/fixtures { cells_of, first_table, printed_four }
-import ./update_helpers { counts, look, reasons, saved }
+import ./update_helpers { counts, look, reasons }
 
 with test_tabs
 

@@ -1,8 +1,6 @@
 // What the page tests of updating share.
-import json
 import test_tabs { BrowserTab, css }
 import ../page_helpers { go_to }
-import ../rules/mailings { Mailing }
 
 // Pastes the table, and ticks the columns that aren't ticked already.
 pub fn look(tab: BrowserTab, lines: [Str], on: [Str] = ["No"]) {
@@ -15,6 +13,11 @@ pub fn look(tab: BrowserTab, lines: [Str], on: [Str] = ["No"]) {
   }
 }
 
+pub fn update(tab: BrowserTab, lines: [Str], on: [Str] = ["No"]) {
+  look(tab, lines, on)
+  tab.click("Apply")
+}
+
 pub fn reasons(tab: BrowserTab) -> List<Text> { tab.texts(css(".refusal li")) }
 
 // The headings of the lists that have anything in them.
@@ -22,7 +25,3 @@ pub fn counts(tab: BrowserTab) -> List<Text> { tab.texts(css(".changes .count:no
 
 // The cells of all the open lists, one after another.
 pub fn listed(tab: BrowserTab) -> Text { tab.texts(css(".changes details[open] td")).join("|") }
-
-pub fn saved(tab: BrowserTab) -> Mailing {
-  json.decode<Mailing>(tab.stored(:local, "mailing") else panic("nothing was saved"))
-}

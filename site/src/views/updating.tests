@@ -1,28 +1,12 @@
 // Whole updates as the secretary makes them, from the pasted table to the pile.
 import test_tabs { BrowserTab, css, open_tab }
-import ../page_helpers { go_to, open_with, tally }
+import ../page_helpers {
+  approve, go_to, on_paper, open_row, open_with, print_and_mark, saved, tally,
+}
 import ../rules/fixtures { first_table, printed_four }
-import ./update_helpers { counts, listed, look, reasons, saved }
+import ./update_helpers { counts, listed, look, reasons, update }
 
 with test_tabs
-
-fn update(tab: BrowserTab, lines: [Str], on: [Str] = ["No"]) {
-  look(tab, lines, on)
-  tab.click("Apply")
-}
-
-fn approve(tab: BrowserTab) {
-  go_to(tab, "Proofread")
-  tab.click("Approve")
-}
-
-fn pile(tab: BrowserTab) -> List<Text> {
-  go_to(tab, "Print")
-  tab.set_printing(true)
-  printed = tab.texts(css(".print-run p"))
-  tab.set_printing(false)
-  printed
-}
 
 // Each member's row number, name, town and stage.
 fn members(tab: BrowserTab) -> Text {
@@ -51,7 +35,7 @@ test "a late joiner is all that prints, however the table is ordered" {
   go_to(tab, "Proofread")
   expect tab.texts(css(".coverage")) == ["1 of 1 wording read"]
   tab.click("Approve")
-  expect pile(tab) == ["Dear Ed of Ely,"]
+  expect on_paper(tab) == ["Dear Ed of Ely,"]
 
   tab.reload()
   look(tab, lines, on: [])
@@ -76,12 +60,12 @@ test "a letter that changes and changes back isn't printed again" {
   go_to(tab, "Proofread")
   expect tab.texts(css(".note.unread button")) == ["Passage 2"]
   tab.click("Approve")
-  expect pile(tab) == ["Dear Bo of Bath,", "You owe £20."]
+  expect on_paper(tab) == ["Dear Bo of Bath,", "You owe £20."]
 
   update(tab, ["No,Owed,Phone", "1,0,111", "2,0,222", "3,£0.00,333", "4,0,444"])
   expect tally(tab) == "3 1 0"
   approve(tab)
-  expect pile(tab).is_empty() and members(tab) == four
+  expect on_paper(tab).is_empty() and members(tab) == four
 }
 
 test "an edit is forgotten once the table says anything else, even the same words" {
@@ -125,8 +109,7 @@ test "those who aren't in the table leave, unless they're kept, and one Undo bri
 test "someone who was removed stays out, until they're brought back as a joiner" {
   set_time_limit(2m)
   tab = open_with(printed_four())
-  go_to(tab, "Members")
-  tab.click("Edit row 4")
+  open_row(tab, 4)
   tab.click("Remove from the list")
   tab.reload()
   look(tab, first_table)
@@ -145,14 +128,11 @@ test "someone who was removed stays out, until they're brought back as a joiner"
 test "a renamed member is matched by either name, but not by both or by a third" {
   set_time_limit(2m)
   tab = open_with(printed_four())
-  go_to(tab, "Members")
-  tab.click("Edit row 2")
+  open_row(tab, 2)
   tab.type("Name", "Beau")
   tab.click("Save")
   approve(tab)
-  go_to(tab, "Print")
-  tab.click("Print 1 letter")
-  tab.click("Mark as printed")
+  print_and_mark(tab, "Print 1 letter")
   for lines in [first_table, first_table_with(2, "2,Beau,Bath,0")] {
     update(tab, lines, on: ["Name"])
     expect members(tab) == four.replace("Bo", "Beau")
@@ -189,5 +169,5 @@ test "the example, downloaded and given one more row, prints one more letter" {
   tab.click("Apply")
   expect tally(tab) == "594 1 6"
   approve(tab)
-  expect pile(tab).filter(it => it.starts_with("Dear")) == ["Dear Zed,"]
+  expect on_paper(tab).filter(it => it.starts_with("Dear")) == ["Dear Zed,"]
 }
