@@ -1,7 +1,7 @@
 import json
 import test_tabs { css, open_tab }
-import ./page_helpers { go_to, open_with, tally }
-import ./rules/fixtures { approved_club, club }
+import ./page_helpers { go_to, on_paper, open_with, tally }
+import ./rules/fixtures { approved_club, club, first_pages_save }
 
 with test_tabs
 
@@ -16,6 +16,13 @@ test "a saved mailing comes back with its approvals" {
   tab = open_with(approved_club())
   expect tally(tab) == "4 0 1"
   expect tab.count(css(".unreadable")) == 0
+}
+
+test "a mailing that the first page saved still opens" {
+  tab = open_with(club())
+  tab.store(:local, "mailing", first_pages_save)
+  tab.reload()
+  expect tally(tab) == "2 1 0" and on_paper(tab) == ["Dear Bo,"]
 }
 
 test "a save that calls an incomplete letter approved isn't believed" {

@@ -1,6 +1,6 @@
 // What the page tests share.
 import json
-import test_tabs { BrowserTab, css, open_blank_tab }
+import test_tabs { BrowserTab, css, open_blank_tab, role }
 import ./rules/fixtures { approved_club }
 import ./rules/mailings { Mailing }
 
@@ -33,6 +33,30 @@ pub fn paste_new_table(tab: BrowserTab, lines: [Str]) {
   tab.click("Paste a new table")
   tab.type("Member table", lines.join("\n"))
   tab.click("Use this table")
+}
+
+// Opens an empty mailing, pastes the table and writes the passages, each for everyone. The last
+// one is left open.
+pub fn start_mailing(lines: [Str], passages: [Str]) -> BrowserTab {
+  tab = open_with(Mailing())
+  tab.type("Member table", lines.join("\n"))
+  tab.click("Use this table")
+  for words in passages {
+    tab.click("Add a passage")
+    tab.type("Words", words)
+  }
+
+  tab
+}
+
+// Gives the open passage a condition of one rule.
+pub fn limit_passage(tab: BrowserTab, column: Str, comparison: Str, value: Str) {
+  tab.click(role(:button, "Everyone"))
+  tab.click("Add a rule")
+  tab.type("Column 1", column)
+  tab.type("Test 1", comparison)
+  tab.type("Value 1", value)
+  tab.click("Apply")
 }
 
 pub fn open_row(tab: BrowserTab, row: Int) {

@@ -7,8 +7,7 @@ import sys
 
 sys.dont_write_bytecode = True
 import driver
-from saves import open_older_save
-from timing import click_text, evaluate, saved
+from saves import open_mailing, saved
 
 ALT, CTRL, META, SHIFT = 1, 2, 4, 8
 
@@ -33,11 +32,11 @@ def look_away(tab):
 
 
 def open_row(tab, url):
-    open_older_save(tab, url, ["No", "Name", "Town"], [["1", "Ada", "Ely"]], ["Dear {Name},"])
-    click_text(tab, "[role=tab] span", "Members")
+    open_mailing(tab, url, ["No", "Name", "Town"], [["1", "Ada", "Ely"]], ["Dear {Name},"])
+    tab.go_to("Members")
     button = """document.querySelector('[aria-label="Edit row 1"]')"""
     tab.until(f"{button} != null")
-    evaluate(tab, f"{button}.click()")
+    tab.evaluate(f"{button}.click()")
     tab.until("document.activeElement.matches('.cells textarea')")
 
 
@@ -75,7 +74,7 @@ def check_way_round(tab, url):
     """Tab leaves the page after the dialog's last button, and comes back at its first cell."""
     open_row(tab, url)
     press_tab(tab)
-    while not evaluate(tab, "document.activeElement.value == '1'"):
+    while not tab.evaluate("document.activeElement.value == '1'"):
         press_tab(tab)
     key_in(tab, "7")
     expect_cells(tab, ["7", "Ada", "Ely"])

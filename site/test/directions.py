@@ -7,8 +7,7 @@ import json, random, re, sys
 
 sys.dont_write_bytecode = True
 import driver
-from saves import open_older_save
-from timing import click_text, evaluate, wait_for
+from saves import open_mailing
 
 DAVID, MARYAM, SHALOM = "דוד לוי", "مريم حسن", "שלום"
 COLUMNS = ["Name", "Street", "Town"]
@@ -45,27 +44,27 @@ READ_LINES = r"""selector => [...document.querySelectorAll(selector)].flatMap(pa
 
 
 def lines_in(tab, selector):
-    found = evaluate(tab, f"JSON.stringify(({READ_LINES})({json.dumps(selector)}))")
+    found = tab.evaluate(f"JSON.stringify(({READ_LINES})({json.dumps(selector)}))")
     return [tuple(line) for line in json.loads(found)]
 
 
 def letters_seen(tab, url, rows, templates):
     """Approves the one sample, and reads each letter, which has to look the same everywhere."""
-    open_older_save(tab, url, COLUMNS, rows, templates)
-    wait_for(tab, "Sample 1 of 1")
+    open_mailing(tab, url, COLUMNS, rows, templates)
+    tab.wait_for("Sample 1 of 1")
     tab.click("Approve")
-    wait_for(tab, f"{len(rows)} approved")
+    tab.wait_for(f"{len(rows)} approved")
     letters = []
     for at in range(len(rows)):
-        evaluate(tab, f"document.querySelectorAll('.wall .envelope')[{at}].click()")
-        wait_for(tab, f"Row {at + 1}" if at else "Sample 1 of 1")
+        tab.evaluate(f"document.querySelectorAll('.wall .envelope')[{at}].click()")
+        tab.wait_for(f"Row {at + 1}" if at else "Sample 1 of 1")
         letters.append(lines_in(tab, ".prose"))
 
-    click_text(tab, "[role=tab] span", "Print")
+    tab.go_to("Print")
     for at, letter in enumerate(letters):
-        wait_for(tab, f"{at + 1} of {len(rows)}")
+        tab.wait_for(f"{at + 1} of {len(rows)}")
         assert lines_in(tab, ".pile p") == letter, f"on the pile: {rows[at]}"
-        evaluate(tab, "document.querySelector('[aria-label=\"Next letter\"]').click()")
+        tab.evaluate("document.querySelector('[aria-label=\"Next letter\"]').click()")
 
     tab.call("Emulation.setEmulatedMedia", media="print")
     for at, letter in enumerate(letters):

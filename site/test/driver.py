@@ -28,18 +28,30 @@ class Tab:
         message, _, self.unread = self.unread.partition(b"\0")
         return json.loads(message)
 
+    def evaluate(self, script):
+        return self.call("Runtime.evaluate", expression=script)["result"].get("value")
+
     def until(self, script):
         """Runs the script again and again, until it gives true."""
-        while not self.call("Runtime.evaluate", expression=script)["result"].get("value"):
+        while not self.evaluate(script):
             time.sleep(0.05)
 
-    def click(self, label):
+    def wait_for(self, words):
+        self.until(f"document.body?.textContent.includes({json.dumps(words)})")
+
+    def click_text(self, selector, words):
         self.until(f"""{{
-            const button = [...document.querySelectorAll('button:enabled')]
-                .find(it => it.textContent.trim() == '{label}')
-            button?.click()
-            button != null
+            const found = [...document.querySelectorAll('{selector}')]
+                .find(it => it.textContent.trim() == '{words}')
+            found?.click()
+            found != null
         }}""")
+
+    def click(self, label):
+        self.click_text("button:enabled", label)
+
+    def go_to(self, step):
+        self.click_text("[role=tab] span", step)
 
 
 def run(check):

@@ -4,8 +4,8 @@ import json, sys
 
 sys.dont_write_bytecode = True
 import driver
-from saves import open_older_save
-from timing import click_text, evaluate, timed, wait_for
+from saves import open_mailing
+from timing import timed
 
 MEMBERS = 5000
 COLUMNS = ["Flat", "Name", "Street", "Village"]
@@ -18,32 +18,32 @@ def row(at):
 
 
 def tick(tab, name):
-    evaluate(tab, f"""document.querySelector('[aria-label="Optional: {name}"]').click()""")
+    tab.evaluate(f"""document.querySelector('[aria-label="Optional: {name}"]').click()""")
 
 
 def check(tab, url):
     rows = [row(at) for at in range(MEMBERS)]
     templates = ["\n".join("{%s}" % name for name in COLUMNS), "Dear {Name},"]
-    open_older_save(tab, url, COLUMNS, rows, templates)
-    wait_for(tab, "4,999 to repair")
+    open_mailing(tab, url, COLUMNS, rows, templates)
+    tab.wait_for("4,999 to repair")
     tab.call("Performance.enable", timeDomain="threadTicks")
-    click_text(tab, "[role=tab] span", "Blanks")
-    wait_for(tab, "Empty rows")
+    tab.go_to("Blanks")
+    tab.wait_for("Empty rows")
     timed(tab, "tick Flat", lambda: tick(tab, "Flat"), "4,000 to repair")
     timed(tab, "tick Village", lambda: tick(tab, "Village"), "5,000 to approve")
 
-    click_text(tab, "[role=tab] span", "Proofread")
+    tab.go_to("Proofread")
     for label in ["Approve", "Next"] * 3:
         tab.click(label)
     timed(tab, "approve", lambda: tab.click("Approve"), "5,000 approved")
     timed(tab, "pile", lambda: tab.click("Go on to print"), "Print 5,000 letters")
-    printed = json.loads(evaluate(tab, """
+    printed = json.loads(tab.evaluate("""
         JSON.stringify([...document.querySelectorAll('.print-run p')].map(it => it.textContent))
     """))
     assert printed == [text for it in rows for text in ("\n".join(filter(None, it)), f"Dear {it[1]},")]
 
-    click_text(tab, "[role=tab] span", "Blanks")
-    wait_for(tab, "Empty rows")
+    tab.go_to("Blanks")
+    tab.wait_for("Empty rows")
     timed(tab, "untick Village", lambda: tick(tab, "Village"), "1,000 approved")
 
 

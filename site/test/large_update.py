@@ -4,13 +4,14 @@ import json, sys
 
 sys.dont_write_bytecode = True
 import driver
-from timing import click_text, evaluate, saved, timed, wait_for
+from saves import saved
+from timing import timed
 
 MEMBERS = 5000
 
 
 def paste(tab, rows):
-    click_text(tab, "[role=tab] span", "Members")
+    tab.go_to("Members")
     tab.click("Update the list")
     text = "\n".join("\t".join(row) for row in rows)
     tab.until(f"""{{
@@ -36,9 +37,9 @@ def open_printed_crowd(tab, url):
     ]
     for field in ["removed", "last_id", "matched_on"]:
         del mailing[field]
-    evaluate(tab, f"localStorage.mailing = {json.dumps(json.dumps(mailing))}")
+    tab.evaluate(f"localStorage.mailing = {json.dumps(json.dumps(mailing))}")
     tab.call("Page.reload")
-    wait_for(tab, "5,000 approved")
+    tab.wait_for("5,000 approved")
     return mailing["columns"], rows
 
 
@@ -49,23 +50,23 @@ def check(tab, url):
 
     timed(tab, "paste", lambda: paste(tab, [columns + ["Phone"]] + moved[::-1]), "Helps with, Phone.")
     tab.click("Look at the changes")
-    timed(tab, "refuse", lambda: click_text(tab, "dialog label", "First name"), "are alike")
+    timed(tab, "refuse", lambda: tab.click_text("dialog label", "First name"), "are alike")
     timed(
-        tab, "look", lambda: click_text(tab, "dialog label", "Last name"),
+        tab, "look", lambda: tab.click_text("dialog label", "Last name"),
         "5,000 letters lose approval (5,000 already printed)",
     )
     timed(tab, "apply", lambda: tab.click("Apply"), "5,000 to approve")
-    print(f"save: {evaluate(tab, 'localStorage.mailing.length'):,} characters")
+    print(f"save: {tab.evaluate('localStorage.mailing.length'):,} characters")
     assert [it["cells"] for it in saved(tab)["members"]] == moved
 
     timed(tab, "paste again", lambda: paste(tab, [columns] + rows), "Helps with.")
     timed(tab, "look again", lambda: tab.click("Look at the changes"), "10,000 cells change")
     timed(tab, "apply again", lambda: tab.click("Apply"), "5,000 to approve")
-    evaluate(tab, "window.isStale = true")
+    tab.evaluate("window.isStale = true")
     tab.call("Page.reload")
     tab.until("!window.isStale")
     tab.click("Approve")
-    wait_for(tab, "5,000 approved")
+    tab.wait_for("5,000 approved")
     assert all(it["stage"] == "printed" for it in saved(tab)["members"])
 
 

@@ -1,10 +1,12 @@
-"""Opens the built site on a mailing of a script's own."""
+"""Reads and writes the mailing that the built site keeps."""
 import json
 
-from timing import evaluate, wait_for
+
+def saved(tab):
+    return json.loads(tab.evaluate("localStorage.mailing"))
 
 
-def open_older_save(tab, url, columns, rows, templates):
+def open_mailing(tab, url, columns, rows, templates):
     """Every passage is for everyone, and nothing has been read."""
     everyone = {"rules": [], "joiner": "all_of"}
     mailing = {
@@ -16,10 +18,12 @@ def open_older_save(tab, url, columns, rows, templates):
         ],
         "mapping": {"sources": {name.lower(): {"column": at} for at, name in enumerate(columns)}},
         "proofread": [],
+        "has_strict_numbers": True,
+        "last_id": len(rows),
     }
     tab.call("Page.navigate", url=url)
-    wait_for(tab, "to repair")
-    evaluate(tab, f"localStorage.mailing = {json.dumps(json.dumps(mailing))}; window.isStale = true")
+    tab.wait_for("to repair")
+    tab.evaluate(f"localStorage.mailing = {json.dumps(json.dumps(mailing))}; window.isStale = true")
     tab.call("Page.reload")
     tab.until("!window.isStale")
-    wait_for(tab, "to repair")
+    tab.wait_for("to repair")

@@ -2,21 +2,7 @@
 
 Each step is timed by the processor time of the page's thread, so a busy machine matters little.
 """
-import json
-
 MAX_SECONDS = 5
-
-
-def evaluate(tab, script):
-    return tab.call("Runtime.evaluate", expression=script)["result"].get("value")
-
-
-def saved(tab):
-    return json.loads(evaluate(tab, "localStorage.mailing"))
-
-
-def wait_for(tab, words):
-    tab.until(f"document.body?.textContent.includes({json.dumps(words)})")
 
 
 def seconds_spent(tab):
@@ -32,16 +18,7 @@ def seconds_spent(tab):
 def timed(tab, name, step, words):
     start = seconds_spent(tab)
     step()
-    wait_for(tab, words)
+    tab.wait_for(words)
     spent = seconds_spent(tab) - start
     print(f"{name}: {spent:.1f} s")
     assert spent < MAX_SECONDS, f"{name} took {spent:.1f} s"
-
-
-def click_text(tab, selector, words):
-    tab.until(f"""{{
-        const found = [...document.querySelectorAll('{selector}')]
-            .find(it => it.textContent.trim() == '{words}')
-        found?.click()
-        found != null
-    }}""")

@@ -95,3 +95,11 @@ pub const address_table: List<Str> = [
 pub fn addressed(address: Str = `{Name} / {Flat} / {Street} / {Village} / {Town}`) -> Mailing {
   mailing_of([passage(1, address.replace(" / ", "\n")), passage(2, `Dear {Name},`)], address_table)
 }
+
+// Ada's letter is printed, Bo's is approved, and Cy's waits.
+pub const first_pages_save =
+  `{"columns":["Name"],"members":[{"id":1,"cells":["Ada"],"stage":"printed"},`
+    + `{"id":2,"cells":["Bo"],"stage":"approved"},{"id":3,"cells":["Cy"],"stage":"unapproved"}],`
+    + `"passages":[{"id":1,"title":"","condition":{"rules":[],"joiner":"all_of"},`
+    + `"template":"Dear {Name},"}],"mapping":{"sources":{"name":{"column":0}}},`
+    + `"proofread":[{"passage":1,"turns":["plain","plain","plain"]}]}`

@@ -1,4 +1,6 @@
-import ./fixtures { approved_club, cells_of, club, lines_of, mailing_of, passage, stages, when }
+import ./fixtures {
+  approved_club, cells_of, club, first_pages_save, lines_of, mailing_of, passage, stages, when,
+}
 
 fn approved(mailing: Mailing) -> List<Text> {
   mailing.members.filter(member => member.is_approved()).map(member => member.cells[0])
@@ -238,12 +240,7 @@ test "a save's plural with a bar holds its letters back, and what they said is r
 }
 
 test "the text that the old page saved still opens, with its marks" {
-  text = `{"columns":["Name"],"members":[{"id":1,"cells":["Ada"],"stage":"printed"},`
-    + `{"id":2,"cells":["Bo"],"stage":"approved"},{"id":3,"cells":["Cy"],"stage":"unapproved"}],`
-    + `"passages":[{"id":1,"title":"","condition":{"rules":[],"joiner":"all_of"},`
-    + `"template":"Dear {Name},"}],"mapping":{"sources":{"name":{"column":0}}},`
-    + `"proofread":[{"passage":1,"turns":["plain","plain","plain"]}]}`
-  expect stages(json.decode<Mailing>(text)) == [:printed, :approved, :unapproved]
+  expect stages(json.decode<Mailing>(first_pages_save)) == [:printed, :approved, :unapproved]
 }
 
 test "5,000 long letters' marks take little room in a save" {

@@ -1,10 +1,11 @@
 // Addresses with optional blanks as the secretary makes them, from the tick to the pile.
 import test_tabs { BrowserTab, css }
 import ../page_helpers {
-  approve_samples, go_to, open_row, open_with, paste_new_table, print_and_mark, saved, tally,
+  approve, approve_samples, go_to, on_paper, open_row, open_with, paste_new_table, print_and_mark,
+  saved, start_mailing, tally,
 }
-import ../rules/fixtures { address_table, addressed }
-import ./update_helpers { counts, listed, look }
+import ../rules/fixtures { address_table, addressed, lines_of, stages }
+import ./update_helpers { counts, listed, look, update }
 
 with test_tabs
 
@@ -75,7 +76,7 @@ test "a printed letter stays printed through a tick, and the completed ones wait
   tab.click("Approve")
   print_and_mark(tab, "Print 1 letter")
   tick(tab)
-  expect saved(tab).members.map(it => it.stage) == [:printed, :unapproved, :unapproved, :unapproved]
+  expect stages(saved(tab)) == [:printed, :unapproved, :unapproved, :unapproved]
   expect tally(tab) == "1 2 1"
   approve_samples(tab)
   expect addresses_on_paper(tab) == [bo, cy]
@@ -143,4 +144,31 @@ test "each tick is a step of Undo, and lasts through a reload and a new table" {
 
   paste_new_table(tab, address_table)
   expect ticks(tab) == ["Flat", "Village"] and tally(tab) == "0 3 1"
+}
+
+test "Undo goes back 50 ticks, and no further" {
+  set_time_limit(3m)
+  tab = start_mailing(["Name,Flat", "Ada,Flat 2", "Bo,"], ["\{Name}\n\{Flat}"])
+  tick(tab, names: List.filled(51, "Flat"[..]))
+  expect ticks(tab) == ["Flat"]
+  for _ in 0..49 { tab.click("Undo") }
+  expect tally(tab) == "0 1 1" and repairs(tab) == ["Bo: Flat is empty"]
+  tab.click("Undo")
+  expect tally(tab) == "0 2 0" and tab.is_disabled("Undo")
+}
+
+test "a joiner's line is left out if the table lacks an optional blank's column" {
+  set_time_limit(2m)
+  tab = start_mailing(
+    ["Name,Flat,Street", "Ada,Flat 2,1 Mill Lane"],
+    ["\{Name}\n\{Flat}\n\{Street}"],
+  )
+  tick(tab, names: ["Flat"])
+  approve(tab)
+  print_and_mark(tab, "Print 1 letter")
+  update(tab, ["Name,Street", "Ada,1 Mill Lane", "Bo,2 Lock Row"], on: ["Name"])
+  expect stages(saved(tab)) == [:printed, :unapproved] and tally(tab) == "1 1 0"
+  approve(tab)
+  expect saved(tab).letters_to_print().flat_map(lines_of) == ["Bo\n2 Lock Row"]
+  expect on_paper(tab) == ["Bo 2 Lock Row"]
 }

@@ -3,7 +3,7 @@ import json
 import test_tabs { BrowserTab, css, open_tab }
 import ../page_helpers {
   approve, approve_samples, go_to, open_row, open_with, paste_new_table, reword_first_passage,
-  saved, set_cell, tally,
+  saved, set_cell, start_mailing, tally,
 }
 import ../rules/fixtures { mailing_of, passage }
 import ./update_helpers { update }
@@ -180,4 +180,41 @@ test "marking waits for a look at a change that the tab had missed, and a double
   expect saved(tab) == theirs and offer(tab) == 1
   tab.double_click("Mark as printed")
   expect offer(tab) is none and leaf_through_pile(tab).is_empty()
+}
+
+fn start_with_two_sent() -> BrowserTab {
+  tab = start_mailing(table[..3], [`Dear {Name},`])
+  approve(tab)
+  send(tab, :button)
+  tab
+}
+
+test "a new table ends the offer, and undoing it brings the offer back" {
+  set_time_limit(2m)
+  tab = start_with_two_sent()
+  paste_new_table(tab, ["Name,Town", "Cy,York"])
+  expect offer(tab) is none
+  tab.click("Undo")
+  expect offer(tab) == 2
+  tab.click("Mark as printed")
+  expect leaf_through_pile(tab).is_empty() and tab.is_visible("2 letters are already printed.")
+}
+
+test "undoing a marking puts the letters on the pile, with no offer to mark them" {
+  set_time_limit(2m)
+  tab = start_with_two_sent()
+  for target in ["Mark as printed", "Undo"] { tab.click(target) }
+  expect leaf_through_pile(tab) == ["Dear Ada,", "Dear Bo,"] and offer(tab) is none
+}
+
+test "the paper and the type size last through a reload, and print nothing again" {
+  set_time_limit(2m)
+  tab = start_with_two_sent()
+  tab.click("Mark as printed")
+  tab.type("Paper", "US Letter")
+  tab.type("Type size", "9 point")
+  tab.reload()
+  go_to(tab, "Print")
+  expect tab.value("Paper") == "us_letter" and tab.value("Type size") == "9"
+  expect leaf_through_pile(tab).is_empty() and tab.is_visible("2 letters are already printed.")
 }

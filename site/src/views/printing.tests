@@ -1,7 +1,8 @@
 import json
-import test_tabs { BrowserTab, css, open_tab, role, wait }
+import test_tabs { BrowserTab, css, open_tab, wait }
 import ../page_helpers {
-  approve, go_to, on_paper, open_with, print_and_mark, reword_first_passage, set_cell, tally,
+  approve, go_to, limit_passage, on_paper, open_with, print_and_mark, reword_first_passage,
+  set_cell, tally,
 }
 import ../rules/fixtures { approved_club, cells_of, club, mailing_of, passage, when }
 import ../rules/mailings { Mailing }
@@ -181,11 +182,7 @@ test "a passage that's typed before it's limited to one member reprints only his
   go_to(tab, "Letter")
   tab.click("Add a passage")
   tab.type("Words", "Bring a form.")
-  tab.click(role(:button, "Everyone"))
-  tab.click("Add a rule")
-  tab.type("Column 1", "Kind")
-  tab.type("Value 1", "Junior")
-  tab.click("Apply")
+  limit_passage(tab, "Kind", "is", "Junior")
   go_to(tab, "Print")
   expect tally(tab) == "0 3 0" and tab.is_disabled("Print 0 letters")
 

@@ -1,5 +1,8 @@
 import test_tabs { BrowserTab, css }
-import ../page_helpers { go_to, open_passage, open_row, open_with, set_cell, tally }
+import ../page_helpers {
+  approve, go_to, limit_passage, on_paper, open_passage, open_row, open_with, set_cell,
+  start_mailing, tally,
+}
 import ../rules/fixtures { approved_club, mailing_of, passage }
 
 with test_tabs
@@ -76,4 +79,27 @@ test "a plural with a fallback holds its letters back, until the fallback is tak
   expect tally(tab) == "0 2 1" and tab.texts(css(".prose")) == ["You have one child."]
   tab.click("Next letter")
   expect tab.texts(css(".prose")) == ["You have 2 children."]
+}
+
+test "“is not 0” is met by an empty cell and by one that's no number, so neither waits" {
+  set_time_limit(2m)
+  lines: List<Str> = ["Name,Owed", "Ada,£12", "Bo,£ -", "Cy,", "Di,£0.00"]
+  tab = start_mailing(lines, [`Dear {Name},`, "Please pay."])
+  limit_passage(tab, "Owed", "is not", "0")
+  go_to(tab, "Proofread")
+  expect tally(tab) == "0 4 0" and tab.texts(css(".prose")) == ["Dear Ada,", "Please pay."]
+  tab.click("Approve")
+  expect tally(tab) == "4 0 0"
+  expect on_paper(tab) == [
+    "Dear Ada,", "Please pay.", "Dear Bo,", "Please pay.", "Dear Cy,", "Please pay.", "Dear Di,",
+  ]
+}
+
+test "an error in capitals waits for repair, and one in small letters prints as words" {
+  set_time_limit(2m)
+  tab = start_mailing(["Name,Town", "Ada,#Name?", "Bo,#NAME?"], [`Dear {Name} of {Town},`])
+  go_to(tab, "Repair")
+  expect tab.texts(css("tbody td")) == ["Bo", "Town is a spreadsheet error", "2", "Repair"]
+  approve(tab)
+  expect on_paper(tab) == ["Dear Ada of #Name?,"]
 }
