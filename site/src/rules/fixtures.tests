@@ -1,7 +1,8 @@
 // Short ways for tests to build passages, and to read letters.
 import ./conditions { Condition, Rule, Test }
 import ./letters { Letter, Passage, Run }
-import ./mailings { Mailing, Stage }
+import ./mailings { Mailing }
+import ./members { Stage }
 import ./reviews { Review }
 import ./rosters { Roster }
 import ./templates { Blank, Template }

@@ -5,43 +5,9 @@ import ./conditions { Condition }
 import ./digests
 import ./letters { Letter, Passage, Wording, compose }
 import ./mapping { Mapping, Source }
+import ./members { Listing, Member, is_same_row }
 import ./old_saves
 import ./templates { Blank, Template }
-
-// A printed letter is an approved one that reads the same as the one last marked for its member.
-pub type Stage = unapproved | approved | printed
-
-// A member's id is their row's number: in the table that was pasted, or given when they joined.
-pub data Member {
-  key id: Int,
-  cells: List<Text>,
-  stage: Stage = :unapproved,
-  // The digest of the letter last marked as printed, from when that lost its approval.
-  earlier_print: Text? = none,
-  // The cells as they last came from a table. It's none unless one has been edited, to save room.
-  table_cells: List<Text>? = none,
-}
-
-pub fn Member.unedited_cells(self) -> List<Text> { @table_cells else @cells }
-
-pub fn Member.set_cells(edit self, cells: [Text], unedited: [Text]) {
-  @table_cells = if cells == unedited { none } else { unedited }
-  @cells = cells
-}
-
-pub fn Member.is_approved(self) -> Bool { @stage != :unapproved }
-
-fn Member.approve(edit self, letter: Letter) {
-  is_repeat = @earlier_print is some(digest) and digest == digests.of_letter(letter)
-  @stage = if is_repeat { :printed } else { :approved }
-  if is_repeat { @earlier_print = none }
-}
-
-// The letter is the one that was approved, as it read before the change.
-fn Member.withdraw(edit self, letter: Letter) {
-  if @stage == :printed { @earlier_print = digests.of_letter(letter) }
-  @stage = :unapproved
-}
 
 // The row numbers that one table or update gave out, from `first_id` up to the next intake's.
 pub data Intake { first_id: Int, stamp: Int }
@@ -164,7 +130,7 @@ fn Saved.upgraded(self) -> Saved {
   if @has_strict_numbers and @passages.all(it => it.template.slips().is_empty()) { return self }
   var members = @members
   for edit member in members {
-    if member.stage != :printed { continue }
+    if not member.is_printed() { continue }
     today = compose(@passages, @mapping, member.cells)
     if @has_strict_numbers and today.is_complete() { continue }
     sent = old_saves.printed_paragraphs(
@@ -174,8 +140,7 @@ fn Saved.upgraded(self) -> Saved {
       has_strict_numbers: @has_strict_numbers,
     ) else continue
     if not today.is_complete() or today.paragraphs.filter_map(it => it.finished_text()) != sent {
-      member.earlier_print = digests.of_paragraphs(sent)
-      member.stage = :approved
+      member.set_earlier_print(digests.of_paragraphs(sent))
     }
   }
 
@@ -212,11 +177,7 @@ pub Mailing is StandIn {
     for edit member in checked {
       if not member.is_approved() { continue }
       letter = compose(passages, mapping, member.cells)
-      if not is_fit(letter, proofread) {
-        member.stage = :unapproved
-      } else if member.stage == :approved {
-        member.approve(letter)
-      }
+      if is_fit(letter, proofread) { member.notice_repeat(letter) } else { member.void_approval() }
     }
 
     prove every member in checked {
@@ -260,10 +221,6 @@ pub spec fn is_loaded_from(saved: Saved, loaded: Mailing) -> Bool {
         now == Member { ..member, stage: :unapproved }
       }
     }
-}
-
-pub spec fn is_same_row(before: Member, after: Member) -> Bool {
-  after.id == before.id and after.cells == before.cells and after.table_cells == before.table_cells
 }
 
 pub fn is_fit(letter: Letter, proofread: [Wording]) -> Bool {
@@ -615,9 +572,6 @@ pub fn Mailing.remove_member(edit self, at: Size) {
   @removed.push(@members.remove(at))
 }
 
-// A member's cells, and what they'd be without the edits that were made here.
-pub data Listing { cells: List<Text>, unedited: List<Text> }
-
 // The member has these cells now. They keep their approval just if their letter is unchanged, and
 // the record of their last printed letter regardless.
 pub spec fn is_relisted(
@@ -779,16 +733,7 @@ pub fn Mailing.mark_printed(edit self, sent: Map<Recipient, Letter>) {
 
   for edit member in @members {
     letter = sent.get(recipient_in(@intakes, member.id)) else continue
-    today = compose(@passages, @mapping, member.cells)
-
-    // Most letters haven't changed, and digests are slow to make.
-    if member.is_approved() and today == letter {
-      member.stage = :printed
-      member.earlier_print = none
-    } else {
-      member.earlier_print = digests.of_letter(letter)
-      if member.is_approved() { member.approve(today) }
-    }
+    member.mark_printed(letter, compose(@passages, @mapping, member.cells))
   }
 }
 
@@ -805,10 +750,7 @@ pub fn Mailing.put_back(edit self) {
   }
 
   for edit member in @members {
-    if member.stage == :printed {
-      member.stage = :approved
-      member.earlier_print = none
-    }
+    if member.is_printed() { member.set_earlier_print(none) }
   }
 }
 

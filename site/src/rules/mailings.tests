@@ -1,6 +1,7 @@
 import ./fixtures {
   approved_club, cells_of, club, first_pages_save, lines_of, mailing_of, passage, stages, when,
 }
+import ./members { Stage }
 
 fn approved(mailing: Mailing) -> List<Text> {
   mailing.members.filter(member => member.is_approved()).map(member => member.cells[0])

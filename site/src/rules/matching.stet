@@ -1,6 +1,6 @@
 // Works out which row of a new table is which member, and refuses to guess.
 import ./conditions { Value, value_of }
-import ./mailings { Member }
+import ./members { Member }
 
 // What someone has in the columns that were chosen. Keys are equal when those cells are all alike.
 pub data Key { values: List<Value> }

@@ -2,7 +2,8 @@
 import ./cells { has_plain_breaks, with_plain_breaks }
 import ./digests
 import ./letters { compose }
-import ./mailings { Mailing, Member }
+import ./mailings { Mailing }
+import ./members { Member }
 
 // The same mailing, with every break in a cell written as \n.
 pub fn respelled(mailing: Mailing) -> Mailing {

@@ -1,6 +1,7 @@
 // What an update would do. It's found by comparing the mailing with the very one that would take
 // its place, so it can't drift from what's applied.
-import ./mailings { Mailing, Member }
+import ../rules/members { Member }
+import ./mailings { Mailing }
 import ./updates { Update, cell_at }
 
 // One cell of a member who stays, with its words and what a table last said there, before and

@@ -1,9 +1,10 @@
 // Everything that the page shows about a mailing, worked out in one go.
 import unicode
+import ../rules/members { Member }
 import ./cells { has_ink }
 import ./groups { Group }
 import ./letters { Letter, Wording }
-import ./mailings { Mailing, Member, is_fit }
+import ./mailings { Mailing, is_fit }
 import ./samples
 
 pub table Status | label: Str {

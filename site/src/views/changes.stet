@@ -3,7 +3,7 @@ import fields
 import extra/data_table { Column }
 import ../desk
 import ../rules/cells { has_ink }
-import ../rules/mailings { Member }
+import ../rules/members { Member }
 import ../rules/previews { Cell, Preview }
 import ../rules/reviews { name_columns, name_in, name_of }
 import ../rules/rosters { Roster }
@@ -29,7 +29,7 @@ pub Line is fields.Fields
 fn summary_of(cells: [Text]) -> Text { cells.filter(cell => has_ink(cell)).join(" · ") }
 
 fn print_note(member: Member) -> Text {
-  if member.stage == :printed { return "Already printed" }
+  if member.is_printed() { return "Already printed" }
   if member.earlier_print is none { "Not printed" } else { "An earlier one was printed" }
 }
 
@@ -81,7 +81,7 @@ fn columns_of(headings: [(Str, Str)], number: Str = "Row") -> List<Column> {
 fn withdrawn_title(members: [Member]) -> Text {
   title = members.size.with_noun("letter loses approval", "letters lose approval")
   if members.is_empty() { return title }
-  "{title} ({members.count(it => it.stage == :printed).with_commas()} already printed)"
+  "{title} ({members.count(it => it.is_printed()).with_commas()} already printed)"
 }
 
 pub view Changes(update: Update, roster: Roster, edit brought_back: List<Size>) {

@@ -114,7 +114,7 @@ view Offer() {
 }
 
 view AlreadyPrinted() {
-  live count = desk.mailing.members.count(member => member.stage == :printed)
+  live count = desk.mailing.members.count(member => member.is_printed())
 
   if @count > 0 {
     <div class="aside">

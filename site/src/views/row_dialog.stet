@@ -5,7 +5,7 @@ import widgets/dialog
 import ../desk
 import ../rules/cells { with_plain_breaks }
 import ../rules/letters { compose }
-import ../rules/mailings { Member }
+import ../rules/members { Member }
 import ./sheet { Sheet }
 
 pub view RowDialog(member: Member, on.close) {

@@ -1,0 +1,79 @@
+// One member of a mailing: their cells, their approval, and the letter last printed for them.
+import ./digests
+import ./letters { Letter }
+
+// A printed letter is an approved one that reads the same as the one last marked for its member.
+pub type Stage = unapproved | approved | printed
+
+// A member's id is their row's number: in the table that was pasted, or given when they joined.
+//
+// Their last printed letter is kept in one of two shapes. While it's still their approved letter,
+// the stage says so, and otherwise `earlier_print` has its digest. Saves already hold both shapes,
+// and a digest for everyone would be slow to make and take room. Only the methods below go from one
+// shape to the other.
+pub data Member {
+  key id: Int,
+  cells: List<Text>,
+  stage: Stage = :unapproved,
+  earlier_print: Text? = none,
+  // The cells as they last came from a table. It's none unless one has been edited, to save room.
+  table_cells: List<Text>? = none,
+}
+
+pub fn Member.unedited_cells(self) -> List<Text> { @table_cells else @cells }
+
+pub fn Member.set_cells(edit self, cells: [Text], unedited: [Text]) {
+  @table_cells = if cells == unedited { none } else { unedited }
+  @cells = cells
+}
+
+pub fn Member.is_approved(self) -> Bool { @stage != :unapproved }
+
+pub fn Member.is_printed(self) -> Bool { @stage == :printed }
+
+pub fn Member.approve(edit self, letter: Letter) {
+  @stage = :approved
+  @notice_repeat(letter)
+}
+
+// The letter is the one that was approved, as it read before the change.
+pub fn Member.withdraw(edit self, letter: Letter) {
+  if @is_printed() { @set_earlier_print(digests.of_letter(letter)) }
+  @stage = :unapproved
+}
+
+// For a letter that should never have been approved, so there's no printing of it to remember.
+pub fn Member.void_approval(edit self) { @stage = :unapproved }
+
+// Records the letter that was sent, which may no longer be the one that they get today.
+pub fn Member.mark_printed(edit self, sent: Letter, today: Letter) {
+  // Most letters haven't changed, and need no digest.
+  if @is_approved() and today == sent { return @count_as_printed() }
+  @set_earlier_print(digests.of_letter(sent))
+  @notice_repeat(today)
+}
+
+// Replaces the record of what was last printed, whichever shape it had. Approval stays as it is.
+pub fn Member.set_earlier_print(edit self, digest: Text?) {
+  if @is_printed() { @stage = :approved }
+  @earlier_print = digest
+}
+
+// An approved letter that reads as the earlier print did counts as printed.
+pub fn Member.notice_repeat(edit self, letter: Letter) {
+  if @stage == :approved and @earlier_print is some(digest) and digest == digests.of_letter(letter) {
+    @count_as_printed()
+  }
+}
+
+fn Member.count_as_printed(edit self) {
+  @stage = :printed
+  @earlier_print = none
+}
+
+pub spec fn is_same_row(before: Member, after: Member) -> Bool {
+  after.id == before.id and after.cells == before.cells and after.table_cells == before.table_cells
+}
+
+// A member's cells, and what they'd be without the edits that were made here.
+pub data Listing { cells: List<Text>, unedited: List<Text> }
