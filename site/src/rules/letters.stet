@@ -405,6 +405,15 @@ pub fn Letter.is_complete(self) -> Bool {
   not @paragraphs.is_empty() and @paragraphs.all(paragraph => paragraph.is_complete())
 }
 
+// Whether the letter may be approved: it's complete, and all of its wordings have been read.
+pub fn is_fit(letter: Letter, proofread: [Wording]) -> Bool {
+  claim result
+    == (letter.is_complete()
+      and every paragraph in letter.paragraphs { proofread.has(paragraph.wording) })
+
+  letter.is_complete() and letter.paragraphs.all(paragraph => proofread.has(paragraph.wording))
+}
+
 pub fn Letter.contains(self, passage: Int) -> Bool {
   claim result == any paragraph in @paragraphs { paragraph.wording.passage == passage }
 

@@ -3,18 +3,17 @@
 import json { Json }
 import ./conditions { Condition }
 import ./digests
-import ./letters { Letter, Passage, Wording, compose }
+import ./ids { are_distinct, has_repeat }
+import ./letters { Letter, Passage, Wording, compose, is_fit }
 import ./mapping { Mapping, Source }
 import ./members { Listing, Member, is_same_row }
 import ./old_saves
+import ./promises {
+  grants_nothing, is_careful, is_relisted, keeps_print_marks, keeps_table, last_printed,
+  spares_unchanged, unreads_just,
+}
+import ./recipients { Intake, Recipient, recipient_in }
 import ./templates { Blank, Template }
-
-// The row numbers that one table or update gave out, from `first_id` up to the next intake's.
-pub data Intake { first_id: Int, stamp: Int }
-
-// A new table or Undo frees a number for someone else, so it takes its intake's stamp too to tell
-// who was sent a letter. The example and an older page's members have none.
-pub data Recipient { id: Int, stamp: Int? }
 
 pub type Mailing {
   pub readonly columns: List<Text> = [],
@@ -50,53 +49,6 @@ pub type Mailing {
   claim every method except [mark_printed, put_back, replace_table, admit] {
     keeps_print_marks(old self, self)
   }
-
-pub spec fn are_distinct(ids: [Int]) -> Bool {
-  every later in 0..ids.size {
-    every earlier in 0..later { ids[earlier] != ids[later] }
-  }
-}
-
-pub fn has_repeat(ids: [Int]) -> Bool {
-  claim result == not are_distinct(ids)
-
-  var seen = Set<Int>()
-  for at, id in ids {
-    invariant are_distinct(ids[..at])
-      and every other: Int { seen.has(other) == ids[..at].has(other) }
-
-    if not seen.add(id) { return true }
-  }
-
-  false
-}
-
-// Whoever is approved now was approved before, for the very same letter.
-pub spec fn grants_nothing(before: Mailing, after: Mailing) -> Bool {
-  every member in after.members {
-    not member.is_approved() or any was in before.members {
-      was.id == member.id and was.is_approved() and before.letter(was) == after.letter(member)
-    }
-  }
-}
-
-// The digest of the letter that was last marked as printed for this member.
-pub spec fn last_printed(mailing: Mailing, member: Member) -> Text? {
-  if member.stage == :printed {
-    some(digests.of_letter(mailing.letter(member)))
-  } else {
-    member.earlier_print
-  }
-}
-
-// Whatever has become of a member's letter or its approval, the last one printed is remembered.
-pub spec fn keeps_print_marks(before: Mailing, after: Mailing) -> Bool {
-  every member in after.members {
-    any was in before.members {
-      was.id == member.id and last_printed(before, was) == last_printed(after, member)
-    }
-  }
-}
 
 pub data Saved {
   columns: List<Text>,
@@ -223,14 +175,6 @@ pub spec fn is_loaded_from(saved: Saved, loaded: Mailing) -> Bool {
     }
 }
 
-pub fn is_fit(letter: Letter, proofread: [Wording]) -> Bool {
-  claim result
-    == (letter.is_complete()
-      and every paragraph in letter.paragraphs { proofread.has(paragraph.wording) })
-
-  letter.is_complete() and letter.paragraphs.all(paragraph => proofread.has(paragraph.wording))
-}
-
 pub fn Mailing.new(passages: [Passage] = []) -> Mailing {
   require not has_repeat(passages.map(passage => passage.id))
 
@@ -240,41 +184,6 @@ pub fn Mailing.new(passages: [Passage] = []) -> Mailing {
 pub fn Mailing.letter(self, member: Member) -> Letter { compose(@passages, @mapping, member.cells) }
 
 pub fn Mailing.passage(self, id: Int) -> read Passage? { @passages.first_where(it => it.id == id) }
-
-// What every edit has to keep to: nobody gains approval by it, and whoever keeps
-// theirs still gets the very letter that was approved, printed or not as it was.
-pub spec fn is_careful(before: Mailing, after: Mailing) -> Bool {
-  after.members.size == before.members.size and every at, member in after.members {
-    if member.is_approved() {
-      before.members[at].stage == member.stage
-        and after.letter(member) == before.letter(before.members[at])
-    }
-  }
-}
-
-// The table is as it was, whatever has become of its approvals.
-pub spec fn keeps_table(before: Mailing, after: Mailing) -> Bool {
-  after.columns == before.columns
-    and after.members.size == before.members.size
-    and every at, member in before.members { is_same_row(member, after.members[at]) }
-}
-
-// The wordings of just these passages have to be read again.
-pub spec fn unreads_just(passages: [Int], before: Mailing, after: Mailing) -> Bool {
-  every wording: Wording {
-    after.proofread.has(wording)
-      == (before.proofread.has(wording) and not passages.has(wording.passage))
-  }
-}
-
-// Nobody loses their approval unless their letter has changed.
-pub spec fn spares_unchanged(before: Mailing, after: Mailing) -> Bool {
-  after.members.size == before.members.size and every at, member in before.members {
-    if before.letter(member) == after.letter(after.members[at]) {
-      after.members[at].stage == member.stage
-    }
-  }
-}
 
 // Takes one member's letter as read, and approves every complete letter that has nothing unread.
 pub fn Mailing.approve(edit self, at: Size) {
@@ -572,22 +481,6 @@ pub fn Mailing.remove_member(edit self, at: Size) {
   @removed.push(@members.remove(at))
 }
 
-// The member has these cells now. They keep their approval just if their letter is unchanged, and
-// the record of their last printed letter regardless.
-pub spec fn is_relisted(
-  before: Mailing,
-  was: Member,
-  after: Mailing,
-  now: Member,
-  listing: Listing,
-) -> Bool {
-  now.id == was.id
-    and now.cells == listing.cells
-    and now.unedited_cells() == listing.unedited
-    and now.stage == (if after.letter(now) == before.letter(was) { was.stage } else { :unapproved })
-    and last_printed(after, now) == last_printed(before, was)
-}
-
 // Adds columns at the end, and gives each member the listing at their position.
 pub fn Mailing.relist(edit self, new_columns: [Text], listings: [Listing]) {
   require listings.size == @members.size
@@ -693,10 +586,6 @@ pub fn Mailing.stamp_intake(edit self, first_id: Int, stamp: Int) {
 }
 
 pub fn Mailing.recipient(self, member: Member) -> Recipient { recipient_in(@intakes, member.id) }
-
-fn recipient_in(intakes: [Intake], id: Int) -> Recipient {
-  Recipient { id, stamp: intakes.last_where(intake => intake.first_id <= id)?.stamp }
-}
 
 // The letters on the pile, each with whom it's for.
 pub fn Mailing.letters_to_send(self) -> Map<Recipient, Letter> {

@@ -61,7 +61,9 @@ pub fn Member.set_earlier_print(edit self, digest: Text?) {
 
 // An approved letter that reads as the earlier print did counts as printed.
 pub fn Member.notice_repeat(edit self, letter: Letter) {
-  if @stage == :approved and @earlier_print is some(digest) and digest == digests.of_letter(letter) {
+  if @stage == :approved
+      and @earlier_print is some(digest)
+      and digest == digests.of_letter(letter) {
     @count_as_printed()
   }
 }

@@ -4,7 +4,8 @@ import json
 import ./conditions { Condition }
 import ./fixtures { approve_all, cells_of, lines_of, mailing_of, passage, when }
 import ./letters { Letter }
-import ./mailings { Mailing, Recipient }
+import ./mailings { Mailing }
+import ./recipients { Recipient }
 import ./templates { Blank, Template }
 
 type Pick = Int where 0 <= it < 12

@@ -3,8 +3,8 @@ import unicode
 import ../rules/members { Member }
 import ./cells { has_ink }
 import ./groups { Group }
-import ./letters { Letter, Wording }
-import ./mailings { Mailing, is_fit }
+import ./letters { Letter, Wording, is_fit }
+import ./mailings { Mailing }
 import ./samples
 
 pub table Status | label: Str {

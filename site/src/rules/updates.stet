@@ -1,8 +1,9 @@
 // Brings the list up to date from a new table, without starting over.
 import unicode
-import ./mailings { Mailing, grants_nothing, is_relisted, last_printed }
+import ./mailings { Mailing }
 import ./matching { Clash, Key, Unclear, identity_of, is_match, is_real, is_row_of, key_of }
 import ./members { Listing, Member }
+import ./promises { grants_nothing, is_relisted, last_printed }
 import ./reviews { name_columns, name_in }
 import ./rosters { Roster }
 

@@ -7,7 +7,7 @@ import ../attention
 import ../desk
 import ../rules/directions { contained }
 import ../rules/letters { Letter }
-import ../rules/mailings { Recipient }
+import ../rules/recipients { Recipient }
 
 const max_named = 10
 
