@@ -3,6 +3,7 @@ import ./conditions { Condition, Rule, Test }
 import ./letters { Letter, Passage, Run }
 import ./mailings { Mailing }
 import ./members { Stage }
+import ./pile { letters_to_send }
 import ./reviews { Review }
 import ./rosters { Roster }
 import ./templates { Blank, Template }
@@ -80,7 +81,7 @@ pub fn printed_four() -> Mailing {
   var mailing = mailing_of([passage(1, `Dear {Name} of {Town},`), owing], first_table)
   mailing.edit_member(2, cells_of("3,Cy,Wells,0"))
   approve_all(edit mailing)
-  mailing.mark_printed(mailing.letters_to_send())
+  mailing.mark_printed(letters_to_send(mailing))
   mailing
 }
 

@@ -587,25 +587,6 @@ pub fn Mailing.stamp_intake(edit self, first_id: Int, stamp: Int) {
 
 pub fn Mailing.recipient(self, member: Member) -> Recipient { recipient_in(@intakes, member.id) }
 
-// The letters on the pile, each with whom it's for.
-pub fn Mailing.letters_to_send(self) -> Map<Recipient, Letter> {
-  claim every member in @members {
-    result.get(@recipient(member))
-      == if member.stage == :approved { some(@letter(member)) } else { none }
-  }
-
-  claim every recipient, _ in result {
-    any member in @members { @recipient(member) == recipient }
-  }
-
-  var sent = Map<Recipient, Letter>()
-  for member in @members {
-    if member.stage == :approved { sent[@recipient(member)] = @letter(member) }
-  }
-
-  sent
-}
-
 // Records the letters as they were sent, whatever has become of their members' letters since.
 pub fn Mailing.mark_printed(edit self, sent: Map<Recipient, Letter>) {
   claim identical(self, Mailing { ..old self, members: @members })
@@ -641,28 +622,4 @@ pub fn Mailing.put_back(edit self) {
   for edit member in @members {
     if member.is_printed() { member.set_earlier_print(none) }
   }
-}
-
-// The only letters that the page ever prints.
-pub fn Mailing.letters_to_print(self) -> List<Letter> {
-  // Each approved member who is still to be printed gets their own letter, once, in the list's
-  // order.
-  claim result == @members.filter(it => it.stage == :approved).map(it => @letter(it))
-  claim result.size == @members.count(member => member.stage == :approved)
-
-  // Nobody is sent the same letter twice running, and nobody misses one that has changed.
-  claim result
-    == @members
-      .filter(it => it.is_approved() and last_printed(self, it) != digests.of_letter(@letter(it)))
-      .map(it => @letter(it))
-
-  claim every letter in result {
-    every paragraph in letter.paragraphs {
-      @proofread.has(paragraph.wording)
-        and paragraph.doubt is none
-        and every run in paragraph.runs { run is not :gap(_, _) }
-    }
-  }
-
-  @members.filter(member => member.stage == :approved).map(member => @letter(member))
 }

@@ -2,6 +2,7 @@ import ./fixtures {
   approved_club, cells_of, club, first_pages_save, lines_of, mailing_of, passage, stages, when,
 }
 import ./members { Stage }
+import ./pile { letters_to_print, letters_to_send }
 
 fn approved(mailing: Mailing) -> List<Text> {
   mailing.members.filter(member => member.is_approved()).map(member => member.cells[0])
@@ -10,7 +11,7 @@ fn approved(mailing: Mailing) -> List<Text> {
 test "a sample approves the complete letters that have no other wording" {
   var mailing = club()
   mailing.approve(2)
-  expect mailing.letters_to_print().map(letter => lines_of(letter).join(" "))
+  expect letters_to_print(mailing).map(letter => lines_of(letter).join(" "))
     == ["Dear Ada,", "Dear Cy, You have 2 racks. Thank you.", "Dear Di, Thank you."]
 }
 
@@ -90,7 +91,7 @@ test "a new table starts the proofreading over" {
   var mailing = approved_club()
   mailing.replace_table(cells_of("Role,Boats,Name"), [cells_of(",0,Eve"), cells_of("cox,0,Flo")])
   mailing.approve(0)
-  expect mailing.letters_to_print().flat_map(lines_of) == ["Dear Eve,"]
+  expect letters_to_print(mailing).flat_map(lines_of) == ["Dear Eve,"]
 }
 
 test "a row that moves to an unread wording loses its approval, though its text is the same" {
@@ -122,18 +123,18 @@ test "a save with a cell that's no longer trusted loses that approval, and nothi
 test "approving more letters leaves the printed ones printed, and the new ones to print" {
   var mailing = club()
   mailing.approve(2)
-  mailing.mark_printed(mailing.letters_to_send())
+  mailing.mark_printed(letters_to_send(mailing))
   mailing.approve(1)
   expect stages(mailing) == [:printed, :approved, :printed, :printed, :unapproved]
-  expect mailing.letters_to_print().flat_map(lines_of) == ["Dear Bo,", "You have a rack."]
+  expect letters_to_print(mailing).flat_map(lines_of) == ["Dear Bo,", "You have a rack."]
 }
 
 test "removing a member takes their letter off the pile, and leaves the others' marks" {
   var mailing = approved_club()
   mailing.remove_member(1)
-  expect mailing.letters_to_print().map(it => lines_of(it)[0])
+  expect letters_to_print(mailing).map(it => lines_of(it)[0])
     == ["Dear Ada,", "Dear Cy,", "Dear Di,"]
-  mailing.mark_printed(mailing.letters_to_send())
+  mailing.mark_printed(letters_to_send(mailing))
   mailing.remove_member(0)
   expect stages(mailing) == [:printed, :printed, :unapproved]
 }
@@ -159,7 +160,7 @@ test "a save in which two members share an id is refused" {
 
 test "a printed letter that loses its approval is printed again only if it reads differently" {
   var mailing = approved_club()
-  mailing.mark_printed(mailing.letters_to_send())
+  mailing.mark_printed(letters_to_send(mailing))
   mailing.edit_passage(
     1,
     Template(`You have {Boats: one rack / # racks}.`),
@@ -169,12 +170,12 @@ test "a printed letter that loses its approval is printed again only if it reads
   mailing.approve(1)
   mailing.approve(2)
   expect stages(mailing) == [:printed, :approved, :printed, :printed, :unapproved]
-  expect mailing.letters_to_print().flat_map(lines_of) == ["Dear Bo,", "You have one rack."]
+  expect letters_to_print(mailing).flat_map(lines_of) == ["Dear Bo,", "You have one rack."]
 }
 
 test "putting letters back leaves the marks of those that weren't counted as printed" {
   var mailing = approved_club()
-  mailing.mark_printed(mailing.letters_to_send())
+  mailing.mark_printed(letters_to_send(mailing))
   mailing.edit_member(0, cells_of("Adah,0,"))
   mailing.approve(0)
   mailing.edit_member(1, cells_of("Bob,1,"))
@@ -208,8 +209,8 @@ test "an old save's letter prints again if the rules for numbers have changed it
   berth = passage(2, "Move up.", only: when("Berth", :equals, "20"))
   var mailing = printed_long_ago(berth, ["Name,Berth", "Ada,20", "Bo,2E1", "Cy,3E1"])
   expect stages(mailing) == [:printed, :approved, :printed]
-  mailing.mark_printed(mailing.letters_to_send())
-  expect json.decode<Mailing>(json.encode(mailing)).letters_to_print().is_empty()
+  mailing.mark_printed(letters_to_send(mailing))
+  expect letters_to_print(json.decode<Mailing>(json.encode(mailing))).is_empty()
 }
 
 test "an old save's letter that now needs repair prints again only if the repair changes it" {
@@ -230,7 +231,7 @@ test "a save's plural with a bar holds its letters back, and what they said is r
     ["Name,N,Berth", "Ada,1,2E1", "Bo,2,5", "Cy,,20"],
   )
   for at in [0, 1] { mailing.approve(at) }
-  mailing.mark_printed(mailing.letters_to_send())
+  mailing.mark_printed(letters_to_send(mailing))
   mailing = json.decode<Mailing>(json.encode(mailing).replace("# children", "# children | none"))
   expect stages(mailing) == [:unapproved, :unapproved, :printed]
 
@@ -249,7 +250,7 @@ test "5,000 long letters' marks take little room in a save" {
   mailing.replace_table(["Name"], List.filled_by(5000, at => cells_of("Member {at}")))
   mailing.approve(0)
   unprinted = json.encode(mailing).size
-  mailing.mark_printed(mailing.letters_to_send())
+  mailing.mark_printed(letters_to_send(mailing))
   expect json.encode(mailing).size <= unprinted
 
   mailing.edit_passage(0, copy mailing.passages[0].template, when("Name", :filled))
@@ -291,7 +292,7 @@ test "an older save's cells count as having come from the table" {
 
 test "new cells withdraw just the letters that change, and the last print is remembered" {
   var mailing = approved_club()
-  mailing.mark_printed(mailing.letters_to_send())
+  mailing.mark_printed(letters_to_send(mailing))
   for name in ["Adah", "Ada"] {
     lines: List<Text> = ["{name},0,,1", "Bo,1,,2", "Cy,2,captain,3", "Di,0,coach,4", "Eve,3,,5"]
     listings = lines.map(line => Listing { cells: cells_of(line), unedited: cells_of(line) })

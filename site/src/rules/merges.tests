@@ -3,6 +3,7 @@
 import ./conditions { Condition, Joiner, Rule, Test }
 import ./fixtures { passage }
 import ./mailings { Mailing }
+import ./pile { letters_to_print }
 import ./reviews { Review }
 import ./rosters
 import ./templates { Blank }
@@ -185,9 +186,9 @@ test "a merge prints what the model does, and only wordings that were read" (
 
     mailing.approve(at)
     cleared = complete.filter(letter => letter.all(it => ways_read.has(it.way)))
-    expect mailing.letters_to_print().map(letter => letter.paragraphs.map(it => it.finished_text()))
+    expect letters_to_print(mailing).map(letter => letter.paragraphs.map(it => it.finished_text()))
       == cleared.map(letter => letter.map(it => some(it.words)))
   }
 
-  expect mailing.letters_to_print().size == complete.size
+  expect letters_to_print(mailing).size == complete.size
 }

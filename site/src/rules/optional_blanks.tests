@@ -3,6 +3,7 @@ import json
 import ./conditions { Condition }
 import ./fixtures { addressed, approve_all, cells_of, lines_of, mailing_of, passage, stages, when }
 import ./mailings { Mailing }
+import ./pile { letters_to_send }
 import ./reviews { Review }
 import ./templates { Blank }
 
@@ -71,7 +72,7 @@ test "each way of closing up a passage is read before it's approved" {
 test "unticking withdraws just the closed-up letters, which don't print again once it's ticked" {
   var mailing = ticked(addressed())
   approve_all(edit mailing)
-  mailing.mark_printed(mailing.letters_to_send())
+  mailing.mark_printed(letters_to_send(mailing))
   mailing.set_optional(Blank("village"), false)
   expect stages(mailing) == [:printed, :unapproved, :printed, :unapproved]
   expect outcome(mailing, at: 1) == ["Village is empty"]
@@ -141,7 +142,7 @@ test "ticking changes no complete letter, and nobody's approval or mark" (picks:
   var mailing = written(picks)
   for name in ["Flat", "Village"] {
     approve_all(edit mailing)
-    mailing.mark_printed(mailing.letters_to_send())
+    mailing.mark_printed(letters_to_send(mailing))
     after = ticked(mailing, names: [name])
     expect after.members == mailing.members
     for member in mailing.members {

@@ -5,6 +5,7 @@ import ./conditions { Condition }
 import ./fixtures { approve_all, cells_of, lines_of, mailing_of, passage, when }
 import ./letters { Letter }
 import ./mailings { Mailing }
+import ./pile { letters_to_print, letters_to_send }
 import ./recipients { Recipient }
 import ./templates { Blank, Template }
 
@@ -84,7 +85,7 @@ test "the pile holds just the approved letters that differ from those last marke
     }
 
     if sequel is :print | :approve_and_print | :approve_and_mark {
-      sent = mailing.letters_to_send()
+      sent = letters_to_send(mailing)
       unmarked = approved_words(never_printed).filter(((id, words)) => last_sent.get(id) != words)
     }
 
@@ -99,7 +100,7 @@ test "the pile holds just the approved letters that differ from those last marke
     }
 
     expect approved_words(mailing) == approved_words(never_printed)
-    expect mailing.letters_to_print().map(words_of)
+    expect letters_to_print(mailing).map(words_of)
       == approved_words(never_printed)
         .filter(((id, words)) => last_sent.get(id) != words)
         .map(it => it.1)

@@ -4,6 +4,7 @@ import ./conditions { Condition }
 import ./fixtures { approve_all, cells_of, lines_of, mailing_of, passage, when }
 import ./letters { Wording }
 import ./mailings { Mailing }
+import ./pile { letters_to_print }
 import ./reviews { Review }
 import ./templates { Blank, Template }
 
@@ -102,7 +103,7 @@ test "reading what the page asks for leaves nobody waiting" (moves: List<Move>) 
   expect Review(mailing).count(:waiting) == 0
   whole =
     texts(mailing).filter(lines => not lines.is_empty() and not lines.join("").contains("___"))
-  expect mailing.letters_to_print()
+  expect letters_to_print(mailing)
       .map(it => it.paragraphs.filter_map(paragraph => paragraph.finished_text()))
     == whole
 }

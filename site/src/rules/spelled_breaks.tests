@@ -3,6 +3,7 @@ import json
 import ./fixtures { passage, when }
 import ./mailings { Mailing }
 import ./old_breaks
+import ./pile { letters_to_send }
 import ./rosters
 import ./templates { Template }
 
@@ -56,7 +57,7 @@ fn mailing_with(members: Members, is_reworded: Bool, is_plain: Bool) -> Mailing 
     if fate is :mended | :mended_and_printed { mailing.edit_member(at, mended) }
     mailing.approve(at)
     if fate is :printed | :mended_and_printed | :printed_and_mended {
-      var sent = mailing.letters_to_send()
+      var sent = letters_to_send(mailing)
       sent.retain((recipient, _) => recipient.id == at + 1)
       mailing.mark_printed(sent)
     }

@@ -5,6 +5,7 @@ import json
 import random
 import ./fixtures { approve_all, lines_of, mailing_of, passage }
 import ./mailings { Mailing }
+import ./pile { letters_to_print, letters_to_send }
 import ./previews { Cell, Preview }
 import ./rosters { Roster }
 import ./updates { Choices, Update }
@@ -226,7 +227,7 @@ fn play(edit mailing: Mailing, edit model: Model, edit dice: random.Rng) {
 
 fn approve_in_both(edit mailing: Mailing, edit model: Model, marks: Bool = true) {
   approve_all(edit mailing)
-  if marks { mailing.mark_printed(mailing.letters_to_send()) }
+  if marks { mailing.mark_printed(letters_to_send(mailing)) }
   for edit person in model.people {
     person.is_approved = letter(person) is not none
     if marks and person.is_approved { person.last_sent = letter(person) }
@@ -251,7 +252,7 @@ test "updates do what a plain model does, show just that, and do nothing the sec
     expect mailing.members.map(it => (it.id, it.cells, it.is_approved())) == model.people.map(
       it => (it.number, model.columns.map(column => cell(it.cells, column)), it.is_approved)
     )
-    expect mailing.letters_to_print().flat_map(lines_of)
+    expect letters_to_print(mailing).flat_map(lines_of)
       == model.people.filter(it => it.is_approved and it.last_sent != letter(it)).filter_map(letter)
   }
 }

@@ -1,5 +1,6 @@
 import json
 import ./fixtures { cells_of, first_table, lines_of, passage, printed_four, roster_of }
+import ./pile { letters_to_send }
 import ./templates { Blank, Template }
 
 const by_number = Choices { columns: ["No"] }
@@ -133,7 +134,7 @@ test "5,000 printed members whose letters all change take little more room, and 
   var mailing = printed_four()
   mailing.replace_table(crowd_in("Ely").columns, crowd_in("Ely").rows)
   mailing.approve(0)
-  mailing.mark_printed(mailing.letters_to_send())
+  mailing.mark_printed(letters_to_send(mailing))
   moved = json.encode(Update(mailing, crowd_in("Rye"), by_number).after)
   expect moved.size < json.encode(mailing).size + 5000 * 50
 

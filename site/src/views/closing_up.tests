@@ -5,6 +5,7 @@ import ../page_helpers {
   saved, start_mailing, tally,
 }
 import ../rules/fixtures { address_table, addressed, lines_of, stages }
+import ../rules/pile { letters_to_print }
 import ./update_helpers { counts, listed, look, update }
 
 with test_tabs
@@ -41,8 +42,7 @@ fn drawn(tab: BrowserTab, paragraphs: Str) -> List<(Text, F64)> {
 
 // The addresses on the pile, with " / " for the end of a line. The paper has to agree.
 fn addresses_on_paper(tab: BrowserTab) -> List<Text> {
-  letters =
-    saved(tab).letters_to_print().map(it => it.paragraphs.filter_map(p => p.finished_text()))
+  letters = letters_to_print(saved(tab)).map(it => it.paragraphs.filter_map(p => p.finished_text()))
   go_to(tab, "Print")
   tab.set_printing(true)
   expect drawn(tab, ".print-run p")
@@ -169,6 +169,6 @@ test "a joiner's line is left out if the table lacks an optional blank's column"
   update(tab, ["Name,Street", "Ada,1 Mill Lane", "Bo,2 Lock Row"], on: ["Name"])
   expect stages(saved(tab)) == [:printed, :unapproved] and tally(tab) == "1 1 0"
   approve(tab)
-  expect saved(tab).letters_to_print().flat_map(lines_of) == ["Bo\n2 Lock Row"]
+  expect letters_to_print(saved(tab)).flat_map(lines_of) == ["Bo\n2 Lock Row"]
   expect on_paper(tab) == ["Bo 2 Lock Row"]
 }

@@ -3,6 +3,7 @@ import test_tabs { BrowserTab, css, open_blank_tab }
 import ../page_helpers { approve, field, go_to, open_row, open_with, saved, set_cell }
 import ../rules/fixtures { lines_of, passage }
 import ../rules/mailings { Mailing }
+import ../rules/pile { letters_to_print }
 import ./update_helpers { counts }
 
 with test_tabs
@@ -93,7 +94,7 @@ test "an empty cell can be given two lines, by typing or by pasting" {
   tab.paste("Address", "3 Weir View\nWells")
   tab.click("Save")
   approve(tab)
-  expect saved(tab).letters_to_print().flat_map(lines_of).map(it => it.replace("\n", " / "))
+  expect letters_to_print(saved(tab)).flat_map(lines_of).map(it => it.replace("\n", " / "))
     == ["Ada / 1 Mill Lane / Ely", "Bo / 2 Lock Row / Bath", "Cy / 3 Weir View / Wells"]
 }
 

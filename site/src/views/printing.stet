@@ -7,7 +7,9 @@ import ../attention
 import ../desk
 import ../rules/directions { contained }
 import ../rules/letters { Letter }
+import ../rules/pile { letters_to_print, letters_to_send, members_on_pile }
 import ../rules/recipients { Recipient }
+import ../rules/reviews { name_columns, name_of }
 
 const max_named = 10
 
@@ -22,7 +24,7 @@ pub data Layout { paper: Paper = :a4, points: Points = 12 }
 pub Layout is Json
 
 live layout = storage.slot("layout", Layout {})
-live to_print = desk.mailing.letters_to_print()
+live to_print = letters_to_print(desk.mailing)
 
 // The letters that were last sent to the printer, until they're marked.
 var sent = Map<Recipient, Letter>()
@@ -55,9 +57,8 @@ pub view PrintStep() {
 }
 
 view Overlong(on.choose: Int) {
-  live names = desk.review.entries
-    .filter(it => desk.mailing.members[it.at].stage == :approved)
-    .map(it => it.name)
+  live naming = name_columns(desk.mailing.columns)
+  live names = members_on_pile(desk.mailing).map(member => name_of(member, @naming))
 
   <div class="alert warning overlong" role="alert">
     <div>
@@ -80,7 +81,7 @@ view Overlong(on.choose: Int) {
 }
 
 fn note_what_is_sent() {
-  if not @to_print.is_empty() { @sent = desk.mailing.letters_to_send() }
+  if not @to_print.is_empty() { @sent = letters_to_send(desk.mailing) }
 }
 
 fn print() {

@@ -6,6 +6,7 @@ import ../page_helpers {
 }
 import ../rules/fixtures { approved_club, cells_of, club, mailing_of, passage, when }
 import ../rules/mailings { Mailing }
+import ../rules/pile { letters_to_send }
 import ../rules/templates { Template }
 
 with test_tabs
@@ -125,7 +126,7 @@ test "whatever a tab has missed, it prints just what a fresh one would" {
     :reworded => other.edit_passage(1, Template("Mind your boat."), when("Boats", :above, "0"))
     :row_edited => other.edit_member(0, cells_of(",0,"))
     :row_removed => other.remove_member(1)
-    :marked => other.mark_printed(other.letters_to_send())
+    :marked => other.mark_printed(letters_to_send(other))
     :replaced => other.replace_table(cells_of("Name"), [cells_of("Eve")])
   }
 
@@ -271,7 +272,7 @@ test "the first ten long letters on the pile are named, and the rest are counted
 
 test "the names follow the pile, even when its height stays the same" {
   var mailing = with_long_junior_letters(three_members)
-  mailing.mark_printed(mailing.letters_to_send())
+  mailing.mark_printed(letters_to_send(mailing))
   tab = open_with(mailing)
   go_to(tab, "Print")
   for (second, third, long) in [("Di,Junior", "Ed,Full", "Di"), ("Di,Full", "Ed,Junior", "Ed")] {

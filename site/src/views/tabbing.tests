@@ -4,6 +4,7 @@ import test_tabs { BrowserTab, css }
 import ../page_helpers { approve, field, go_to, open_row, open_with, print_and_mark, saved }
 import ../rules/fixtures { cells_of, passage }
 import ../rules/mailings { Mailing }
+import ../rules/pile { letters_to_send }
 import ../rules/rosters
 
 with test_tabs
@@ -126,7 +127,7 @@ test "tabbing past a cell that starts with a space keeps its letter printed" {
   var mailing = Mailing([passage(1, `Dear {Name}, your balance is {Balance}.`)])
   mailing.replace_table(roster.columns, roster.rows)
   mailing.approve(0)
-  mailing.mark_printed(mailing.letters_to_send())
+  mailing.mark_printed(letters_to_send(mailing))
   tab = open_with(mailing)
   open_row(tab, 1)
   press_tab(tab, times: 2)
