@@ -1,6 +1,5 @@
 // A mailing is the members, the letter and what has been approved. Only this file can change one,
 // so its claims hold whatever the page does.
-import json { Json }
 import ./conditions { Condition }
 import ./digests
 import ./ids { are_distinct, has_repeat }
@@ -13,6 +12,7 @@ import ./promises {
   spares_unchanged, unreads_just,
 }
 import ./recipients { Intake, Recipient, recipient_in }
+import ./saves { Saved, is_loaded_from }
 import ./templates { Blank, Template }
 
 pub type Mailing {
@@ -50,129 +50,34 @@ pub type Mailing {
     keeps_print_marks(old self, self)
   }
 
-pub data Saved {
-  columns: List<Text>,
-  members: List<Member>,
-  passages: List<Passage>,
-  mapping: Mapping,
-  proofread: List<Wording>,
-  // This is missing from the saves of the old page, which read numbers loosely.
-  has_strict_numbers: Bool = false,
-  removed: List<Member> = [],
-  last_id: Int = 0,
-  matched_on: List<Text> = [],
-  intakes: List<Intake> = [],
-}
-
-pub Saved is Json
-
-// If the rules for numbers or plurals have changed a printed letter, its mark stays with the words
-// that were sent.
-fn Saved.upgraded(self) -> Saved {
-  claim identical(result, Saved { ..self, members: result.members })
-  claim result.members.size == @members.size and every at, member in @members {
-    if member.stage != :printed
-        or (@has_strict_numbers and compose(@passages, @mapping, member.cells).is_complete()) {
-      result.members[at] == member
-    } else {
-      is_same_row(member, result.members[at]) and result.members[at].is_approved()
-    }
-  }
-
-  if @has_strict_numbers and @passages.all(it => it.template.slips().is_empty()) { return self }
-  var members = @members
-  for edit member in members {
-    if not member.is_printed() { continue }
-    today = compose(@passages, @mapping, member.cells)
-    if @has_strict_numbers and today.is_complete() { continue }
-    sent = old_saves.printed_paragraphs(
-      @passages,
-      @mapping,
-      member.cells,
-      has_strict_numbers: @has_strict_numbers,
-    ) else continue
-    if not today.is_complete() or today.paragraphs.filter_map(it => it.finished_text()) != sent {
-      member.set_earlier_print(digests.of_paragraphs(sent))
-    }
-  }
-
-  Saved { ..self, members }
-}
-
 pub Mailing is StandIn {
-  fn stand_in(self) -> Saved {
-    Saved {
-      columns: @columns,
-      members: @members,
-      passages: @passages,
-      mapping: @mapping,
-      proofread: @proofread,
-      has_strict_numbers: true,
-      removed: @removed,
-      last_id: @last_id,
-      matched_on: @matched_on,
-      intakes: @intakes,
-    }
-  }
+  fn stand_in(self) -> Saved { Saved(self) }
 
-  // A save may have been edited by hand, or made by an older page, so its approvals are checked.
+  // A save may have been edited by hand, so its ids and approvals are checked.
   fn from_stand_in(take saved: Saved) -> Mailing? {
     claim (result is not none)
       == (are_distinct(saved.passages.map(it => it.id))
         and are_distinct(saved.members.map(it => it.id)))
-    claim if result is some(loaded) { is_loaded_from(saved.upgraded(), loaded) }
+    claim if result is some(loaded) { is_loaded_from(old_saves.upgraded(saved), loaded) }
 
-    Saved { columns, members, passages, mapping, proofread, removed, matched_on, intakes, .. } =
-      saved.upgraded()
-    if has_repeat(passages.map(it => it.id)) or has_repeat(members.map(it => it.id)) { return none }
-    var checked = members
-    for edit member in checked {
-      if not member.is_approved() { continue }
-      letter = compose(passages, mapping, member.cells)
-      if is_fit(letter, proofread) { member.notice_repeat(letter) } else { member.void_approval() }
+    if has_repeat(saved.passages.map(it => it.id)) or has_repeat(saved.members.map(it => it.id)) {
+      return none
     }
 
-    prove every member in checked {
-      not member.is_approved() or is_fit(compose(passages, mapping, member.cells), proofread)
-    }
-
-    // An older page didn't save the highest number.
-    last_id = max(saved.last_id, members.map(it => it.id).max() else 0)
+    var checked = old_saves.upgraded(saved)
+    checked.check_approvals()
     Mailing {
-      columns,
-      members: checked,
-      passages,
-      mapping,
-      proofread,
-      removed,
-      last_id,
-      matched_on,
-      intakes,
+      columns: checked.columns,
+      members: checked.members,
+      passages: checked.passages,
+      mapping: checked.mapping,
+      proofread: checked.proofread,
+      removed: checked.removed,
+      last_id: checked.last_id,
+      matched_on: checked.matched_on,
+      intakes: checked.intakes,
     }
   }
-}
-
-// Everything comes back as it was saved, but for the approval of a letter that isn't fit to print.
-pub spec fn is_loaded_from(saved: Saved, loaded: Mailing) -> Bool {
-  loaded.columns == saved.columns
-    and loaded.passages == saved.passages
-    and identical(loaded.mapping, saved.mapping)
-    and loaded.proofread == saved.proofread
-    and loaded.removed == saved.removed
-    and loaded.last_id >= saved.last_id
-    and loaded.matched_on == saved.matched_on
-    and loaded.intakes == saved.intakes
-    and loaded.members.size == saved.members.size
-    and every at, member in saved.members {
-      now = loaded.members[at]
-      if is_fit(loaded.letter(member), saved.proofread) {
-        is_same_row(member, now)
-          and now.is_approved() == member.is_approved()
-          and last_printed(loaded, now) == last_printed(loaded, member)
-      } else {
-        now == Member { ..member, stage: :unapproved }
-      }
-    }
 }
 
 pub fn Mailing.new(passages: [Passage] = []) -> Mailing {

@@ -1,3 +1,4 @@
+import json
 import ./fixtures {
   approved_club, cells_of, club, first_pages_save, lines_of, mailing_of, passage, stages, when,
 }

@@ -1,27 +1,96 @@
-// Older pages printed a plural with a bar in it, and the oldest read numbers loosely. So a letter
-// that one marked as printed may not be the one that its member gets today.
+// Brings in the saves of older pages. These are the pages that there have been, oldest first, and
+// what's done for each. What's done for one is also done for those before it.
+//
+// 1. The first page read numbers loosely, so a letter that it marked as printed may not be the one
+//    that its member gets today. The mark stays with the words that were sent. This is the only
+//    page whose saves can be told apart, as they lack `is_from_later_page`.
+// 2. Until the list could be updated, pages didn't save the highest row number, so it's taken from
+//    the members. Nor did they save edits or removals, and `Saved` and `Member` default to none.
+// 3. Until blanks could be optional, pages saved no ticks, and `Mapping` defaults to none.
+// 4. Until the offer to mark outlasted a change, pages saved no stamps, which default to none too.
+// 5. Until a plural with a bar in it was a slip, pages printed one. Its letters are held back now,
+//    and here too the mark stays with the words that were sent.
 import unicode
 import ./cells { as_seen, read_loosely }
 import ./conditions { Condition, Rule }
+import ./digests
 import ./letters { Passage }
 import ./mapping { Mapping }
+import ./members { Member, is_same_row }
+import ./saves { Saved }
 import ./templates { Blank, Piece }
 
-// The paragraphs that the old page printed, or none if it found the letter incomplete.
-pub fn printed_paragraphs(
+// The save as today's page would have written it.
+pub fn upgraded(saved: Saved) -> Saved {
+  claim identical(result, Saved { ..with_marks_as_sent(saved), last_id: result.last_id })
+  claim result.last_id >= saved.last_id
+    and every member in result.members { member.id <= result.last_id }
+
+  var upgrade = with_marks_as_sent(saved)
+  upgrade.last_id = max(saved.last_id, upgrade.members.map(it => it.id).max() else 0)
+  upgrade
+}
+
+// The pages whose letters could read differently from today's.
+type OlderPage = first | before_bars_were_slips
+
+// A later page's save doesn't say whether it printed bars, so it may have if it has any slip.
+fn older_page_of(saved: Saved) -> OlderPage? {
+  if not saved.is_from_later_page { return :first }
+  if saved.passages.all(it => it.template.slips().is_empty()) { return none }
+  :before_bars_were_slips
+}
+
+fn with_marks_as_sent(saved: Saved) -> Saved {
+  claim identical(result, Saved { ..saved, members: result.members })
+  claim result.members.size == saved.members.size and every at, member in saved.members {
+    if member.stage != :printed
+        or (saved.is_from_later_page and saved.letter(member.cells).is_complete()) {
+      result.members[at] == member
+    } else {
+      is_same_row(member, result.members[at]) and result.members[at].is_approved()
+    }
+  }
+
+  page = older_page_of(saved) else return saved
+  var members = saved.members
+  for edit member in members {
+    if member.is_printed() and other_words_sent(member, saved, page) is some(sent) {
+      member.set_earlier_print(digests.of_paragraphs(sent))
+    }
+  }
+
+  Saved { ..saved, members }
+}
+
+// What the older page printed for this member, unless that's the letter that they get today.
+fn other_words_sent(member: Member, saved: Saved, page: OlderPage) -> List<Text>? {
+  today = saved.letter(member.cells)
+
+  // A letter that had a bar is incomplete now.
+  if page == :before_bars_were_slips and today.is_complete() { return none }
+  sent = try printed_paragraphs(saved.passages, saved.mapping, member.cells, page)
+  if today.is_complete() and today.paragraphs.filter_map(it => it.finished_text()) == sent {
+    return none
+  }
+
+  sent
+}
+
+// The paragraphs that the older page printed, or none if it found the letter incomplete.
+fn printed_paragraphs(
   passages: [Passage],
   mapping: Mapping,
   cells: [Text],
-  has_strict_numbers: Bool = false,
+  page: OlderPage,
 ) -> List<Text>? {
   var printed = List<Text>()
   for passage in passages {
     pieces = passage.pieces_for(mapping, cells)
     if pieces.is_empty() { continue }
-    is_met = if has_strict_numbers {
-      answer(passage.condition, mapping, cells)
-    } else {
-      was_met(passage.condition, mapping, cells)
+    is_met = match page {
+      :first => was_met(passage.condition, mapping, cells)
+      :before_bars_were_slips => answer(passage.condition, mapping, cells)
     }
 
     if not (try is_met) { continue }
