@@ -5,7 +5,7 @@ import extra/undo
 import widgets/toasts
 import ./example/renewal
 import ./rules/mailings { Mailing }
-import ./rules/old_breaks
+import ./rules/old_saves
 import ./rules/reviews { Review }
 import ./rules/templates { Blank, Template }
 
@@ -23,7 +23,8 @@ pub var history = undo.History<Mailing>.new(max_steps: max_undo_steps)
 var typing: Typing? = none
 var latest_burst: Text? = none
 
-pub live mailing = old_breaks.respelled(@saved.value)
+// `respelled` says why it's called at every change, and not just on loading.
+pub live mailing = old_saves.respelled(@saved.value)
 pub live review = Review(@mailing)
 pub live is_save_unreadable = @saved.is_unreadable
 

@@ -8,19 +8,24 @@
 //    the members. Nor did they save edits or removals, and `Saved` and `Member` default to none.
 // 3. Until blanks could be optional, pages saved no ticks, and `Mapping` defaults to none.
 // 4. Until the offer to mark outlasted a change, pages saved no stamps, which default to none too.
-// 5. Until a plural with a bar in it was a slip, pages printed one. Its letters are held back now,
+// 5. Until every line break in a cell was written as \n, pages kept them as they came. They're
+//    respelled, and so are the digests of the letters that had them.
+// 6. Until a plural with a bar in it was a slip, pages printed one. Its letters are held back now,
 //    and here too the mark stays with the words that were sent.
+//
+// `upgraded` runs as a save is read, and `respelled`, for the fifth page, comes after it.
 import unicode
-import ./cells { as_seen, read_loosely }
+import ./cells { as_seen, has_plain_breaks, read_loosely, with_plain_breaks }
 import ./conditions { Condition, Rule }
 import ./digests
-import ./letters { Passage }
+import ./letters { Passage, compose }
+import ./mailings { Mailing }
 import ./mapping { Mapping }
 import ./members { Member, is_same_row }
 import ./saves { Saved }
 import ./templates { Blank, Piece }
 
-// The save as today's page would have written it.
+// The save with its marks and its highest number brought up to date.
 pub fn upgraded(saved: Saved) -> Saved {
   claim identical(result, Saved { ..with_marks_as_sent(saved), last_id: result.last_id })
   claim result.last_id >= saved.last_id
@@ -148,4 +153,50 @@ fn old_answer(rule: Rule, mapping: Mapping, cells: [Text]) -> Bool? {
 fn compare_loosely(cell: Str, value: Str) -> Int? {
   limit = try read_loosely(value)
   (try read_loosely(cell)).compare(limit)
+}
+
+// The same mailing, with every break in a cell written as \n.
+//
+// This can't be done as the save is read. If reading changes a cell, the storage slot takes it that
+// words were lost, and at the next save keeps a copy of the old text for good. That would leave a
+// long list no room to grow. So desk.stet calls this on whatever the slot holds, and once the
+// mailing has been saved again, that costs only a look at each cell.
+pub fn respelled(mailing: Mailing) -> Mailing {
+  if mailing.members.all(is_plain) and mailing.removed.all(is_plain) { return mailing }
+  var saved = mailing.stand_in()
+  saved.members = mailing.members.map(member => respelled_member(member, mailing))
+  saved.removed = mailing.removed.map(member => respelled_member(member, mailing))
+  Mailing.from_stand_in(saved) else panic("no id has changed")
+}
+
+fn is_plain(member: Member) -> Bool {
+  member.cells.all(cell => has_plain_breaks(cell))
+    and (member.table_cells is not some(said) or said.all(cell => has_plain_breaks(cell)))
+}
+
+fn respell(row: [Text]) -> List<Text> { row.map(cell => with_plain_breaks(cell)) }
+
+fn respelled_member(was: Member, mailing: Mailing) -> Member {
+  // Only the breaks differ, so a repair is kept, and so is an approval or a mark.
+  claim result.id == was.id and result.stage == was.stage
+  claim result.cells == respell(was.cells)
+    and result.unedited_cells() == respell(was.unedited_cells())
+  claim (result.earlier_print is none) == (was.earlier_print is none)
+
+  var member = was
+  member.set_cells(respell(was.cells), respell(was.unedited_cells()))
+  if was.earlier_print is none { return member }
+
+  // A digest has the breaks as they were, so it's made again if its letter can still be found.
+  for row in [was.cells, was.unedited_cells()] {
+    if was.earlier_print == digest_for(row, mailing) {
+      member.earlier_print = digest_for(respell(row), mailing)
+    }
+  }
+
+  member
+}
+
+fn digest_for(row: [Text], mailing: Mailing) -> Text {
+  digests.of_letter(compose(mailing.passages, mailing.mapping, row))
 }

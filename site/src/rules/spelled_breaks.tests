@@ -2,7 +2,7 @@
 import json
 import ./fixtures { passage, when }
 import ./mailings { Mailing }
-import ./old_breaks
+import ./old_saves
 import ./pile { letters_to_send }
 import ./rosters
 import ./templates { Template }
@@ -41,7 +41,7 @@ test "a table reads the same, however its breaks are written" (breaks: Breaks) {
 
 // As the page opens a save.
 fn opened(saved: Mailing) -> Mailing {
-  old_breaks.respelled(json.decode<Mailing>(json.encode(saved)))
+  old_saves.respelled(json.decode<Mailing>(json.encode(saved)))
 }
 
 // What had become of a member when the mailing was saved.

@@ -72,6 +72,15 @@ test "the same table keeps a repair that an older page saved" {
   expect_no_change(tab, each(true, false))
 }
 
+test "respelling an older page's breaks leaves no second copy of its save to take up room" {
+  var older = Mailing([passage(1, address)])
+  older.replace_table(["Name", "Address"], [["Ada", "1 Mill Lane\r\nEly"]])
+  tab = open_with(older)
+  tab.click("Approve")
+  expect letters(saved(tab)) == ["Ada / 1 Mill Lane / Ely"]
+  expect tab.stored(:local, "mailing.replaced") is none
+}
+
 test "a file with old Mac line ends keeps the lines of an address apart" {
   tab = open_on_table("Name,Address\rAda,\"1 Mill Lane\rEly\"\r", is_chosen: true)
   expect letters(saved(tab)) == ["Ada / 1 Mill Lane / Ely"]
