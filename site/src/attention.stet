@@ -50,7 +50,7 @@ pub fn close_passage() {
 
 pub fn edit_row(member: Int?) { @open_row = member }
 
-pub fn start_over() {
+pub fn show_new_mailing() {
   @open_passage = none
   go_to(first_step())
 }

@@ -42,8 +42,8 @@ fn Rule.judge(self, mapping: Mapping, cells: [Text]) -> Verdict {
       and mapping.value(@blank, cells) is some(said)
       and not is_error(said)
       and if @test.is_numeric { has_ink(said) and read_number(said) is not none }
-      and if @test is :equals | :differs and read_number(key_of(@value)) is not none {
-        not is_unclear_number(key_of(said))
+      and if @test is :equals | :differs and read_number(folded(@value)) is not none {
+        not is_unclear_number(folded(said))
       })
 
   if not @is_finished() { return :unsure(:unfinished_rule(@blank)) }
@@ -55,7 +55,7 @@ fn Rule.judge(self, mapping: Mapping, cells: [Text]) -> Verdict {
       is_alike = are_alike(cell, @value) else return :unsure(:not_a_number(@blank))
       verdict(is_alike == (@test == :equals))
     }
-    :contains => verdict(key_of(cell).contains(key_of(@value)))
+    :contains => verdict(folded(cell).contains(folded(@value)))
     :filled => verdict(has_ink(cell))
     :empty => verdict(not has_ink(cell))
     :above => @judge_number(cell, order => order > 0)
@@ -82,18 +82,19 @@ fn compare_numbers(cell: Str, value: Str) -> Int? {
 
 // "JUNIOR" is like "Junior", and "£0.00" is like "0". There's no telling whether "0,00" is.
 fn are_alike(cell: Str, value: Str) -> Bool? {
-  (said, wanted) = (key_of(cell), key_of(value))
+  (said, wanted) = (folded(cell), folded(value))
   if read_number(wanted) is not none and is_unclear_number(said) { return none }
   said == wanted or compare_numbers(said, wanted) == 0
 }
 
-fn key_of(text: Str) -> Text { unicode.name_key(as_seen(text)) }
+// The words without what makes no difference to a rule, such as their capitals and spacing.
+fn folded(text: Str) -> Text { unicode.name_key(as_seen(text)) }
 
 // Two cells have the same value just when they're alike.
 pub type Value = number(Text) | words(Text)
 
 pub fn value_of(cell: Str) -> Value {
-  said = key_of(cell)
+  said = folded(cell)
   if read_number(said) is some(number) { :number(number.text()) } else { :words(said) }
 }
 

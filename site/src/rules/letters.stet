@@ -89,7 +89,8 @@ pub fn Passage.goes_to(self, mapping: Mapping, cells: [Text]) -> Bool {
 
 pub fn compose(passages: [Passage], mapping: Mapping, cells: [Text]) -> Letter {
   // The letter has a paragraph for each passage that goes to its member, in order, and no others.
-  claim result.paragraphs == sent(passages, mapping, cells).map(it => it.paragraph(mapping, cells))
+  claim result.paragraphs
+    == passages_for(passages, mapping, cells).map(it => it.paragraph(mapping, cells))
   claim every passage in passages {
     result.contains(passage.id) or not passage.goes_to(mapping, cells)
   }
@@ -116,12 +117,13 @@ pub fn compose(passages: [Passage], mapping: Mapping, cells: [Text]) -> Letter {
   Letter { paragraphs }
 }
 
-pub spec fn sent(passages: [Passage], mapping: Mapping, cells: [Text]) -> [Passage] {
+// The passages that go to the member who has these cells.
+pub spec fn passages_for(passages: [Passage], mapping: Mapping, cells: [Text]) -> [Passage] {
   passages.filter(passage => passage.goes_to(mapping, cells))
 }
 
 // Changing passages that a member gets neither before nor after makes no difference to them.
-pub proof fn unsent_passages_do_not_matter(
+pub proof fn absent_passages_do_not_matter(
   before: [Passage],
   after: [Passage],
   mapping: Mapping,
@@ -134,11 +136,11 @@ pub proof fn unsent_passages_do_not_matter(
     before[at] == after[at]
       or not (before[at].goes_to(mapping, cells) or after[at].goes_to(mapping, cells))
   } {
-    sent(before, mapping, cells) == sent(after, mapping, cells)
+    passages_for(before, mapping, cells) == passages_for(after, mapping, cells)
   }
 
   if before.size > 0 {
-    unsent_passages_do_not_matter(
+    absent_passages_do_not_matter(
       before[..before.size - 1],
       after[..after.size - 1],
       mapping,
@@ -163,8 +165,8 @@ pub proof fn ticks_spare_complete_letter(
     }
   }
 
-  claim sent(passages, after, cells) == sent(passages, before, cells)
-  claim every passage in sent(passages, before, cells) {
+  claim passages_for(passages, after, cells) == passages_for(passages, before, cells)
+  claim every passage in passages_for(passages, before, cells) {
     passage.paragraph(after, cells) == passage.paragraph(before, cells)
   }
 

@@ -164,7 +164,7 @@ pub fn Mailing.edit_passage(edit self, at: Size, template: Template, condition: 
       or @letter(member).contains(was.id)
       or (old self).letter(member) == @letter(member)
   } by {
-    letters.unsent_passages_do_not_matter(old @passages, @passages, @mapping, member.cells)
+    letters.absent_passages_do_not_matter(old @passages, @passages, @mapping, member.cells)
   }
 }
 
@@ -202,8 +202,8 @@ pub fn Mailing.add_passage(edit self, at: Size) {
   prove passages[at].template.pieces.is_empty() and passages[at].template.lone_blanks.is_empty()
   prove every member in @members { not passages[at].goes_to(@mapping, member.cells) }
   prove every member in @members {
-    letters.sent(passages, @mapping, member.cells)
-      == letters.sent(@passages, @mapping, member.cells)
+    letters.passages_for(passages, @mapping, member.cells)
+      == letters.passages_for(@passages, @mapping, member.cells)
   }
 
   @revise(passages, copy @mapping, [])

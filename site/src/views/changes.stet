@@ -95,17 +95,17 @@ pub view Changes(update: Update, roster: Roster, edit brought_back: List<Size>) 
 
   <div class="changes">
     if @preview.changes_nothing { <p class="alert" role="status">"Nothing would change."</p> }
-    <Listing
+    <ChangeList
       title={@preview.joiners.size.with_noun("member joins", "members join")}
       lines={member_lines(@preview.joiners, update.after.columns)}
       columns={columns_of([("cells", "Cells")])}
     />
-    <Listing
+    <ChangeList
       title={@preview.leavers.size.with_noun("member leaves", "members leave")}
       lines={member_lines(@preview.leavers, desk.mailing.columns)}
       columns={columns_of([("cells", "Cells"), ("letter", "Letter")])}
     />
-    <Listing
+    <ChangeList
       title={@staying_out.with_noun("removed member stays out", "removed members stay out")}
       lines={table_lines(update.returners, roster)}
       columns={columns_of([("cells", "Cells"), ("back", "Bring back")], number: "Table’s row")}
@@ -118,32 +118,32 @@ pub view Changes(update: Update, roster: Roster, edit brought_back: List<Size>) 
           on.change={bring_back(Size(line.row - 1), checked)}
         />
       }
-    </Listing>
+    </ChangeList>
     <ColumnNames kind="new" names={@preview.new_columns}/>
     <ColumnNames kind="missing" names={@preview.missing_columns}/>
-    <Listing
+    <ChangeList
       title={@preview.changed.size.with_noun("cell changes", "cells change")}
       lines={cell_lines(@preview.changed)}
       columns={columns_of([("column", "Column"), ("was", "Old words"), ("now", "New words")])}
     />
-    <Listing
+    <ChangeList
       title={@preview.kept.size.with_noun("edit is kept", "edits are kept")}
       lines={cell_lines(@preview.kept)}
       columns={columns_of([("column", "Column"), ("was", "Your words"), ("said", "The table’s")])}
     />
-    <Listing
+    <ChangeList
       title={@preview.overwritten.size.with_noun("edit is overwritten", "edits are overwritten")}
       lines={cell_lines(@preview.overwritten)}
       columns={columns_of([("column", "Column"), ("was", "Your words"), ("now", "New words")])}
     />
     if not @preview.adopted.is_empty() {
-      <Listing
+      <ChangeList
         title="{@preview.adopted.size.with_noun("edit is", "edits are")} now in the table too"
         lines={cell_lines(@preview.adopted)}
         columns={columns_of([("column", "Column"), ("now", "Words")])}
       />
     }
-    <Listing
+    <ChangeList
       title={withdrawn_title(@preview.withdrawn)}
       lines={member_lines(@preview.withdrawn, desk.mailing.columns)}
       columns={columns_of([("letter", "Letter")])}
@@ -160,7 +160,7 @@ view ColumnNames(kind: Str, names: [Text]) {
 
 view Nothing(_: Line) {}
 
-view Listing(title: Str, lines: List<Line>, columns: [Column], control: view(Line) = Nothing) {
+view ChangeList(title: Str, lines: List<Line>, columns: [Column], control: view(Line) = Nothing) {
   live table = data_table.table(lines, line => "{line.row} {line.column}", columns)
 
   if lines.is_empty() {

@@ -7,7 +7,7 @@ import ../desk
 import ../example/renewal
 import ../rules/mailings { Mailing }
 
-pub action start_over(mailing: Mailing) {
+pub action replace_mailing(mailing: Mailing) {
   skip if running
 
   detail =
@@ -21,7 +21,7 @@ pub action start_over(mailing: Mailing) {
     return
   }
 
-  if desk.take_in(1, it => it = copy mailing) { attention.start_over() }
+  if desk.take_in(1, it => it = copy mailing) { attention.show_new_mailing() }
 }
 
 pub view Masthead() {
@@ -47,8 +47,8 @@ pub view Masthead() {
     </button>
     <menus.Menu class="ghost">
       view label() { "New"<Icon name={icons.chevron_down}/> }
-      <menus.MenuItem on.click={start_over(Mailing())}>"An empty mailing"</menus.MenuItem>
-      <menus.MenuItem on.click={start_over(renewal.mailing())}>
+      <menus.MenuItem on.click={replace_mailing(Mailing())}>"An empty mailing"</menus.MenuItem>
+      <menus.MenuItem on.click={replace_mailing(renewal.mailing())}>
         "The rowing club example"
       </menus.MenuItem>
     </menus.Menu>
@@ -62,7 +62,7 @@ pub view Welcome() {
         <b>"This is an example."</b>
         " A typo is hiding in just two of its letters, and one of these samples has it. Can you find it?"
       </p>
-      <button class="link" on.click={start_over(Mailing())}>"Start your own mailing"</button>
+      <button class="link" on.click={replace_mailing(Mailing())}>"Start your own mailing"</button>
     </aside>
   }
 }

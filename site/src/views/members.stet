@@ -27,7 +27,7 @@ pub view Members() {
     @pasted = ""
   }
 
-  fn start_over(roster: Roster) -> Bool {
+  fn replace_table(roster: Roster) -> Bool {
     if not desk.take_in(1, it => it.replace_table(roster.columns, roster.rows)) { return false }
     close_form()
     true
@@ -35,7 +35,10 @@ pub view Members() {
 
   if desk.mailing.members.is_empty() {
     <div class="card">
-      <PasteForm text={edit @pasted} on.table={if start_over(value) { attention.go_to(:letter) }}>
+      <PasteForm
+        text={edit @pasted}
+        on.table={if replace_table(value) { attention.go_to(:letter) }}
+      >
         // Everyone has gone, but what was read and who was removed are still known.
         if not desk.mailing.columns.is_empty() {
           <button type="button" class="ghost" on.click={@is_updating = true}>
@@ -63,7 +66,7 @@ pub view Members() {
   }
   if @is_pasting {
     <dialog.AlertDialog class="roomy" aria-label="New table" on.close={close_form()}>
-      <PasteForm text={edit @pasted} on.table={_ = start_over(value)}>
+      <PasteForm text={edit @pasted} on.table={_ = replace_table(value)}>
         <button type="button" class="ghost" on.click={close_form()}>"Cancel"</button>
         <small class="muted">"Your letter is kept, and proofreading starts over."</small>
       </PasteForm>
