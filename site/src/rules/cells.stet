@@ -11,6 +11,9 @@ const currency_signs: List<Text> = ["£", "$", "€", "¥"]
 const braille_blank = '\u{2800}'
 const lost_picture = '\u{fffc}'
 
+// A row can be short of a column, such as one that has just been added, and is empty there.
+pub fn cell_at(cells: [Text], column: Int) -> Str { cells.get(column) else "" }
+
 // Whether the text would leave a mark on paper.
 pub fn has_ink(text: Str) -> Bool {
   for character in text.chars {

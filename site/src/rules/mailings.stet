@@ -372,7 +372,7 @@ pub fn Mailing.edit_member(edit self, at: Size, cells: [Text]) {
   before = @letter(@members[at])
   is_unchanged = compose(@passages, @mapping, cells) == before
   edit member = @members[at]
-  member.set_cells(cells, member.unedited_cells())
+  member.set_cells(cells, copy member.unedited_cells())
   if not is_unchanged { member.withdraw(before) }
 }
 

@@ -1,4 +1,5 @@
 // Works out which row of a new table is which member, and refuses to guess.
+import ./cells { cell_at }
 import ./conditions { Value, value_of }
 import ./members { Member }
 
@@ -6,7 +7,7 @@ import ./members { Member }
 pub data Key { values: List<Value> }
 
 pub fn key_of(cells: [Text], columns: [Size]) -> Key {
-  Key { values: columns.map(column => value_of(cells.get(column) else "")) }
+  Key { values: columns.map(column => value_of(cell_at(cells, column))) }
 }
 
 pub fn Key.is_empty(self) -> Bool { @values.all(value => value == :words("")) }

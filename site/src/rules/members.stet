@@ -1,4 +1,6 @@
-// One member of a mailing: their cells, their approval, and the letter last printed for them.
+// One member of a mailing: their cells, their name, their approval and their last printed letter.
+import unicode
+import ./cells { cell_at, has_ink }
 import ./digests
 import ./letters { Letter }
 
@@ -20,7 +22,7 @@ pub data Member {
   table_cells: List<Text>? = none,
 }
 
-pub fn Member.unedited_cells(self) -> List<Text> { @table_cells else @cells }
+pub fn Member.unedited_cells(self) -> [Text] { @table_cells else @cells }
 
 pub fn Member.set_cells(edit self, cells: [Text], unedited: [Text]) {
   @table_cells = if cells == unedited { none } else { unedited }
@@ -79,3 +81,22 @@ pub spec fn is_same_row(before: Member, after: Member) -> Bool {
 
 // A member's cells, and what they'd be without the edits that were made here.
 pub data Listing { cells: List<Text>, unedited: List<Text> }
+
+// A member is called by the first two columns with "name" in their heading, or else by the first.
+pub fn name_columns(columns: [Text]) -> List<Size> {
+  var found = List<Size>()
+  for at, column in columns {
+    if found.size < 2 and unicode.lower(column).contains("name") { found.push(at) }
+  }
+
+  if found.is_empty() { [0] } else { found }
+}
+
+pub fn name_in(cells: [Text], naming: [Size]) -> Text? {
+  parts = naming.map(at => "{cell_at(cells, at)}").filter(cell => has_ink(cell))
+  if parts.is_empty() { none } else { parts.join(" ") }
+}
+
+pub fn name_of(member: Member, naming: [Size]) -> Text {
+  name_in(member.cells, naming) else "Row {member.id}"
+}

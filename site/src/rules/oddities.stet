@@ -1,4 +1,5 @@
 // Finds the cells that may be mistyped: rare values that no rule on their column names.
+import ./cells { cell_at }
 import ./conditions { Value, value_of }
 import ./mailings { Mailing }
 
@@ -17,7 +18,7 @@ pub fn find(mailing: Mailing) -> List<OddColumn> {
   for column in 0..mailing.columns.size {
     on_column = rules.filter(rule => mailing.mapping.source(rule.blank) == :column(column))
     if on_column.is_empty() { continue }
-    values = mailing.members.map(member => value_of(member.cells.get(column) else ""))
+    values = mailing.members.map(member => value_of(cell_at(member.cells, column)))
     oddities = odd_among(values, on_column.map(rule => value_of(rule.value)))
     if not oddities.is_empty() { found.push(OddColumn { column, oddities }) }
   }

@@ -1,8 +1,9 @@
 // What an update would do. It's found by comparing the mailing with the very one that would take
 // its place, so it can't drift from what's applied.
 import ../rules/members { Member }
+import ./cells { cell_at }
 import ./mailings { Mailing }
-import ./updates { Update, cell_at }
+import ./updates { Update }
 
 // One cell of a member who stays, with its words and what a table last said there, before and
 // after.
@@ -109,8 +110,8 @@ fn cell_of(was: Member, now: Member, column: Size) -> Cell {
     member: was.id,
     column,
     was: cell_at(was.cells, column),
-    was_said: cell_at(was.table_cells else was.cells, column),
+    was_said: cell_at(was.unedited_cells(), column),
     now: cell_at(now.cells, column),
-    now_said: cell_at(now.table_cells else now.cells, column),
+    now_said: cell_at(now.unedited_cells(), column),
   }
 }

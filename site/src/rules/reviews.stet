@@ -1,10 +1,9 @@
 // Everything that the page shows about a mailing, worked out in one go.
-import unicode
 import ../rules/members { Member }
-import ./cells { has_ink }
 import ./groups { Group }
 import ./letters { Letter, Wording, is_fit }
 import ./mailings { Mailing }
+import ./members { name_columns, name_of }
 import ./samples
 
 pub table Status | label: Str {
@@ -158,25 +157,6 @@ fn entry(member: Member, at: Size, letter: Letter, naming: [Size]) -> Entry {
   }
 
   Entry { id: member.id, at, name: name_of(member, naming), letter, status }
-}
-
-// A member is called by the first two columns with "name" in their heading, or else by the first.
-pub fn name_columns(columns: [Text]) -> List<Size> {
-  var found = List<Size>()
-  for at, column in columns {
-    if found.size < 2 and unicode.lower(column).contains("name") { found.push(at) }
-  }
-
-  if found.is_empty() { [0] } else { found }
-}
-
-pub fn name_in(cells: [Text], naming: [Size]) -> Text? {
-  parts = naming.map(at => "{cells.get(at) else ""}").filter(cell => has_ink(cell))
-  if parts.is_empty() { none } else { parts.join(" ") }
-}
-
-pub fn name_of(member: Member, naming: [Size]) -> Text {
-  name_in(member.cells, naming) else "Row {member.id}"
 }
 
 pub fn Review.count(self, status: Status) -> Int { @entries.count(it => it.status == status) }

@@ -1,7 +1,7 @@
 // Reads a member table that was pasted from a spreadsheet or saved as CSV, and writes one back.
 import csv
 import unicode
-import ./cells { has_ink, with_plain_breaks }
+import ./cells { cell_at, has_ink, with_plain_breaks }
 
 // Every row has a cell for each column.
 pub data Roster { columns: List<Text>, rows: List<List<Text>> }
@@ -46,7 +46,7 @@ pub fn parse(text: Str) -> Roster fails RosterError {
       fail RosterError.too_many_cells(line.number)
     }
 
-    rows.push(List.filled_by(columns.size, at => tidied(line.cells.get(at) else "")))
+    rows.push(List.filled_by(columns.size, at => tidied(cell_at(line.cells, at))))
   }
 
   Roster { columns, rows }

@@ -1,10 +1,10 @@
 // Brings the list up to date from a new table, without starting over.
 import unicode
+import ./cells { cell_at }
 import ./mailings { Mailing }
 import ./matching { Clash, Key, Unclear, identity_of, is_match, is_real, is_row_of, key_of }
-import ./members { Listing, Member }
+import ./members { Listing, Member, name_columns, name_in }
 import ./promises { grants_nothing, is_relisted, last_printed }
-import ./reviews { name_columns, name_in }
 import ./rosters { Roster }
 
 pub data Choices {
@@ -212,7 +212,7 @@ fn merged(member: Member, table: Aligned, row: Size?) -> Listing {
   }
 
   (width, last_said) = (table.is_in_table.size, member.unedited_cells())
-  unedited = List.filled_by(width, column => {
+  unedited: List<Text> = List.filled_by(width, column => {
     if table.is_in_table[column] and row is some(at) {
       table.rows[at][column]
     } else {
@@ -220,7 +220,7 @@ fn merged(member: Member, table: Aligned, row: Size?) -> Listing {
     }
   })
 
-  cells = List.filled_by(width, column => {
+  cells: List<Text> = List.filled_by(width, column => {
     if unedited[column] == cell_at(last_said, column) {
       cell_at(member.cells, column)
     } else {
@@ -230,9 +230,6 @@ fn merged(member: Member, table: Aligned, row: Size?) -> Listing {
 
   Listing { cells, unedited }
 }
-
-// A row has no cell for a column that has just been added.
-pub fn cell_at(cells: [Text], column: Int) -> Text { cells.get(column) else "" }
 
 // What becomes of the rows that match nobody on the list.
 data Strangers { joiners: List<Size>, returners: List<Size>, still_removed: List<Member> }

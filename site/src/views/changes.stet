@@ -3,9 +3,8 @@ import fields
 import extra/data_table { Column }
 import ../desk
 import ../rules/cells { has_ink }
-import ../rules/members { Member }
+import ../rules/members { Member, name_columns, name_in, name_of }
 import ../rules/previews { Cell, Preview }
-import ../rules/reviews { name_columns, name_in, name_of }
 import ../rules/rosters { Roster }
 import ../rules/updates { Update }
 

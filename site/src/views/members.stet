@@ -6,6 +6,7 @@ import extra/data_table { Column, DataTable }
 import widgets/dialog
 import ../attention
 import ../desk
+import ../rules/cells { cell_at }
 import ../rules/reviews { Entry, Status }
 import ../rules/rosters { Roster }
 import ./paste { PasteForm }
@@ -123,7 +124,7 @@ view MemberTable() {
             <Icon name={icons.pencil}/>
           </button>
         } else if field.to_int() is some(at) {
-          "{row.cells.get(at) else ""}"
+          "{cell_at(row.cells, at)}"
         } else {
           "{@table.cell_text(row, field)}"
         }

@@ -7,9 +7,9 @@ import ../attention
 import ../desk
 import ../rules/directions { contained }
 import ../rules/letters { Letter }
+import ../rules/members { name_columns, name_of }
 import ../rules/pile { letters_to_print, letters_to_send, members_on_pile }
 import ../rules/recipients { Recipient }
-import ../rules/reviews { name_columns, name_of }
 
 const max_named = 10
 

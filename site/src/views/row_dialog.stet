@@ -3,15 +3,15 @@ import browser
 import unicode
 import widgets/dialog
 import ../desk
-import ../rules/cells { with_plain_breaks }
+import ../rules/cells { cell_at, with_plain_breaks }
 import ../rules/letters { compose }
 import ../rules/members { Member }
 import ./sheet { Sheet }
 
 pub view RowDialog(member: Member, on.close) {
-  var typed = List.filled_by(desk.mailing.columns.size, at => "{member.cells.get(at) else ""}")
+  var typed = List.filled_by(desk.mailing.columns.size, at => "{cell_at(member.cells, at)}")
   live cells =
-    List.filled_by(@typed.size, at => cell_to_save(@typed[at], member.cells.get(at) else ""))
+    List.filled_by(@typed.size, at => cell_to_save(@typed[at], cell_at(member.cells, at)))
   live letter = compose(desk.mailing.passages, desk.mailing.mapping, @cells)
   live faulty = @letter.gaps().filter_map(gap => desk.mailing.mapping.column_behind(gap))
   var first_faulty = @faulty.min()
@@ -27,7 +27,7 @@ pub view RowDialog(member: Member, on.close) {
 
   // Enter saves, except in a cell that already had several lines.
   fn press_enter(key: KeyEvent, column: Int) {
-    if member.cells.get(column) is some(cell) and cell.has('\n') { return }
+    if cell_at(member.cells, column).has('\n') { return }
     key.prevent_default()
     save()
   }
