@@ -5,11 +5,12 @@ import json { Json }
 import storage
 import ../attention
 import ../desk
-import ../rules/directions { contained }
+import ../rules/directions
 import ../rules/letters { Letter }
 import ../rules/members { name_columns, name_of }
 import ../rules/pile { letters_to_print, letters_to_send, members_on_pile }
 import ../rules/recipients { Recipient }
+import ./words { Words }
 
 const max_named = 10
 
@@ -225,14 +226,13 @@ view Leaf(letter: Letter) {
     for place, paragraph in letter.paragraphs key place {
       text = paragraph.finished_text() else panic("an approved letter has no gaps")
       <p dir={ways[place].name}>
-        // One piece of text is much quicker to lay out, and does where nothing could be reordered.
+        // Where nothing could be reordered, one piece of text stands just as `Words` would put it.
+        // For thousands of letters it's much quicker to lay out, and saves a view for each
+        // paragraph.
         if not directions.may_reorder(paragraph, ways[place]) {
           "{text}"
         } else {
-          for at, run in paragraph.runs key at {
-            if run is :words(words) { "{words}" }
-            if run is :filled(fill, _) { <bdi>{contained(fill)}</bdi> }
-          }
+          <Words paragraph={paragraph} direction={ways[place]} is_marked={false}/>
         }
       </p>
     }

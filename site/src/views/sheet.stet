@@ -1,6 +1,7 @@
 // A letter on screen, with what was filled in marked.
-import ../rules/directions { Direction, contained }
+import ../rules/directions { Direction }
 import ../rules/letters { Letter, Paragraph }
+import ./words { Words }
 
 // `current` is the id of a passage to point out.
 pub view Sheet(
@@ -24,21 +25,10 @@ pub view Sheet(
 }
 
 view Prose(paragraph: Paragraph, direction: Direction) {
-  live may_reorder = directions.may_reorder(paragraph, direction)
-
   <p class="prose" dir={direction.name}>
     if paragraph.doubt is some(gap) {
       <mark class="gap" dir="ltr">"May not apply: {gap.message()}"</mark>" "
     }
-    for at, run in paragraph.runs key at {
-      match run {
-        :words(text) => "{text}"
-        :filled(text, turn) => {
-          drawn = if @may_reorder { contained(text) } else { text }
-          <bdi><mark class="turn-{turn.name}">{drawn}</mark></bdi>
-        }
-        :gap(gap, _) => <mark class="gap" dir="ltr">{gap.message()}</mark>
-      }
-    }
+    <Words paragraph={paragraph} direction={direction}/>
   </p>
 }
