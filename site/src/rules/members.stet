@@ -34,21 +34,31 @@ pub fn Member.is_approved(self) -> Bool { @stage != :unapproved }
 pub fn Member.is_printed(self) -> Bool { @stage == :printed }
 
 pub fn Member.approve(edit self, letter: Letter) {
-  @stage = :approved
-  @notice_repeat(letter)
+  claim @is_approved() and is_same_row(old self, self)
+  claim @is_printed() or @earlier_print != digests.of_letter(letter)
+
+  if @is_repeat(letter) { @count_as_printed() } else { @stage = :approved }
 }
 
 // The letter is the one that was approved, as it read before the change.
 pub fn Member.withdraw(edit self, letter: Letter) {
-  if @is_printed() { @set_earlier_print(digests.of_letter(letter)) }
+  if @is_printed() { @earlier_print = digests.of_letter(letter) }
   @stage = :unapproved
 }
 
-// For a letter that should never have been approved, so there's no printing of it to remember.
+// For a saved letter that isn't fit to print. It can't be what was sent, so it gets no digest.
 pub fn Member.void_approval(edit self) { @stage = :unapproved }
 
 // Records the letter that was sent, which may no longer be the one that they get today.
 pub fn Member.mark_printed(edit self, sent: Letter, today: Letter) {
+  claim is_same_row(old self, self) and @is_approved() == (old self).is_approved()
+  claim @stage != :approved or @earlier_print != digests.of_letter(today)
+  claim if @is_printed() {
+    digests.of_letter(today) == digests.of_letter(sent)
+  } else {
+    @earlier_print == digests.of_letter(sent)
+  }
+
   // Most letters haven't changed, and need no digest.
   if @is_approved() and today == sent { return @count_as_printed() }
   @set_earlier_print(digests.of_letter(sent))
@@ -63,11 +73,11 @@ pub fn Member.set_earlier_print(edit self, digest: Text?) {
 
 // An approved letter that reads as the earlier print did counts as printed.
 pub fn Member.notice_repeat(edit self, letter: Letter) {
-  if @stage == :approved
-      and @earlier_print is some(digest)
-      and digest == digests.of_letter(letter) {
-    @count_as_printed()
-  }
+  if @stage == :approved and @is_repeat(letter) { @count_as_printed() }
+}
+
+fn Member.is_repeat(self, letter: Letter) -> Bool {
+  @earlier_print is some(digest) and digest == digests.of_letter(letter)
 }
 
 fn Member.count_as_printed(edit self) {

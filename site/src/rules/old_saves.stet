@@ -13,7 +13,9 @@
 // 6. Until a plural with a bar in it was a slip, pages printed one. Its letters are held back now,
 //    and here too the mark stays with the words that were sent.
 //
-// `upgraded` runs as a save is read, and `respelled`, for the fifth page, comes after it.
+// `upgraded` runs as a save is read, and `respelled`, for the fifth page, comes afterward. Any of
+// these pages may also have approved a letter that's held back today, but that needs nothing here,
+// since every save's approvals are checked.
 import unicode
 import ./cells { as_seen, has_plain_breaks, read_loosely, with_plain_breaks }
 import ./conditions { Condition, Rule }

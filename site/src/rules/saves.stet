@@ -1,5 +1,6 @@
 // A mailing as the browser keeps it. Nothing in one is trusted until it has been checked.
 import json { Json }
+import ./digests
 import ./letters { Letter, Passage, Wording, compose, is_fit }
 import ./mailings { Mailing }
 import ./mapping { Mapping }
@@ -43,6 +44,16 @@ pub fn Saved.letter(self, cells: [Text]) -> Letter { compose(@passages, @mapping
 
 // A letter that isn't fit to print loses its approval, and one that's a repeat counts as printed.
 pub fn Saved.check_approvals(edit self) {
+  claim identical(self, Saved { ..old self, members: @members })
+  claim every member in @members {
+    not member.is_approved() or is_fit(compose(@passages, @mapping, member.cells), @proofread)
+  }
+
+  claim every member in @members {
+    member.stage != :approved
+      or member.earlier_print != digests.of_letter(compose(@passages, @mapping, member.cells))
+  }
+
   for edit member in @members {
     if not member.is_approved() { continue }
     letter = compose(@passages, @mapping, member.cells)
