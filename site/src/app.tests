@@ -1,6 +1,6 @@
 import json
 import test_tabs { css, open_tab }
-import ./page_helpers { go_to, on_paper, open_with, tally }
+import ./page_helpers { go_to, limit_passage, on_paper, open_with, tally }
 import ./rules/fixtures { approved_club, club, first_pages_save }
 
 with test_tabs
@@ -62,6 +62,36 @@ test "a mailing goes from nothing to paper" {
   tab.set_printing(true)
   expect tab.texts(css(".print-run .leaf"))
     == ["Dear Ada, you have a plot.", "Dear gardener, you have 3 plots."]
+}
+
+test "the example in README.md runs as it's shown" {
+  set_time_limit(2m)
+  tab = open_tab("/")
+  for target in ["New", "An empty mailing", "Replace"] { tab.click(target) }
+  tab.paste("Member table", "Name,Boats,Owed\nAda,1,0\nBo,2,£12\nCy,1,0")
+  tab.click("Use this table")
+  for words in [
+    `Dear {Name},`,
+    `We have kept {Boats: a rack / # racks} for you.`,
+    `You still owe {Owed}.`,
+  ] {
+    tab.click("Add a passage")
+    tab.type("Words", words)
+  }
+
+  limit_passage(tab, "Owed", "is more than", "0")
+  go_to(tab, "Proofread")
+  expect tab.texts(css(".sample b")) == ["Ada", "Bo"]
+  tab.click("Approve")
+  expect tally(tab) == "2 1 0"
+  for target in ["Next", "Approve", "Go on to print", "Print 3 letters"] { tab.click(target) }
+  expect on_paper(tab, paragraphs: ".leaf") == [
+    "Dear Ada, We have kept a rack for you.",
+    "Dear Bo, We have kept 2 racks for you. You still owe £12.",
+    "Dear Cy, We have kept a rack for you.",
+  ]
+  tab.click("Mark as printed")
+  expect on_paper(tab).is_empty() and tab.is_visible("3 letters are already printed.")
 }
 
 test "starting over asks first, and can be undone" {
