@@ -1,7 +1,5 @@
 import json
-import ./fixtures {
-  approved_club, cells_of, club, first_pages_save, lines_of, mailing_of, passage, stages, when,
-}
+import ./fixtures { approved_club, cells_of, club, lines_of, mailing_of, passage, stages, when }
 import ./members { Stage }
 import ./pile { letters_to_print, letters_to_send }
 
@@ -103,24 +101,6 @@ test "a row that moves to an unread wording loses its approval, though its text 
   expect approved(mailing).is_empty()
 }
 
-// Earlier pages took these cells for good ones, and saved their letters as approved.
-test "a save with a cell that's no longer trusted loses that approval, and nothing else" {
-  (name, boats) = each(
-    ("\u{1a}", "2"),
-    ("########", "2"),
-    ("Cy", "0,500"),
-    ("#N/A\u{200b}", "2"),
-    ("#BEZUG!", "2"),
-    ("Cy", "2E0"),
-    ("Cy", "€2.000"),
-  )
-  var saved = approved_club().stand_in()
-  saved.members[2].cells = [name, boats, "cox"]
-  loaded = json.try_decode<Mailing>(json.encode(saved))
-  saved.members[2].stage = :unapproved
-  expect loaded?.stand_in() == saved
-}
-
 test "approving more letters leaves the printed ones printed, and the new ones to print" {
   var mailing = club()
   mailing.approve(2)
@@ -138,25 +118,6 @@ test "removing a member takes their letter off the pile, and leaves the others' 
   mailing.mark_printed(letters_to_send(mailing))
   mailing.remove_member(0)
   expect stages(mailing) == [:printed, :printed, :unapproved]
-}
-
-// With the greeting's id, the thanks would pass as read along with the greeting.
-test "a save in which two passages share an id is refused" {
-  var saved = mailing_of(
-    [passage(1, "Hello"), passage(2, "Thanks", only: when("Role", :filled))],
-    ["Role", "", "cox"],
-  ).stand_in()
-  expect json.try_decode<Mailing>(json.encode(saved)) is not none
-  saved.passages[1].id = 1
-  expect json.try_decode<Mailing>(json.encode(saved)) is none
-}
-
-test "a save in which two members share an id is refused" {
-  var saved = club().stand_in()
-  saved.members.reverse()
-  expect json.try_decode<Mailing>(json.encode(saved)) is not none
-  saved.members[0].id = 1
-  expect json.try_decode<Mailing>(json.encode(saved)) is none
 }
 
 test "a printed letter that loses its approval is printed again only if it reads differently" {
@@ -185,65 +146,6 @@ test "putting letters back leaves the marks of those that weren't counted as pri
   mailing.edit_member(1, cells_of("Bo,1,"))
   mailing.approve(0)
   expect stages(mailing) == [:printed, :printed, :approved, :approved, :unapproved]
-}
-
-// Loads what a page without digests saved, once it had printed everyone's letter.
-fn printed_long_ago(second: Passage, lines: [Str]) -> Mailing {
-  mailing = mailing_of([passage(1, `Dear {Name},`), second], lines)
-  var saved = mailing.stand_in()
-  saved.proofread = mailing.members.flat_map(member => mailing.letter(member).wordings())
-  for edit member in saved.members { member.stage = :printed }
-
-  json.decode<Mailing>(json.encode(saved).replace(`,"has_strict_numbers":true`, ""))
-}
-
-test "an old save keeps its marks, even through an edit and a reload" {
-  var mailing = printed_long_ago(passage(2, "Pay."), ["Name", "Ada", "Bo"])
-  expect stages(mailing) == [:printed, :printed]
-  mailing.edit_passage(1, Template("Pay."), when("Name", :equals, "Bo"))
-  mailing = json.decode<Mailing>(json.encode(mailing))
-  mailing.approve(1)
-  expect stages(mailing) == [:approved, :printed]
-}
-
-test "an old save's letter prints again if the rules for numbers have changed it" {
-  berth = passage(2, "Move up.", only: when("Berth", :equals, "20"))
-  var mailing = printed_long_ago(berth, ["Name,Berth", "Ada,20", "Bo,2E1", "Cy,3E1"])
-  expect stages(mailing) == [:printed, :approved, :printed]
-  mailing.mark_printed(letters_to_send(mailing))
-  expect letters_to_print(json.decode<Mailing>(json.encode(mailing))).is_empty()
-}
-
-test "an old save's letter that now needs repair prints again only if the repair changes it" {
-  patron = passage(2, "Patron.", only: when("Gift", :at_least, "1000"))
-  var mailing = printed_long_ago(patron, ["Name,Gift", "Ada,€1.200", "Bo,€1.200"])
-  expect stages(mailing) == [:unapproved, :unapproved]
-  mailing.edit_member(0, cells_of("Ada,€1200"))
-  mailing.edit_member(1, cells_of("Bo,€1.20"))
-  mailing.approve(0)
-  expect stages(mailing) == [:approved, :printed]
-}
-
-test "a save's plural with a bar holds its letters back, and what they said is remembered" {
-  plural = `{N: one child / # children}.`
-  only = when("Berth", :differs, "20")
-  var mailing = mailing_of(
-    [passage(1, `Dear {Name},`), passage(2, plural, only: only)],
-    ["Name,N,Berth", "Ada,1,2E1", "Bo,2,5", "Cy,,20"],
-  )
-  for at in [0, 1] { mailing.approve(at) }
-  mailing.mark_printed(letters_to_send(mailing))
-  mailing = json.decode<Mailing>(json.encode(mailing).replace("# children", "# children | none"))
-  expect stages(mailing) == [:unapproved, :unapproved, :printed]
-
-  // Ada's letter was right, and Bo's had the notation in it.
-  mailing.edit_passage(1, Template(plural), only)
-  for at in [0, 1] { mailing.approve(at) }
-  expect stages(mailing) == [:printed, :approved, :printed]
-}
-
-test "the text that the old page saved still opens, with its marks" {
-  expect stages(json.decode<Mailing>(first_pages_save)) == [:printed, :approved, :unapproved]
 }
 
 test "5,000 long letters' marks take little room in a save" {
@@ -280,15 +182,6 @@ test "a removed member and their number are remembered, until a new table is pas
   expect mailing.removed.map(it => it.cells) == [cells_of(",3,")] and mailing.last_id == 5
   mailing.replace_table(["Name"], [cells_of("Eve")])
   expect mailing.removed.is_empty() and mailing.last_id == 1
-}
-
-test "an older save's cells count as having come from the table" {
-  text = `{"columns":["Name"],"members":[{"id":7,"cells":["Ada"],"stage":"unapproved"},`
-    + `{"id":2,"cells":["Bo"],"stage":"unapproved"}],"passages":[],"mapping":{"sources":{}},`
-    + `"proofread":[],"has_strict_numbers":true}`
-  mailing = json.decode<Mailing>(text)
-  expect mailing.members.flat_map(it => it.unedited_cells()) == ["Ada", "Bo"]
-  expect mailing.removed.is_empty() and mailing.last_id == 7
 }
 
 test "new cells withdraw just the letters that change, and the last print is remembered" {

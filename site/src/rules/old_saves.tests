@@ -1,4 +1,7 @@
-import ./fixtures { passage, when }
+import json
+import ./fixtures { cells_of, first_pages_save, mailing_of, passage, stages, when }
+import ./pile { letters_to_print, letters_to_send }
+import ./templates { Template }
 
 fn printed(second: Passage, cell: Text) -> Text? {
   printed_paragraphs([passage(1, "Hi."), second, passage(3, "")], Mapping(["N"]), [cell], :first)
@@ -45,4 +48,72 @@ test "the first page counted a plural loosely, but printed no gap" {
 test "the first page printed no empty or undecided letter" {
   expect printed(passage(2, "Yes.", only: when("N", :above, "0")), each("0,00", "#REF!")) is none
   expect printed_paragraphs([passage(1, "")], Mapping([]), [], :first) is none
+}
+
+// Loads what a page without digests saved, once it had printed everyone's letter.
+fn printed_long_ago(second: Passage, lines: [Str]) -> Mailing {
+  mailing = mailing_of([passage(1, `Dear {Name},`), second], lines)
+  var saved = mailing.stand_in()
+  saved.proofread = mailing.members.flat_map(member => mailing.letter(member).wordings())
+  for edit member in saved.members { member.stage = :printed }
+
+  json.decode<Mailing>(json.encode(saved).replace(`,"has_strict_numbers":true`, ""))
+}
+
+test "an old save keeps its marks, even through an edit and a reload" {
+  var mailing = printed_long_ago(passage(2, "Pay."), ["Name", "Ada", "Bo"])
+  expect stages(mailing) == [:printed, :printed]
+  mailing.edit_passage(1, Template("Pay."), when("Name", :equals, "Bo"))
+  mailing = json.decode<Mailing>(json.encode(mailing))
+  mailing.approve(1)
+  expect stages(mailing) == [:approved, :printed]
+}
+
+test "an old save's letter prints again if the rules for numbers have changed it" {
+  berth = passage(2, "Move up.", only: when("Berth", :equals, "20"))
+  var mailing = printed_long_ago(berth, ["Name,Berth", "Ada,20", "Bo,2E1", "Cy,3E1"])
+  expect stages(mailing) == [:printed, :approved, :printed]
+  mailing.mark_printed(letters_to_send(mailing))
+  expect letters_to_print(json.decode<Mailing>(json.encode(mailing))).is_empty()
+}
+
+test "an old save's letter that now needs repair prints again only if the repair changes it" {
+  patron = passage(2, "Patron.", only: when("Gift", :at_least, "1000"))
+  var mailing = printed_long_ago(patron, ["Name,Gift", "Ada,€1.200", "Bo,€1.200"])
+  expect stages(mailing) == [:unapproved, :unapproved]
+  mailing.edit_member(0, cells_of("Ada,€1200"))
+  mailing.edit_member(1, cells_of("Bo,€1.20"))
+  mailing.approve(0)
+  expect stages(mailing) == [:approved, :printed]
+}
+
+test "a save's plural with a bar holds its letters back, and what they said is remembered" {
+  plural = `{N: one child / # children}.`
+  only = when("Berth", :differs, "20")
+  var mailing = mailing_of(
+    [passage(1, `Dear {Name},`), passage(2, plural, only: only)],
+    ["Name,N,Berth", "Ada,1,2E1", "Bo,2,5", "Cy,,20"],
+  )
+  for at in [0, 1] { mailing.approve(at) }
+  mailing.mark_printed(letters_to_send(mailing))
+  mailing = json.decode<Mailing>(json.encode(mailing).replace("# children", "# children | none"))
+  expect stages(mailing) == [:unapproved, :unapproved, :printed]
+
+  // Ada's letter was right, and Bo's had the notation in it.
+  mailing.edit_passage(1, Template(plural), only)
+  for at in [0, 1] { mailing.approve(at) }
+  expect stages(mailing) == [:printed, :approved, :printed]
+}
+
+test "the text that the old page saved still opens, with its marks" {
+  expect stages(json.decode<Mailing>(first_pages_save)) == [:printed, :approved, :unapproved]
+}
+
+test "an older save's cells count as having come from the table" {
+  text = `{"columns":["Name"],"members":[{"id":7,"cells":["Ada"],"stage":"unapproved"},`
+    + `{"id":2,"cells":["Bo"],"stage":"unapproved"}],"passages":[],"mapping":{"sources":{}},`
+    + `"proofread":[],"has_strict_numbers":true}`
+  mailing = json.decode<Mailing>(text)
+  expect mailing.members.flat_map(it => it.unedited_cells()) == ["Ada", "Bo"]
+  expect mailing.removed.is_empty() and mailing.last_id == 7
 }
